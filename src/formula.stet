@@ -1,0 +1,42 @@
+// Formulas, with only what the checks need: no figures exist yet, so numbers and signs are dropped.
+import ./calendar { Frequency, Span }
+import ./tokens { Place }
+
+// How several periods become one value.
+pub type Method = sum | average | last | min | max
+
+// How one period becomes several: `spread` divides its value among them, and `repeat` copies it.
+pub type Split = spread | repeat
+
+// Which periods of a series a reference reads.
+pub type Reach =
+  | shift(Int)                 // x, x[-1] or x[+2]
+  | window(Method, Span)       // sum(x[-11..0])
+  | rollup(Method, Frequency)  // sum(x, quarter)
+  | split(Split, Frequency)    // spread(x, month)
+
+// `target` is the index of a series in the model.
+pub data Reference { target: Size, reach: Reach, place: Place }
+
+pub data Expression { form: Form, place: Place }
+
+pub type Form =
+  | number
+  | reference(Reference)
+  | change(Reference, Reference)  // x - x[-1]: one series, less itself in another period
+  | sum(List<Expression>)         // terms that are added or subtracted
+  | one_plus(List<Expression>)    // the same after a leading 1, as in 1 - churn
+  | product(List<Factor>)
+  | extreme(List<Expression>)  // min(a, b) or max(a, b)
+
+pub data Factor { value: Expression, divides: Bool }
+
+pub fn Expression.references(self) -> List<Reference> {
+  match @form {
+    :number => []
+    :reference(reference) => [reference]
+    :change(one, other) => [one, other]
+    :sum(parts) | :one_plus(parts) | :extreme(parts) => parts.flat_map(part => part.references())
+    :product(factors) => factors.flat_map(factor => factor.value.references())
+  }
+}

@@ -1,0 +1,237 @@
+// Parses the right-hand side of a definition.
+import ./calendar { Frequency, Span }
+import ./findings { Finding }
+import ./formula { Expression, Factor, Form, Method, Reach, Reference, Split }
+import ./tokens { Place, Tokens }
+
+// Years have four digits, so no two periods are further apart than this.
+const max_offset = 120_000
+
+pub data Scope {
+  indexes: Map<Text, Size>,
+
+  // A formula that's converted, like `a - b` in sum(a - b, quarter), becomes a series with no name.
+  // These are numbered after the named ones.
+  unnamed: List<Expression> = [],
+}
+
+type Term { value: Expression, is_negative: Bool }
+
+pub fn parse_formula(edit input: Tokens, edit scope: Scope) -> Expression {
+  start = input.position()
+  parse_sum(edit input, edit scope) catch TooDeep(_) {
+    fail Finding { code: :syntax, at: start, message: "this formula is nested too deeply" }
+  }
+}
+
+fn parse_sum(edit input: Tokens, edit scope: Scope) -> Expression {
+  max_depth 200
+
+  start = input.position()
+  var after_one = copy input
+  starts_with_one = after_one.eat_number() == 1.0 and (after_one.eat("+") or after_one.eat("-"))
+
+  var terms = List<Term>(), is_negative = input.eat("-")
+  loop {
+    terms.push(Term { value: parse_product(edit input, edit scope), is_negative })
+    is_negative = input.eat("-")
+    if not is_negative and not input.eat("+") { break }
+  }
+
+  if terms is [only] and not only.is_negative { return only.value }
+
+  parts = pair_changes(terms)
+  form: Form = if starts_with_one { :one_plus(parts) } else { :sum(parts) }
+  Expression { form, place: input.place_since(start) }
+}
+
+// Joins each `x[a]` with a `- x[b]` from the same sum, since together they're the change in x.
+fn pair_changes(terms: [Term]) -> List<Expression> {
+  var parts = List<Expression>(), unpaired = Map<(Size, Bool), List<(Size, Reference)>>()
+  for term in terms {
+    if term.value.form is :reference(this) and this.reach is :shift(_) {
+      edit opposites = unpaired.get_or_insert((this.target, not term.is_negative), [])
+      if opposites.find_last_where(((_, other)) => other.reach != this.reach) is some(found) {
+        (index, other) = opposites.remove(found)
+        place = Place { start: other.place.start, end: this.place.end }
+        parts[index] = Expression { form: :change(other, this), place }
+        continue
+      }
+
+      unpaired.get_or_insert((this.target, term.is_negative), []).push((parts.size, this))
+    }
+
+    parts.push(term.value)
+  }
+
+  parts
+}
+
+fn parse_product(edit input: Tokens, edit scope: Scope) -> Expression {
+  start = input.position()
+  var factors = List<Factor>(), divides = false
+  loop {
+    factors.push(Factor { value: parse_signed(edit input, edit scope), divides })
+    divides = input.eat("/")
+    if not divides and not input.eat("*") { break }
+  }
+
+  if factors is [only] { return only.value }
+  Expression { form: :product(factors), place: input.place_since(start) }
+}
+
+fn parse_signed(edit input: Tokens, edit scope: Scope) -> Expression {
+  start = input.position()
+
+  // The sum of one term keeps `x - -x[-1]` from being taken for a change.
+  if input.eat("-") {
+    negated = parse_operand(edit input, edit scope)
+    return Expression { form: :sum([negated]), place: input.place_since(start) }
+  }
+
+  parse_operand(edit input, edit scope)
+}
+
+fn parse_operand(edit input: Tokens, edit scope: Scope) -> Expression {
+  start = input.position()
+  form: Form = if input.eat_number() is not none {
+    :number
+  } else if input.eat("(") {
+    inner = parse_sum(edit input, edit scope)
+    input.need(")")
+    inner.form
+  } else {
+    name = input.eat_word() else fail input.expected("a name, a number or '('")
+    if input.eat("(") {
+      parse_call(edit input, edit scope, name, start)
+    } else {
+      target = scope.index_of(name, start)
+      reach = Reach.shift(parse_shift(edit input))
+      :reference(Reference { target, reach, place: input.place_since(start) })
+    }
+  }
+
+  place = input.place_since(start)
+  if input.eat("[") {
+    fail Finding {
+      code: :syntax,
+      at: start,
+      message: "only a name can be shifted",
+      help: "give this a name on a line of its own, and shift that",
+    }
+  }
+
+  Expression { form, place }
+}
+
+fn Scope.index_of(self, name: Str, at: Size) -> Size {
+  @indexes.get(name)
+    else fail Finding { code: :unknown_name, at, message: "no series is named '{name}'" }
+}
+
+fn parse_shift(edit input: Tokens) -> Int {
+  if not input.eat("[") { return 0 }
+
+  offset = parse_offset(edit input)
+  if not input.eat("]") {
+    fail input.expected("']'", help: "several periods go inside a function, as in sum(x[-2..0])")
+  }
+
+  offset
+}
+
+fn parse_offset(edit input: Tokens) -> Int {
+  at = input.position()
+  sign = if input.eat("-") { -1 } else if input.eat("+") { 1 } else { 0 }
+  digits = input.eat_digits() else fail input.expected("a number of periods, such as -1")
+  distance = digits.to_int()
+  if distance is some(periods) and periods <= max_offset {
+    if sign != 0 or periods == 0 { return sign * periods }
+
+    message = "write -{periods} for an earlier period, or +{periods} for a later one"
+    fail Finding { code: :syntax, at, message }
+  }
+
+  fail Finding { code: :syntax, at, message: "no timeline is {digits} periods long" }
+}
+
+// Parses what follows `name(`.
+fn parse_call(edit input: Tokens, edit scope: Scope, name: Str, start: Size) -> Form {
+  method = Method.from_name(name)
+  if method is none and Split.from_name(name) is none {
+    help = "there are sum, average, last, min, max, spread and repeat"
+    fail Finding { code: :unknown_name, at: start, message: "no function is named '{name}'", help }
+  }
+
+  if method is some(how) and how != :last and is_at_window(input) {
+    return :reference(parse_window(edit input, scope, how, start))
+  }
+
+  var arguments: List<Expression> = [parse_sum(edit input, edit scope)]
+  takes_values = method == :min or method == :max
+  while input.eat(",") {
+    unit = Frequency.all.first_where(frequency => is_at_keyword(input, frequency.unit))
+    if arguments is [converted] and unit is some(frequency) {
+      _ = input.eat_word()
+      input.need(")")
+      reach = conversion(name, frequency)
+      target = scope.series_for(converted)
+      return :reference(Reference { target, reach, place: input.place_since(start) })
+    }
+
+    if not takes_values { fail input.expected("month, quarter or year") }
+    arguments.push(parse_sum(edit input, edit scope))
+  }
+
+  if arguments.size == 1 {
+    fail input.expected("','", help: "say what to convert to, as in {name}(x, quarter)")
+  }
+
+  input.need(")")
+  :extreme(arguments)
+}
+
+fn is_at_keyword(input: Tokens, keyword: Str) -> Bool {
+  var ahead = copy input
+  ahead.eat_keyword(keyword)
+}
+
+fn conversion(function: Str, to: Frequency) -> Reach {
+  if Method.from_name(function) is some(method) { return :rollup(method, to) }
+  :split(Split.from_name(function) else panic("parse_call has checked the name"), to)
+}
+
+fn Scope.series_for(edit self, converted: Expression) -> Size {
+  if converted.form is :reference(plain) and plain.reach == :shift(0) { return plain.target }
+
+  @unnamed.push(converted)
+  @indexes.size + @unnamed.size - 1
+}
+
+fn is_at_window(input: Tokens) -> Bool {
+  var ahead = copy input
+  if ahead.eat_word() is none or not ahead.eat("[") { return false }
+  _ = ahead.eat("-") or ahead.eat("+")
+  ahead.eat_digits() is not none and ahead.eat("..")
+}
+
+// Parses `x[-2..0])`.
+fn parse_window(edit input: Tokens, scope: Scope, method: Method, start: Size) -> Reference {
+  at = input.position()
+  target = scope.index_of(input.eat_word() else panic("is_at_window has seen a name"), at)
+  input.need("[")
+  first = parse_offset(edit input)
+  input.need("..")
+  last = parse_offset(edit input)
+  input.need("]")
+  input.need(")")
+  if last < first {
+    fail Finding { code: :syntax, at, message: "the earlier period comes first, as in [-2..0]" }
+  }
+
+  Reference {
+    target,
+    reach: :window(method, Span { first, last }),
+    place: input.place_since(start),
+  }
+}
