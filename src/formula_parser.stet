@@ -124,7 +124,7 @@ fn parse_operand(edit input: Tokens, edit scope: Scope) -> Expression {
   Expression { form, place }
 }
 
-fn Scope.index_of(self, name: Str, at: Size) -> Size {
+pub fn Scope.index_of(self, name: Str, at: Size) -> Size {
   @indexes.get(name)
     else fail Finding { code: :unknown_name, at, message: "no series is named '{name}'" }
 }

@@ -1,0 +1,218 @@
+// Parses a model. The heads of all statements are read before any formula, so that a series can be
+// used above the line that defines it.
+import ./calendar { Frequency, Span }
+import ./findings { Finding }
+import ./formula_parser { Scope }
+import ./model { Boundary, Kind, Model, Series }
+import ./tokens { Place, Tokens }
+
+const keywords: List<Text> = ["timeline", "input", "opening", "closing", "month", "quarter", "year"]
+const period_chars = ascii_set_where(c => c is 'a'..='z' | 'A'..='Z' | '0'..='9' | '-')
+
+pub data Unreadable { findings: List<Finding> }
+
+type Side = opening | closing
+
+// What's left of a statement once its head has been read.
+type Rest = formula(Size, Tokens) | boundary(Side, Tokens)
+
+pub fn parse(source: Str) -> Model {
+  statements = split_statements(source)
+  var first = Tokens(source, statements.first() else Place { start: 0, end: 0 })
+  timeline = parse_timeline(edit first) catch finding { fail Unreadable { findings: [finding] } }
+
+  var parsed = Model { source, timeline, series: [] }, scope = Scope { indexes: Map() }
+  var rests = List<Rest>(), problems = List<Finding>()
+  for statement in statements[1..] {
+    rest = parse_head(Tokens(source, statement), edit parsed, edit scope) catch finding {
+      problems.push(finding)
+      continue
+    }
+
+    if rest is some(unread) { rests.push(unread) }
+  }
+
+  if not problems.is_empty() { fail Unreadable { findings: problems } }
+
+  for rest in rests {
+    parse_rest(rest, edit parsed, edit scope) catch finding { problems.push(finding) }
+  }
+
+  if not problems.is_empty() { fail Unreadable { findings: problems } }
+
+  for formula in scope.unnamed {
+    parsed.series.push(Series {
+      name: formula.place.text_in(source),
+      at: formula.place.start,
+      is_named: false,
+      months: timeline,
+      formula,
+      references: formula.references(),
+    })
+  }
+
+  parsed
+}
+
+// A statement takes in the lines below it that are indented further, or that start with ')'.
+fn split_statements(source: Str) -> List<Place> {
+  var statements = List<Place>(), statement_indent = 0, next_start = 0
+  for line in source.split('\n') {
+    place = Place { start: next_start, end: next_start + line.size }
+    next_start = place.end + 1
+    content = line.trim_start()
+    if content.is_empty() or content.starts_with("#") { continue }
+
+    indent = line.size - content.size
+    continues = indent > statement_indent or content.starts_with(")")
+    if continues and edit statements.last() is some(current) {
+      current.end = place.end
+    } else {
+      statements.push(place)
+      statement_indent = indent
+    }
+  }
+
+  statements
+}
+
+fn parse_timeline(edit input: Tokens) -> Span {
+  at = input.position()
+  if not input.eat_keyword("timeline") {
+    fail input.expected("'timeline'", help: "start with a line like 'timeline 2027-01 to 2028-12'")
+  }
+
+  start = parse_period(edit input)
+  end = if input.eat_keyword("to") { parse_period(edit input) } else { start }
+  end_statement(edit input)
+  timeline = Span { first: start.first, last: end.last }
+  if timeline.is_empty() {
+    fail Finding { code: :syntax, at, message: "the timeline ends before it starts" }
+  }
+
+  timeline
+}
+
+fn parse_period(edit input: Tokens) -> Span {
+  wanted = "a period such as 2027-03, 2027-Q1 or 2027"
+  at = input.position()
+  written = input.eat_run(period_chars) else fail input.expected(wanted)
+  calendar.parse_months(written)
+    else fail Finding { code: :syntax, at, message: "expected {wanted}, but found '{written}'" }
+}
+
+fn end_statement(edit input: Tokens) {
+  if not input.is_at_end() { fail input.expected("the end of the statement") }
+}
+
+fn parse_head(take input: Tokens, edit parsed: Model, edit scope: Scope) -> Rest? {
+  for side in Side.all {
+    if is_at_statement(input, side.name) {
+      _ = input.eat_word()
+      return :boundary(side, input)
+    }
+  }
+
+  if is_at_statement(input, "timeline") {
+    fail Finding {
+      code: :duplicate,
+      at: input.position(),
+      message: "a model has only one timeline",
+    }
+  }
+
+  is_input = is_at_statement(input, "input") and input.eat_keyword("input")
+  series = parse_declaration(edit input, parsed.timeline)
+  if scope.indexes.has(series.name) {
+    fail Finding { code: :duplicate, at: series.at, message: "'{series.name}' is defined twice" }
+  }
+
+  if is_input and series.declared_kind is none {
+    fail input.expected("the input's kind", help: "write it as 'input {series.name}: monthly flow'")
+  }
+
+  if is_input { end_statement(edit input) } else { input.need("=") }
+
+  index = parsed.series.size
+  scope.indexes[series.name] = index
+  parsed.series.push(series)
+  if is_input { none } else { :formula(index, input) }
+}
+
+// A keyword before '=' or ':' was meant as a name, and gets a clearer message as one.
+fn is_at_statement(input: Tokens, keyword: Str) -> Bool {
+  var ahead = copy input
+  ahead.eat_keyword(keyword) and not ahead.eat("=") and not ahead.eat(":")
+}
+
+// Parses `name: monthly flow from 2027-03 to 2027-09`, where only the name is required.
+fn parse_declaration(edit input: Tokens, timeline: Span) -> Series {
+  at = input.position()
+  name = input.eat_word() else fail input.expected("a name")
+  if keywords.has(name) {
+    fail Finding { code: :syntax, at, message: "'{name}' is a keyword, so it can't name a series" }
+  }
+
+  var series = Series { name, at, months: timeline }
+  if input.eat(":") {
+    series.declared_frequency = Frequency.all.first_where(each => input.eat_keyword(each.name))
+    series.declared_kind = Kind.all.first_where(each => input.eat_keyword(each.name))
+    if series.declared_frequency is none and series.declared_kind is none {
+      fail input.expected("a frequency or a kind, such as 'monthly flow'")
+    }
+  }
+
+  if input.eat_keyword("from") { series.months.first = parse_period(edit input).first }
+  if input.eat_keyword("to") { series.months.last = parse_period(edit input).last }
+  if not timeline.has(series.months.first) or not timeline.has(series.months.last) {
+    fail Finding {
+      code: :bad_periods,
+      at,
+      message: "'{name}' starts or ends beyond the timeline",
+      help: "for values outside it, write 'opening {name} from ...' or 'closing {name} to ...'",
+    }
+  }
+
+  if series.months.is_empty() {
+    fail Finding { code: :bad_periods, at, message: "'{name}' ends before it starts" }
+  }
+
+  series
+}
+
+fn parse_rest(take rest: Rest, edit parsed: Model, edit scope: Scope) {
+  match edit rest {
+    :formula(index, input) => {
+      formula = formula_parser.parse_formula(edit input, edit scope)
+      end_statement(edit input)
+      parsed.series[index].references = formula.references()
+      parsed.series[index].formula = formula
+    }
+    :boundary(side, input) => parse_boundary(edit input, side, edit parsed, scope)
+  }
+}
+
+// Parses what follows `opening` or `closing`. The figure is allowed for the reader's sake.
+fn parse_boundary(edit input: Tokens, side: Side, edit parsed: Model, scope: Scope) {
+  at = input.position()
+  name = input.eat_word() else fail input.expected("a name")
+  edit series = parsed.series[scope.index_of(name, at)]
+  month: Int? = match side {
+    :opening if input.eat_keyword("from") => parse_period(edit input).first
+    :closing if input.eat_keyword("to") => parse_period(edit input).last
+    else => none
+  }
+
+  if input.eat("=") {
+    _ = input.eat("-")
+    if input.eat_number() is none { fail input.expected("a number") }
+  }
+
+  end_statement(edit input)
+  edit boundary = if side == :opening { series.opening } else { series.closing }
+  if boundary is not none {
+    fail Finding { code: :duplicate, at, message: "'{name}' already has its {side.name} values" }
+  }
+
+  boundary = Boundary { at, month }
+}
