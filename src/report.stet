@@ -1,0 +1,37 @@
+// Checks a model's text, and lays out what was found.
+import printf
+import scan
+import ./findings { Finding }
+import ./parser
+
+pub data Report { text: Text, has_errors: Bool }
+
+pub fn check(file_name: Str, source: Str) -> Report {
+  _ = parser.parse(source) catch e { return lay_out(file_name, source, e.findings) }
+  lay_out(file_name, source, [])
+}
+
+fn lay_out(file_name: Str, source: Str, found: [Finding]) -> Report {
+  claim result.has_errors == found.any(finding => finding.code.is_error)
+
+  errors = found.count(finding => finding.code.is_error)
+  warnings = found.size - errors
+  text = findings_text(file_name, source, found)
+    + "{errors.with_noun("error", "errors")}, {warnings.with_noun("warning", "warnings")}\n"
+  Report { text, has_errors: errors > 0 }
+}
+
+fn findings_text(file_name: Str, source: Str, found: [Finding]) -> Text {
+  lines = scan.LineIndex(source)
+  file = printf.replace_control_chars(file_name)
+  var text = ""
+  for finding in found.sorted_by(finding => finding.at) {
+    position = lines.position(finding.at)
+    severity = if finding.code.is_error { "error" } else { "warning" }
+    text += "{file}:{position.line}:{position.column}: "
+    text += "{severity}[{finding.code.label}]: {finding.message}\n"
+    if not finding.help.is_empty() { text += "  help: {finding.help}\n" }
+  }
+
+  if found.is_empty() { text } else { text + "\n" }
+}
