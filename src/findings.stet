@@ -1,11 +1,26 @@
 // What the checker has to say about a model.
 
-pub table Code | label: Str     | is_error: Bool {
-  syntax       | "syntax"       | true
-  unknown_name | "unknown-name" | true
-  duplicate    | "duplicate"    | true
-  bad_periods  | "bad-periods"  | true
+pub table Code   | label: Str       | is_error: Bool {
+  syntax         | "syntax"         | true
+  unknown_name   | "unknown-name"   | true
+  duplicate      | "duplicate"      | true
+  bad_periods    | "bad-periods"    | true
+  mixed_periods  | "mixed-periods"  | true
+  invalid_rollup | "invalid-rollup" | true
+  undeclared     | "undeclared"     | true
 }
 
 // `at` is a byte offset in the model's text. `help` says how to mend the problem, or is empty.
 pub data Finding { code: Code, at: Size, message: Text, help: Text = "" }
+
+// The findings so far, and which series they've found fault with.
+pub type Findings { pub readonly all: List<Finding>, pub readonly is_faulty: List<Bool> }
+
+pub fn Findings.new(series_count: Size) -> Findings {
+  Findings { all: [], is_faulty: List.filled(series_count, false) }
+}
+
+pub fn Findings.add(edit self, series: Int, take finding: Finding) {
+  if finding.code.is_error { @is_faulty[series] = true }
+  @all.push(finding)
+}

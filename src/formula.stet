@@ -15,6 +15,8 @@ pub type Reach =
   | rollup(Method, Frequency)  // sum(x, quarter)
   | split(Split, Frequency)    // spread(x, month)
 
+pub fn Reach.converts(self) -> Bool { self is :rollup(_, _) | :split(_, _) }
+
 // `target` is the index of a series in the model.
 pub data Reference { target: Size, reach: Reach, place: Place }
 

@@ -8,7 +8,15 @@ fn with_tool(scene: fn()) {
 
 test "a sound model passes" with scenarios {
   with_tool(() => {
-    expect run_command("good") == CommandResult { stdout: "0 errors, 0 warnings\n" }
+    expect run_command("good") == CommandResult {
+      stdout: """
+        SERIES  FREQUENCY
+        sales   monthly
+
+        0 errors, 0 warnings
+
+        """,
+    }
   })
 }
 

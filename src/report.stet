@@ -1,24 +1,45 @@
 // Checks a model's text, and lays out what was found.
 import printf
 import scan
+import unicode
+import ./checker { Summary }
 import ./findings { Finding }
+import ./frequencies { Cadence }
 import ./parser
 
 pub data Report { text: Text, has_errors: Bool }
 
 pub fn check(file_name: Str, source: Str) -> Report {
-  _ = parser.parse(source) catch e { return lay_out(file_name, source, e.findings) }
-  lay_out(file_name, source, [])
+  parsed = parser.parse(source) catch e { return lay_out(file_name, source, e.findings, []) }
+  analysis = checker.analyze(parsed)
+  lay_out(file_name, source, analysis.findings, analysis.series)
 }
 
-fn lay_out(file_name: Str, source: Str, found: [Finding]) -> Report {
+fn lay_out(file_name: Str, source: Str, found: [Finding], series: [Summary]) -> Report {
   claim result.has_errors == found.any(finding => finding.code.is_error)
 
   errors = found.count(finding => finding.code.is_error)
   warnings = found.size - errors
   text = findings_text(file_name, source, found)
+    + table_text(series)
     + "{errors.with_noun("error", "errors")}, {warnings.with_noun("warning", "warnings")}\n"
   Report { text, has_errors: errors > 0 }
+}
+
+fn table_text(series: [Summary]) -> Text {
+  if series.is_empty() { return "" }
+
+  var rows: List<List<Text>> = [["SERIES", "FREQUENCY"]]
+  for summary in series { rows.push([summary.name, cadence_text(summary.cadence)]) }
+  unicode.format_table(rows, []) + "\n"
+}
+
+fn cadence_text(cadence: Cadence) -> Text {
+  match cadence {
+    :constant => "constant"
+    :periodic(frequency) => frequency.name
+    :unknown => "?"
+  }
 }
 
 fn findings_text(file_name: Str, source: Str, found: [Finding]) -> Text {

@@ -1,0 +1,24 @@
+// Runs every check on a model.
+import ./dependencies
+import ./findings { Finding, Findings }
+import ./frequencies { Cadence }
+import ./model { Model }
+
+pub data Summary { name: Text, cadence: Cadence }
+
+pub data Analysis { findings: List<Finding>, series: List<Summary> }
+
+pub fn analyze(model: Model) -> Analysis {
+  var found = Findings(model.series.size)
+  needs = dependencies.of_model(model)
+  cadences = frequencies.infer(model, needs, edit found)
+
+  var summaries = List<Summary>()
+  for index, series in model.series {
+    if series.is_named {
+      summaries.push(Summary { name: series.name, cadence: cadences[index] })
+    }
+  }
+
+  Analysis { findings: found.all, series: summaries }
+}

@@ -1,0 +1,52 @@
+// Which series read which, in any period.
+import graph { Graph }
+import ./model { Model }
+
+pub type Dependencies {
+  reads: Graph,
+  readers: Graph,
+  components: graph.Components,
+
+  // Series that depend on each other form a group, and any other is a group by itself. Each group
+  // is in the order it was written, and comes after the groups that it reads.
+  pub readonly groups: List<List<Int>>,
+}
+
+pub fn Dependencies.new(take reads: Graph) -> Dependencies {
+  components = reads.strongly_connected_components()
+  groups = components.to_lists().map(members => members.sorted())
+  Dependencies { readers: reads.reversed(), reads, components, groups }
+}
+
+pub fn of_model(model: Model) -> Dependencies {
+  Dependencies(Graph.of_lists(model.series.map(series => {
+    series.references.map(reference => Int(reference.target))
+  })))
+}
+
+pub fn Dependencies.is_recursive(self, series: Int) -> Bool {
+  @reads.is_on_cycle(@components, series)
+}
+
+pub fn Dependencies.are_grouped(self, one: Int, other: Int) -> Bool {
+  @components.labels[one] == @components.labels[other]
+}
+
+// Calls `learn` on each member of a group. Whenever it returns true, it's called again on that
+// member's readers in the group.
+pub fn Dependencies.propagate(self, group: [Int], learn: fn(Int) -> Bool) {
+  var due = Deque<Int>(), is_due = Set.of(group)
+  for member in group { due.push_back(member) }
+
+  while due.pop_front() is some(member) {
+    _ = is_due.swap_remove(member)
+    if not learn(member) { continue }
+
+    for reader in @readers.successors(member) {
+      if @are_grouped(member, reader) and not is_due.has(reader) {
+        is_due.add(reader)
+        due.push_back(reader)
+      }
+    }
+  }
+}
