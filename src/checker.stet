@@ -1,4 +1,5 @@
 // Runs every check on a model.
+import ./circles
 import ./dependencies
 import ./findings { Finding, Findings }
 import ./frequencies { Cadence }
@@ -11,6 +12,7 @@ pub data Analysis { findings: List<Finding>, series: List<Summary> }
 pub fn analyze(model: Model) -> Analysis {
   var found = Findings(model.series.size)
   needs = dependencies.of_model(model)
+  circles.check_same_period(model, edit found)
   cadences = frequencies.infer(model, needs, edit found)
 
   var summaries = List<Summary>()

@@ -8,6 +8,7 @@ pub table Code   | label: Str       | is_error: Bool {
   mixed_periods  | "mixed-periods"  | true
   invalid_rollup | "invalid-rollup" | true
   undeclared     | "undeclared"     | true
+  circular       | "circular"       | true
 }
 
 // `at` is a byte offset in the model's text. `help` says how to mend the problem, or is empty.
