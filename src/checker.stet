@@ -3,9 +3,10 @@ import ./circles
 import ./dependencies
 import ./findings { Finding, Findings }
 import ./frequencies { Cadence }
-import ./model { Model }
+import ./kinds
+import ./model { Kind, Model }
 
-pub data Summary { name: Text, cadence: Cadence }
+pub data Summary { name: Text, kind: Kind?, cadence: Cadence }
 
 pub data Analysis { findings: List<Finding>, series: List<Summary> }
 
@@ -14,11 +15,12 @@ pub fn analyze(model: Model) -> Analysis {
   needs = dependencies.of_model(model)
   circles.check_same_period(model, edit found)
   cadences = frequencies.infer(model, needs, edit found)
+  inferred = kinds.infer(model, needs, cadences, edit found)
 
   var summaries = List<Summary>()
   for index, series in model.series {
     if series.is_named {
-      summaries.push(Summary { name: series.name, cadence: cadences[index] })
+      summaries.push(Summary { name: series.name, kind: inferred[index], cadence: cadences[index] })
     }
   }
 

@@ -9,6 +9,7 @@ pub table Code   | label: Str       | is_error: Bool {
   invalid_rollup | "invalid-rollup" | true
   undeclared     | "undeclared"     | true
   circular       | "circular"       | true
+  mixed_kinds    | "mixed-kinds"    | true
 }
 
 // `at` is a byte offset in the model's text. `help` says how to mend the problem, or is empty.

@@ -10,8 +10,8 @@ test "a sound model passes" with scenarios {
   with_tool(() => {
     expect run_command("good") == CommandResult {
       stdout: """
-        SERIES  FREQUENCY
-        sales   monthly
+        SERIES  KIND  FREQUENCY
+        sales   flow  monthly
 
         0 errors, 0 warnings
 

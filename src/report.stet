@@ -5,6 +5,7 @@ import unicode
 import ./checker { Summary }
 import ./findings { Finding }
 import ./frequencies { Cadence }
+import ./model { Kind }
 import ./parser
 
 pub data Report { text: Text, has_errors: Bool }
@@ -29,9 +30,17 @@ fn lay_out(file_name: Str, source: Str, found: [Finding], series: [Summary]) -> 
 fn table_text(series: [Summary]) -> Text {
   if series.is_empty() { return "" }
 
-  var rows: List<List<Text>> = [["SERIES", "FREQUENCY"]]
-  for summary in series { rows.push([summary.name, cadence_text(summary.cadence)]) }
+  var rows: List<List<Text>> = [["SERIES", "KIND", "FREQUENCY"]]
+  for summary in series {
+    rows.push([summary.name, kind_text(summary.kind), cadence_text(summary.cadence)])
+  }
+
   unicode.format_table(rows, []) + "\n"
+}
+
+fn kind_text(kind: Kind?) -> Text {
+  known = kind else return "?"
+  if known is :rate | :duration { "ratio ({known.name})" } else { known.name }
 }
 
 fn cadence_text(cadence: Cadence) -> Text {

@@ -1,0 +1,68 @@
+import ./samples { errors, messages, summary }
+
+// The kind of x, in a model that has to be free of errors.
+fn kind(lines: Str) -> Kind? {
+  expect errors(lines) == ""
+  summary(lines).kind
+}
+
+test "a formula's kind comes from what it reads" {
+  expect kind("x = revenue * (1 - margin) - 500") == :flow
+  expect kind("x = max(bank - debt, floor, 0)") == :balance
+  expect kind("x = bank - bank[-1]") == :flow
+  expect kind("x = bank[-1] * churn") == :flow
+  expect kind("x = bank[-1] * (1 - churn) + revenue") == :balance
+  expect kind("x = revenue / revenue[-12] - 1") == :ratio
+  expect kind("x = churn + 1%") == :rate
+  expect kind("x = bank / average(revenue[-2..0])") == :duration
+  expect kind("x = sum(revenue * margin, quarter) / sum(revenue, quarter)") == :ratio
+}
+
+test "a balance is never summed by a rollup or a window" {
+  expect messages("x = sum(bank, quarter)")
+    == ["invalid-rollup: 'bank' is a balance, so 'sum(bank, quarter)' has no meaning"]
+
+  lines = each(
+    "x = sum(bank[-2..0])",
+    "x = sum(bank * margin + revenue, year)",
+    "x = sum(y, year)\ny = last(bank, quarter)",
+    "x = sum(y, quarter)\ny = repeat(staff, month)",
+    "x = spread(staff, month)",
+  )
+  expect errors(lines) == "invalid-rollup"
+}
+
+test "each bad rollup in a formula is reported" {
+  expect errors("x = average(margin, quarter) * last(revenue, quarter)")
+    == "invalid-rollup invalid-rollup"
+}
+
+test "kinds that don't go together are refused" {
+  expect messages("x = revenue + margin") == [
+    "mixed-kinds: 'revenue' is a flow and 'margin' is a ratio, so they can't be added or subtracted",
+  ]
+  expect messages("x = revenue * bank") == [
+    "mixed-kinds: 'revenue * bank' is a flow times a balance, which isn't a balance, a flow or a ratio",
+  ]
+  expect errors("x = {each("min(bank, revenue)", "1 / bank", "1 + margin + bank")}")
+    == "mixed-kinds"
+}
+
+test "a declaration gives numbers a kind, and can't disguise a balance" {
+  expect kind("x = 21%") == :ratio
+  expect kind("x: monthly flow = base * 2\nbase = 5000") == :flow
+  expect kind("x: rate = margin / 12") == :rate
+  expect messages("x: flow = bank")
+    == ["mixed-kinds: 'x' is a flow, but its formula gives a balance"]
+  expect errors(each("x: flow = margin", "x: monthly flow = floor")) == "mixed-kinds"
+}
+
+test "a named number can't be added to a flow until it has a period" {
+  expect errors("rent = 5000\nx = revenue - rent") == "mixed-kinds"
+  expect errors(each("x: flow = 5000", "input x: rate")) == "undeclared"
+}
+
+test "a mistake in a kind is reported once" {
+  lines = "y = revenue + margin\nx = sum(y, quarter) + tax"
+  expect errors(lines) == "mixed-kinds" and summary(lines).kind is none
+}
