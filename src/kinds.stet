@@ -4,6 +4,7 @@ import ./dependencies { Dependencies }
 import ./findings { Finding, Findings }
 import ./formula { Expression, Factor, Reach, Reference }
 import ./frequencies { Cadence }
+import ./kind_guesses
 import ./kind_rules
 import ./model { Kind, Model, Series }
 import ./tokens { Place }
@@ -16,14 +17,54 @@ pub fn infer(
   edit found: Findings,
 ) -> List<Kind?> {
   var kinds = model.series.map(series => series.declared_kind)
+  handed = kind_guesses.handovers(model)
   for group in dependencies.groups {
+    if dependencies.is_recursive(group[0]) {
+      dependencies.propagate(group, member => {
+        if kinds[member] is not none { return false }
+        kinds[member] = kind_guesses.propose(model, member, kinds, handed)
+        kinds[member] is not none
+      })
+    }
+
     for member in group {
       kind = check_series(model, member, kinds, cadences, edit found)
       if kinds[member] is none { kinds[member] = kind }
     }
+
+    if needs_declaration(model, dependencies, group, kinds, found) is some(member) {
+      found.add(member, undeclared(model.series[member]))
+    }
   }
 
   kinds
+}
+
+// Returns a member to ask about, if a group's kinds are unknown though no mistake hides them.
+fn needs_declaration(
+  model: Model,
+  dependencies: Dependencies,
+  group: [Int],
+  kinds: [Kind?],
+  found: Findings,
+) -> Int? {
+  if group.any(member => found.is_faulty[member]) { return none }
+
+  targets = group.flat_map(member => model.series[member].references.map(each => Int(each.target)))
+  unknown = targets.filter(target => kinds[target] is none)
+  if unknown.any(target => not dependencies.are_grouped(target, group[0])) { return none }
+
+  // One that has an opening value is likely to be the one that the others come from.
+  unknown.min_by(member => (model.series[member].opening is none, member))
+}
+
+fn undeclared(series: Series) -> Finding {
+  Finding {
+    code: :undeclared,
+    at: series.at,
+    message: "nothing says whether '{series.name}' is a balance, a flow or a ratio",
+    help: "declare it, as in '{series.name}: flow = ...'",
+  }
 }
 
 // Returns the kind that a series' formula gives it, unless that's hidden by a mistake.
@@ -72,6 +113,11 @@ fn check_series(
       code: :mixed_kinds,
       at: series.at,
       message: "'{series.name}' is a {given.name}, but its formula gives a {inferred.name}",
+      help: if series.declared_kind is none {
+        "its kind was inferred: try declaring it"
+      } else {
+        ""
+      },
     })
   }
 

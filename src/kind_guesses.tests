@@ -1,0 +1,45 @@
+import ./samples { errors, messages, summary }
+
+// The kind of x, which has an opening value, in a model that has to be free of errors.
+fn kind(lines: Str) -> Kind? {
+  expect errors("{lines}\nopening x") == ""
+  summary("{lines}\nopening x").kind
+}
+
+test "a running total of flows is a balance" {
+  lines = each(
+    "x = x[-1] + revenue",
+    "x = x[-1] * 0.97 + revenue",
+    "x = max((x[-1] + revenue) * (1 - churn), 0)",
+    "start = x[-1]\nx = start + revenue",
+    "grown = start * (1 + churn)\nstart = x[-1]\nx = grown - revenue",
+    "x = x[-1] + gained\ngained = x[-1] * churn",
+  )
+  expect kind(lines) == :balance
+}
+
+test "the rest of a loop follows from its balance" {
+  lines = "net = revenue + interest\ninterest = x[-1] * churn\nx = x[-1] + net\nopening x"
+  expect errors(lines) == ""
+  expect ["net", "interest", "x"].map(name => summary(lines, name).kind) == [:flow, :flow, :balance]
+}
+
+test "what's added or compared can settle the kind" {
+  expect kind("x = x[-1] + margin") == :ratio
+  expect kind("x = max(x[-1], revenue)") == :flow
+  expect kind("x = max(x[-1], bank)") == :balance
+}
+
+test "a declaration outranks the guess" { expect kind("x: flow = x[-1] + revenue") == :flow }
+
+test "a series that only grows has to be declared" {
+  expect messages("y = x * 2\nx = y[-1] * (1 + margin)\nopening y")
+    == ["undeclared: nothing says whether 'y' is a balance, a flow or a ratio"]
+  expect kind("x: flow = x[-1] * (1 + margin)") == :flow
+}
+
+test "a guess is checked like a declaration" {
+  expect errors("x = x[-1] + revenue + margin\nopening x") == "mixed-kinds"
+  expect errors("x = x[-1] + revenue\nopening x\ny = sum(x, year)") == "invalid-rollup"
+  expect errors("x: flow = x[-1] + bank\nopening x") == "mixed-kinds"
+}
