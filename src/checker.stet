@@ -1,4 +1,5 @@
 // Runs every check on a model.
+import ./balances
 import ./circles
 import ./dependencies
 import ./findings { Finding, Findings }
@@ -16,6 +17,7 @@ pub fn analyze(model: Model) -> Analysis {
   circles.check_same_period(model, edit found)
   cadences = frequencies.infer(model, needs, edit found)
   inferred = kinds.infer(model, needs, cadences, edit found)
+  balances.check(model, inferred, cadences, edit found)
 
   var summaries = List<Summary>()
   for index, series in model.series {

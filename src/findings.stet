@@ -10,6 +10,7 @@ pub table Code   | label: Str       | is_error: Bool {
   undeclared     | "undeclared"     | true
   circular       | "circular"       | true
   mixed_kinds    | "mixed-kinds"    | true
+  summed_balance | "summed-balance" | true
 }
 
 // `at` is a byte offset in the model's text. `help` says how to mend the problem, or is empty.

@@ -33,6 +33,17 @@ pub type Form =
 
 pub data Factor { value: Expression, divides: Bool }
 
+pub fn Expression.is_sum(self) -> Bool { @form is :sum(_) | :one_plus(_) }
+
+// The expressions directly inside this one.
+pub fn Expression.parts(self) -> List<Expression> {
+  match @form {
+    :number | :reference(_) | :change(_, _) => []
+    :sum(parts) | :one_plus(parts) | :extreme(parts) => parts
+    :product(factors) => factors.map(factor => factor.value)
+  }
+}
+
 pub fn Expression.references(self) -> List<Reference> {
   match @form {
     :number => []

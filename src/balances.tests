@@ -1,0 +1,71 @@
+import ./samples { errors, messages }
+
+test "balances at different moments aren't added" {
+  expect messages("x = floor + bank + bank[-1]") == [
+    "summed-balance: 'bank' and 'bank[-1]' are balances that aren't taken at one moment, "
+      + "so they can't be added or subtracted",
+  ]
+
+  lines = each(
+    "x = bank[-1] + revenue + bank",
+    "x = bank - debt[-1]",
+    "x = bank - -bank[-1]",
+    "x = 1 + bank + bank[+1] * margin",
+    "x = revenue / ((bank + bank[-1]) / 2)",
+    "x = y + bank\ny = z * 2\nz = max(bank[-1], 0)",
+    "x = last(bank, quarter) + average(bank, quarter)",
+    "x = last(bank[-1], quarter) + staff",
+    "x = max(bank, bank[-1]) + min(bank, bank[-1])",
+    "x = repeat(staff, month) + bank",
+    "x = last(bank + bank[-1], year)",
+    "x = y + y[-1]\ny: monthly balance = floor",
+    "x = x[-1] + revenue\nopening x\ny = x[-1] + x",
+  )
+  expect errors(lines) == "summed-balance"
+}
+
+test "balances at one moment are added" {
+  lines = each(
+    "x = bank[-1] - debt[-1] - floor",
+    "x = y[+1] + bank\ny = bank[-1]",
+    "x = last(bank, quarter) + staff",
+    "x = last(bank[-3], quarter) + staff[-1]",
+    "x = average(bank, year) - average(debt, year)",
+    "x = y - debt\ny = bank[-1] + revenue",
+    "x = bank + revenue * (debt / revenue)",
+    "x = max(x[-1], bank)\nopening x\ndrawdown = x - bank",
+  )
+  expect errors(lines) == ""
+}
+
+test "a running total doesn't pile up a balance" {
+  expect messages("x = x[-1] + bank[-1]\nopening x")
+    == ["summed-balance: 'x' builds on its own past, so it sums the balance 'bank[-1]' across time"]
+
+  lines = each(
+    "x = x[-1] + bank",
+    "x: monthly = x[-1] + floor",
+    "x = (x[-1] + revenue) + bank",
+    "x = max(x[-1] * 0.9 + bank[-1], 0)",
+    "x = y + bank[-1]\ny = x[-1]",
+    "x = x[-1] + y\ny = max(x[-1], bank[-1])",
+    "x = x[-1] + x[-2] + revenue",
+    "x = y[-1]\ny = x[-1] + revenue\nopening y\nz = x + y",
+  )
+  expect errors("{lines}\nopening x from 2026") == "summed-balance"
+}
+
+test "a running balance may be scaled, capped and moved by flows" {
+  lines = each(
+    "x = x[-1] + revenue - lost\nlost = x[-1] * margin",
+    "x = x[-1] + (x[-1] + bank[-1]) * churn",
+    "x = x[-1] + revenue - debt + debt[-1]",
+    "x = max(x[-1] + revenue, floor)",
+    "start = x[-1]\nx = start + revenue\nworth = x - debt\nwas_worth = start - debt[-1]",
+  )
+  expect errors("{lines}\nopening x") == ""
+}
+
+test "a summed balance is reported once" {
+  expect errors("y = bank + bank[-1]\nx = y + debt") == "summed-balance"
+}
