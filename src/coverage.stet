@@ -1,0 +1,122 @@
+// Which periods of which series have a value. Nothing outside this module can mark one as defined.
+import ./calendar { Frequency, Span }
+import ./formula { Reach }
+
+// A reference to a series that has periods, and that series' frequency.
+pub data Link { target: Size, frequency: Frequency, reach: Reach, at: Size }
+
+pub data Schedule {
+  frequency: Frequency,
+  own: Span,    // The periods that its formula is for, or that an input has.
+  known: Span,  // The same, widened by its opening and closing values.
+  links: List<Link>,
+}
+
+pub data Cell { series: Size, period: Int }
+
+// The periods that a link reads, for one period of a series whose frequency is `reader`.
+pub fn Link.needed(self, reader: Frequency, period: Int) -> Span {
+  claim every other: Int {
+    if needs(self, reader, period, other) { result.first <= other <= result.last }
+  }
+
+  match @reach {
+    :shift(offset) => Span.single(period + offset)
+    :window(_, offsets) => Span { first: period + offsets.first, last: period + offsets.last }
+    :rollup(method, _) => {
+      parts = @frequency.periods_within(reader.months_of(period))
+      if method == :last { Span.single(parts.last) } else { parts }
+    }
+    :split(_, _) => Span.single((period * reader.months).floor_div(@frequency.months))
+  }
+}
+
+// What `needed` has to cover, in the calendar's terms.
+spec fn needs(link: Link, reader: Frequency, period: Int, other: Int) -> Bool {
+  (start, end) = (period * reader.months, (period + 1) * reader.months)
+  (other_start, other_end) = (other * link.frequency.months, (other + 1) * link.frequency.months)
+  match link.reach {
+    :shift(offset) => other == period + offset
+    :window(_, offsets) => offsets.first <= other - period <= offsets.last
+    :rollup(:last, _) => other_end == end
+    :rollup(_, _) => start <= other_start and other_end <= end
+    :split(_, _) => other_start <= start and end <= other_end
+  }
+}
+
+spec fn is_given(schedules: [Schedule?], series: Int, period: Int) -> Bool {
+  schedules.get(series) is some(some(schedule))
+    and schedule.known.first <= period <= schedule.known.last
+    and not schedule.own.first <= period <= schedule.own.last
+}
+
+// A series has no schedule if it's a constant, or its frequency is unknown.
+pub type Coverage { pub readonly schedules: List<Schedule?>, computed: Set<(Int, Int)> }
+  // Every value that a computed period needs is computed too, or is an opening or closing value.
+  claim every cell in @computed {
+    @schedules.get(cell.0) is some(some(schedule)) and every link in schedule.links {
+      every other: Int {
+        if needs(link, schedule.frequency, cell.1, other) {
+          @computed.has((link.target, other)) or is_given(@schedules, link.target, other)
+        }
+      }
+    }
+  }
+
+pub fn Coverage.new(take schedules: List<Schedule?>) -> Coverage {
+  Coverage { schedules, computed: Set() }
+}
+
+pub fn Coverage.has(self, series: Int, period: Int) -> Bool {
+  schedule = @schedules[series] else return false
+  @computed.has((series, period)) or (schedule.known.has(period) and not schedule.own.has(period))
+}
+
+// Returns the first value that a period needs and doesn't have.
+pub fn Coverage.first_missing(self, schedule: Schedule, period: Int) -> Cell? {
+  claim if result is none {
+    every link in schedule.links {
+      every other: Int {
+        if needs(link, schedule.frequency, period, other) {
+          @computed.has((link.target, other)) or is_given(@schedules, link.target, other)
+        }
+      }
+    }
+  }
+
+  for link in schedule.links {
+    needed = link.needed(schedule.frequency, period)
+    for other in needed.first..needed.last + 1 {
+      if not @has(link.target, other) { return Cell { series: link.target, period: other } }
+    }
+  }
+
+  none
+}
+
+// Marks a period as computed if all that it needs is there, so call it on those periods first.
+pub fn Coverage.compute(edit self, cell: Cell) {
+  schedule = @schedules[cell.series] else panic("only a series with a schedule has periods")
+  if @first_missing(schedule, cell.period) is none { @computed.add((cell.series, cell.period)) }
+}
+
+// The runs of consecutive periods in which a series is computed.
+pub fn Coverage.range(self, series: Int) -> List<Span> {
+  claim every run in result {
+    every period in run.first..=run.last { @computed.has((series, period)) }
+  }
+
+  schedule = @schedules[series] else return []
+  var runs = List<Span>()
+  for period in schedule.own.first..schedule.own.last + 1 {
+    if not @computed.has((series, period)) { continue }
+
+    if edit runs.last() is some(run) and run.last == period - 1 {
+      run.last = period
+    } else {
+      runs.push(Span.single(period))
+    }
+  }
+
+  runs
+}
