@@ -6,8 +6,8 @@ import ./formula { Reach }
 import ./model { Model }
 
 // Reports series that read each other within one period. That needs no frequencies, which such
-// series often lack.
-pub fn check_same_period(model: Model, edit found: Findings) {
+// series often lack. Returns a flag for each series, which is set if it's on such a circle.
+pub fn check_same_period(model: Model, edit found: Findings) -> List<Bool> {
   reads = Graph.of_lists(model.series.map(series => {
     series.references.filter(each => reads_own_period(each.reach)).map(each => Int(each.target))
   }))
@@ -27,6 +27,8 @@ pub fn check_same_period(model: Model, edit found: Findings) {
       help: "have one of these read an earlier period, as in {series.name}[-1]",
     })
   }
+
+  List.filled_by(model.series.size, series => same_period.is_recursive(series))
 }
 
 fn reads_own_period(reach: Reach) -> Bool {

@@ -31,6 +31,14 @@ pub fn Link.needed(self, reader: Frequency, period: Int) -> Span {
   }
 }
 
+// From the first period that a link reads to the last, over all of the series' own periods.
+pub fn Schedule.extent_of(self, link: Link) -> Span {
+  Span {
+    first: link.needed(@frequency, @own.first).first,
+    last: link.needed(@frequency, @own.last).last,
+  }
+}
+
 // What `needed` has to cover, in the calendar's terms.
 spec fn needs(link: Link, reader: Frequency, period: Int, other: Int) -> Bool {
   (start, end) = (period * reader.months, (period + 1) * reader.months)

@@ -32,6 +32,11 @@ pub fn Dependencies.are_grouped(self, one: Int, other: Int) -> Bool {
   @components.labels[one] == @components.labels[other]
 }
 
+// Also flags each series that depends on a flagged one.
+pub fn Dependencies.with_dependents(self, is_flagged: [Bool]) -> List<Bool> {
+  @readers.descendants(is_flagged)
+}
+
 // Calls `learn` on each member of a group. Whenever it returns true, it's called again on that
 // member's readers in the group.
 pub fn Dependencies.propagate(self, group: [Int], learn: fn(Int) -> Bool) {

@@ -10,8 +10,8 @@ test "a sound model passes" with scenarios {
   with_tool(() => {
     expect run_command("good") == CommandResult {
       stdout: """
-        SERIES  KIND  FREQUENCY
-        sales   flow  monthly
+        SERIES  KIND  FREQUENCY  DEFINED
+        sales   flow  monthly    2027-01 to 2027-12
 
         0 errors, 0 warnings
 

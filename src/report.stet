@@ -30,9 +30,14 @@ fn lay_out(file_name: Str, source: Str, found: [Finding], series: [Summary]) -> 
 fn table_text(series: [Summary]) -> Text {
   if series.is_empty() { return "" }
 
-  var rows: List<List<Text>> = [["SERIES", "KIND", "FREQUENCY"]]
+  var rows: List<List<Text>> = [["SERIES", "KIND", "FREQUENCY", "DEFINED"]]
   for summary in series {
-    rows.push([summary.name, kind_text(summary.kind), cadence_text(summary.cadence)])
+    rows.push([
+      summary.name,
+      kind_text(summary.kind),
+      cadence_text(summary.cadence),
+      range_text(summary),
+    ])
   }
 
   unicode.format_table(rows, []) + "\n"
@@ -49,6 +54,12 @@ fn cadence_text(cadence: Cadence) -> Text {
     :periodic(frequency) => frequency.name
     :unknown => "?"
   }
+}
+
+pub fn range_text(summary: Summary) -> Text {
+  runs = summary.range else return "-"
+  frequency = summary.cadence.frequency() else return "always"
+  runs.map(run => frequency.span_text(run)).join(", ")
 }
 
 fn findings_text(file_name: Str, source: Str, found: [Finding]) -> Text {

@@ -1,6 +1,7 @@
 // Helpers for tests, which add a few lines to a small model and look at what's found.
 import ./checker { Analysis, Summary }
 import ./parser
+import ./report
 
 const preamble = """
   timeline 2027 to 2028
@@ -23,6 +24,8 @@ pub fn analyze(lines: Str) -> Analysis {
 pub fn summary(lines: Str, name: Str = "x") -> Summary {
   analyze(lines).series.first_where(series => series.name == name) else panic("it's not defined")
 }
+
+pub fn range(lines: Str, name: Str = "x") -> Text { report.range_text(summary(lines, name)) }
 
 pub fn messages(lines: Str) -> List<Text> {
   analyze(lines).findings.map(finding => "{finding.code.label}: {finding.message}")
