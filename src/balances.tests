@@ -1,7 +1,7 @@
 import ./samples { errors, messages }
 
 test "balances at different moments aren't added" {
-  expect messages("x = floor + bank + bank[-1]") == [
+  expect messages("x = floor + bank + bank[-1]\nopening bank") == [
     "summed-balance: 'bank' and 'bank[-1]' are balances that aren't taken at one moment, "
       + "so they can't be added or subtracted",
   ]
@@ -39,7 +39,7 @@ test "balances at one moment are added" {
 }
 
 test "a running total doesn't pile up a balance" {
-  expect messages("x = x[-1] + bank[-1]\nopening x")
+  expect messages("x = x[-1] + bank[-1]\nopening x\nopening bank")
     == ["summed-balance: 'x' builds on its own past, so it sums the balance 'bank[-1]' across time"]
 
   lines = each(
@@ -63,7 +63,7 @@ test "a running balance may be scaled, capped and moved by flows" {
     "x = max(x[-1] + revenue, floor)",
     "start = x[-1]\nx = start + revenue\nworth = x - debt\nwas_worth = start - debt[-1]",
   )
-  expect errors("{lines}\nopening x") == ""
+  expect errors("{lines}\nopening x\nopening bank\nopening debt") == ""
 }
 
 test "a summed balance is reported once" {

@@ -5,6 +5,7 @@ import ./circles
 import ./dependencies
 import ./findings { Finding, Findings }
 import ./frequencies { Cadence }
+import ./gaps
 import ./kinds
 import ./model { Kind, Model }
 import ./ranges
@@ -31,6 +32,7 @@ pub fn analyze(model: Model) -> Analysis {
   balances.check(model, inferred, cadences, edit found)
   planned = schedules.plan(model, cadences, edit found)
   covered = ranges.compute(model, needs, planned, is_circular, edit found)
+  gaps.check(model, needs, covered, edit found)
 
   is_spoiled = needs.with_dependents(found.is_faulty)
   var summaries = List<Summary>()

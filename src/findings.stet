@@ -1,16 +1,19 @@
 // What the checker has to say about a model.
 
-pub table Code   | label: Str       | is_error: Bool {
-  syntax         | "syntax"         | true
-  unknown_name   | "unknown-name"   | true
-  duplicate      | "duplicate"      | true
-  bad_periods    | "bad-periods"    | true
-  mixed_periods  | "mixed-periods"  | true
-  invalid_rollup | "invalid-rollup" | true
-  undeclared     | "undeclared"     | true
-  circular       | "circular"       | true
-  mixed_kinds    | "mixed-kinds"    | true
-  summed_balance | "summed-balance" | true
+pub table Code    | label: Str        | is_error: Bool {
+  syntax          | "syntax"          | true
+  unknown_name    | "unknown-name"    | true
+  duplicate       | "duplicate"       | true
+  bad_periods     | "bad-periods"     | true
+  mixed_periods   | "mixed-periods"   | true
+  invalid_rollup  | "invalid-rollup"  | true
+  undeclared      | "undeclared"      | true
+  circular        | "circular"        | true
+  mixed_kinds     | "mixed-kinds"     | true
+  summed_balance  | "summed-balance"  | true
+  missing_opening | "missing-opening" | true
+  never_defined   | "never-defined"   | true
+  beyond_timeline | "beyond-timeline" | false
 }
 
 // `at` is a byte offset in the model's text. `help` says how to mend the problem, or is empty.

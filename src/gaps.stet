@@ -1,0 +1,214 @@
+// Explains the periods that have no value: missing opening values, references beyond the timeline,
+// and series that are left with nothing.
+import ./calendar { Span }
+import ./coverage { Cell, Coverage, Link, Schedule }
+import ./dependencies { Dependencies }
+import ./findings { Finding, Findings }
+import ./formula { Reach }
+import ./model { Model }
+
+type Edge = start | end
+
+// Periods that `reader` needs from the link's target, which has no values so early or so late.
+type Gap { reader: Int, link: Link, edge: Edge, periods: Span }
+
+pub fn check(model: Model, dependencies: Dependencies, covered: Coverage, edit found: Findings) {
+  for group in dependencies.groups {
+    check_openings(model, dependencies, group, covered, edit found)
+    for member in group {
+      check_timeline(model, dependencies, member, covered, edit found)
+    }
+  }
+
+  check_never_defined(model, dependencies, covered, edit found)
+}
+
+fn gaps_of(reader: Int, edge: Edge, covered: Coverage) -> List<Gap> {
+  schedule = covered.schedules[reader] else return []
+  schedule.links.filter_map(link => {
+    known = try covered.schedules[link.target]?.known
+    periods = beyond(schedule.extent_of(link), known, edge)
+    if periods.is_empty() { none } else { Gap { reader, link, edge, periods } }
+  })
+}
+
+// The part of a span that's before the start of `limits`, or after its end.
+fn beyond(span: Span, limits: Span, edge: Edge) -> Span {
+  match edge {
+    :start => Span { ..span, last: min(span.last, limits.first - 1) }
+    :end => Span { ..span, first: max(span.first, limits.last + 1) }
+  }
+}
+
+// Keeps the gap in each target that reaches furthest, since filling that fills the others.
+fn furthest(gaps: [Gap]) -> List<Gap> {
+  var by_target = Map<Int, Gap>()
+  for gap in gaps {
+    edit kept = by_target.get_or_insert(gap.link.target, gap)
+    is_further = match gap.edge {
+      :start => gap.periods.first < kept.periods.first
+      :end => gap.periods.last > kept.periods.last
+    }
+
+    if is_further { kept = gap }
+  }
+
+  by_target.values()
+}
+
+// Series that depend on each other can't start without the earlier values that they read.
+fn check_openings(
+  model: Model,
+  dependencies: Dependencies,
+  group: [Int],
+  covered: Coverage,
+  edit found: Findings,
+) {
+  gaps = group.flat_map(member => gaps_of(member, :start, covered))
+  for gap in furthest(gaps.filter(each => is_recursive(each, dependencies))) {
+    found.add(gap.reader, Finding {
+      code: :missing_opening,
+      at: gap.link.at,
+      message: "'{model.series[gap.link.target].name}' builds on its own past, but has no "
+        + "opening value for {gap.link.frequency.span_text(gap.periods)}",
+      help: "write '{filling_line(model, gap.link.target, gap.periods, covered)}'",
+    })
+  }
+
+  // Another mistake may hide the periods, but a missing `opening` line is still plain to see.
+  var reported = Set<Int>()
+  for member in group.filter(each => covered.schedules[each] is none) {
+    for reference in model.series[member].references {
+      target = model.series[reference.target]
+      is_missing = looks_back(reference.reach)
+        and target.opening is none
+        and dependencies.are_grouped(member, reference.target)
+      if not is_missing or reported.has(reference.target) { continue }
+
+      reported.add(reference.target)
+      found.add(member, Finding {
+        code: :missing_opening,
+        at: reference.place.start,
+        message: "'{target.name}' builds on its own past, but has no opening value",
+        help: "write 'opening {target.name}'",
+      })
+    }
+  }
+}
+
+fn is_recursive(gap: Gap, dependencies: Dependencies) -> Bool {
+  dependencies.are_grouped(gap.reader, gap.link.target)
+}
+
+fn looks_back(reach: Reach) -> Bool {
+  match reach {
+    :shift(offset) => offset < 0
+    :window(_, offsets) => offsets.first < 0
+    :rollup(_, _) | :split(_, _) => false
+  }
+}
+
+fn check_timeline(
+  model: Model,
+  dependencies: Dependencies,
+  reader: Int,
+  covered: Coverage,
+  edit found: Findings,
+) {
+  for edge in Edge.all {
+    for gap in furthest(gaps_of(reader, edge, covered)) {
+      if edge == :start and is_recursive(gap, dependencies) { continue }  // That's an error.
+
+      frequency = gap.link.frequency
+      outside = beyond(gap.periods, frequency.periods_within(model.timeline), edge)
+      if outside.is_empty() { continue }
+
+      found.add(reader, Finding {
+        code: :beyond_timeline,
+        at: gap.link.at,
+        message: "'{model.series[reader].name}' needs '{model.series[gap.link.target].name}' for "
+          + "{frequency.span_text(outside)}, beyond the {edge.name} of the timeline",
+        help: "write '{filling_line(model, gap.link.target, outside, covered)}'"
+          + shortening_advice(model, reader, edge, covered),
+      })
+    }
+  }
+}
+
+// The `opening` or `closing` line that would give a series these periods, which aren't its own.
+fn filling_line(model: Model, series: Int, periods: Span, covered: Coverage) -> Text {
+  (name, schedule) = (model.series[series].name, schedule_of(series, covered))
+  if periods.first == schedule.own.first - 1 { return "opening {name}" }
+  if periods.last == schedule.own.last + 1 { return "closing {name}" }
+
+  if periods.first < schedule.own.first {
+    "opening {name} from {schedule.frequency.period_text(periods.first)}"
+  } else {
+    "closing {name} to {schedule.frequency.period_text(periods.last)}"
+  }
+}
+
+fn shortening_advice(model: Model, series: Int, edge: Edge, covered: Coverage) -> Text {
+  runs = covered.range(series)
+  if runs.is_empty() or not model.series[series].is_named { return "" }
+
+  frequency = schedule_of(series, covered).frequency
+  limit = match edge {
+    :start => "from {frequency.period_text(runs[0].first)}"
+    :end => "to {frequency.period_text(runs[runs.size - 1].last)}"
+  }
+
+  ", or accept the shorter range with '{limit}' before the '='"
+}
+
+fn schedule_of(series: Int, covered: Coverage) -> read Schedule {
+  covered.schedules[series] else panic("a series with periods has a schedule")
+}
+
+// Reports the first series on each path that has no value at all, if no other error explains it.
+fn check_never_defined(
+  model: Model,
+  dependencies: Dependencies,
+  covered: Coverage,
+  edit found: Findings,
+) {
+  var is_explained = dependencies.with_dependents(found.is_faulty)
+  for group in dependencies.groups {
+    is_inherited = group.any(member => {
+      is_explained[member] or model.series[member].references.any(each => is_explained[each.target])
+    })
+
+    if not is_inherited {
+      empty = group.first_where(member => {
+        covered.schedules[member] is not none and covered.range(member).is_empty()
+      }) else continue
+
+      found.add(empty, never_defined(model, empty, covered))
+    }
+
+    for member in group { is_explained[member] = true }
+  }
+}
+
+fn never_defined(model: Model, series: Int, covered: Coverage) -> Finding {
+  schedule = schedule_of(series, covered)
+
+  // Follows what's missing to a period that no formula covers. This ends, as there's no circle.
+  var cause = Cell { series, period: schedule.own.first }
+  while schedule_of(cause.series, covered).own.has(cause.period) {
+    cause = covered.first_missing(schedule_of(cause.series, covered), cause.period) else {
+      panic("a period that has all it needs is computed")
+    }
+  }
+
+  first = schedule.frequency.period_text(schedule.own.first)
+  needed = schedule_of(cause.series, covered).frequency.period_text(cause.period)
+  Finding {
+    code: :never_defined,
+    at: model.series[series].at,
+    message: "'{model.series[series].name}' has no value in any {schedule.frequency.unit}: "
+      + "{first} depends on '{model.series[cause.series].name}' for {needed}, which has none",
+    help: "write '{filling_line(model, cause.series, Span.single(cause.period), covered)}', "
+      + "or choose other periods with 'from' or 'to'",
+  }
+}
