@@ -1,0 +1,75 @@
+// Throws formulas of every shape at the checker, most of them nonsense.
+import random
+
+const names: List<Text> = ["a", "b", "c", "flow", "stock", "share", "speed", "fixed", "q_flow"]
+
+const inputs = """
+  timeline 2027-02 to 2028-12
+  input flow: monthly flow
+  input stock: monthly balance from 2027-04
+  input share: monthly ratio
+  input speed: monthly rate
+  input fixed: balance
+  input q_flow: quarterly flow
+
+  """
+
+fn one_of(edit rng: random.Rng, choices: [Str]) -> Text { choices[rng.below(choices.size)] }
+
+fn random_formula(edit rng: random.Rng, depth: Int) -> Text {
+  name = names[rng.below(names.size)]
+  if depth == 0 {
+    return one_of(edit rng, [name, name, name, "{name}[-1]", "{name}[-1]", "{name}[+1]", "1", "5%"])
+  }
+
+  (left, right) = (random_formula(edit rng, depth - 1), random_formula(edit rng, rng.below(depth)))
+  method = one_of(edit rng, ["sum", "average", "max"])
+  conversion = one_of(edit rng, [method, "last", "spread", "repeat"])
+  unit = one_of(edit rng, ["month", "quarter", "year"])
+  one_of(edit rng, [
+    "{left} + {right}",
+    "{left} - {right}",
+    "({left}) * {right}",
+    "{left} / -({right})",
+    "min({left}, {right})",
+    "{method}({name}[-2..-1])",
+    "{conversion}({left}, {unit})",
+  ])
+}
+
+fn random_model(seed: Int) -> Text {
+  var rng = random.new(seed), text = "{inputs}"
+  for name in ["a", "b", "c"] {
+    head = one_of(edit rng, ["", "", "", "", ": monthly", ": balance", ": flow", " from 2028"])
+    text += "{name}{head} = {random_formula(edit rng, rng.below(3))}\n"
+    if rng.below(3) == 0 {
+      text += "{one_of(edit rng, ["opening", "opening", "closing"])} {name}\n"
+    }
+  }
+
+  text
+}
+
+test "a model either has an error, or has a kind and some periods for every series" {
+  var passed = 0
+  for seed in 0..20_000 {
+    analysis = checker.analyze(parser.parse(random_model(seed)))
+    if analysis.findings.any(finding => finding.code.is_error) { continue }
+
+    passed += 1
+    for summary in analysis.series {
+      expect summary.kind is not none and summary.cadence != :unknown
+      expect summary.range is some(runs) and runs.is_empty() == (summary.cadence == :constant)
+    }
+  }
+
+  expect passed >= 500
+}
+
+test "a damaged model gets a report" (seed: u16, position: u16, inserted: Text, removed: u8) {
+  text = random_model(seed)
+  at = Int(position) % text.size
+  damaged = text[..at] + inserted + text[min(at + removed % 4, text.size)..]
+  report = check("model", damaged)
+  expect report.has_errors == report.text.contains(": error[")
+}
