@@ -102,7 +102,10 @@ fn parse_period(edit input: Tokens) -> Span {
 }
 
 fn end_statement(edit input: Tokens) {
-  if not input.is_at_end() { fail input.expected("the end of the statement") }
+  if input.is_at_end() { return }
+
+  help = if input.is_at_new_line() { "an indented line continues the one above it" } else { "" }
+  fail input.expected("the end of the statement", help)
 }
 
 fn parse_head(take input: Tokens, edit parsed: Model, edit scope: Scope) -> Rest? {

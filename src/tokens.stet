@@ -38,6 +38,12 @@ pub fn Tokens.position(edit self) -> Size {
   if @is_at_end() { @end } else { @base + @input.offset() }
 }
 
+// Whether the next token is on a later line than the last one.
+pub fn Tokens.is_at_new_line(edit self) -> Bool {
+  next = @position()
+  @input.text[@end - @base..next - @base].has('\n')
+}
+
 pub fn Tokens.place_since(self, start: Size) -> Place { Place { start, end: @end } }
 
 fn Tokens.mark_end(edit self) { @end = @base + @input.offset() }
