@@ -1,6 +1,11 @@
 // These tests run the real main on a simulated machine.
 import server/scenarios { CommandResult, run_command, start_command, write_file }
 
+const startup: [u8] = embed "../examples/startup.forecast"
+const startup_report: [u8] = embed "../examples/startup.report"
+const mistakes: [u8] = embed "../examples/mistakes.forecast"
+const mistakes_report: [u8] = embed "../examples/mistakes.report"
+
 fn with_tool(scene: fn()) {
   files = [("good", "timeline 2027\ninput sales: monthly flow\n")]
   scenarios.run(main, autostart: false, files: files.map(x => (x.0, x.1.bytes)), scene)
@@ -17,6 +22,14 @@ test "a sound model passes" with scenarios {
 
         """,
     }
+  })
+}
+
+test "the examples give the reports that are kept beside them" with scenarios {
+  with_tool(() => {
+    expect run_command("-", input: startup) == CommandResult { stdout: startup_report.utf8_lossy() }
+    expect run_command("-", input: mistakes)
+      == CommandResult { exit_code: 1, stdout: mistakes_report.utf8_lossy() }
   })
 }
 
