@@ -21,3 +21,32 @@
 4. If a series builds on itself and I forgot its opening value, I'm told.
 5. If a value depends on itself, I'm told. Depending on an earlier period of itself is fine.
 6. A model with an error never passes, and no input crashes the checker.
+
+## Other rules
+
+- Mistakes in syntax or names are reported alone, with no table. Those in the heads of statements
+  come first, and hide those in formulas.
+- A mistake in a frequency or a kind isn't reported again in the series that depend on it, and may
+  hide their own mistakes of that sort until it's mended.
+- A quarter or a year that's only partly in the timeline, or in a `from` or a `to`, is left out.
+- A range lists a series' own periods, and not its opening or closing ones.
+- `last` needs only the last part of its period. Every other rollup needs all the parts.
+- Reading a series where it hasn't started or has ended, inside the timeline, shortens the reader's
+  range with no warning.
+- A number in a formula takes the kind of what it's added to. A named number is a ratio unless it's
+  declared, so that one figure can't serve as both a monthly and a quarterly flow.
+- A declaration has to agree with its formula, except that constant ratios may be declared any kind,
+  and any ratio may be declared a rate or a duration.
+- A series that only grows from its own past, like `x = x[-1] * (1 + growth)`, has to be declared.
+- Only a leading 1 turns a rate into a ratio: `1 - churn` is a ratio, and `churn + 1%` is a rate.
+- A series less itself in another period is a change, however far apart the two are. The change in
+  a balance is a flow. `cash - debt[-1]` isn't a change, and is refused.
+- A change or a moving total keeps its series' frequency, however many periods it covers.
+- A flow may be added to any balance. `cash[-1] + net`, once it's named or in parentheses, counts as
+  a balance at the end of the period.
+- A balance that's at no fixed moment, such as `max(cash, quarter)` or `repeat(staff, month)`, can
+  be added only to a constant one. Two averages can be added if they cover the same moments.
+- Names are ASCII letters, digits and `_`, and can't be timeline, input, opening, closing, month,
+  quarter or year. Only a name can be shifted, and a shift other than 0 needs its sign.
+- Years run from 0001 to 9999, a shift is at most 120,000 periods, and a formula nests at most 200
+  deep.
