@@ -98,7 +98,7 @@ Proved, for every input:
   defined too, or is an opening or closing value. Collecting the references from the formula, and
   printing the range, are only tested. So is that no period is left out.
 - **Frequencies.** The check on a monthly, quarterly or yearly formula passes exactly when every
-  series in it is a constant, has the formula's frequency or is converted to it. Inferring the
+  series in it is a plain constant, has the formula's frequency or is converted to it. Inferring the
   frequencies, and running that check on each formula, are only tested.
 - **Balances.** The rule for rollups lets only a flow be summed or spread, and lets a flow be
   converted in no other way. The rules for adding and for declarations never turn a balance into

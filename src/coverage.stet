@@ -114,9 +114,25 @@ pub fn Coverage.range(self, series: Int) -> List<Span> {
     every period in run.first..=run.last { @computed.has((series, period)) }
   }
 
+  claim if @schedules[series] is some(planned) {
+    every period in planned.own.first..=planned.own.last {
+      if @computed.has((series, period)) {
+        any run in result { run.first <= period <= run.last }
+      }
+    }
+  }
+
   schedule = @schedules[series] else return []
   var runs = List<Span>()
   for period in schedule.own.first..schedule.own.last + 1 {
+    invariant every done in schedule.own.first..period {
+      if @computed.has((series, done)) {
+        any run in runs { run.first <= done <= run.last }
+      }
+    }
+
+    invariant every run in runs { run.first <= run.last }
+
     if not @computed.has((series, period)) { continue }
 
     if edit runs.last() is some(run) and run.last == period - 1 {
