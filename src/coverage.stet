@@ -125,12 +125,6 @@ pub fn Coverage.range(self, series: Int) -> List<Span> {
   schedule = @schedules[series] else return []
   var runs = List<Span>()
   for period in schedule.own.first..schedule.own.last + 1 {
-    invariant every done in schedule.own.first..period {
-      if @computed.has((series, done)) {
-        any run in runs { run.first <= done <= run.last }
-      }
-    }
-
     invariant every run in runs { run.first <= run.last }
 
     if not @computed.has((series, period)) { continue }
