@@ -9,6 +9,9 @@
   way. It's taken to be a balance, which is the stricter reading, unless it's declared a flow.
 - **Is a balance times a ratio a balance?** A share of cash is, but interest on cash isn't. So a
   ratio can be declared a `rate`, meaning "per period", and a balance times a rate is a flow.
+- **Is `cash[-1] + net` this month's balance?** Only as the definition of `cash` itself. Anywhere
+  else it still holds last month's cash, so rule 1 forbids adding it to `cash` or `debt`. That also
+  refuses `cash - (cash[-1] + net)`, which has to be written `cash - cash[-1] - net`.
 - **May a ratio be averaged over a quarter?** No, since that weighs a small month like a large one.
 - **When does a year start?** In January. There are no fiscal years.
 
@@ -42,8 +45,8 @@
 - A series less itself in another period is a change, however far apart the two are. The change in
   a balance is a flow. `cash - debt[-1]` isn't a change, and is refused.
 - A change or a moving total keeps its series' frequency, however many periods it covers.
-- A flow may be added to any balance. `cash[-1] + net`, once it's named or in parentheses, counts as
-  a balance at the end of the period.
+- A flow may be added to any balance, and leaves its moment as it was, with or without a name or
+  parentheses. A balance that builds on its own past is taken at the end of its period.
 - A balance that's at no fixed moment, such as `max(cash, quarter)` or `repeat(staff, month)`, can
   be added only to a constant one. Two averages can be added if they cover the same moments.
 - Names are ASCII letters, digits and `_`, and can't be timeline, input, opening, closing, month,

@@ -48,7 +48,7 @@ pub fn check(model: Model, inferred: [Kind?], cadences: [Cadence], edit found: F
 
   for index, formula in formulas {
     if formula is some(sound) and not found.is_faulty[index] {
-      facts.check_sums(sound, cadences[index]) catch finding { found.add(index, finding) }
+      facts.check_sums(sound) catch finding { found.add(index, finding) }
     }
   }
 }
@@ -144,17 +144,17 @@ fn Facts.anchor(edit self, group: [Int], sources: [List<Expression>], feeds: Dep
 fn Facts.series_timing(self, index: Int, formula: Expression?) -> Timing? {
   if @kinds[index] != :balance { return none }
 
-  cadence = @cadences[index]
-  if cadence == :constant { return :timeless }
+  if @cadences[index] == :constant { return :timeless }
 
   // An input, or a number that's declared a balance, is taken at the end of its period.
   if @model.series[index].formula is none or not @has_kind(try formula, :balance) { return :at(0) }
-  own = try @timing_of(try formula, cadence)
+  own = try @timing_of(try formula)
   if own == :timeless { :at(0) } else { own }
 }
 
-// The timing of a balance, or none if a mistake hides it.
-fn Facts.timing_of(self, balance: Expression, cadence: Cadence) -> Timing? {
+// The timing of a balance, or none if a mistake hides it. A flow that's added doesn't change it, or
+// `(cash[-1] + net) + cash` would pass.
+fn Facts.timing_of(self, balance: Expression) -> Timing? {
   if reference_in(balance) is some(reference) {
     source = try @timings[reference.target]
     frequency = @cadences[reference.target].frequency() else return source
@@ -162,22 +162,18 @@ fn Facts.timing_of(self, balance: Expression, cadence: Cadence) -> Timing? {
   }
 
   var timings = List<Timing>()
-  for part in @balance_parts(balance) { timings.push(try @timing_of(part, cadence)) }
+  for part in @balance_parts(balance) { timings.push(try @timing_of(part)) }
   if timings.is_empty() { return :at(0) }
-  if not balance.is_sum() { return timing.of_choice(timings) }
-
-  total = try timing.of_total(timings)
-  has_flow = balance.parts().any(term => @has_kind(term, :flow))
-  if has_flow and cadence is :periodic(frequency) { total.after_flows(frequency) } else { total }
+  if balance.is_sum() { timing.of_total(timings) } else { timing.of_choice(timings) }
 }
 
-fn Facts.check_sums(self, expression: Expression, cadence: Cadence) {
-  for part in expression.parts() { @check_sums(part, cadence) }
+fn Facts.check_sums(self, expression: Expression) {
+  for part in expression.parts() { @check_sums(part) }
   if not expression.is_sum() { return }
 
   var earlier: Expression? = none, total = Timing.timeless
   for term in @balance_parts(expression) {
-    own = @timing_of(term, cadence) else continue
+    own = @timing_of(term) else continue
     total = timing.of_total([total, own]) else {
       first = earlier else panic("a timeless total can be added to anything")
       fail Finding {

@@ -24,6 +24,21 @@ test "balances at different moments aren't added" {
   expect errors(lines) == "summed-balance"
 }
 
+test "a flow doesn't carry a balance to another moment, however the sum is grouped" {
+  lines = each(
+    "x = (bank[-1] + revenue) + bank",
+    "x = bank + (revenue + bank[-1])",
+    "x = max(bank[-1] - revenue, 0) + bank",
+    "x = (bank[-1] + (debt - debt[-1])) + bank",
+    "x = y + bank\ny = bank[-1] + revenue",
+    "x = y - debt\ny = bank[-1] + revenue",
+    "x = last(bank[-1] + revenue, quarter) + last(bank, quarter)",
+    "x = (cash[-1] + revenue) + cash\ncash = cash[-1] + revenue\nopening cash",
+    "x = y + cash\ny = cash[-1] + revenue\ncash = max(y, 0)\nopening cash",
+  )
+  expect errors(lines) == "summed-balance"
+}
+
 test "balances at one moment are added" {
   lines = each(
     "x = bank[-1] - debt[-1] - floor",
@@ -31,7 +46,7 @@ test "balances at one moment are added" {
     "x = last(bank, quarter) + staff",
     "x = last(bank[-3], quarter) + staff[-1]",
     "x = average(bank, year) - average(debt, year)",
-    "x = y - debt\ny = bank[-1] + revenue",
+    "x = y - debt[-1]\ny = bank[-1] + revenue",
     "x = bank + revenue * (debt / revenue)",
     "x = max(x[-1], bank)\nopening x\ndrawdown = x - bank",
   )

@@ -36,11 +36,6 @@ pub fn of_total(terms: [Timing]) -> Timing? {
 // The timing of a value that may come from any of these balances.
 pub fn of_choice(choices: [Timing]) -> Timing { of_total(choices) else :various }
 
-// A balance at the start of a period, moved by that period's flows, is a balance at its end.
-pub fn Timing.after_flows(self, frequency: Frequency) -> Timing {
-  if self == :at(-frequency.months) { :at(0) } else { self }
-}
-
 // The timing of what's read from a balance that has this timing and frequency.
 pub fn Timing.after_reading(self, reach: Reach, frequency: Frequency) -> Timing {
   step = frequency.months

@@ -11,11 +11,6 @@ test "a rollup's timing depends on its method" {
   expect Timing.at(0).after_reading(:split(:repeat, :monthly), :yearly) == :various
 }
 
-test "flows carry a balance only from the start of their own period" {
-  expect Timing.at(-3).after_flows(:quarterly) == :at(0)
-  expect Timing.at(-3).after_flows(:monthly) == :at(-3)
-}
-
 test "only balances at one moment have a total" {
   expect of_total([:at(-1), :timeless, :at(-1)]) == :at(-1)
   expect of_total([:at(-1), :at(0)]) is none and of_total([:various, :various]) is none
