@@ -1,0 +1,217 @@
+// Looks for a balance that's summed across time in a model that passes. It follows each value back
+// through the calendar to the balances in it, and knows nothing of the checker's timings.
+import ./balance_worlds { are_a_change, random_world }
+import ./checker
+import ./parser
+import ./sketches { Node, Term, World, converted_starts }
+
+// The months at whose ends a value's balances are taken. There's one set for each value that a
+// `min` or a `max` might choose, and none if it holds no balance that varies.
+type Moments = List<Set<Int>>
+
+// `is_balance` is what the checker reports, and `is_harmful` doubts it.
+type Reading { world: World, is_balance: List<Bool> }
+
+fn without_changes(terms: [Term]) -> List<Node> {
+  terms.filter(term => not terms.any(other => are_a_change(term, other))).map(term => term.value)
+}
+
+// The series whose values pass into a node, and whether each comes from another period.
+fn carried(node: Node) -> List<(Int, Bool)> {
+  match node {
+    :number => []
+    :name(target, offset) => [(target, offset != 0)]
+    :window(_, target, _, _) => [(target, true)]
+    :converted(_, _, inner) => carried(inner).map(((target, _)) => (target, true))
+    :terms(terms) => without_changes(terms).flat_map(term => carried(term))
+    :extreme(_, choices) => choices.flat_map(choice => carried(choice))
+    :product(product) => if product.effect == :scales { carried(product.main) } else { [] }
+  }
+}
+
+fn Reading.carried_into(self, series: Int) -> List<(Int, Bool)> {
+  @world.series[series].formula.map(formula => carried(formula)) else []
+}
+
+// The series that both pass into this one and come from it.
+fn Reading.loop_of(self, series: Int) -> List<Int> {
+  @upstream(series).keys().filter(other => @upstream(other).has(series))
+}
+
+fn Reading.upstream(self, series: Int) -> Set<Int> {
+  var found = Set<Int>(), due: List<Int> = [series]
+  while due.pop() is some(next) {
+    for (target, _) in @carried_into(next) {
+      if not found.has(target) { due.push(target) }
+      found.add(target)
+    }
+  }
+
+  found
+}
+
+fn Reading.builds_on_its_past(self, series: Int) -> Bool {
+  @loop_of(series).any(member => @carried_into(member).has((series, true)))
+}
+
+fn Reading.of_series(self, series: Int, start: Int) -> Moments {
+  sketch = @world.series[series]
+  if sketch.length == 0 { return [] }
+
+  if sketch.formula is some(formula) and not @builds_on_its_past(series) {
+    inherited = @of_node(formula, sketch.length, start)
+    if not inherited.is_empty() { return inherited }
+  }
+
+  if @is_balance[series] { [Set.of([start + sketch.length])] } else { [] }
+}
+
+// The moments of each value that passes into a node.
+fn Reading.of_parts(self, node: Node, length: Int, start: Int) -> List<Moments> {
+  match node {
+    :number => []
+    :name(target, offset) => [@of_series(target, start + offset * length)]
+    :window(_, target, first, last) => {
+      List.filled_by(last - first + 1, n => @of_series(target, start + (first + n) * length))
+    }
+    :converted(function, from, inner) => {
+      converted_starts(function, from, length, start).map(each => @of_node(inner, from, each))
+    }
+    :terms(terms) => without_changes(terms).map(term => @of_node(term, length, start))
+    :extreme(_, choices) => choices.map(choice => @of_node(choice, length, start))
+    :product(product) => match product.effect {
+      :scales => [@of_node(product.main, length, start)]
+      :makes_flow => []
+      :makes_balance => [[Set.of([start + length])]]
+    }
+  }
+}
+
+fn Reading.of_node(self, node: Node, length: Int, start: Int) -> Moments {
+  parts = @of_parts(node, length, start)
+  is_average = node is :window("average", _, _, _) | :converted("average", _, _)
+  if not is_average or parts.any(part => part.size != 1) { return distinct(parts) }
+
+  [Set.of(parts.flat_map(part => part[0].keys()))]
+}
+
+fn Reading.sums_across_time(self, node: Node, length: Int, start: Int) -> Bool {
+  varying = @of_parts(node, length, start).filter(part => not part.is_empty())
+  if node is :window("sum", _, _, _) | :converted("sum" | "spread", _, _) and varying.size > 0 {
+    return true
+  }
+
+  if node is :terms(_) and varying.size > 1 and distinct(varying).size > 1 { return true }
+
+  inner_length = if node is :converted(_, from, _) { from } else { length }
+  node.children().any(child => @sums_across_time(child, inner_length, start - start % inner_length))
+}
+
+fn distinct(parts: [Moments]) -> Moments {
+  var all = Moments()
+  for part in parts {
+    for months in part { all.push_unique(months) }
+  }
+
+  all
+}
+
+// How much of a node is balances, given that of each series, if every sign is a plus.
+fn weight(node: Node, weights: [F64]) -> F64 {
+  match node {
+    :number => 0.0
+    :name(target, _) | :window(_, target, _, _) => weights[target]
+    :converted(_, _, inner) => weight(inner, weights)
+    :terms(terms) => without_changes(terms).sum(term => weight(term, weights))
+    :extreme(_, choices) => max(weight(choices[0], weights), weight(choices[1], weights))
+    :product(product) => match product.effect {
+      :scales => weight(product.main, weights)
+      :makes_flow => 0.0
+      :makes_balance => 1.0
+    }
+  }
+}
+
+// Whether a series that starts at 0 grows without end, with no flows and every other balance at 1.
+fn Reading.piles_up(self, series: Int) -> Bool {
+  members = @loop_of(series)
+  var weights = List.filled_by(@is_balance.size, each => {
+    if @is_balance[each] and not members.has(each) { 1.0 } else { 0.0 }
+  })
+
+  var halfway = 0.0
+  for round in 0..10 {
+    if round == 5 { halfway = weights[series] }
+    for member in members {
+      formula = @world.series[member].formula else panic("an input is in no loop")
+      weights[member] = weight(formula, weights)
+    }
+  }
+
+  weights[series] > halfway
+}
+
+// A series that holds a balance and is called something else counts too, as it could be summed.
+fn Reading.is_harmful(self) -> Bool {
+  for index, sketch in @world.series {
+    formula = sketch.formula else continue
+    for start in @world.own(sketch).first_items(3) {
+      holds_balance = not @of_node(formula, sketch.length, start).is_empty()
+      if holds_balance and not @is_balance[index] { return true }
+      if @sums_across_time(formula, sketch.length, start) { return true }
+    }
+
+    if @piles_up(index) { return true }
+  }
+
+  false
+}
+
+fn shapes_in(node: Node) -> List<Text> {
+  shape: Text = match node {
+    :number | :name(_, _) => return []
+    :window(function, _, _, _) => "moving {function}"
+    :converted(function, _, :name(_, 0)) => "{function} of a name"
+    :converted(function, _, _) => "{function} of a formula"
+    :terms(terms) if without_changes(terms).size < terms.size => "change"
+    :terms(terms) => if terms.any(term => term.is_negative) { "subtraction" } else { "addition" }
+    :extreme(function, _) => function
+    :product(product) => product.effect.name
+  }
+
+  node.children().flat_map(child => shapes_in(child)) + [shape]
+}
+
+// Names how a model turned out, or else what's in it if it passed.
+fn judge(world: World) -> List<Text> {
+  analysis = checker.analyze(parser.parse(world.text()))
+  errors = analysis.findings.filter(finding => finding.code.is_error)
+  if errors.any(error => error.code == :circular) { return [] }
+
+  reading = Reading { world, is_balance: analysis.series.map(series => series.kind == :balance) }
+  if reading.is_harmful() {
+    wrongly_passed = if errors.is_empty() { world.text() } else { "" }
+    expect wrongly_passed == ""
+    return ["harmful"]
+  }
+
+  if not errors.is_empty() { return [] }
+
+  shapes =
+    world.series.flat_map(sketch => sketch.formula.map(formula => shapes_in(formula)) else [])
+  if reading.builds_on_its_past(world.series.size - 1) { shapes + ["running"] } else { shapes }
+}
+
+test "no model that sums a balance across time passes, and every shape of formula can" {
+  set_time_limit(120s)
+  var counts = Map<Text, Int>()
+  for seed in 0..20_000 {
+    for outcome in judge(random_world(seed)) { counts.increment(outcome) }
+  }
+
+  expect counts.size == 25 and counts.all((_, count) => count >= 10)
+  expect counts["harmful"] >= 3000
+}
+
+// `stet test --for 5m` keeps drawing these.
+test "nor does one from any other seed" (seed: u32) { _ = judge(random_world(seed)) }

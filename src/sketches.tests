@@ -1,0 +1,147 @@
+// Models for random tests to draw, and their text. A sketch knows a period only as its first month
+// and its length, and uses nothing of the checker's.
+import random
+
+pub type Node =
+  | number
+  | name(target: Int, offset: Int)
+  | window(function: Text, target: Int, first: Int, last: Int)
+  | converted(function: Text, from: Int, Node)  // The inner node's periods are `from` months long.
+  | terms(List<Term>)
+  | extreme(function: Text, List<Node>)
+  | product(Product)
+
+pub data Term { value: Node, is_negative: Bool = false }
+
+// What a product does to its main factor: takes a share of it, makes a flow of it, as a rate does,
+// or makes a balance of it, as a duration does.
+pub type Effect = scales | makes_flow | makes_balance
+
+// Each of the others comes with its `*` or `/`.
+pub data Product { effect: Effect, main: Node, others: List<(Text, Node)>, is_main_last: Bool }
+
+pub data Sketch {
+  kind: Text,
+  length: Int,  // It's 0 for a constant.
+  formula: Node? = none,
+  declares_kind: Bool = true,
+  declares_length: Bool = true,
+  from: Int? = none,
+  to: Int? = none,
+  openings: Int = 0,
+  closings: Int = 0,
+}
+
+pub data World { first_month: Int, last_month: Int, series: List<Sketch> }
+
+pub fn pick<T: Copy>(edit rng: random.Rng, choices: [T]) -> T { choices[rng.below(choices.size)] }
+
+pub fn Node.children(self) -> List<Node> {
+  match self {
+    :number | :name(_, _) | :window(_, _, _, _) => []
+    :converted(_, _, inner) => [inner]
+    :terms(terms) => terms.map(term => term.value)
+    :extreme(_, choices) => choices
+    :product(product) => product.others.map(other => other.1) + [product.main]
+  }
+}
+
+pub fn starts_between(length: Int, first_month: Int, last_month: Int) -> List<Int> {
+  var starts = List<Int>()
+  for month in first_month..=last_month {
+    if month % length == 0 and month + length - 1 <= last_month { starts.push(month) }
+  }
+
+  starts
+}
+
+pub fn World.own(self, sketch: Sketch) -> List<Int> {
+  if sketch.length == 0 { return [] }
+  starts_between(sketch.length, sketch.from else @first_month, sketch.to else @last_month)
+}
+
+// The opening periods, and then the closing ones.
+pub fn World.given(self, sketch: Sketch) -> List<Int> {
+  own = @own(sketch)
+  List.filled_by(sketch.openings, n => own[0] - (sketch.openings - n) * sketch.length)
+    + List.filled_by(sketch.closings, n => own[own.size - 1] + (n + 1) * sketch.length)
+}
+
+// The periods, `from` months long, that a conversion reads for one that's `length` months long.
+pub fn converted_starts(function: Str, from: Int, length: Int, start: Int) -> List<Int> {
+  if from > length { return [start - start % from] }
+  if function == "last" { return [start + length - from] }
+  starts_between(from, start, start + length - 1)
+}
+
+pub fn World.text(self) -> Text {
+  var text = "timeline {month_text(@first_month)} to {month_text(@last_month)}\n"
+  for index, sketch in @series {
+    text += match sketch.formula {
+      some(formula) => "s{index}{head_text(sketch)} = {formula.written(sketch.length)}\n"
+      none => "input s{index}{head_text(sketch)}\n"
+    }
+
+    given = @given(sketch)
+    if sketch.openings == 1 { text += "opening s{index}\n" }
+    if sketch.openings > 1 { text += "opening s{index} from {month_text(given[0])}\n" }
+    if sketch.closings == 1 { text += "closing s{index}\n" }
+    if sketch.closings > 1 {
+      text += "closing s{index} to {month_text(given[given.size - 1] + sketch.length - 1)}\n"
+    }
+  }
+
+  text
+}
+
+fn head_text(sketch: Sketch) -> Text {
+  var head = ""
+  if sketch.declares_length and sketch.length > 0 { head += " {words(sketch.length).0}" }
+  if sketch.declares_kind { head += " {sketch.kind}" }
+  if not head.is_empty() { head = ":{head}" }
+  if sketch.from is some(month) { head += " from {month_text(month)}" }
+  if sketch.to is some(month) { head += " to {month_text(month)}" }
+  head
+}
+
+fn Node.written(self, length: Int) -> Text {
+  match self {
+    :number => "1"
+    :name(target, offset) => if offset == 0 { "s{target}" } else { "s{target}[{signed(offset)}]" }
+    :window(function, target, first, last) => {
+      "{function}(s{target}[{signed(first)}..{signed(last)}])"
+    }
+    :converted(function, from, inner) => "{function}({inner.written(from)}, {words(length).1})"
+    :terms(terms) => {
+      parts = terms.map(term => {
+        "{if term.is_negative { "-" } else { "+" }} {term.value.operand(length)}"
+      })
+
+      parts.join(" ").trim_prefix("+ ")
+    }
+    :extreme(function, choices) => {
+      "{function}({choices.map(choice => choice.written(length)).join(", ")})"
+    }
+    :product(product) => {
+      main = product.main.operand(length)
+      others = product.others.map(((sign, other)) => " {sign} {other.operand(length)}").join("")
+      if product.is_main_last { "1{others} * {main}" } else { "{main}{others}" }
+    }
+  }
+}
+
+fn Node.operand(self, length: Int) -> Text {
+  if self is :terms(_) | :product(_) { "({@written(length)})" } else { @written(length) }
+}
+
+fn month_text(month: Int) -> Text { "{month / 12}-{(month % 12 + 1).zero_pad(2)}" }
+
+fn signed(offset: Int) -> Text {
+  if offset > 0 { "+{offset}" } else { "{offset}" }
+}
+
+table words(length: Int) -> (Str, Str) {
+  1    => ("monthly", "month")
+  3    => ("quarterly", "quarter")
+  else => ("yearly", "year")
+}
