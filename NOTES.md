@@ -46,7 +46,11 @@
   a balance is a flow. `cash - debt[-1]` isn't a change, and is refused.
 - A change or a moving total keeps its series' frequency, however many periods it covers.
 - A flow may be added to any balance, and leaves its moment as it was, with or without a name or
-  parentheses. A balance that builds on its own past is taken at the end of its period.
+  parentheses.
+- A balance that builds on its own past is taken at the end of its period. It's at no fixed moment
+  if a balance from another moment passes into it, as in `x = max(x[-1], cash[-1])`.
+- A balance that's made from flows, like `revenue[+1] * days`, is taken at the end of the period,
+  unless everything in it is shifted alike, as in `revenue[-1] * days[-1]`.
 - A balance that's at no fixed moment, such as `max(cash, quarter)` or `repeat(staff, month)`, can
   be added only to a constant one. Two averages can be added if they cover the same moments.
 - Names are ASCII letters, digits and `_`, and can't be timeline, input, opening, closing, month,

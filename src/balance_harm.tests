@@ -9,8 +9,11 @@ import ./sketches { Node, Term, World, converted_starts }
 // `min` or a `max` might choose, and none if it holds no balance that varies.
 type Moments = List<Set<Int>>
 
-// `is_balance` is what the checker reports, and `is_harmful` doubts it.
-type Reading { world: World, is_balance: List<Bool> }
+type Reading {
+  world: read World,
+  is_balance: [Bool],       // This is what the checker reports, and `is_harmful` doubts it.
+  entered: List<Int> = [],  // The running balances being followed, whose own past is left out.
+}
 
 fn without_changes(terms: [Term]) -> List<Node> {
   terms.filter(term => not terms.any(other => are_a_change(term, other))).map(term => term.value)
@@ -56,14 +59,17 @@ fn Reading.builds_on_its_past(self, series: Int) -> Bool {
 
 fn Reading.of_series(self, series: Int, start: Int) -> Moments {
   sketch = @world.series[series]
-  if sketch.length == 0 { return [] }
+  if sketch.length == 0 or @entered.has(series) { return [] }
 
-  if sketch.formula is some(formula) and not @builds_on_its_past(series) {
-    inherited = @of_node(formula, sketch.length, start)
-    if not inherited.is_empty() { return inherited }
+  own: Moments = if @is_balance[series] { [Set.of([start + sketch.length])] } else { [] }
+  formula = sketch.formula else return own
+  if @builds_on_its_past(series) {
+    inside = Reading { ..self, entered: @entered + [series] }
+    return distinct([own, inside.of_node(formula, sketch.length, start)])
   }
 
-  if @is_balance[series] { [Set.of([start + sketch.length])] } else { [] }
+  inherited = @of_node(formula, sketch.length, start)
+  if inherited.is_empty() { own } else { inherited }
 }
 
 // The moments of each value that passes into a node.
@@ -82,8 +88,20 @@ fn Reading.of_parts(self, node: Node, length: Int, start: Int) -> List<Moments> 
     :product(product) => match product.effect {
       :scales => [@of_node(product.main, length, start)]
       :makes_flow => []
-      :makes_balance => [[Set.of([start + length])]]
+      :makes_balance => {
+        offset = if @offsets_in(node).keys() is [only] { only } else { 0 }
+        [[Set.of([start + (offset + 1) * length])]]
+      }
     }
+  }
+}
+
+// The periods that a node reads. What spans several counts as this one.
+fn Reading.offsets_in(self, node: Node) -> Set<Int> {
+  match node {
+    :name(target, offset) if @world.series[target].length > 0 => Set.of([offset])
+    :window(_, _, _, _) | :converted(_, _, _) => Set.of([0])
+    else => Set.of(node.children().flat_map(child => @offsets_in(child).keys()))
   }
 }
 
@@ -188,7 +206,8 @@ fn judge(world: World) -> List<Text> {
   errors = analysis.findings.filter(finding => finding.code.is_error)
   if errors.any(error => error.code == :circular) { return [] }
 
-  reading = Reading { world, is_balance: analysis.series.map(series => series.kind == :balance) }
+  is_balance = analysis.series.map(series => series.kind == :balance)
+  reading = Reading { world, is_balance }
   if reading.is_harmful() {
     wrongly_passed = if errors.is_empty() { world.text() } else { "" }
     expect wrongly_passed == ""

@@ -124,20 +124,22 @@ fn Facts.adds_to_own_past(self, expression: Expression, member: Int, feeds: Depe
 }
 
 // The member of a running balance that's read from another period is the balance at each period's
-// end. If there are several, nothing says how their moments relate.
+// end. It has no fixed moment if there are several of those, or if a balance from another moment
+// passes into it, as in `x = max(x[-1], cash[-1])`.
 fn Facts.anchor(edit self, group: [Int], sources: [List<Expression>], feeds: Dependencies) {
-  var anchors = Set<Int>()
+  var anchors = Set<Int>(), timings: List<Timing> = [:at(0)]
   for member in group {
     for source in sources[member] {
-      reference = reference_in(source) else continue
-      if is_from(source, member, feeds) and reference.reach != :shift(0) {
+      if not is_from(source, member, feeds) {
+        if @timing_of(source) is some(outside) { timings.push(outside) }
+      } else if reference_in(source) is some(reference) and reference.reach != :shift(0) {
         anchors.add(reference.target)
       }
     }
   }
 
   for anchor in anchors {
-    @timings[anchor] = if anchors.size == 1 { :at(0) } else { :various }
+    @timings[anchor] = if anchors.size == 1 { timing.of_choice(timings) } else { :various }
   }
 }
 
@@ -163,8 +165,20 @@ fn Facts.timing_of(self, balance: Expression) -> Timing? {
 
   var timings = List<Timing>()
   for part in @balance_parts(balance) { timings.push(try @timing_of(part)) }
-  if timings.is_empty() { return :at(0) }
+  if timings.is_empty() { return :at(@moment_made(balance)) }
   if balance.is_sum() { timing.of_total(timings) } else { timing.of_choice(timings) }
+}
+
+// A balance that's made from flows is taken at the end of the period, unless everything in it is
+// shifted alike, as in `revenue[-1] * days[-1]`.
+fn Facts.moment_made(self, balance: Expression) -> Int {
+  shifts = balance.references().filter_map(reference => {
+    frequency = try @cadences[reference.target].frequency()
+    if reference.reach is :shift(offset) { offset * frequency.months } else { 0 }
+  })
+
+  first = shifts.first() else return 0
+  if shifts.all(shift => shift == first) { first } else { 0 }
 }
 
 fn Facts.check_sums(self, expression: Expression) {

@@ -15,6 +15,7 @@ test "balances at different moments aren't added" {
     "x = y + bank\ny = z * 2\nz = max(bank[-1], 0)",
     "x = last(bank, quarter) + average(bank, quarter)",
     "x = last(bank[-1], quarter) + staff",
+    "x = last(average(bank[-9..0]), year) + average(staff, year)",
     "x = max(bank, bank[-1]) + min(bank, bank[-1])",
     "x = repeat(staff, month) + bank",
     "x = last(bank + bank[-1], year)",
@@ -39,6 +40,23 @@ test "a flow doesn't carry a balance to another moment, however the sum is group
   expect errors(lines) == "summed-balance"
 }
 
+test "a balance that's made from last month's flow and duration is last month's" {
+  days = "\ninput days: monthly duration"
+  refused = each(
+    "x = (revenue * days + revenue[-1] * days[-1]) / 2",
+    "x = revenue[-1] / churn[-1] + bank",
+    "x = y + bank\ny = 2 * revenue[+1] * days[+1] * share\nshare = 5%",
+  )
+  expect errors(refused + days) == "summed-balance"
+
+  accepted = each(
+    "x = revenue[-1] * days[-1] + bank[-1]",
+    "x = revenue[+1] * days + bank",
+    "x = average(revenue[-2..0]) * days + bank",
+  )
+  expect errors(accepted + days) == ""
+}
+
 test "balances at one moment are added" {
   lines = each(
     "x = bank[-1] - debt[-1] - floor",
@@ -46,6 +64,7 @@ test "balances at one moment are added" {
     "x = last(bank, quarter) + staff",
     "x = last(bank[-3], quarter) + staff[-1]",
     "x = average(bank, year) - average(debt, year)",
+    "x = last(average(bank[-2..0]), quarter) - average(debt, quarter)",
     "x = y - debt[-1]\ny = bank[-1] + revenue",
     "x = bank + revenue * (debt / revenue)",
     "x = max(x[-1], bank)\nopening x\ndrawdown = x - bank",
@@ -68,6 +87,18 @@ test "a running total doesn't pile up a balance" {
     "x = y[-1]\ny = x[-1] + revenue\nopening y\nz = x + y",
   )
   expect errors("{lines}\nopening x from 2026") == "summed-balance"
+}
+
+test "a running balance doesn't hide the moment of another that passes into it" {
+  lines = each(
+    "y = max(y[-1], bank[-1])",
+    "y = min(z, debt[-1])\nz = y[-1] + revenue",
+    "y = z + revenue\nz = max(y[-1], average(bank[-1..0]))",
+    "y = repeat(staff, month) * max(floor, y[-1]) / max(floor, y[-1])",
+  )
+  opened = "{lines}\nopening y\nopening bank\nopening debt"
+  expect errors(opened) == ""
+  expect errors("{opened}\nx = y + bank") == "summed-balance"
 }
 
 test "a running balance may be scaled, capped and moved by flows" {

@@ -6,8 +6,8 @@ import ./formula { Method, Reach }
 pub type Timing =
   | timeless  // a constant, which is true at any moment
   | at(Int)
-  | averaged(Span)
-  | various  // at no fixed moment, like a quarter's highest balance
+  | averaged(Span, step: Int)  // over the moments in a span that are `step` months apart
+  | various                    // at no fixed moment, like a quarter's highest balance
 
 // The timing of the total of some balances, or none if that would be a sum across time.
 pub fn of_total(terms: [Timing]) -> Timing? {
@@ -42,9 +42,9 @@ pub fn Timing.after_reading(self, reach: Reach, frequency: Frequency) -> Timing 
   match reach {
     :shift(offset) => @moved(offset * step)
     :window(method, offsets) => {
-      @over(method, Span { first: offsets.first * step, last: offsets.last * step })
+      @over(method, Span { first: offsets.first * step, last: offsets.last * step }, step)
     }
-    :rollup(method, to) => @over(method, Span { first: step - to.months, last: 0 })
+    :rollup(method, to) => @over(method, Span { first: step - to.months, last: 0 }, step)
     :split(_, _) => :various
   }
 }
@@ -53,12 +53,17 @@ fn Timing.moved(self, months: Int) -> Timing {
   match self {
     :timeless | :various => self
     :at(moment) => :at(moment + months)
-    :averaged(span) => :averaged(Span { first: span.first + months, last: span.last + months })
+    :averaged(span, step) => {
+      :averaged(Span { first: span.first + months, last: span.last + months }, step)
+    }
   }
 }
 
-fn Timing.over(self, method: Method, months: Span) -> Timing {
+fn Timing.over(self, method: Method, months: Span, step: Int) -> Timing {
   if method == :last or months.first == months.last { return @moved(months.last) }
-  if method == :average and self is :at(moment) { return Timing.averaged(months).moved(moment) }
+  if method == :average and self is :at(moment) {
+    return Timing.averaged(months, step).moved(moment)
+  }
+
   :various
 }

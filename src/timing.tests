@@ -6,7 +6,7 @@ test "a shift counts the months in each period" {
 test "a rollup's timing depends on its method" {
   expect Timing.at(-1).after_reading(:rollup(:last, :yearly), :monthly) == :at(-1)
   expect Timing.at(0).after_reading(:rollup(:average, :yearly), :quarterly)
-    == :averaged(Span { first: -9, last: 0 })
+    == :averaged(Span { first: -9, last: 0 }, 3)
   expect Timing.at(0).after_reading(:rollup(:max, :yearly), :monthly) == :various
   expect Timing.at(0).after_reading(:split(:repeat, :monthly), :yearly) == :various
 }
