@@ -1,9 +1,9 @@
 // Looks for a balance that's summed across time in a model that passes. It follows each value back
 // through the calendar to the balances in it, and knows nothing of the checker's timings.
-import ./balance_worlds { are_a_change, random_world }
+import ./balance_worlds { random_world }
 import ./checker
 import ./parser
-import ./sketches { Node, Term, World, converted_starts }
+import ./sketches { Node, World, converted_starts, without_changes }
 
 // The months at whose ends a value's balances are taken. There's one set for each value that a
 // `min` or a `max` might choose, and none if it holds no balance that varies.
@@ -13,10 +13,6 @@ type Reading {
   world: read World,
   is_balance: [Bool],       // This is what the checker reports, and `is_harmful` doubts it.
   entered: List<Int> = [],  // The running balances being followed, whose own past is left out.
-}
-
-fn without_changes(terms: [Term]) -> List<Node> {
-  terms.filter(term => not terms.any(other => are_a_change(term, other))).map(term => term.value)
 }
 
 // The series whose values pass into a node, and whether each comes from another period.
@@ -185,21 +181,6 @@ fn Reading.is_harmful(self) -> Bool {
   false
 }
 
-fn shapes_in(node: Node) -> List<Text> {
-  shape: Text = match node {
-    :number | :name(_, _) => return []
-    :window(function, _, _, _) => "moving {function}"
-    :converted(function, _, :name(_, 0)) => "{function} of a name"
-    :converted(function, _, _) => "{function} of a formula"
-    :terms(terms) if without_changes(terms).size < terms.size => "change"
-    :terms(terms) => if terms.any(term => term.is_negative) { "subtraction" } else { "addition" }
-    :extreme(function, _) => function
-    :product(product) => product.effect.name
-  }
-
-  node.children().flat_map(child => shapes_in(child)) + [shape]
-}
-
 // Names how a model turned out, or else what's in it if it passed.
 fn judge(world: World) -> List<Text> {
   analysis = checker.analyze(parser.parse(world.text()))
@@ -216,8 +197,7 @@ fn judge(world: World) -> List<Text> {
 
   if not errors.is_empty() { return [] }
 
-  shapes =
-    world.series.flat_map(sketch => sketch.formula.map(formula => shapes_in(formula)) else [])
+  shapes = world.series.flat_map(sketch => sketch.formula.map(formula => formula.shapes()) else [])
   if reading.builds_on_its_past(world.series.size - 1) { shapes + ["running"] } else { shapes }
 }
 

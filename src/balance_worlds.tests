@@ -1,7 +1,7 @@
 // Draws models of balances and flows, with formulas of every shape. Most make sense, and now and
 // then a balance slips in where a flow belongs.
 import random
-import ./sketches { Effect, Node, Product, Sketch, Term, World, pick }
+import ./sketches { Effect, Node, Product, Sketch, Term, World, are_a_change, pick }
 
 type Drawing { rng: random.Rng, series: List<Sketch>, reader: Int = 0 }
 
@@ -90,12 +90,6 @@ fn Drawing.sum(edit self, kind: Str, length: Int, depth: Int) -> Node {
 // tests cover those.
 fn is_ambiguous(terms: [Term]) -> Bool {
   terms.any(term => terms.count(other => are_a_change(term, other)) > 1)
-}
-
-pub fn are_a_change(one: Term, other: Term) -> Bool {
-  (:name(target, offset), :name(other_target, other_offset)) =
-    (one.value, other.value) else return false
-  target == other_target and offset != other_offset and one.is_negative != other.is_negative
 }
 
 fn Drawing.product(edit self, kind: Str, length: Int, depth: Int) -> Node {

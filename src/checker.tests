@@ -1,203 +1,79 @@
 // Compares the checker with a slow, plain reading of the rules, on small random models. The plain
 // reading knows a period only as its first month and its length, and calls nothing of the
 // checker's.
-import random
 import ./parser
+import ./period_worlds { random_world }
+import ./sketches { Node, World, converted_starts }
 
-// A reference to `target`. With no function it's shifted by `offset`. With one, it's a window of
-// two periods from `offset` if the two series' frequencies are the same, and otherwise a
-// conversion.
-type Term { target: Int, offset: Int, function: Text }
-
-// A series whose periods are `length` months long. It's an input if it has no terms.
-type Sketch { length: Int, first_month: Int, openings: Int, closings: Int, terms: List<Term> }
-
-type World { kind: Text, first_month: Int, last_month: Int, series: List<Sketch> }
-
-fn pick<T: Copy>(edit rng: random.Rng, choices: [T]) -> T { choices[rng.below(choices.size)] }
-
-fn random_world(seed: Int, kind: Str, rollups: [Str], windows: [Str]) -> World {
-  var rng = random.new(seed)
-  first_month = 2027 * 12 + pick(edit rng, [0, 0, 1, 5, 9])
-  last_month = 2029 * 12 + pick(edit rng, [-1, -1, 1, 4])
-  var world = World { kind, first_month, last_month, series: [] }
-  lengths = List.filled_by(4, _ => pick(edit rng, [1, 1, 1, 3, 3, 12]))
-  for index, length in lengths {
-    var terms = List<Term>()
-    for _ in 0..if index == 0 { 0 } else { pick(edit rng, [0, 1, 1, 2, 2]) } {
-      target = if rng.below(4) == 0 { rng.below(4) } else { rng.below(index) }
-      function = if lengths[target] == length {
-        if rng.below(4) == 0 { pick(edit rng, windows) } else { "" }
-      } else if rng.below(20) == 0 {
-        ""  // The conversion is forgotten.
-      } else if lengths[target] < length {
-        pick(edit rng, rollups)
-      } else {
-        "repeat"
-      }
-
-      terms.push(Term { target, offset: pick(edit rng, [-2, -1, -1, -1, 0, 0, 1]), function })
+// Each series and period that a formula reads, for one of its own periods.
+fn needs(world: World, node: Node, length: Int, start: Int) -> List<(Int, Int)> {
+  match node {
+    :name(target, _) if world.series[target].length == 0 => []
+    :name(target, offset) => [(target, start + offset * length)]
+    :window(_, target, first, last) => {
+      List.filled_by(last - first + 1, n => (target, start + (first + n) * length))
     }
-
-    world.series.push(Sketch {
-      length,
-      first_month: first_month + pick(edit rng, [0, 0, 0, 2]),
-      openings: pick(edit rng, [0, 1, 2, 2]),
-      closings: pick(edit rng, [0, 0, 1]),
-      terms,
-    })
-  }
-
-  world
-}
-
-fn month_text(month: Int) -> Text { "{month / 12}-{(month % 12 + 1).zero_pad(2)}" }
-
-fn signed(offset: Int) -> Text {
-  if offset > 0 { "+{offset}" } else { "{offset}" }
-}
-
-table words(length: Int) -> (Str, Str) {
-  1    => ("monthly", "month")
-  3    => ("quarterly", "quarter")
-  else => ("yearly", "year")
-}
-
-fn World.text(self) -> Text {
-  var text = "timeline {month_text(@first_month)} to {month_text(@last_month)}\n"
-  for index, sketch in @series {
-    head = "s{index}: {words(sketch.length).0} {@kind} from {month_text(sketch.first_month)}"
-    formula = sketch.terms.map(term => @term_text(sketch, term)).join(" + ")
-    text += if sketch.terms.is_empty() { "input {head}\n" } else { "{head} = {formula}\n" }
-
-    given = @given(sketch)
-    if sketch.openings > 0 { text += "opening s{index} from {month_text(given[0])}\n" }
-    if sketch.closings > 0 { text += "closing s{index}\n" }
-  }
-
-  text
-}
-
-fn World.term_text(self, reader: Sketch, term: Term) -> Text {
-  if term.function == "" { return "s{term.target}[{signed(term.offset)}]" }
-  if @series[term.target].length == reader.length {
-    return "{term.function}(s{term.target}[{signed(term.offset)}..{signed(term.offset + 1)}])"
-  }
-
-  "{term.function}(s{term.target}, {words(reader.length).1})"
-}
-
-fn starts_between(length: Int, first_month: Int, last_month: Int) -> List<Int> {
-  var starts = List<Int>()
-  for month in first_month..=last_month {
-    if month % length == 0 and month + length - 1 <= last_month { starts.push(month) }
-  }
-
-  starts
-}
-
-fn World.own(self, sketch: Sketch) -> List<Int> {
-  starts_between(sketch.length, sketch.first_month, @last_month)
-}
-
-fn World.given(self, sketch: Sketch) -> List<Int> {
-  own = @own(sketch)
-  List.filled_by(sketch.openings, n => own[0] - (sketch.openings - n) * sketch.length)
-    + List.filled_by(sketch.closings, n => own[own.size - 1] + (n + 1) * sketch.length)
-}
-
-fn World.needs(self, reader: Sketch, start: Int, term: Term) -> List<Int> {
-  length = @series[term.target].length
-  if term.function == "" { return [start + term.offset * length] }
-  if length == reader.length {
-    return [term.offset, term.offset + 1].map(n => start + n * length)
-  }
-
-  if term.function == "repeat" { return [start - start % length] }
-  if term.function == "last" { return [start + reader.length - length] }
-  starts_between(length, start, start + reader.length - 1)
-}
-
-fn World.mixes_frequencies(self) -> Bool {
-  @series.any(sketch => {
-    sketch.terms.any(term => term.function == "" and @series[term.target].length != sketch.length)
-  })
-}
-
-fn World.depends(self, reader: Int, target: Int, steps: Int = 4) -> Bool {
-  steps > 0 and @series[reader].terms.any(term => {
-    term.target == target or @depends(term.target, target, steps - 1)
-  })
-}
-
-// `moments` has each value that could be worked out, as the month ends of the inputs that are in
-// it.
-type Values { moments: Map<(Int, Int), Set<Int>> = Map(), sums_across_time: Bool = false }
-
-fn Values.merge(edit self, parts: [Set<Int>], is_sum: Bool) -> Set<Int> {
-  var merged = Set<Int>()
-  for part in parts {
-    if is_sum and merged.size > 0 and part.size > 0 and part != merged { @sums_across_time = true }
-    merged.add_all(part)
-  }
-
-  merged
-}
-
-// Works out values until no more can be. With `is_generous`, every opening and closing value that
-// could be wanted is there, so only a circle can leave anything out.
-fn World.work_out(self, is_generous: Bool) -> Values {
-  var values = Values {}
-  for index, sketch in @series {
-    own = @own(sketch)
-    around = starts_between(sketch.length, @first_month - 48, @last_month + 48)
-    for start in if is_generous { around } else { @given(sketch) } {
-      if not own.has(start) { values.moments[(index, start)] = Set() }
+    :converted(function, from, inner) => {
+      converted_starts(function, from, length, start)
+        .flat_map(each => needs(world, inner, from, each))
     }
+    else => node.children().flat_map(child => needs(world, child, length, start))
   }
+}
 
+fn series_needs(world: World, index: Int, start: Int) -> List<(Int, Int)> {
+  sketch = world.series[index]
+  sketch.formula.map(formula => needs(world, formula, sketch.length, start)) else []
+}
+
+fn mixes_frequencies(world: World, node: Node, length: Int) -> Bool {
+  match node {
+    :name(target, _) => not [0, length].has(world.series[target].length)
+    :converted(_, from, inner) => mixes_frequencies(world, inner, from)
+    else => node.children().any(child => mixes_frequencies(world, child, length))
+  }
+}
+
+fn depends(world: World, reader: Int, target: Int, steps: Int = 4) -> Bool {
+  targets = Set.of(series_needs(world, reader, world.first_month / 12 * 12).map(need => need.0))
+  steps > 0 and targets.any(each => each == target or depends(world, each, target, steps - 1))
+}
+
+// Works out values until no more can be, and returns each series' defined periods. With
+// `is_generous`, every opening and closing value that could be wanted is there, so only a circle
+// can leave anything out.
+fn work_out(world: World, is_generous: Bool) -> List<List<Int>> {
+  own = world.series.map(sketch => world.own(sketch))
+  given = world.series.map(sketch => world.given(sketch))
+  var values = Set<(Int, Int)>()
   loop {
-    count = values.moments.size
-    for index, sketch in @series {
-      for start in @own(sketch) { @work_out_period(index, start, edit values) }
+    count = values.size
+    for index, starts in own {
+      for start in starts {
+        if values.has((index, start)) { continue }
+
+        has_all = series_needs(world, index, start).all(((target, needed)) => {
+          values.has((target, needed))
+            or given[target].has(needed)
+            or (is_generous and not own[target].has(needed))
+        })
+
+        if has_all { values.add((index, start)) }
+      }
     }
 
-    if values.moments.size == count { return values }
-  }
-}
-
-fn World.work_out_period(self, index: Int, start: Int, edit values: Values) {
-  sketch = @series[index]
-  if values.moments.has((index, start)) { return }
-
-  var terms = List<Set<Int>>()
-  if sketch.terms.is_empty() { terms.push(Set.of([start + sketch.length])) }
-  for term in sketch.terms {
-    var parts = List<Set<Int>>()
-    for needed in @needs(sketch, start, term) {
-      parts.push(values.moments.get((term.target, needed)) else return)
-    }
-
-    terms.push(values.merge(parts, is_sum: term.function == "sum"))
+    if values.size == count { break }
   }
 
-  total = values.merge(terms, is_sum: true)
-  values.moments[(index, start)] = total
-}
-
-fn World.defined(self, index: Int, values: Values) -> List<Int> {
-  @own(@series[index]).filter(start => values.moments.has((index, start)))
+  List.filled_by(own.size, index => own[index].filter(start => values.has((index, start))))
 }
 
 // Whether any formula needs a period that its target doesn't have, and which passes the test.
-fn World.lacks(self, test: fn(Int, Int, Int) -> Bool) -> Bool {
-  for reader, sketch in @series {
-    for term in sketch.terms {
-      has = @own(@series[term.target]) + @given(@series[term.target])
-      needed = @own(sketch).flat_map(start => @needs(sketch, start, term))
-      if needed.any(start => not has.has(start) and test(reader, term.target, start)) {
-        return true
-      }
+fn lacks(world: World, test: fn(Int, Int, Int) -> Bool) -> Bool {
+  has = world.series.map(sketch => world.own(sketch) + world.given(sketch))
+  for reader, sketch in world.series {
+    for (target, start) in world.own(sketch).flat_map(each => series_needs(world, reader, each)) {
+      if not has[target].has(start) and test(reader, target, start) { return true }
     }
   }
 
@@ -208,36 +84,42 @@ fn reported_starts(runs: [Span], length: Int) -> List<Int> {
   runs.flat_map(run => List.filled_by(run.last - run.first + 1, n => (run.first + n) * length))
 }
 
-// Compares everything that's reported about a world of ratios, and names how it turned out.
+// Compares everything that's reported about a world's periods, and names how it turned out.
 fn compare(world: World) -> Str {
   analysis = analyze(parser.parse(world.text()))
   labels = analysis.findings.map(finding => finding.code.label)
-  expect labels.has("mixed-periods") == world.mixes_frequencies()
-  if world.mixes_frequencies() { return "mixed" }
+  is_mixed = world.series.any(sketch => {
+    sketch.formula is some(formula) and mixes_frequencies(world, formula, sketch.length)
+  })
 
-  (values, generous) = (world.work_out(is_generous: false), world.work_out(is_generous: true))
+  expect labels.has("mixed-periods") == is_mixed
+  if is_mixed { return "mixed" }
+
+  defined = work_out(world, is_generous: false)
   for index, summary in analysis.series {
+    length = world.series[index].length
+    expect (summary.cadence.frequency()?.months else 0) == length
     runs = summary.range else continue
-    expect reported_starts(runs, world.series[index].length) == world.defined(index, values)
+    expect reported_starts(runs, length) == defined[index]
   }
 
-  indexes = [0, 1, 2, 3]
-  is_circular = indexes.any(each => world.defined(each, generous) != world.own(world.series[each]))
+  is_circular = work_out(world, is_generous: true) != world.series.map(sketch => world.own(sketch))
   expect labels.has("circular") == is_circular
   if is_circular { return "circular" }
 
-  lacks_opening = world.lacks((reader, target, start) => {
-    world.depends(target, reader) and start < world.own(world.series[target])[0]
+  lacks_opening = lacks(world, (reader, target, start) => {
+    start < world.own(world.series[target])[0] and depends(world, target, reader)
   })
 
   expect labels.has("missing-opening") == lacks_opening
   if lacks_opening { return "missing-opening" }
 
-  has_empty = indexes.any(index => world.defined(index, values).is_empty())
+  has_empty =
+    defined.count(starts => starts.is_empty()) > world.series.count(each => each.length == 0)
   expect analysis.findings.any(finding => finding.code.is_error) == has_empty
   if has_empty { return "never-defined" }
 
-  is_beyond = world.lacks((_, target, start) => {
+  is_beyond = lacks(world, (_, target, start) => {
     start < world.first_month or start + world.series[target].length - 1 > world.last_month
   })
 
@@ -246,29 +128,34 @@ fn compare(world: World) -> Str {
   if is_beyond { "warned" } else { "clean" }
 }
 
+// What a world has of the features that could be left undrawn by mistake.
+fn features(world: World) -> List<Text> {
+  var found = List<Text>()
+  if world.text().contains("* s4") { found.push("constant") }
+  for sketch in world.series {
+    if sketch.to is not none { found.push("to") }
+    if not sketch.declares_length { found.push("inferred frequency") }
+    if sketch.formula is some(formula) { found += formula.shapes() }
+  }
+
+  found
+}
+
 test "ranges, circles, gaps and mixed frequencies match the plain reading" {
-  var outcomes = Map<Text, Int>()
-  for seed in 0..3000 {
-    outcomes.increment(compare(random_world(seed, "ratio", ["last", "max"], ["average", "min"])))
+  set_time_limit(120s)
+  var outcomes = Map<Text, Int>(), passed = Map<Text, Int>()
+  for seed in 0..6000 {
+    world = random_world(seed)
+    outcome = compare(world)
+    outcomes.increment(outcome)
+    if outcome is "warned" | "clean" {
+      for feature in features(world) { passed.increment(feature) }
+    }
   }
 
   expect outcomes.size == 6 and outcomes.all((_, count) => count >= 30)
+  expect passed.size == 22 and passed.all((_, count) => count >= 30)
 }
 
-test "no model that sums a balance across time is accepted" {
-  var accepted = 0, harmful = 0
-  for seed in 0..3000 {
-    world = random_world(seed, "balance", ["last", "average", "sum"], ["average", "sum"])
-    if world.mixes_frequencies() { continue }
-
-    has_error = analyze(parser.parse(world.text())).findings.any(finding => finding.code.is_error)
-    if world.work_out(is_generous: false).sums_across_time {
-      expect has_error
-      harmful += 1
-    }
-
-    if not has_error { accepted += 1 }
-  }
-
-  expect accepted >= 300 and harmful >= 300
-}
+// `stet test --for 5m` keeps drawing these.
+test "and so do those from any other seed" (seed: u32) { _ = compare(random_world(seed)) }

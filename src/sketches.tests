@@ -46,7 +46,34 @@ pub fn Node.children(self) -> List<Node> {
   }
 }
 
-pub fn starts_between(length: Int, first_month: Int, last_month: Int) -> List<Int> {
+pub fn are_a_change(one: Term, other: Term) -> Bool {
+  (:name(target, offset), :name(other_target, other_offset)) =
+    (one.value, other.value) else return false
+
+  target == other_target and offset != other_offset and one.is_negative != other.is_negative
+}
+
+pub fn without_changes(terms: [Term]) -> List<Node> {
+  terms.filter(term => not terms.any(other => are_a_change(term, other))).map(term => term.value)
+}
+
+// Names each operation in a formula, so that a test can count what it has tried.
+pub fn Node.shapes(self) -> List<Text> {
+  shape: Text = match self {
+    :number | :name(_, _) => return []
+    :window(function, _, _, _) => "moving {function}"
+    :converted(function, _, :name(_, 0)) => "{function} of a name"
+    :converted(function, _, _) => "{function} of a formula"
+    :terms(terms) if without_changes(terms).size < terms.size => "change"
+    :terms(terms) => if terms.any(term => term.is_negative) { "subtraction" } else { "addition" }
+    :extreme(function, _) => function
+    :product(product) => product.effect.name
+  }
+
+  @children().flat_map(child => child.shapes()) + [shape]
+}
+
+fn starts_between(length: Int, first_month: Int, last_month: Int) -> List<Int> {
   var starts = List<Int>()
   for month in first_month..=last_month {
     if month % length == 0 and month + length - 1 <= last_month { starts.push(month) }
