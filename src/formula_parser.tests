@@ -71,3 +71,20 @@ test "a mistake is reported where it is" {
     == "2: no timeline is 99999999999999999999 periods long"
   expect refusal("(".repeat(5000)) == "0: this formula is nested too deeply"
 }
+
+// A wrong pairing would pass off two balances as a flow, and a dropped term would go unchecked.
+test "pairing changes keeps every term, and joins only opposites from different periods" {
+  terms: List<Text> = ["+ a", "- a", "+ a[-1]", "- a[-1]", "+ a[-2]", "- a[-2]", "+ b", "- b[-1]"]
+  for choice in 0..8.pow(4) {
+    text = "0 " + [1, 8, 64, 512].map(unit => terms[choice / unit % 8]).join(" ")
+    parsed = parse(text)
+    starts = parsed.references().map(reference => reference.place.start)
+    expect starts.size == 4 and Set.of(starts).size == 4
+
+    for part in parsed.parts() {
+      :change(one, other) = part.form else continue
+      expect one.target == other.target and one.reach != other.reach
+      expect text[one.place.start - 2] != text[other.place.start - 2]
+    }
+  }
+}

@@ -50,8 +50,45 @@ table unit_of(kind: Kind) -> Unit {
   :duration => Unit { per_period: -1 }
 }
 
+// What claims say of units, apart from the table above. A plain number has no kind, and no unit.
+pub spec fn amounts(kind: Kind?) -> Int {
+  if kind == :balance or kind == :flow { 1 } else { 0 }
+}
+
+pub spec fn per_periods(kind: Kind?) -> Int {
+  if kind == :flow or kind == :rate { 1 } else if kind == :duration { -1 } else { 0 }
+}
+
+pub spec fn kind_with(amount: Int, per_period: Int) -> Kind? {
+  match (amount, per_period) {
+    (1, 0) => :balance
+    (1, 1) | (1, 2) => :flow
+    (0, 0) => :ratio
+    (0, 1) => :rate
+    (0, -1) => :duration
+    else => none
+  }
+}
+
 // The kind of a product, given the kinds above and below its line, or none if it has no meaning.
 pub fn multiply(above: [Kind], below: [Kind]) -> Kind? {
+  claim result == kind_with(
+    above.sum(kind => amounts(kind)) - below.sum(kind => amounts(kind)),
+    above.sum(kind => per_periods(kind)) - below.sum(kind => per_periods(kind)),
+  )
+
+  // A share of a balance is a balance still, so it can't be summed either.
+  claim if above.count(kind => kind == :balance) == 1
+      and above.all(kind => kind is :balance | :ratio)
+      and below.all(kind => kind == :ratio) {
+    result == :balance
+  }
+
+  // A product can be summed across time only if something in it is measured per period.
+  claim if result == :flow {
+    above.any(kind => kind is :flow | :rate) or below.any(kind => kind == :duration)
+  }
+
   unit = Unit {
     amount: above.sum(kind => unit_of(kind).amount) - below.sum(kind => unit_of(kind).amount),
     per_period: above.sum(kind => unit_of(kind).per_period)
