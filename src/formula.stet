@@ -44,7 +44,22 @@ pub fn Expression.parts(self) -> List<Expression> {
   }
 }
 
+// Whether a reference is written anywhere in this expression.
+pub spec fn Expression.mentions(self, reference: Reference) -> Bool {
+  match @form {
+    :number => false
+    :reference(only) => reference == only
+    :change(one, other) => reference == one or reference == other
+    :sum(parts) | :one_plus(parts) | :extreme(parts) => any part in parts {
+      part.mentions(reference)
+    }
+    :product(factors) => any factor in factors { factor.value.mentions(reference) }
+  }
+}
+
 pub fn Expression.references(self) -> List<Reference> {
+  claim every reference: Reference { result.has(reference) == @mentions(reference) }
+
   match @form {
     :number => []
     :reference(reference) => [reference]

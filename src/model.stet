@@ -11,17 +11,28 @@ pub type Kind = balance | flow | ratio | rate | duration
 // one value if that's none.
 pub data Boundary { at: Size, month: Int? }
 
-pub data Series {
-  name: Text,
-  at: Size,
-  is_named: Bool = true,  // A formula inside a conversion has only its own text for a name.
-  declared_frequency: Frequency? = none,
-  declared_kind: Kind? = none,
-  months: Span,                      // The timeline, or the part of it that `from` and `to` choose.
-  formula: Expression? = none,       // An input has none.
-  references: List<Reference> = [],  // All of those in the formula.
-  opening: Boundary? = none,
-  closing: Boundary? = none,
+pub type Series {
+  pub name: Text,
+  pub at: Size,
+  pub is_named: Bool = true,  // A formula inside a conversion has only its own text for a name.
+  pub declared_frequency: Frequency? = none,
+  pub declared_kind: Kind? = none,
+  pub months: Span,  // The timeline, or the part of it that `from` and `to` choose.
+  pub opening: Boundary? = none,
+  pub closing: Boundary? = none,
+  pub readonly formula: Expression? = none,  // An input has none.
+  pub readonly references: List<Reference> = [],
+}
+  // The checks go by the list, so it has just what the formula has.
+  claim every reference: Reference {
+    @references.has(reference) == (@formula is some(written) and written.mentions(reference))
+  }
+
+pub fn Series.new(name: Str, at: Size, months: Span) -> Series { Series { name, at, months } }
+
+pub fn Series.define(edit self, take formula: Expression) {
+  @references = formula.references()
+  @formula = formula
 }
 
 // The named series come first, in the order they were written. An unnamed one comes after the

@@ -41,14 +41,10 @@ pub fn parse(source: Str) -> Model {
   if not problems.is_empty() { fail Unreadable { findings: problems } }
 
   for formula in scope.unnamed {
-    parsed.series.push(Series {
-      name: formula.place.text_in(source),
-      at: formula.place.start,
-      is_named: false,
-      months: timeline,
-      formula,
-      references: formula.references(),
-    })
+    var series = Series(formula.place.text_in(source), formula.place.start, timeline)
+    series.is_named = false
+    series.define(formula)
+    parsed.series.push(series)
   }
 
   parsed
@@ -156,7 +152,7 @@ fn parse_declaration(edit input: Tokens, timeline: Span) -> Series {
     fail Finding { code: :syntax, at, message: "'{name}' is a keyword, so it can't name a series" }
   }
 
-  var series = Series { name, at, months: timeline }
+  var series = Series(name, at, timeline)
   if input.eat(":") {
     series.declared_frequency = Frequency.all.first_where(each => input.eat_keyword(each.name))
     series.declared_kind = Kind.all.first_where(each => input.eat_keyword(each.name))
@@ -188,8 +184,7 @@ fn parse_rest(take rest: Rest, edit parsed: Model, edit scope: Scope) {
     :formula(index, input) => {
       formula = formula_parser.parse_formula(edit input, edit scope)
       end_statement(edit input)
-      parsed.series[index].references = formula.references()
-      parsed.series[index].formula = formula
+      parsed.series[index].define(formula)
     }
     :boundary(side, input) => parse_boundary(edit input, side, edit parsed, scope)
   }
