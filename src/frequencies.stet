@@ -15,9 +15,39 @@ pub fn Cadence.frequency(self) -> Frequency? {
 
 type Misfit = cannot_reach(Reference) | mixed(Reference, wanted: Frequency, found: Frequency)
 
+// Whether a series whose cadence is `reader` may read one whose cadence is `source` in this way.
+pub spec fn fits(reader: Cadence, reach: Reach, source: Cadence) -> Bool {
+  :periodic(own) = reader else return source == :constant and reach == :shift(0)
+  match reach {
+    :shift(offset) => source == reader or (source == :constant and offset == 0)
+    :window(_, _) => source == reader
+    :rollup(_, to) => to == own and source is :periodic(from) and from.months < to.months
+    :split(_, to) => to == own and source is :periodic(from) and from.months > to.months
+  }
+}
+
+// Whether a series has the frequency that it's declared with, and so does all that it reads, once
+// that's converted.
+pub spec fn series_fits(series: Series, own: Cadence, cadences: [Cadence]) -> Bool {
+  (if series.declared_frequency is some(declared) { own == :periodic(declared) })
+    and every each in series.references {
+      each.target < cadences.size and fits(own, each.reach, cadences[each.target])
+    }
+}
+
+pub spec fn known_ones_fit(model: Model, cadences: [Cadence]) -> Bool {
+  cadences.size == model.series.size and every index, own in cadences {
+    own == :unknown or series_fits(model.series[index], own, cadences)
+  }
+}
+
 pub fn infer(model: Model, dependencies: Dependencies, edit found: Findings) -> List<Cadence> {
+  claim known_ones_fit(model, result)
+
   var cadences = List.filled(model.series.size, Cadence.unknown)
   for group in dependencies.groups {
+    invariant known_ones_fit(model, cadences)
+
     if not infer_group(model, dependencies, group, edit cadences, edit found) {
       for member in group { cadences[member] = :unknown }
     }
@@ -35,11 +65,56 @@ fn infer_group(
   edit cadences: List<Cadence>,
   edit found: Findings,
 ) -> Bool {
-  for member in group { cadences[member] = :constant }
+  proved require known_ones_fit(model, cadences)
+  claim cadences.size == (old cadences).size
+  claim every member in group {
+    0 <= member < cadences.size and (old cadences)[member] == :unknown
+  }
+
+  claim every index, own in cadences { group.has(index) or own == (old cadences)[index] }
+  claim if result {
+    every member in group {
+      series_fits(model.series[member], cadences[member], cadences)
+    }
+  }
+
+  if group.any(member => cadences[member] != :unknown) { panic("a series is in only one group") }
+
+  for member in group {
+    declared = model.series[member].declared_frequency
+    cadences[member] = if declared is some(frequency) { :periodic(frequency) } else { :constant }
+  }
+
   if group.any(member => reads_unknown(model.series[member], cadences)) { return false }
 
+  spec declared = cadences
+  prove every member in group {
+    if model.series[member].declared_frequency is some(frequency) {
+      declared[member] == :periodic(frequency)
+    }
+  }
+
   dependencies.propagate(group, member => {
+    invariant cadences.size == declared.size
+    invariant every index, own in cadences {
+      own == declared[index] or (declared[index] == :constant and group.has(index))
+    }
+
     if cadences[member] != :constant { return false }
+
+    // A constant from an earlier group reads only constants, so it would stay one.
+    prove if not group.has(member) {
+      every each in model.series[member].references {
+        cadences[each.target] == :constant and each.reach == :shift(0)
+      }
+    } by {
+      prove (old cadences)[member] == :constant
+      prove series_fits(model.series[member], :constant, old cadences)
+      prove every each in model.series[member].references {
+        (old cadences)[each.target] == :constant and not group.has(each.target)
+      }
+    }
+
     cadences[member] = :periodic(first_frequency(model.series[member], cadences) else return false)
     true
   })
@@ -54,7 +129,11 @@ fn infer_group(
   }
 
   var all_fit = true
-  for member in group {
+  for at, member in group {
+    invariant if all_fit {
+      every done in group[..at] { series_fits(model.series[done], cadences[done], cadences) }
+    }
+
     series = model.series[member]
     check_fit(series.references, cadences[member], cadences) catch misfit {
       found.add(member, explain(misfit, model, series, cadences))
@@ -70,10 +149,15 @@ fn reads_unknown(series: Series, cadences: [Cadence]) -> Bool {
 }
 
 fn first_frequency(series: Series, cadences: [Cadence]) -> Frequency? {
-  series.declared_frequency
-    else series.references
-      .filter_map(reference => frequency_after(reference.reach, cadences[reference.target]))
-      .first()
+  claim if result is not none {
+    any each in series.references {
+      each.reach != :shift(0) or cadences[each.target] != :constant
+    }
+  }
+
+  series.references
+    .filter_map(reference => frequency_after(reference.reach, cadences[reference.target]))
+    .first()
 }
 
 fn frequency_after(reach: Reach, source: Cadence) -> Frequency? {
@@ -92,25 +176,13 @@ fn can_reach(reach: Reach, source: Cadence) -> Bool {
   }
 }
 
-// Whether a series whose cadence is `reader` may read one whose cadence is `source` in this way.
-spec fn fits(reader: Frequency, reach: Reach, source: Cadence) -> Bool {
-  match reach {
-    :shift(offset) => source == :periodic(reader) or (source == :constant and offset == 0)
-    :window(_, _) => source == :periodic(reader)
-    :rollup(_, to) => to == reader and source is :periodic(from) and from.months < to.months
-    :split(_, to) => to == reader and source is :periodic(from) and from.months > to.months
-  }
-}
-
 fn check_fit(references: [Reference], own: Cadence, cadences: [Cadence]) {
   require every each in references { each.target < cadences.size }
 
-  claim if own is :periodic(reader) {
-    succeeds == every each in references { fits(reader, each.reach, cadences[each.target]) }
-  }
+  claim succeeds == every each in references { fits(own, each.reach, cadences[each.target]) }
 
   // Two frequencies never meet in a formula unless one of them is converted.
-  claim if succeeds and own is :periodic(_) {
+  claim if succeeds {
     every one in references {
       every other in references {
         if cadences[one.target] is :periodic(a) and cadences[other.target] is :periodic(b) {

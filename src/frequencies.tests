@@ -10,6 +10,7 @@ test "a series takes the frequency of what it reads" {
 
 test "a frequency passes around a loop" {
   expect summary("x = y[-1]\ny = x + hires\nopening y").cadence == :periodic(:quarterly)
+  expect summary("x = y[-1] * 2\ny: yearly flow = x\nopening y").cadence == :periodic(:yearly)
   expect messages("x = x[-1] * 2\nopening x")
     == ["undeclared: nothing says whether 'x' is monthly, quarterly or yearly"]
 }
