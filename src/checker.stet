@@ -2,10 +2,12 @@
 import ./balances
 import ./calendar { Span }
 import ./circles
-import ./dependencies
+import ./coverage { Coverage }
+import ./dependencies { Dependencies }
 import ./findings { Finding, Findings }
 import ./frequencies { Cadence }
 import ./gaps
+import ./guarantees
 import ./kinds
 import ./model { Kind, Model }
 import ./ranges
@@ -24,6 +26,49 @@ pub data Summary {
 pub data Analysis { findings: List<Finding>, series: List<Summary> }
 
 pub fn analyze(model: Model) -> Analysis {
+  // What's listed is what was examined.
+  spec examined = examine(model)
+  claim result.findings == examined.found.all
+  claim every summary in result.series {
+    any index, series in model.series {
+      summary.name == series.name
+        and summary.kind == examined.kinds[index]
+        and summary.cadence == examined.cadences[index]
+        and (summary.range is none or summary.range == examined.covered.range(index))
+    }
+  }
+
+  outcome = examine(model)
+  is_spoiled = outcome.needs.with_dependents(outcome.found.is_faulty)
+  var summaries = List<Summary>()
+  for index, series in model.series {
+    if not series.is_named { continue }
+
+    summaries.push(Summary {
+      name: series.name,
+      kind: outcome.kinds[index],
+      cadence: outcome.cadences[index],
+      range: if is_spoiled[index] { none } else { outcome.covered.range(index) },
+    })
+  }
+
+  Analysis { findings: outcome.found.all, series: summaries }
+}
+
+// All that the checks work out, for every series, with or without a name.
+type Outcome {
+  found: Findings,
+  needs: Dependencies,
+  cadences: List<Cadence>,
+  kinds: List<Kind?>,
+  covered: Coverage,
+}
+
+fn examine(model: Model) -> Outcome {
+  claim result.kinds.size == model.series.size
+  claim guarantees.ranges_are_defined(model, result.cadences, result.covered)
+  claim if not result.found.has_error { guarantees.frequencies_agree(model, result.cadences) }
+
   var found = Findings(model.series.size)
   needs = dependencies.of_model(model)
   is_circular = circles.check_same_period(model, edit found)
@@ -33,19 +78,7 @@ pub fn analyze(model: Model) -> Analysis {
   planned = schedules.plan(model, cadences, edit found)
   covered = ranges.compute(model, needs, planned, is_circular, edit found)
   gaps.check(model, needs, covered, edit found)
+  if not found.has_error and cadences.has(:unknown) { panic("only a mistake hides a frequency") }
 
-  is_spoiled = needs.with_dependents(found.is_faulty)
-  var summaries = List<Summary>()
-  for index, series in model.series {
-    if not series.is_named { continue }
-
-    summaries.push(Summary {
-      name: series.name,
-      kind: inferred[index],
-      cadence: cadences[index],
-      range: if is_spoiled[index] { none } else { covered.range(index) },
-    })
-  }
-
-  Analysis { findings: found.all, series: summaries }
+  Outcome { found, needs, cadences, kinds: inferred, covered }
 }

@@ -17,7 +17,7 @@ pub data Cell { series: Size, period: Int }
 // The periods that a link reads, for one period of a series whose frequency is `reader`.
 pub fn Link.needed(self, reader: Frequency, period: Int) -> Span {
   claim every other: Int {
-    if needs(self, reader, period, other) { result.first <= other <= result.last }
+    if needs(@reach, @frequency, reader, period, other) { result.first <= other <= result.last }
   }
 
   match @reach {
@@ -39,11 +39,17 @@ pub fn Schedule.extent_of(self, link: Link) -> Span {
   }
 }
 
-// What `needed` has to cover, in the calendar's terms.
-spec fn needs(link: Link, reader: Frequency, period: Int, other: Int) -> Bool {
+// Whether a reference, in `period` of its reader, needs period `other` of its source.
+pub spec fn needs(
+  reach: Reach,
+  source: Frequency,
+  reader: Frequency,
+  period: Int,
+  other: Int,
+) -> Bool {
   (start, end) = (period * reader.months, (period + 1) * reader.months)
-  (other_start, other_end) = (other * link.frequency.months, (other + 1) * link.frequency.months)
-  match link.reach {
+  (other_start, other_end) = (other * source.months, (other + 1) * source.months)
+  match reach {
     :shift(offset) => other == period + offset
     :window(_, offsets) => offsets.first <= other - period <= offsets.last
     :rollup(:last, _) => other_end == end
@@ -52,7 +58,7 @@ spec fn needs(link: Link, reader: Frequency, period: Int, other: Int) -> Bool {
   }
 }
 
-spec fn is_given(schedules: [Schedule?], series: Int, period: Int) -> Bool {
+pub spec fn is_given(schedules: [Schedule?], series: Int, period: Int) -> Bool {
   schedules.get(series) is some(some(schedule))
     and schedule.known.first <= period <= schedule.known.last
     and not schedule.own.first <= period <= schedule.own.last
@@ -62,17 +68,23 @@ spec fn is_given(schedules: [Schedule?], series: Int, period: Int) -> Bool {
 pub type Coverage { pub readonly schedules: List<Schedule?>, computed: Set<(Int, Int)> }
   // Every value that a computed period needs is computed too, or is an opening or closing value.
   claim every cell in @computed {
-    @schedules.get(cell.0) is some(some(schedule)) and every link in schedule.links {
-      every other: Int {
-        if needs(link, schedule.frequency, cell.1, other) {
-          @computed.has((link.target, other)) or is_given(@schedules, link.target, other)
+    @schedules.get(cell.0) is some(some(schedule))
+      and schedule.own.first <= cell.1 <= schedule.own.last
+      and every link in schedule.links {
+        every other: Int {
+          if needs(link.reach, link.frequency, schedule.frequency, cell.1, other) {
+            @computed.has((link.target, other)) or is_given(@schedules, link.target, other)
+          }
         }
       }
-    }
   }
 
 pub fn Coverage.new(take schedules: List<Schedule?>) -> Coverage {
   Coverage { schedules, computed: Set() }
+}
+
+pub spec fn Coverage.is_computed(self, series: Int, period: Int) -> Bool {
+  @computed.has((series, period))
 }
 
 pub fn Coverage.has(self, series: Int, period: Int) -> Bool {
@@ -85,7 +97,7 @@ pub fn Coverage.first_missing(self, schedule: Schedule, period: Int) -> Cell? {
   claim if result is none {
     every link in schedule.links {
       every other: Int {
-        if needs(link, schedule.frequency, period, other) {
+        if needs(link.reach, link.frequency, schedule.frequency, period, other) {
           @computed.has((link.target, other)) or is_given(@schedules, link.target, other)
         }
       }
@@ -105,6 +117,7 @@ pub fn Coverage.first_missing(self, schedule: Schedule, period: Int) -> Cell? {
 // Marks a period as computed if all that it needs is there, so call it on those periods first.
 pub fn Coverage.compute(edit self, cell: Cell) {
   schedule = @schedules[cell.series] else panic("only a series with a schedule has periods")
+  if not schedule.own.has(cell.period) { panic("only a series' own periods are computed") }
   if @first_missing(schedule, cell.period) is none { @computed.add((cell.series, cell.period)) }
 }
 

@@ -20,13 +20,22 @@ pub table Code    | label: Str        | is_error: Bool {
 pub data Finding { code: Code, at: Size, message: Text, help: Text = "" }
 
 // The findings so far, and which series they've found fault with.
-pub type Findings { pub readonly all: List<Finding>, pub readonly is_faulty: List<Bool> }
+pub type Findings {
+  pub readonly all: List<Finding>,
+  pub readonly is_faulty: List<Bool>,
+  pub readonly has_error: Bool = false,
+}
+  claim @has_error == @all.any(finding => finding.code.is_error)
 
 pub fn Findings.new(series_count: Size) -> Findings {
   Findings { all: [], is_faulty: List.filled(series_count, false) }
 }
 
 pub fn Findings.add(edit self, series: Int, take finding: Finding) {
-  if finding.code.is_error { @is_faulty[series] = true }
+  if finding.code.is_error {
+    @is_faulty[series] = true
+    @has_error = true
+  }
+
   @all.push(finding)
 }

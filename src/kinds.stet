@@ -16,6 +16,8 @@ pub fn infer(
   cadences: [Cadence],
   edit found: Findings,
 ) -> List<Kind?> {
+  claim result.size == model.series.size
+
   var kinds = model.series.map(series => series.declared_kind)
   handed = kind_guesses.handovers(model)
   for group in dependencies.groups {

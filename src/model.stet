@@ -28,6 +28,27 @@ pub type Series {
     @references.has(reference) == (@formula is some(written) and written.mentions(reference))
   }
 
+pub spec fn Series.mentions(self, reference: Reference) -> Bool {
+  @formula is some(written) and written.mentions(reference)
+}
+
+// Whether a period lies wholly in the months that the series is for.
+pub spec fn Series.spans(self, frequency: Frequency, period: Int) -> Bool {
+  @months.first <= period * frequency.months and (period + 1) * frequency.months - 1 <= @months.last
+}
+
+// Whether an `opening` or a `closing` line gives a period its value.
+pub spec fn Series.supplies(self, frequency: Frequency, period: Int) -> Bool {
+  (first, last) = (period * frequency.months, (period + 1) * frequency.months - 1)
+  opens = @opening is some(opening)
+    and first < @months.first
+    and first >= (opening.month else @months.first - frequency.months)
+  closes = @closing is some(closing)
+    and last > @months.last
+    and last <= (closing.month else @months.last + frequency.months)
+  opens or closes
+}
+
 pub fn Series.new(name: Str, at: Size, months: Span) -> Series { Series { name, at, months } }
 
 pub fn Series.define(edit self, take formula: Expression) {

@@ -19,6 +19,8 @@ pub fn compute(
   is_circular: [Bool],
   edit found: Findings,
 ) -> Coverage {
+  claim result.schedules == old schedules
+
   var covered = Coverage(schedules)
   for group in dependencies.groups {
     if group.any(member => is_circular[member]) { continue }

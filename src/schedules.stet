@@ -2,12 +2,49 @@
 import ./calendar { Frequency, Span }
 import ./coverage { Link, Schedule }
 import ./findings { Finding, Findings }
+import ./formula { Reference }
 import ./frequencies { Cadence }
 import ./model { Model, Series }
 
+// Whether a schedule has no period that the series doesn't.
+pub spec fn has_its_periods(schedule: Schedule, series: Series) -> Bool {
+  every period in schedule.known.first..=schedule.known.last {
+    (schedule.own.first <= period <= schedule.own.last)
+      or series.supplies(schedule.frequency, period)
+  }
+    and every period in schedule.own.first..=schedule.own.last {
+      not series.is_named or series.spans(schedule.frequency, period)
+    }
+}
+
+// Whether there's a link for each of these references, apart from those with no periods.
+pub spec fn links_all(links: [Link], references: [Reference], cadences: [Cadence]) -> Bool {
+  every each in references {
+    if cadences.get(each.target) is some(:periodic(frequency)) {
+      any link in links {
+        link.target == each.target and link.reach == each.reach and link.frequency == frequency
+      }
+    }
+  }
+}
+
+pub spec fn are_faithful(schedules: [Schedule?], model: Model, cadences: [Cadence]) -> Bool {
+  schedules.size == model.series.size and every index, planned in schedules {
+    if planned is some(schedule) {
+      cadences.get(index) == :periodic(schedule.frequency)
+        and has_its_periods(schedule, model.series[index])
+        and links_all(schedule.links, model.series[index].references, cadences)
+    }
+  }
+}
+
 pub fn plan(model: Model, cadences: [Cadence], edit found: Findings) -> List<Schedule?> {
+  claim are_faithful(result, model, cadences)
+
   var schedules: List<Schedule?> = model.series.map(_ => none)
   for index, series in model.series {
+    invariant are_faithful(schedules, model, cadences)
+
     if not series.is_named { continue }
 
     has_periods =
@@ -39,7 +76,16 @@ fn place(
   take schedule: Schedule,
   edit schedules: List<Schedule?>,
 ) {
-  for reference in model.series[index].references {
+  proved require are_faithful(schedules, model, cadences)
+  proved require cadences.get(index) == :periodic(schedule.frequency)
+  proved require model.series.get(index) is some(series) and has_its_periods(schedule, series)
+  claim are_faithful(schedules, model, cadences)
+
+  references = model.series[index].references
+  for at, reference in references {
+    invariant are_faithful(schedules, model, cadences)
+    invariant links_all(schedule.links, references[..at], cadences)
+
     frequency = cadences[reference.target].frequency() else continue
     (target, reach) = (reference.target, reference.reach)
     link = Link { target, frequency, reach, at: reference.place.start }
@@ -61,6 +107,10 @@ fn place(
 
 // Returns a series' own periods, and those together with its opening and closing ones.
 fn spans(series: Series, frequency: Frequency) -> (Span, Span) {
+  claim if succeeds {
+    has_its_periods(Schedule { frequency, own: result.0, known: result.1, links: [] }, series)
+  }
+
   (name, unit) = (series.name, frequency.unit)
   own = frequency.periods_within(series.months)
   if own.is_empty() {
