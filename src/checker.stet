@@ -68,6 +68,7 @@ fn examine(model: Model) -> Outcome {
   claim result.kinds.size == model.series.size
   claim guarantees.ranges_are_defined(model, result.cadences, result.covered)
   claim if not result.found.has_error { guarantees.frequencies_agree(model, result.cadences) }
+  claim if not result.found.has_error { kinds.all_keep_balances(model, result.kinds) }
 
   var found = Findings(model.series.size)
   needs = dependencies.of_model(model)
@@ -78,7 +79,9 @@ fn examine(model: Model) -> Outcome {
   planned = schedules.plan(model, cadences, edit found)
   covered = ranges.compute(model, needs, planned, is_circular, edit found)
   gaps.check(model, needs, covered, edit found)
-  if not found.has_error and cadences.has(:unknown) { panic("only a mistake hides a frequency") }
+  if not found.has_error and (cadences.has(:unknown) or inferred.has(none)) {
+    panic("only a mistake hides a frequency or a kind")
+  }
 
   Outcome { found, needs, cadences, kinds: inferred, covered }
 }

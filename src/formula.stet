@@ -17,6 +17,11 @@ pub type Reach =
 
 pub fn Reach.converts(self) -> Bool { self is :rollup(_, _) | :split(_, _) }
 
+// Whether it totals several periods, or divides a period's total.
+pub spec fn Reach.adds_up(self) -> Bool {
+  self is :window(:sum, _) | :rollup(:sum, _) | :split(:spread, _)
+}
+
 // `target` is the index of a series in the model.
 pub data Reference { target: Size, reach: Reach, place: Place }
 

@@ -5,9 +5,61 @@ import ./findings { Finding, Findings }
 import ./formula { Expression, Factor, Reach, Reference }
 import ./frequencies { Cadence }
 import ./kind_guesses
-import ./kind_rules
+import ./kind_rules { amounts, kind_with, per_periods }
 import ./model { Kind, Model, Series }
 import ./tokens { Place }
+
+// The kind of an expression, or none for a plain number. Whatever has a balance added to it or
+// compared with it is a balance, and a product goes by its units.
+pub spec fn kind_in(expression: Expression, kinds: [Kind?]) -> Kind? {
+  match expression.form {
+    :number => none
+    :reference(reference) => kinds.get(reference.target) else none
+    :change(one, _) => {
+      kind = kinds.get(one.target) else none
+      if kind == :balance { :flow } else { kind }
+    }
+    :sum(parts) | :extreme(parts) => leading_kind(parts.map(part => kind_in(part, kinds)))
+    :one_plus(parts) => {
+      kind = leading_kind(parts.map(part => kind_in(part, kinds)))
+      if kind == :rate { :ratio } else { kind }
+    }
+    :product(factors) => {
+      if every factor in factors { kind_in(factor.value, kinds) is none } { return none }
+      kind_with(
+        factors.sum(factor => power(factor) * amounts(kind_in(factor.value, kinds))),
+        factors.sum(factor => power(factor) * per_periods(kind_in(factor.value, kinds))),
+      )
+    }
+  }
+}
+
+spec fn leading_kind(kinds: [Kind?]) -> Kind? {
+  if kinds.has(:balance) { return :balance }
+  if kinds.has(:flow) { return :flow }
+  if kinds.has(:ratio) { return :ratio }
+  if kinds.has(:rate) { return :rate }
+  if kinds.has(:duration) { :duration } else { none }
+}
+
+spec fn power(factor: Factor) -> Int {
+  if factor.divides { -1 } else { 1 }
+}
+
+// Whether a series sums and spreads only flows, and is a balance if its formula gives one.
+pub spec fn keeps_balances(series: Series, own: Kind?, kinds: [Kind?]) -> Bool {
+  (if series.formula is some(formula) and kind_in(formula, kinds) == :balance { own == :balance })
+    and every each in series.references {
+      if each.reach.adds_up() { kinds.get(each.target) == some(:flow) }
+    }
+}
+
+pub spec fn all_keep_balances(model: Model, kinds: [Kind?]) -> Bool {
+  kinds.size == model.series.size and every index, series in model.series {
+    keeps_balances(series, kinds[index], kinds)
+      and (series.declared_kind is none or kinds[index] == series.declared_kind)
+  }
+}
 
 // Returns each series' kind, or none where a mistake hides it.
 pub fn infer(
@@ -17,6 +69,33 @@ pub fn infer(
   edit found: Findings,
 ) -> List<Kind?> {
   claim result.size == model.series.size
+  claim if not found.has_error and not result.has(none) { all_keep_balances(model, result) }
+
+  kinds = propose(model, dependencies)
+  for index, series in model.series {
+    invariant if not found.has_error and not kinds.has(none) {
+      every done in 0..index { keeps_balances(model.series[done], kinds[done], kinds) }
+    }
+
+    check_frequency(index, series, cadences[index], edit found)
+    check_formula(model, index, kinds, cadences, edit found)
+  }
+
+  for group in dependencies.groups {
+    if needs_declaration(model, dependencies, group, kinds, found) is some(member) {
+      found.add(member, undeclared(model.series[member]))
+    }
+  }
+
+  kinds
+}
+
+// Gives each series that has no declaration the kind that its formula suggests.
+fn propose(model: Model, dependencies: Dependencies) -> List<Kind?> {
+  claim result.size == model.series.size
+  claim every index, series in model.series {
+    series.declared_kind is none or result[index] == series.declared_kind
+  }
 
   var kinds = model.series.map(series => series.declared_kind)
   handed = kind_guesses.handovers(model)
@@ -30,12 +109,11 @@ pub fn infer(
     }
 
     for member in group {
-      kind = check_series(model, member, kinds, cadences, edit found)
-      if kinds[member] is none { kinds[member] = kind }
-    }
-
-    if needs_declaration(model, dependencies, group, kinds, found) is some(member) {
-      found.add(member, undeclared(model.series[member]))
+      series = model.series[member]
+      if kinds[member] is none and can_read_all(series, kinds) {
+        // The check reports it.
+        kinds[member] = formula_kind(series, model, kinds) catch _ { none }
+      }
     }
   }
 
@@ -69,18 +147,9 @@ fn undeclared(series: Series) -> Finding {
   }
 }
 
-// Returns the kind that a series' formula gives it, unless that's hidden by a mistake.
-fn check_series(
-  model: Model,
-  index: Int,
-  kinds: [Kind?],
-  cadences: [Cadence],
-  edit found: Findings,
-) -> Kind? {
-  series = model.series[index]
-  if kinds[index] is some(kind)
-      and kind_rules.needs_frequency(kind)
-      and cadences[index] == :constant {
+fn check_frequency(index: Int, series: Series, cadence: Cadence, edit found: Findings) {
+  kind = series.declared_kind else return
+  if kind_rules.needs_frequency(kind) and cadence == :constant {
     found.add(index, Finding {
       code: :undeclared,
       at: series.at,
@@ -88,28 +157,39 @@ fn check_series(
       help: "declare it, as in '{series.name}: monthly {kind.name}'",
     })
   }
+}
 
-  var can_check = true
-  for reference in series.references {
-    match kinds[reference.target] {
-      some(kind) if kind_rules.allows(reference.reach, kind) => continue
-      some(kind) => found.add(index, invalid_rollup(model, reference, kind))
-      none => {}
+fn check_formula(
+  model: Model,
+  index: Int,
+  kinds: [Kind?],
+  cadences: [Cadence],
+  edit found: Findings,
+) {
+  claim if old found.has_error { found.has_error }
+  claim if not found.has_error and not kinds.has(none) and index < kinds.size {
+    keeps_balances(model.series[index], kinds[index], kinds)
+  }
+
+  series = model.series[index]
+  for at, reference in series.references {
+    invariant if old found.has_error { found.has_error }
+    invariant found.has_error or every done in series.references[..at] {
+      if kinds.get(done.target) is some(some(kind)) { kind_rules.allows(done.reach, kind) }
     }
 
-    can_check = false
+    if kinds[reference.target] is some(kind) and not kind_rules.allows(reference.reach, kind) {
+      found.add(index, invalid_rollup(model, reference, kind))
+    }
   }
 
-  if not can_check { return none }
+  if not can_read_all(series, kinds) { return }
 
-  kind = kind_of(try series.formula, model, kinds) catch finding {
+  inferred = (formula_kind(series, model, kinds) catch finding {
     found.add(index, finding)
-    return none
-  }
+    return
+  }) else return
 
-  // A number that has a name is a ratio. If it took any kind, as one in a formula does, the same
-  // 5000 could be added to both a monthly and a quarterly flow.
-  inferred = kind else Kind.ratio
   if kinds[index] is some(given) and not can_be_called(given, inferred, series, cadences) {
     found.add(index, Finding {
       code: :mixed_kinds,
@@ -122,8 +202,19 @@ fn check_series(
       },
     })
   }
+}
 
-  inferred
+// Whether all that a series reads has a kind, and may be read in that way.
+fn can_read_all(series: Series, kinds: [Kind?]) -> Bool {
+  series.references.all(
+    each => kinds[each.target] is some(kind) and kind_rules.allows(each.reach, kind)
+  )
+}
+
+// A number that has a name is a ratio. If it took any kind, as one in a formula does, the same 5000
+// could be added to both a monthly and a quarterly flow.
+fn formula_kind(series: Series, model: Model, kinds: [Kind?]) -> Kind? {
+  kind_of(try series.formula, model, kinds) else Kind.ratio
 }
 
 // A declaration may say what plain numbers stand for, or that a ratio involves the period.
@@ -138,6 +229,9 @@ fn can_be_called(declared: Kind, inferred: Kind, series: Series, cadences: [Cade
 // Returns none for a plain number, which takes the kind of whatever it's added to or compared with.
 // Every series that the expression reads has to have a kind.
 pub fn kind_of(expression: Expression, model: Model, kinds: [Kind?]) -> Kind? {
+  claim if succeeds { result == kind_in(expression, kinds) }
+  claim if fails Finding(finding) { finding.code.is_error }
+
   match expression.form {
     :number => none
     :reference(reference) => kind_read(reference, kinds)
@@ -161,10 +255,24 @@ type Part { kind: Kind, place: Place }
 
 // Leaves out the plain numbers.
 fn with_kinds(expressions: [Expression], model: Model, kinds: [Kind?]) -> List<Part> {
+  claim if succeeds {
+    every kind: Kind {
+      result.any(part => part.kind == kind) == expressions.any(each => kind_in(each, kinds) == kind)
+    }
+  }
+
+  claim if fails Finding(finding) { finding.code.is_error }
+
   expressions.filter_map(each => Part { kind: try kind_of(each, model, kinds), place: each.place })
 }
 
 fn combine(parts: [Part], model: Model, is_sum: Bool) -> Kind? {
+  claim if succeeds {
+    (result is none or parts.any(part => part.kind == result)) and every part in parts {
+      part.kind == result or (part.kind == :flow and result == :balance)
+    }
+  }
+
   first = try parts.first()
   var total = first.kind
   for part in parts[1..] {
@@ -192,8 +300,21 @@ const named_number_help =
   "a named number is a ratio unless it's declared, " + "as in 'rent: monthly flow = 5000'"
 
 fn kind_of_product(factors: [Factor], place: Place, model: Model, kinds: [Kind?]) -> Kind? {
+  claim if succeeds {
+    result == kind_in(Expression { form: :product(factors), place }, kinds)
+  }
+
+  claim if fails Finding(finding) { finding.code.is_error }
+
   var above = List<Kind>(), below = List<Kind>()
-  for factor in factors {
+  for at, factor in factors {
+    invariant (above.is_empty() and below.is_empty())
+      == every done in factors[..at] { kind_in(done.value, kinds) is none }
+    invariant above.sum(kind => amounts(kind)) - below.sum(kind => amounts(kind))
+      == factors[..at].sum(done => power(done) * amounts(kind_in(done.value, kinds)))
+    invariant above.sum(kind => per_periods(kind)) - below.sum(kind => per_periods(kind))
+      == factors[..at].sum(done => power(done) * per_periods(kind_in(done.value, kinds)))
+
     kind = kind_of(factor.value, model, kinds) else continue
     if factor.divides { below.push(kind) } else { above.push(kind) }
   }
