@@ -5,28 +5,114 @@ import ./dependencies { Dependencies }
 import ./findings { Finding, Findings }
 import ./formula { Expression, Reference }
 import ./frequencies { Cadence }
-import ./kinds
+import ./guarantees { Inferred, frequencies_agree }
+import ./kinds { kind_in }
 import ./model { Kind, Model }
 import ./timing { Timing }
+import ./timing_proof { is_settled, sums_are_timed }
 
 type Facts {
   model: read Model,
   kinds: [Kind?],
   cadences: [Cadence],
   timings: List<Timing?>,  // It's none for what isn't a balance, or is hidden by a mistake.
+  is_running: List<Bool>,  // Whether each series is a balance that builds on its own past.
 }
 
-pub fn check(model: Model, inferred: [Kind?], cadences: [Cadence], edit found: Findings) {
-  var facts = Facts { model, kinds: inferred, cadences, timings: model.series.map(_ => none) }
-
-  // Formulas with other mistakes are left out, so each one here has a kind in all its parts.
-  var formulas = List<Expression?>()
-  for index, series in model.series {
-    is_sound = not found.is_faulty[index]
-      and cadences[index] != :unknown
-      and series.references.all(reference => inferred[reference.target] is not none)
-    formulas.push(if is_sound { series.formula } else { none })
+// Returns a flag for each series, which is set if it's a balance that builds on its own past.
+pub fn check(
+  model: Model,
+  inferred: [Kind?],
+  cadences: [Cadence],
+  edit found: Findings,
+) -> List<Bool> {
+  claim if not found.has_error
+      and frequencies_agree(model, cadences)
+      and kinds.all_keep_balances(model, inferred) {
+    guarantees.balances_are_not_summed(Inferred {
+      model,
+      cadences,
+      kinds: inferred,
+      is_running: result,
+    })
   }
+
+  facts = time_balances(model, inferred, cadences, edit found)
+  var are_all_timed = true
+  for index, series in model.series {
+    invariant if are_all_timed {
+      every done in model.series[..index] {
+        if done.formula is some(formula) {
+          sums_are_timed(formula, inferred, cadences, facts.timings)
+        }
+      }
+    }
+
+    formula = series.formula else continue
+    is_timed = facts.is_sound(index, found)
+      and (facts.check_sums(formula) catch finding {
+        found.add(index, finding)
+        false
+      })
+
+    if not is_timed { are_all_timed = false }
+  }
+
+  if found.has_error { return facts.is_running }
+
+  // The proof doesn't follow the order in which the timings were found, so it rests on this.
+  if not are_all_timed { panic("only a mistake hides a timing") }
+  spec all = Inferred { model, cadences, kinds: inferred, is_running: facts.is_running }
+  for index in 0..model.series.size {
+    invariant every done in 0..index { is_settled(all, facts.timings, done) }
+
+    if not facts.is_settled(index) { panic("each balance has the timing of its formula") }
+  }
+
+  prove if timing_proof.is_checked(all, facts.timings) {
+    guarantees.balances_are_not_summed(all)
+  } by {
+    timing_proof.timed_models_are_safe(all, facts.timings)
+  }
+
+  facts.is_running
+}
+
+// Formulas with other mistakes are left out, so that each one here has a kind in all its parts.
+fn Facts.is_sound(self, index: Int, found: Findings) -> Bool {
+  not found.is_faulty[index]
+    and @cadences[index] != :unknown
+    and @model.series[index].references.all(reference => @kinds[reference.target] is not none)
+}
+
+fn Facts.is_settled(self, index: Int) -> Bool {
+  if @kinds[index] != :balance { return true }
+
+  own = @timings[index] else return false
+  if @is_running[index] { return own is :at(0) | :various }
+  own == @series_timing(index, @model.series[index].formula)
+}
+
+// Works out the timing of each balance, and reports the running totals that pile one up.
+fn time_balances(
+  model: Model,
+  inferred: [Kind?],
+  cadences: [Cadence],
+  edit found: Findings,
+) -> Facts {
+  claim identical(result.model, model) and result.kinds == inferred and result.cadences == cadences
+
+  var facts = Facts {
+    model,
+    kinds: inferred,
+    cadences,
+    timings: model.series.map(_ => none),
+    is_running: model.series.map(_ => false),
+  }
+
+  formulas = List.filled_by(model.series.size, index => {
+    if facts.is_sound(index, found) { model.series[index].formula } else { none }
+  })
 
   sources = formulas.map(formula => formula.map(each => facts.sources(each)) else [])
   feeds = Dependencies(Graph.of_lists(sources.map(parts => {
@@ -46,11 +132,7 @@ pub fn check(model: Model, inferred: [Kind?], cadences: [Cadence], edit found: F
     })
   }
 
-  for index, formula in formulas {
-    if formula is some(sound) and not found.is_faulty[index] {
-      facts.check_sums(sound) catch finding { found.add(index, finding) }
-    }
-  }
+  facts
 }
 
 fn reference_in(expression: Expression) -> Reference? {
@@ -58,6 +140,8 @@ fn reference_in(expression: Expression) -> Reference? {
 }
 
 fn Facts.has_kind(self, expression: Expression, kind: Kind) -> Bool {
+  claim result == (kind_in(expression, @kinds) == kind)
+
   (kinds.kind_of(expression, @model, @kinds) catch _ { panic("its kinds have been checked") })
     == kind
 }
@@ -139,6 +223,7 @@ fn Facts.anchor(edit self, group: [Int], sources: [List<Expression>], feeds: Dep
   }
 
   for anchor in anchors {
+    @is_running[anchor] = true
     @timings[anchor] = if anchors.size == 1 { timing.of_choice(timings) } else { :various }
   }
 }
@@ -154,19 +239,54 @@ fn Facts.series_timing(self, index: Int, formula: Expression?) -> Timing? {
   if own == :timeless { :at(0) } else { own }
 }
 
-// The timing of a balance, or none if a mistake hides it. A flow that's added doesn't change it, or
-// `(cash[-1] + net) + cash` would pass.
-fn Facts.timing_of(self, balance: Expression) -> Timing? {
-  if reference_in(balance) is some(reference) {
-    source = try @timings[reference.target]
-    frequency = @cadences[reference.target].frequency() else return source
-    return source.after_reading(reference.reach, frequency)
+spec fn Facts.is_at(self, expression: Expression, timing: Timing) -> Bool {
+  timing_proof.is_at(expression, timing, @kinds, @cadences, @timings)
+}
+
+// The timing of an expression, or none if a mistake hides it. What isn't a balance is timeless, so
+// adding a flow changes nothing. If it did, `(cash[-1] + net) + cash` would pass.
+fn Facts.timing_of(self, expression: Expression) -> Timing? {
+  claim if result is some(own) {
+    every wider: Timing {
+      if own.is_within(wider) { @is_at(expression, wider) }
+    }
+  }
+
+  claim if result is some(total) and expression.form is :sum(terms) | :one_plus(terms) {
+    timing_proof.add_up_at(terms, total, @kinds, @cadences, @timings)
+  }
+
+  if not @has_kind(expression, :balance) { return :timeless }
+
+  match expression.form {
+    :number | :change(_, _) => :timeless
+    :reference(reference) => {
+      source = try @timings[reference.target]
+      frequency = @cadences[reference.target].frequency() else return source
+      source.after_reading(reference.reach, frequency)
+    }
+    :sum(terms) | :one_plus(terms) => timing.of_total(try @timings_of(terms))
+    :extreme(choices) => timing.of_choice(try @timings_of(choices))
+    :product(_) => {
+      parts = @balance_parts(expression)
+      if parts.is_empty() { return :at(@moment_made(expression)) }
+      timing.of_choice(try @timings_of(parts))
+    }
+  }
+}
+
+fn Facts.timings_of(self, expressions: [Expression]) -> List<Timing>? {
+  claim if result is some(timings) {
+    timings.size == expressions.size and every at, own in timings {
+      every wider: Timing {
+        if own.is_within(wider) { @is_at(expressions[at], wider) }
+      }
+    }
   }
 
   var timings = List<Timing>()
-  for part in @balance_parts(balance) { timings.push(try @timing_of(part)) }
-  if timings.is_empty() { return :at(@moment_made(balance)) }
-  if balance.is_sum() { timing.of_total(timings) } else { timing.of_choice(timings) }
+  for expression in expressions { timings.push(try @timing_of(expression)) }
+  timings
 }
 
 // A balance that's made from flows is taken at the end of the period, unless everything in it is
@@ -181,16 +301,33 @@ fn Facts.moment_made(self, balance: Expression) -> Int {
   if shifts.all(shift => shift == first) { first } else { 0 }
 }
 
-fn Facts.check_sums(self, expression: Expression) {
-  for part in expression.parts() { @check_sums(part) }
-  if not expression.is_sum() { return }
+// Returns whether every sum has a timing, which a mistake in another series can hide.
+fn Facts.check_sums(self, expression: Expression) -> Bool {
+  claim if succeeds and result { sums_are_timed(expression, @kinds, @cadences, @timings) }
 
+  var are_all_timed = true
+  parts = expression.parts()
+  for at, part in parts {
+    invariant if are_all_timed {
+      every done in parts[..at] { sums_are_timed(done, @kinds, @cadences, @timings) }
+    }
+
+    if not @check_sums(part) { are_all_timed = false }
+  }
+
+  if not expression.is_sum() or @timing_of(expression) is not none { return are_all_timed }
+  if @clash_in(expression) is some(finding) { fail finding }
+  false
+}
+
+// Finds two terms of a sum that aren't taken at one moment.
+fn Facts.clash_in(self, sum: Expression) -> Finding? {
   var earlier: Expression? = none, total = Timing.timeless
-  for term in @balance_parts(expression) {
+  for term in @balance_parts(sum) {
     own = @timing_of(term) else continue
     total = timing.of_total([total, own]) else {
       first = earlier else panic("a timeless total can be added to anything")
-      fail Finding {
+      return Finding {
         code: :summed_balance,
         at: term.place.start,
         message: "{@model.quote(first.place)} and {@model.quote(term.place)} are balances that "
@@ -201,4 +338,6 @@ fn Facts.check_sums(self, expression: Expression) {
 
     if earlier is none and own != :timeless { earlier = term }
   }
+
+  none
 }

@@ -61,6 +61,7 @@ type Outcome {
   needs: Dependencies,
   cadences: List<Cadence>,
   kinds: List<Kind?>,
+  is_running: List<Bool>,
   covered: Coverage,
 }
 
@@ -69,13 +70,21 @@ fn examine(model: Model) -> Outcome {
   claim guarantees.ranges_are_defined(model, result.cadences, result.covered)
   claim if not result.found.has_error { guarantees.frequencies_agree(model, result.cadences) }
   claim if not result.found.has_error { kinds.all_keep_balances(model, result.kinds) }
+  claim if not result.found.has_error {
+    guarantees.balances_are_not_summed(guarantees.Inferred {
+      model,
+      cadences: result.cadences,
+      kinds: result.kinds,
+      is_running: result.is_running,
+    })
+  }
 
   var found = Findings(model.series.size)
   needs = dependencies.of_model(model)
   is_circular = circles.check_same_period(model, edit found)
   cadences = frequencies.infer(model, needs, edit found)
   inferred = kinds.infer(model, needs, cadences, edit found)
-  balances.check(model, inferred, cadences, edit found)
+  is_running = balances.check(model, inferred, cadences, edit found)
   planned = schedules.plan(model, cadences, edit found)
   covered = ranges.compute(model, needs, planned, is_circular, edit found)
   gaps.check(model, needs, covered, edit found)
@@ -83,5 +92,5 @@ fn examine(model: Model) -> Outcome {
     panic("only a mistake hides a frequency or a kind")
   }
 
-  Outcome { found, needs, cadences, kinds: inferred, covered }
+  Outcome { found, needs, cadences, kinds: inferred, is_running, covered }
 }

@@ -2,9 +2,10 @@
 // this module, and checker.stet makes them.
 import ./calendar { Frequency }
 import ./coverage { Coverage, needs }
-import ./formula { Reference }
+import ./formula { Expression, Reach, Reference }
 import ./frequencies { Cadence, fits }
-import ./model { Model, Series }
+import ./kinds { kind_in }
+import ./model { Kind, Model }
 
 // Everything in a formula has the formula's frequency, is converted to it, or is a plain constant.
 pub spec fn frequencies_agree(model: Model, cadences: [Cadence]) -> Bool {
@@ -51,6 +52,120 @@ spec fn has_values(
   every other: Int {
     if needs(reference.reach, source, reader, period, other) {
       covered.is_computed(reference.target, other) or target.supplies(source, other)
+    }
+  }
+}
+
+// A model, and what was inferred of it. `is_running` flags the balances that build on their own
+// past.
+pub spec data Inferred { model: Model, cadences: [Cadence], kinds: [Kind?], is_running: [Bool] }
+
+// Follows one route from an expression, in one period, back to an input balance or a running one,
+// and returns the end of the month that it's taken at. Each step of the route chooses a term, a
+// factor, or one of the periods that a reference reads. It returns none for a route that leads
+// nowhere, or into a change or a product that isn't a balance.
+//
+// An average is followed through its first period, or with `is_late` through its last.
+pub spec fn moment_by(
+  inferred: Inferred,
+  expression: Expression,
+  frequency: Frequency,
+  period: Int,
+  route: [Int],
+  is_late: Bool,
+) -> Int? {
+  decreases route.size
+
+  step = try route.first()
+  match expression.form {
+    :number | :change(_, _) => none
+    :sum(parts) | :one_plus(parts) | :extreme(parts) => {
+      moment_by(inferred, try parts.get(step), frequency, period, route[1..], is_late)
+    }
+    :product(factors) => {
+      factor = try factors.get(step)
+      if factor.divides or kind_in(expression, inferred.kinds) != :balance { return none }
+      moment_by(inferred, factor.value, frequency, period, route[1..], is_late)
+    }
+    :reference(reference) => {
+      :periodic(source) = try inferred.cadences.get(reference.target) else return none
+      if not may_follow(reference.reach, source, frequency, period, step, is_late) { return none }
+      if is_origin(inferred, reference.target) { return (step + 1) * source.months }
+
+      series = try inferred.model.series.get(reference.target)
+      moment_by(inferred, try series.formula, source, step, route[1..], is_late)
+    }
+  }
+}
+
+pub spec fn may_follow(
+  reach: Reach,
+  source: Frequency,
+  reader: Frequency,
+  period: Int,
+  other: Int,
+  is_late: Bool,
+) -> Bool {
+  beside = if is_late { other + 1 } else { other - 1 }
+  needs(reach, source, reader, period, other)
+    and not (reach is :window(:average, _) | :rollup(:average, _)
+      and needs(reach, source, reader, period, beside))
+}
+
+pub spec fn is_origin(inferred: Inferred, index: Int) -> Bool {
+  series = inferred.model.series.get(index) else return false
+  if series.formula is none { return series.declared_kind == :balance }
+  inferred.is_running.get(index) == true and inferred.kinds.get(index) == some(:balance)
+}
+
+// No route through a moving total, a rollup's sum or a spread leads to a balance. And any two
+// routes through different terms of a sum lead to the same month.
+pub spec fn sums_no_balances(
+  inferred: Inferred,
+  expression: Expression,
+  frequency: Frequency,
+) -> Bool {
+  match expression.form {
+    :number | :change(_, _) => true
+    :reference(reference) => if reference.reach.adds_up() {
+      every period: Int, route: List<Int>, is_late: Bool {
+        moment_by(inferred, expression, frequency, period, route, is_late) is none
+      }
+    } else {
+      true
+    }
+    :sum(terms) | :one_plus(terms) => {
+      (every term in terms { sums_no_balances(inferred, term, frequency) })
+        and every i, one in terms {
+          every j, other in terms { i == j or share_a_moment(inferred, one, other, frequency) }
+        }
+    }
+    :extreme(choices) => every choice in choices { sums_no_balances(inferred, choice, frequency) }
+    :product(factors) => every factor in factors {
+      sums_no_balances(inferred, factor.value, frequency)
+    }
+  }
+}
+
+pub spec fn share_a_moment(
+  inferred: Inferred,
+  one: Expression,
+  other: Expression,
+  frequency: Frequency,
+) -> Bool {
+  every period: Int, is_late: Bool, route: List<Int>, other_route: List<Int> {
+    first = moment_by(inferred, one, frequency, period, route, is_late)
+    second = moment_by(inferred, other, frequency, period, other_route, is_late)
+    first is none or second is none or first == second
+  }
+}
+
+// No formula adds up balances from different moments, however many series they pass through.
+pub spec fn balances_are_not_summed(inferred: Inferred) -> Bool {
+  every index, series in inferred.model.series {
+    if series.formula is some(formula)
+        and inferred.cadences.get(index) is some(:periodic(frequency)) {
+      sums_no_balances(inferred, formula, frequency)
     }
   }
 }
