@@ -26,6 +26,7 @@ pub fn parse_formula(edit input: Tokens, edit scope: Scope) -> Expression {
 
 fn parse_sum(edit input: Tokens, edit scope: Scope) -> Expression {
   max_depth 200
+  claim if fails Finding(finding) { finding.code.is_error }
 
   start = input.position()
   var after_one = copy input

@@ -17,6 +17,10 @@ type Side = opening | closing
 type Rest = formula(Size, Tokens) | boundary(Side, Tokens)
 
 pub fn parse(source: Str) -> Model {
+  claim if fails Unreadable(unreadable) {
+    unreadable.findings.any(finding => finding.code.is_error)
+  }
+
   statements = split_statements(source)
   var first = Tokens(source, statements.first() else Place { start: 0, end: 0 })
   timeline = parse_timeline(edit first) catch finding { fail Unreadable { findings: [finding] } }
@@ -24,6 +28,8 @@ pub fn parse(source: Str) -> Model {
   var parsed = Model { source, timeline, series: [] }, scope = Scope { indexes: Map() }
   var rests = List<Rest>(), problems = List<Finding>()
   for statement in statements[1..] {
+    invariant every problem in problems { problem.code.is_error }
+
     rest = parse_head(Tokens(source, statement), edit parsed, edit scope) catch finding {
       problems.push(finding)
       continue
@@ -35,6 +41,8 @@ pub fn parse(source: Str) -> Model {
   if not problems.is_empty() { fail Unreadable { findings: problems } }
 
   for rest in rests {
+    invariant every problem in problems { problem.code.is_error }
+
     parse_rest(rest, edit parsed, edit scope) catch finding { problems.push(finding) }
   }
 
@@ -105,6 +113,8 @@ fn end_statement(edit input: Tokens) {
 }
 
 fn parse_head(take input: Tokens, edit parsed: Model, edit scope: Scope) -> Rest? {
+  claim if fails Finding(finding) { finding.code.is_error }
+
   for side in Side.all {
     if is_at_statement(input, side.name) {
       _ = input.eat_word()
@@ -180,6 +190,8 @@ fn parse_declaration(edit input: Tokens, timeline: Span) -> Series {
 }
 
 fn parse_rest(take rest: Rest, edit parsed: Model, edit scope: Scope) {
+  claim if fails Finding(finding) { finding.code.is_error }
+
   match edit rest {
     :formula(index, input) => {
       formula = formula_parser.parse_formula(edit input, edit scope)

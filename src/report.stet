@@ -11,6 +11,12 @@ import ./parser
 pub data Report { text: Text, has_errors: Bool }
 
 pub fn check(file_name: Str, source: Str) -> Report {
+  // A model passes just when it can be read and the checks find no error.
+  claim if parser.parse(source) fails _ { result.has_errors }
+  claim if parser.parse(source) returns model {
+    result.has_errors == checker.analyze(model).findings.any(finding => finding.code.is_error)
+  }
+
   parsed = parser.parse(source) catch e { return lay_out(file_name, source, e.findings, []) }
   analysis = checker.analyze(parsed)
   lay_out(file_name, source, analysis.findings, analysis.series)
