@@ -51,6 +51,7 @@ test "a balance that's made from last month's flow and duration is last month's"
 
   accepted = each(
     "x = revenue[-1] * days[-1] + bank[-1]",
+    "x = hires[-1] * tenure[-1] + staff[-1]\ninput tenure: quarterly duration",
     "x = revenue[+1] * days + bank",
     "x = average(revenue[-2..0]) * days + bank",
   )
@@ -67,6 +68,7 @@ test "balances at one moment are added" {
     "x = last(average(bank[-2..0]), quarter) - average(debt, quarter)",
     "x = y - debt[-1]\ny = bank[-1] + revenue",
     "x = bank + revenue * (debt / revenue)",
+    "x = debt * bank / bank[-1] + debt",
     "x = max(x[-1], bank)\nopening x\ndrawdown = x - bank",
   )
   expect errors(lines) == ""

@@ -8,6 +8,8 @@ test "a circle is reported once, with its steps" {
 }
 
 test "a window that covers its own period is a circle" {
+  expect messages("x = max(x[-1..0])\nopening x")
+    == ["circular: 'x' depends on itself in the same period: x -> x"]
   expect errors("x: monthly flow = average(x[-1..0])\nopening x") == "circular"
   expect errors("x: monthly flow = average(x[-1..-1])\nopening x") == ""
 }

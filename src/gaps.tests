@@ -25,6 +25,7 @@ test "the opening value belongs to the series that's read" {
 }
 
 test "a missing opening value is reported beside a mistake in frequencies" {
+  expect errors("x: flow = average(x[-3..-1]) + revenue + hires") == "mixed-periods missing-opening"
   expect errors("x = x[-1] + revenue - hires") == "mixed-periods missing-opening"
   expect errors("x = x[-1] * 1.1") == "undeclared missing-opening"
 }

@@ -11,6 +11,7 @@ test "opening and closing values lengthen it again" {
   expect range("x = revenue[-12]\nopening revenue") == "2027-12 to 2028-12"
   expect range("x = revenue[-12]\nopening revenue from 2026") == "2027-01 to 2028-12"
   expect range("x = hires[+3]\nclosing hires to 2029-08") == "2027-Q1 to 2028-Q3"
+  expect range("x = revenue[+12]\nclosing revenue to 2029") == "2027-01 to 2028-12"
 }
 
 test "a rollup needs all of its parts, and last needs only the last" {
