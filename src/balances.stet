@@ -122,7 +122,7 @@ fn time_balances(
   for group in feeds.groups {
     if feeds.is_recursive(group[0]) {
       check_running_total(facts, group, formulas, sources, feeds, edit found)
-      facts.anchor(group, sources, feeds)
+      if not group.any(member => found.is_faulty[member]) { facts.anchor(group, sources, feeds) }
     }
 
     feeds.propagate(group, member => {

@@ -116,4 +116,5 @@ test "a running balance may be scaled, capped and moved by flows" {
 
 test "a summed balance is reported once" {
   expect errors("y = bank + bank[-1]\nx = y + debt") == "summed-balance"
+  expect errors("y = y[-1] + bank[-1]\nopening y\nopening bank\nx = y + debt") == "summed-balance"
 }
