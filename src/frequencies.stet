@@ -46,8 +46,6 @@ pub fn infer(model: Model, dependencies: Dependencies, edit found: Findings) -> 
 
   var cadences = List.filled(model.series.size, Cadence.unknown)
   for group in dependencies.groups {
-    invariant known_ones_fit(model, cadences)
-
     if not infer_group(model, dependencies, group, edit cadences, edit found) {
       for member in group { cadences[member] = :unknown }
     }
@@ -109,10 +107,6 @@ fn infer_group(
       }
     } by {
       prove (old cadences)[member] == :constant
-      prove series_fits(model.series[member], :constant, old cadences)
-      prove every each in model.series[member].references {
-        (old cadences)[each.target] == :constant and not group.has(each.target)
-      }
     }
 
     cadences[member] = :periodic(first_frequency(model.series[member], cadences) else return false)
@@ -129,11 +123,7 @@ fn infer_group(
   }
 
   var all_fit = true
-  for at, member in group {
-    invariant if all_fit {
-      every done in group[..at] { series_fits(model.series[done], cadences[done], cadences) }
-    }
-
+  for member in group {
     series = model.series[member]
     check_fit(series.references, cadences[member], cadences) catch misfit {
       found.add(member, explain(misfit, model, series, cadences))

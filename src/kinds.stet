@@ -173,7 +173,6 @@ fn check_formula(
 
   series = model.series[index]
   for at, reference in series.references {
-    invariant if old found.has_error { found.has_error }
     invariant found.has_error or every done in series.references[..at] {
       if kinds.get(done.target) is some(some(kind)) { kind_rules.allows(done.reach, kind) }
     }

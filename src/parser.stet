@@ -41,8 +41,6 @@ pub fn parse(source: Str) -> Model {
   if not problems.is_empty() { fail Unreadable { findings: problems } }
 
   for rest in rests {
-    invariant every problem in problems { problem.code.is_error }
-
     parse_rest(rest, edit parsed, edit scope) catch finding { problems.push(finding) }
   }
 

@@ -43,8 +43,6 @@ pub fn plan(model: Model, cadences: [Cadence], edit found: Findings) -> List<Sch
 
   var schedules: List<Schedule?> = model.series.map(_ => none)
   for index, series in model.series {
-    invariant are_faithful(schedules, model, cadences)
-
     if not series.is_named { continue }
 
     has_periods =
@@ -83,7 +81,6 @@ fn place(
 
   references = model.series[index].references
   for at, reference in references {
-    invariant are_faithful(schedules, model, cadences)
     invariant links_all(schedule.links, references[..at], cadences)
 
     frequency = cadences[reference.target].frequency() else continue

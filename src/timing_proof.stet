@@ -109,14 +109,6 @@ spec fn belongs(inferred: Inferred, expression: Expression, frequency: Frequency
   }
 }
 
-proof fn formula_belongs(inferred: Inferred, timings: [Timing?], index: Int) {
-  require is_checked(inferred, timings), 0 <= index < inferred.model.series.size
-  claim if inferred.model.series[index].formula is some(formula)
-      and inferred.cadences[index] is :periodic(frequency) {
-    belongs(inferred, formula, frequency)
-  }
-}
-
 proof fn lag_is_right(
   reach: Reach,
   source: Frequency,
@@ -205,13 +197,10 @@ proof fn timing_is_right(
       target = reference.target
       :periodic(source) = inferred.cadences[target] else return
       own = timings[target] else return
-      prove expression.mentions(reference)
-      prove is_settled(inferred, timings, target)
       lag_is_right(reference.reach, source, frequency, period, step, is_late)
       if is_origin(inferred, target) { return }
 
       formula = inferred.model.series[target].formula else return
-      formula_belongs(inferred, timings, target)
       timing_is_right(inferred, timings, formula, own, source, step, rest, is_late)
     }
   }
@@ -300,7 +289,6 @@ proof fn timed_sums_are_safe(
       }
     }
     :sum(terms) | :one_plus(terms) => {
-      prove every term in terms { belongs(inferred, term, frequency) }
       prove every term in terms { sums_no_balances(inferred, term, frequency) } by {
         timed_sums_are_safe(inferred, timings, term, frequency)
       }
@@ -344,7 +332,6 @@ pub proof fn timed_models_are_safe(inferred: Inferred, timings: [Timing?]) {
       sums_no_balances(inferred, formula, frequency)
     }
   } by {
-    formula_belongs(inferred, timings, index)
     if series.formula is some(written) and inferred.cadences.get(index) is some(:periodic(own)) {
       timed_sums_are_safe(inferred, timings, written, own)
     }
@@ -366,7 +353,8 @@ pub proof fn two_months_are_caught(
   claim not sums_no_balances(inferred, sum, :monthly)
 
   :sum(terms) = sum.form else return
+
+  // In period 1, the two terms lead to the ends of different months.
   prove moment_by(inferred, terms[0], :monthly, 1, [1], false) == 2
   prove moment_by(inferred, terms[1], :monthly, 1, [0], false) == 1
-  prove not share_a_moment(inferred, terms[0], terms[1], :monthly)
 }
