@@ -12,6 +12,11 @@
 - **Is `cash[-1] + net` this month's balance?** Only as the definition of `cash` itself. Anywhere
   else it still holds last month's cash, so rule 1 forbids adding it to `cash` or `debt`. That also
   refuses `cash - (cash[-1] + net)`, which has to be written `cash - cash[-1] - net`.
+- **Does rule 1 cover what's made from a balance?** It's read as covering a balance's level, and not
+  a change, a ratio or interest. So `sum(cash - cash[-12], year)` passes, though those changes
+  overlap and it equals one year's balances less another's. So does `cash / debt + cash[-1] / debt`.
+- **Is a high-water mark this month's balance?** `peak = max(peak[-1], cash)` is taken to be, so
+  that `peak - cash` passes. Signs aren't kept, so `peak + cash` passes too.
 - **May a ratio be averaged over a quarter?** No, since that weighs a small month like a large one.
 - **When does a year start?** In January. There are no fiscal years.
 
@@ -19,6 +24,7 @@
 
 1. My balances are never summed across time: not by a rollup, not by adding one month's to
    another's, and not by piling them up in a running total.
+   The open questions say where that ends.
 2. My monthly, quarterly and yearly series never combine unless I convert one of them.
 3. A period is in a series' range only if every value that it needs is defined.
 4. If a series builds on itself and I forgot its opening value, I'm told.

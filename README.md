@@ -87,25 +87,57 @@ balance, which is still a balance and can't be summed. Rates and durations are m
 periods, so they can't be converted: convert what they're made from.
 
 Balances can be added or subtracted only if they're taken at the same moment, so
-`(cash + cash[-1]) / 2` is refused in favor of `average(cash[-1..0])`. A balance that builds on its
-own past can't have another balance added to it. NOTES.md has the finer rules.
+`(cash + cash[-1]) / 2` is refused in favor of `average(cash[-1..0])`. Adding a flow doesn't
+change the moment, so `(cash[-1] + revenue) + cash` is refused too. A balance that builds on its own
+past can't have another balance added to it. NOTES.md has the finer rules.
 
 ## What's proved, and what's tested
 
-Proved, for every input:
+The proofs start from a model as it was parsed, and end at what's found. Parsing it, which includes
+recognizing `x - x[-1]` as a change, and printing the report are only tested. src/guarantees.stet
+has the exact statements.
 
-- **Ranges.** A period is in a series' range only if each period that its references need is
-  defined too, or is an opening or closing value. Collecting the references from the formula, and
-  printing the range, are only tested. So is that no period is left out.
-- **Frequencies.** The check on a monthly, quarterly or yearly formula passes exactly when every
-  series in it is a plain constant, has the formula's frequency or is converted to it. Inferring the
-  frequencies, and running that check on each formula, are only tested.
-- **Balances.** The rule for rollups lets only a flow be summed or spread, and lets a flow be
-  converted in no other way. The rules for adding and for declarations never turn a balance into
-  another kind. The rule for totals accepts two varying balances only at one moment. Inferring kinds
-  and moments, applying those rules to formulas, and the check on running totals are only tested.
+Proved, for every model:
 
-Tested: all the rest, including circles, missing opening values and warnings. Ranges, circles, gaps,
-mixed frequencies and summed balances are compared with a separate, plain reading of the rules on
-thousands of random models. Nonsense formulas and damaged text are tried for crashes, and so are a
-model of 20,000 series and a timeline of 9,999 years.
+- **Ranges.** A period is in a series' range only if it's inside the series' `from` and `to`, and
+  each value that its formula needs is a constant, is defined in turn, or comes from an `opening` or
+  a `closing` line. That no period is left out is only tested.
+- **Errors.** A model passes just when it can be parsed and the checks find no error. Turning that
+  into an exit code is only tested.
+
+Proved, for every model that passes:
+
+- **Frequencies.** Each series has any frequency that it's declared with, and everything in its
+  formula has that frequency, is converted to it, or is a constant. That a flow can't be a constant
+  is only tested.
+- **Rollups.** Only a flow is summed by a rollup or a moving total, or spread. A series is a balance
+  if it's declared one, or if a balance is added into it, compared in it or scaled to make it. A
+  product's kind follows from its units. The rule for rollups lets a flow be converted in no other
+  way, and applying that last rule is only tested.
+- **Adding balances.** Wherever a formula adds or subtracts, the input balances and running balances
+  in any two terms are taken at the same month's end. That holds however they got there: through
+  other series, parentheses, flows, shifts, conversions, shares, `min` or `max`. Two averages start
+  and end at the same moments.
+
+The proof about adding balances stops at these, which are only tested:
+
+- which balances are running ones, that is, build on their own past, and the moments of what passes
+  into them. The proof takes each to be a new balance at the end of its period
+- that a running total doesn't pile up another balance, as `x = x[-1] + cash[-1]` does
+- the moment of a balance that's made from flows or numbers, such as `revenue * days`
+- that two averages cover the same moments between their ends
+
+It doesn't follow a balance into a change, a ratio or a flow that's made from it. NOTES.md says what
+that lets through.
+
+Checked on every run, since the proofs rely on it: no series is inferred twice, and before a model
+passes, each series has a frequency and a kind, and each balance has the moment that its formula
+gives. If one of those failed, the checker would crash with 101 and not pass the model.
+
+Tested: all the rest, including circles, missing opening values, warnings, and that sound models
+pass. Ranges, frequencies, circles and gaps are compared with a separate, plain reading of the rules
+on 6,000 random models. In 20,000 more, each balance is followed through the calendar, and none that
+sums one across time may pass. Both draw subtraction, changes, products, constants, windows and
+formulas inside conversions, and `stet test --for 5m` keeps drawing them. Nonsense formulas and
+damaged text are tried for crashes, and so are a model of 20,000 series and a timeline of 9,999
+years.

@@ -114,6 +114,16 @@ test "a running balance may be scaled, capped and moved by flows" {
   expect errors("{lines}\nopening x\nopening bank\nopening debt") == ""
 }
 
+// These are open questions in NOTES.md.
+test "a change, a ratio and a high-water mark don't count as another month's balance" {
+  lines = each(
+    "x = sum(bank - bank[-12], year)",
+    "x = bank / debt + bank[-1] / debt",
+    "peak = max(peak[-1], bank)\nopening peak\nx = peak + bank",
+  )
+  expect errors(lines) == ""
+}
+
 test "a summed balance is reported once" {
   expect errors("y = bank + bank[-1]\nx = y + debt") == "summed-balance"
   expect errors("y = y[-1] + bank[-1]\nopening y\nopening bank\nx = y + debt") == "summed-balance"
