@@ -43,3 +43,9 @@ test "a guess is checked like a declaration" {
   expect errors("x = x[-1] + revenue\nopening x\ny = sum(x, year)") == "invalid-rollup"
   expect errors("x: flow = x[-1] + bank\nopening x") == "mixed-kinds"
 }
+
+test "a running total doesn't become a flow by being compared with one" {
+  lines = "cash = max(cash[-1] + revenue, 2 * revenue)\nopening cash\nx = sum(cash, year)"
+  expect messages(lines)
+    == ["mixed-kinds: 'cash' is a running total, like a balance, but it's compared with a flow"]
+}
