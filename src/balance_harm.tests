@@ -165,6 +165,21 @@ fn Reading.piles_up(self, series: Int) -> Bool {
   weights[series] > halfway
 }
 
+// Whether a series adds something to its own past, and nothing in its loop is declared.
+fn Reading.is_plain_total(self, series: Int) -> Bool {
+  members = @loop_of(series)
+  not members.any(member => @world.series[member].declares_kind)
+    and @world.series[series].formula is some(formula)
+    and adds_to(formula, members)
+}
+
+fn adds_to(node: Node, members: [Int]) -> Bool {
+  if not carried(node).any(((target, _)) => members.has(target)) { return false }
+
+  (node is :terms(terms) and terms.count(term => term.value is not :number) > 1)
+    or node.children().any(child => adds_to(child, members))
+}
+
 // A series that holds a balance and is called something else counts too, as it could be summed.
 fn Reading.is_harmful(self) -> Bool {
   for index, sketch in @world.series {
@@ -175,7 +190,7 @@ fn Reading.is_harmful(self) -> Bool {
       if @sums_across_time(formula, sketch.length, start) { return true }
     }
 
-    if @piles_up(index) { return true }
+    if @piles_up(index) or (@is_plain_total(index) and not @is_balance[index]) { return true }
   }
 
   false
