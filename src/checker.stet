@@ -5,6 +5,7 @@ import ./circles
 import ./coverage { Coverage }
 import ./dependencies { Dependencies }
 import ./findings { Finding, Findings }
+import ./flows
 import ./frequencies { Cadence }
 import ./gaps
 import ./guarantees
@@ -85,6 +86,7 @@ fn examine(model: Model) -> Outcome {
   cadences = frequencies.infer(model, needs, edit found)
   inferred = kinds.infer(model, needs, cadences, edit found)
   is_running = balances.check(model, inferred, cadences, edit found)
+  flows.check(model, inferred, edit found)
   planned = schedules.plan(model, cadences, edit found)
   covered = ranges.compute(model, needs, planned, is_circular, edit found)
   gaps.check(model, needs, covered, edit found)

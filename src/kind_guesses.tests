@@ -49,3 +49,17 @@ test "a running total doesn't become a flow by being compared with one" {
   expect messages(lines)
     == ["mixed-kinds: 'cash' is a running total, like a balance, but it's compared with a flow"]
 }
+
+test "nor by way of other series, unless one of them is declared a flow" {
+  lines = each(
+    "x = max(y, revenue)\ny = x[-1] + revenue",
+    "x = min(1 + y * bank / debt - revenue, revenue)\ny = x[-1] * 0.97",
+    "x = max(x[-1] - y, revenue)\ny = min(revenue, x[-1])",
+  )
+  expect errors("{lines}\nopening x") == "mixed-kinds"
+  expect kind(lines.replace("\ny =", "\ny: flow =")) == :flow
+}
+
+test "a flow that grows up to a limit is no running total" {
+  expect kind("x = min({each("x[-1] * (1 + margin)", "x[-1] + 500")}, revenue)") == :flow
+}
