@@ -63,3 +63,8 @@ test "nor by way of other series, unless one of them is declared a flow" {
 test "a flow that grows up to a limit is no running total" {
   expect kind("x = min({each("x[-1] * (1 + margin)", "x[-1] + 500")}, revenue)") == :flow
 }
+
+test "a loop of ratios passes, whichever line comes first" {
+  (total, step) = ("x = x[-1] + y", "y = x[-1] * margin + margin")
+  expect kind(each("{total}\n{step}", "{step}\n{total}")) == :ratio
+}
