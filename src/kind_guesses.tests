@@ -1,4 +1,6 @@
+import random
 import ./samples { errors, messages, summary }
+import ./sketches { pick }
 
 // The kind of x, which has an opening value, in a model that has to be free of errors.
 fn kind(lines: Str) -> Kind? {
@@ -67,4 +69,49 @@ test "a flow that grows up to a limit is no running total" {
 test "a loop of ratios passes, whichever line comes first" {
   (total, step) = ("x = x[-1] + y", "y = x[-1] * margin + margin")
   expect kind(each("{total}\n{step}", "{step}\n{total}")) == :ratio
+}
+
+// A formula for one of x, y and z, which reads the others only in ways that make no circle.
+fn random_formula(edit rng: random.Rng, own: Str, earlier: Str) -> Text {
+  one = pick(edit rng, [own, "x[-1]", "y[-1]", "z[-1]", earlier])
+  other = pick(edit rng, ["revenue", "margin", "bank[-1]", "x[-1]", "y[-1]", "z[-1]", earlier])
+  shapes: List<Text> = [
+    "{one} + {other}",
+    "{own} + {other}",
+    "max({one}, {other})",
+    "{one} * margin + {other}",
+    "{one} * churn",
+    "{one} / {other}",
+  ]
+
+  pick(edit rng, shapes)
+}
+
+// The kinds of x, y and z, or none if the model is refused.
+fn verdict(lines: [Text]) -> List<Kind?>? {
+  text = lines.join("\n") + "\nopening x\nopening y\nopening z\nopening bank"
+  if errors(text) == "" { ["x", "y", "z"].map(name => summary(text, name).kind) } else { none }
+}
+
+test "the order of lines changes neither whether a model passes nor its kinds" {
+  set_time_limit(120s)
+  var rng = random.new(1), passed = 0
+  for _ in 0..4000 {
+    var lines: List<Text> = [
+      "x = {random_formula(edit rng, "x[-1]", "revenue")}",
+      "y = {random_formula(edit rng, "y[-1]", "x")}",
+      "z = {random_formula(edit rng, "z[-1]", "y")}",
+    ]
+
+    (written, expected) = (lines.join("; "), verdict(lines))
+    if expected is not none { passed += 1 }
+
+    // These swaps go through the other five orders.
+    for step in 0..5 {
+      lines.swap(step % 2, step % 2 + 1)
+      expect (written, verdict(lines)) == (written, expected)
+    }
+  }
+
+  expect passed >= 500
 }
