@@ -15,10 +15,36 @@ pub fn handovers(model: Model) -> Dependencies {
   })))
 }
 
-pub fn propose(model: Model, index: Int, known: [Kind?], handed: Dependencies) -> Kind? {
-  formula = try model.series[index].formula
-  if forced_kind(formula, model, known) is some(kind) { return kind }
-  if is_running_total(formula, index, handed) { :balance } else { none }
+// Gives kinds to the members of a loop. No total is guessed to be a balance until the formulas have
+// settled all that they can, and then every total is, so the order of the lines doesn't matter.
+pub fn propose(
+  model: Model,
+  dependencies: Dependencies,
+  group: [Int],
+  handed: Dependencies,
+  edit known: List<Kind?>,
+) {
+  claim known.size == (old known).size
+  claim every index, kind in old known { kind is none or known[index] == kind }
+
+  settle(model, dependencies, group, edit known)
+  for member in group {
+    formula = model.series[member].formula else panic("an input is in no loop")
+    if known[member] is none and is_running_total(formula, member, handed) {
+      known[member] = :balance
+    }
+  }
+
+  settle(model, dependencies, group, edit known)
+}
+
+fn settle(model: Model, dependencies: Dependencies, group: [Int], edit known: List<Kind?>) {
+  dependencies.propagate(group, member => {
+    if known[member] is not none { return false }
+    formula = model.series[member].formula else panic("an input is in no loop")
+    known[member] = forced_kind(formula, model, known)
+    known[member] is not none
+  })
 }
 
 // The kind that an expression has to have, going by the kinds that are known so far.

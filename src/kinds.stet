@@ -101,11 +101,7 @@ fn propose(model: Model, dependencies: Dependencies) -> List<Kind?> {
   handed = kind_guesses.handovers(model)
   for group in dependencies.groups {
     if dependencies.is_recursive(group[0]) {
-      dependencies.propagate(group, member => {
-        if kinds[member] is not none { return false }
-        kinds[member] = kind_guesses.propose(model, member, kinds, handed)
-        kinds[member] is not none
-      })
+      kind_guesses.propose(model, dependencies, group, handed, edit kinds)
     }
 
     for member in group {
