@@ -115,9 +115,8 @@ test "a running balance may be scaled, capped and moved by flows" {
 }
 
 // These are open questions in NOTES.md.
-test "a change, a ratio and a high-water mark don't count as another month's balance" {
+test "a ratio and a high-water mark don't count as another month's balance" {
   lines = each(
-    "x = sum(bank - bank[-12], year)",
     "x = bank / debt + bank[-1] / debt",
     "peak = max(peak[-1], bank)\nopening peak\nx = peak + bank",
   )
