@@ -9,3 +9,54 @@ test "a change over several periods isn't summed" {
   expect errors("x = x[-1] + bank - bank[-12]\nopening x\nopening bank from 2026")
     == "summed-balance"
 }
+
+// A formula, with how many times it counts `bank` for this month, for last month, and so on.
+type Counted { formula: Text, counts: List<Int>, lines: Text = "" }
+
+fn change(months: Int) -> Counted {
+  counts = List.filled_by(months + 1, ago => if ago == 0 { 1 } else { -(ago / months) })
+  Counted { formula: "bank - bank[-{months}]", counts }
+}
+
+fn Counted.passed_on(self, way: Int, name: Str) -> Counted {
+  lines = "{@lines}{name} = {@formula}\n"
+  match way {
+    0 => self
+    1 => Counted { ..self, formula: name, lines }
+    2 => Counted { formula: "{name}[-1]", counts: [0] + @counts, lines }
+    3 => Counted { ..self, formula: "revenue - ({@formula})", counts: @counts.map(each => -each) }
+    4 => Counted { ..self, formula: "max({@formula}, 0)" }
+    5 => Counted { ..self, formula: "margin * ({@formula}) / 2" }
+    6 => Counted { ..self, formula: "({@formula}) * bank / debt" }
+    else => Counted { ..self, formula: "min({name}[-1..0])", lines }
+  }
+}
+
+// Whether a total of this many months in a row adds one month's `bank` to another's.
+fn Counted.adds_balances(self, months: Int) -> Bool {
+  var total = List.filled(@counts.size + months, 0)
+  for month in 0..months {
+    for ago, count in @counts { total[month + ago] += count }
+  }
+
+  total.count(each => each > 0) > 1
+}
+
+test "a total of changes is refused just when it adds one month's balance to another's" {
+  set_time_limit(120s)
+  counted = change(each(1, 2, 3, 12)).passed_on(each(0..8), "a").passed_on(each(0..8), "b")
+
+  // Each starts late enough to have all the months that it needs.
+  (total, months) = each(
+    ("x = y", 1),
+    ("x = sum(y, quarter)", 3),
+    ("x = sum({counted.formula}, year)", 12),
+    ("x = sum(y[-1..0])", 2),
+    ("x from 2028 = x[-1] + y\nopening x", 12),
+    ("x: flow from 2028 = {counted.formula} + x[-1]\nopening x", 12),
+    ("x from 2028 = max(z, floor)\nz from 2028 = x[-1] * 0.9 + y\nopening x", 12),
+  )
+
+  lines = "{counted.lines}y = {counted.formula}\n{total}\nopening bank from 2026"
+  expect errors(lines) == if counted.adds_balances(months) { "summed-balance" } else { "" }
+}
