@@ -12,9 +12,9 @@
 - **Is `cash[-1] + net` this month's balance?** Only as the definition of `cash` itself. Anywhere
   else it still holds last month's cash, so rule 1 forbids adding it to `cash` or `debt`. That also
   refuses `cash - (cash[-1] + net)`, which has to be written `cash - cash[-1] - net`.
-- **Does rule 1 cover what's made from a balance?** It's read as covering a balance's level, and not
-  a change, a ratio or interest. So `sum(cash - cash[-12], year)` passes, though those changes
-  overlap and it equals one year's balances less another's. So does `cash / debt + cash[-1] / debt`.
+- **Does rule 1 cover what's made from a balance?** It's read as covering a balance's level and its
+  change over several periods, and not a ratio or interest. So `cash / debt + cash[-1] / debt`
+  passes.
 - **Is a high-water mark this month's balance?** `peak = max(peak[-1], cash)` is taken to be, so
   that `peak - cash` passes. Signs aren't kept, so `peak + cash` passes too.
 - **May a ratio be averaged over a quarter?** No, since that weighs a small month like a large one.
@@ -54,6 +54,9 @@
 - Only a leading 1 turns a rate into a ratio: `1 - churn` is a ratio, and `churn + 1%` is a rate.
 - A series less itself in another period is a change, however far apart the two are. The change in
   a balance is a flow. `cash - debt[-1]` isn't a change, and is refused.
+- A balance's change over several periods, like `cash - cash[-3]`, can't go into a `sum` or be added
+  to a running total. Nor can a share of it, even `(cash - cash[-3]) / 3`, but it may be multiplied
+  by a rate first.
 - A change or a moving total keeps its series' frequency, however many periods it covers.
 - A flow may be added to any balance, and leaves its moment as it was, with or without a name or
   parentheses.

@@ -86,7 +86,7 @@ fn examine(model: Model) -> Outcome {
   cadences = frequencies.infer(model, needs, edit found)
   inferred = kinds.infer(model, needs, cadences, edit found)
   is_running = balances.check(model, inferred, cadences, edit found)
-  flows.check(model, inferred, edit found)
+  flows.check(model, needs, inferred, edit found)
   planned = schedules.plan(model, cadences, edit found)
   covered = ranges.compute(model, needs, planned, is_circular, edit found)
   gaps.check(model, needs, covered, edit found)

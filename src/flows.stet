@@ -1,16 +1,24 @@
-// Finds flows that are balances in disguise, and so could be summed across time.
+// Finds flows that are balances in disguise, and so could be summed across time: a running total
+// that was taken for a flow, and a balance's change over several periods.
 import graph { Graph }
 import ./dependencies { Dependencies }
 import ./findings { Finding, Findings }
-import ./formula { Expression, Factor }
+import ./formula { Expression, Factor, Reference }
 import ./kind_rules
 import ./kinds
 import ./model { Kind, Model }
 
-type Facts { model: read Model, kinds: [Kind?] }
+type Facts {
+  model: read Model,
+  kinds: [Kind?],
 
-pub fn check(model: Model, inferred: [Kind?], edit found: Findings) {
-  facts = Facts { model, kinds: inferred }
+  // For each series, a balance whose change over several periods passes into it. Such changes
+  // overlap, so a total of them adds up the balance itself.
+  overlapped: List<Int?>,
+}
+
+pub fn check(model: Model, dependencies: Dependencies, inferred: [Kind?], edit found: Findings) {
+  var facts = Facts { model, kinds: inferred, overlapped: model.series.map(_ => none) }
 
   // Formulas with other mistakes are left out, so that each one here has a kind in all its parts.
   formulas = List.filled_by(model.series.size, index => {
@@ -26,6 +34,22 @@ pub fn check(model: Model, inferred: [Kind?], edit found: Findings) {
 
   for group in carries.groups {
     if carries.is_recursive(group[0]) { check_loop(facts, group, formulas, carries, edit found) }
+  }
+
+  for group in dependencies.groups {
+    dependencies.propagate(group, member => {
+      if facts.overlapped[member] is not none { return false }
+      facts.overlapped[member] = facts.overlapped_in(formulas[member] else return false)
+      facts.overlapped[member] is not none
+    })
+
+    for member in group {
+      formula = formulas[member] else continue
+      facts.check_overlaps(member, formula, carries) catch finding {
+        found.add(member, finding)
+        facts.overlapped[member] = none  // It isn't reported again in the series that read it.
+      }
+    }
   }
 }
 
@@ -59,6 +83,49 @@ fn check_loop(
     help: "compare it with a balance, such as a flow times a duration, "
       + "or declare it, as in '{name}: flow = ...'",
   })
+}
+
+fn Facts.check_overlaps(self, member: Int, formula: Expression, carries: Dependencies) {
+  for reference in @model.series[member].references {
+    if reference.reach is :window(:sum, _) | :rollup(:sum, _)
+        and @overlapped[reference.target] is some(balance) {
+      fail @summed_overlap(@model.quote(reference.place), reference.place.start, balance)
+    }
+  }
+
+  if not carries.is_recursive(member) { return }
+
+  for term in @added_to_own_past(formula, member, carries) {
+    if @overlapped_in(term) is some(balance) {
+      fail @summed_overlap("'{@model.series[member].name}'", term.place.start, balance)
+    }
+  }
+}
+
+fn Facts.summed_overlap(self, total: Str, at: Size, balance: Int) -> Finding {
+  name = @model.series[balance].name
+  Finding {
+    code: :summed_balance,
+    at,
+    message: "{total} adds up changes that overlap, so it sums the balance '{name}' across time",
+    help: "add up its change over one period, {name} - {name}[-1], or a moving average of that",
+  }
+}
+
+// A balance whose change over several periods passes into an expression.
+fn Facts.overlapped_in(self, expression: Expression) -> Int? {
+  match expression.form {
+    :reference(reference) => @overlapped[reference.target]
+    :change(one, other) => {
+      if are_adjacent(one, other) { return none }
+      if @kinds[one.target] == :balance { one.target } else { @overlapped[one.target] }
+    }
+    else => @carried_parts(expression).filter_map(part => @overlapped_in(part)).first()
+  }
+}
+
+fn are_adjacent(one: Reference, other: Reference) -> Bool {
+  (one.reach, other.reach) is (:shift(a), :shift(b)) and (a - b).abs() == 1
 }
 
 // The terms that are added to, or subtracted from, a value that comes from `member`'s own past.

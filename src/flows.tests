@@ -10,6 +10,29 @@ test "a change over several periods isn't summed" {
     == "summed-balance"
 }
 
+test "nor once it's converted or changed, and it's reported once" {
+  lines = each(
+    "x = sum(spread(staff - staff[-4], month), year)",
+    "x = sum(y - y[-12], year)",
+    "x = sum(z, year)\nz = sum(y, quarter)",
+    "x = sum(z, year)\nz: flow = min(z[-1], y)\nopening z",
+  )
+  expect errors("{lines}\ny = bank - bank[-2]\nopening bank from 2026") == "summed-balance"
+}
+
+test "it may be compared or spread, and what's made from it by a ratio or a rate may be summed" {
+  lines = each(
+    "x = y - sum(revenue[-11..0]) - (debt - debt[-12])",
+    "x = min(x[-1], y)\nopening x",
+    "x = spread(staff - staff[-4], month)",
+    "x = sum(y - y[-1], year)",
+    "x = sum(revenue * y / bank[-12], year)",
+    "x = x[-1] + y * churn\nopening x",
+    "x = sum(revenue - revenue[-12], year)",
+  )
+  expect errors("{lines}\ny = bank - bank[-12]\nopening bank from 2026") == ""
+}
+
 // A formula, with how many times it counts `bank` for this month, for last month, and so on.
 type Counted { formula: Text, counts: List<Int>, lines: Text = "" }
 
