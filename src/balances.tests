@@ -114,6 +114,10 @@ test "a running balance may be scaled, capped and moved by flows" {
   expect errors("{lines}\nopening x\nopening bank\nopening debt") == ""
 }
 
+test "a cap isn't piled up by a balance that loses a share of itself" {
+  expect messages("x = min(x[-1] - x[-1] * 3% + revenue, floor)\nopening x") == []
+}
+
 // These are open questions in NOTES.md.
 test "a ratio and a high-water mark don't count as another month's balance" {
   lines = each(
