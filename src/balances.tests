@@ -118,6 +118,28 @@ test "a cap isn't piled up by a balance that loses a share of itself" {
   expect messages("x = min(x[-1] - x[-1] * 3% + revenue, floor)\nopening x") == []
 }
 
+test "a running balance may lose a share of itself, however that's written and limited" {
+  kept = each(
+    "x[-1] * (1 - margin) + revenue",
+    "x[-1] - x[-1] * margin + revenue",
+    "x[-1] + revenue - lost",
+    "(start + revenue) - start * 3%",
+    "start - min(lost, start / 2)",
+  )
+  limit = each("floor", "bank", "bank - debt", "revenue / churn")
+  limited = each(
+    "x = min({kept}, {limit})",
+    "x = max({limit}, y) + revenue\ny = {kept}",
+    "x = y * 0.9\ny = min({kept}, {limit})",
+  )
+  rest = "\nstart = x[-1]\nlost = x[-1] * margin\nopening x"
+  expect errors(limited + rest) == ""
+
+  // If the limit is part of what's lost, it's taken off again in every period.
+  piled = limited.replace(kept, "({kept}) - min(start, {limit})")
+  expect errors(piled + rest) == "summed-balance"
+}
+
 // These are open questions in NOTES.md.
 test "a ratio and a high-water mark don't count as another month's balance" {
   lines = each(
