@@ -62,6 +62,8 @@
   parentheses.
 - A balance that builds on its own past is taken at the end of its period. It's at no fixed moment
   if a balance from another moment passes into it, as in `x = max(x[-1], cash[-1])`.
+- A running balance may be capped after a share of it is added or taken off, but not before: with
+  `start = min(x[-1], cap)`, write `start * (1 - loss)` and not `start - start * loss`.
 - A balance that's made from flows, like `revenue[+1] * days`, is taken at the end of the period,
   unless everything in it is shifted alike, as in `revenue[-1] * days[-1]`.
 - A balance that's at no fixed moment, such as `max(cash, quarter)` or `repeat(staff, month)`, can

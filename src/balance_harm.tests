@@ -130,25 +130,47 @@ fn distinct(parts: [Moments]) -> Moments {
   all
 }
 
-// How much of a node is balances, given that of each series, if every sign is a plus.
-fn weight(node: Node, weights: [F64]) -> F64 {
+// How much of a node is balances, given that of each series, if every sign is a plus. Each `min`
+// or `max` takes one bit from `sides` to choose by.
+fn weight(node: Node, weights: [F64], edit sides: Int) -> F64 {
   match node {
     :number => 0.0
     :name(target, _) | :window(_, target, _, _) => weights[target]
-    :converted(_, _, inner) => weight(inner, weights)
-    :terms(terms) => without_changes(terms).sum(term => weight(term, weights))
-    :extreme(_, choices) => max(weight(choices[0], weights), weight(choices[1], weights))
+    :converted(_, _, inner) => weight(inner, weights, edit sides)
+    :terms(terms) => without_changes(terms).sum(term => weight(term, weights, edit sides))
+    :extreme(_, choices) => {
+      side = sides % 2
+      sides /= 2
+      weight(choices[side], weights, edit sides)
+    }
     :product(product) => match product.effect {
-      :scales => weight(product.main, weights)
+      :scales => weight(product.main, weights, edit sides)
       :makes_flow => 0.0
       :makes_balance => 1.0
     }
   }
 }
 
-// Whether a series that starts at 0 grows without end, with no flows and every other balance at 1.
+fn Reading.formula_in_loop(self, member: Int) -> read Node {
+  @world.series[member].formula else panic("an input is in no loop")
+}
+
+// Whether a series grows without end, for any way that each `min` and `max` could always choose.
 fn Reading.piles_up(self, series: Int) -> Bool {
   members = @loop_of(series)
+  extremes = members.sum(member => {
+    @formula_in_loop(member).shapes().count(shape => shape is "min" | "max")
+  })
+
+  for sides in 0..2.pow(extremes) {
+    if @grows(series, members, sides) { return true }
+  }
+
+  false
+}
+
+// The series starts at 0, with no flows and every other balance at 1.
+fn Reading.grows(self, series: Int, members: [Int], sides: Int) -> Bool {
   var weights = List.filled_by(@is_balance.size, each => {
     if @is_balance[each] and not members.has(each) { 1.0 } else { 0.0 }
   })
@@ -156,9 +178,9 @@ fn Reading.piles_up(self, series: Int) -> Bool {
   var halfway = 0.0
   for round in 0..10 {
     if round == 5 { halfway = weights[series] }
+    var unused = sides
     for member in members {
-      formula = @world.series[member].formula else panic("an input is in no loop")
-      weights[member] = weight(formula, weights)
+      weights[member] = weight(@formula_in_loop(member), weights, edit unused)
     }
   }
 

@@ -10,6 +10,7 @@ import ./kinds { kind_in }
 import ./model { Kind, Model }
 import ./timing { Timing }
 import ./timing_proof { is_settled, sums_are_timed }
+import ./tokens { Place }
 
 type Facts {
   model: read Model,
@@ -177,14 +178,19 @@ fn check_running_total(
   feeds: Dependencies,
   edit found: Findings,
 ) {
-  outsiders =
-    group.flat_map(member => sources[member].filter(each => not is_from(each, member, feeds)))
-  outsider = outsiders.first() else return
+  // Where another balance enters each member, within one period. A cap that entered in an earlier
+  // period has become the running balance itself.
+  var entries = Map<Int, Place>()
+  feeds.propagate(group, member => {
+    if entries.has(member) { return false }
+    entries[member] = first_outsider(sources[member], member, feeds, entries) else return false
+    true
+  })
+
   for member in group {
     formula = formulas[member] else panic("a series with no formula has no sources")
-    if not facts.adds_to_own_past(formula, member, feeds) { continue }
-
-    (name, other) = (facts.model.series[member].name, facts.model.quote(outsider.place))
+    outsider = facts.added_to_own_past(formula, member, feeds, entries) else continue
+    (name, other) = (facts.model.series[member].name, facts.model.quote(outsider))
     found.add(member, Finding {
       code: :summed_balance,
       at: formula.place.start,
@@ -198,13 +204,41 @@ fn is_from(source: Expression, member: Int, feeds: Dependencies) -> Bool {
   reference_in(source) is some(reference) and feeds.are_grouped(reference.target, member)
 }
 
-fn Facts.adds_to_own_past(self, expression: Expression, member: Int, feeds: Dependencies) -> Bool {
-  parts = @balance_parts(expression)
-  if expression.is_sum() and parts.size > 1 {
-    return @sources(expression).any(source => is_from(source, member, feeds))
+// The first balance from outside `member`'s group that's among these sources, or enters one.
+fn first_outsider(
+  sources: [Expression],
+  member: Int,
+  feeds: Dependencies,
+  entries: Map<Int, Place>,
+) -> Place? {
+  for source in sources {
+    if not is_from(source, member, feeds) { return source.place }
+    if reference_in(source) is some(reference)
+        and reference.reach == :shift(0)
+        and entries.get(reference.target) is some(place) {
+      return place
+    }
   }
 
-  parts.any(part => @adds_to_own_past(part, member, feeds))
+  none
+}
+
+// Finds another balance in a sum that has `member`'s own past in it.
+fn Facts.added_to_own_past(
+  self,
+  expression: Expression,
+  member: Int,
+  feeds: Dependencies,
+  entries: Map<Int, Place>,
+) -> Place? {
+  parts = @balance_parts(expression)
+  if expression.is_sum() and parts.size > 1 {
+    sources = @sources(expression)
+    if not sources.any(source => is_from(source, member, feeds)) { return none }
+    return first_outsider(sources, member, feeds, entries)
+  }
+
+  parts.filter_map(part => @added_to_own_past(part, member, feeds, entries)).first()
 }
 
 // The member of a running balance that's read from another period is the balance at each period's

@@ -136,8 +136,8 @@ test "a running balance may lose a share of itself, however that's written and l
   expect errors(limited + rest) == ""
 
   // If the limit is part of what's lost, it's taken off again in every period.
-  piled = limited.replace(kept, "({kept}) - min(start, {limit})")
-  expect errors(piled + rest) == "summed-balance"
+  piled = limited.replace(kept, "({kept}) - {each("min(start, {limit})", "paid")}")
+  expect errors("{piled}{rest}\npaid = min(start, {limit})") == "summed-balance"
 }
 
 // These are open questions in NOTES.md.
