@@ -64,6 +64,10 @@ test "Windows line endings are read" {
   expect parse("timeline 2027\r\n\r\na = 1 # one\r\n  + 2\r\n").series.size == 1
 }
 
+test "old Mac line endings don't hide the model in its first comment" {
+  expect parse("timeline 2027 # plan\rinput cash: monthly balance\rx = sum(cash, year)\r") fails _
+}
+
 test "a statement that's indented by accident gets a hint" {
   _ = parse("timeline 2027\na = 1\n b = 2\nc = 1 2") catch e {
     expect e.findings.map(each => each.help) == ["an indented line continues the one above it", ""]
