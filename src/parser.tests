@@ -68,6 +68,22 @@ test "old Mac line endings don't hide the model in its first comment" {
   expect parse("timeline 2027 # plan\rinput cash: monthly balance\rx = sum(cash, year)\r") fails _
 }
 
+test "whatever an editor may show as a new line is read as one, or is refused" {
+  lines: List<Text> = ["timeline 2027", "a = 1", "# Next.", "b = 2", "c = 3"]
+  ending = each("\n", "\r\n", "\r\r\n", "\r", "\u{b}", "\u{c}", "\u{85}", "\u{2028}", "\u{2029}")
+  (odd_line, comment) = (each(0..4), each("", " # note"))
+  var text = ""
+  for index, line in lines {
+    text += if index == odd_line { "{line}{comment}{ending}" } else { "{line}\n" }
+  }
+
+  if ending.ends_with("\n") {
+    expect parse(text).series.size == 3
+  } else {
+    expect parse(text) fails _
+  }
+}
+
 test "a statement that's indented by accident gets a hint" {
   _ = parse("timeline 2027\na = 1\n b = 2\nc = 1 2") catch e {
     expect e.findings.map(each => each.help) == ["an indented line continues the one above it", ""]
