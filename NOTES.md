@@ -70,5 +70,6 @@
   be added only to a constant one. Two averages can be added if they cover the same moments.
 - Names are ASCII letters, digits and `_`, and can't be timeline, input, opening, closing, month,
   quarter or year. Only a name can be shifted, and a shift other than 0 needs its sign.
+- Lines end in LF or CR LF. Any other line break with text after it is an error, even in a comment.
 - Years run from 0001 to 9999, a shift is at most 120,000 periods, and a formula nests at most 200
   deep.

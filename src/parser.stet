@@ -9,6 +9,9 @@ import ./tokens { Place, Tokens }
 const keywords: List<Text> = ["timeline", "input", "opening", "closing", "month", "quarter", "year"]
 const period_chars = ascii_set_where(c => c is 'a'..='z' | 'A'..='Z' | '0'..='9' | '-')
 
+// An editor may show any of these as the end of a line, but a comment would run on past it.
+const odd_line_breaks: List<Text> = ["\r", "\u{b}", "\u{c}", "\u{85}", "\u{2028}", "\u{2029}"]
+
 pub data Unreadable { findings: List<Finding> }
 
 type Side = opening | closing
@@ -21,7 +24,7 @@ pub fn parse(source: Str) -> Model {
     unreadable.findings.any(finding => finding.code.is_error)
   }
 
-  statements = split_statements(source)
+  statements = split_statements(source) catch finding { fail Unreadable { findings: [finding] } }
   var first = Tokens(source, statements.first() else Place { start: 0, end: 0 })
   timeline = parse_timeline(edit first) catch finding { fail Unreadable { findings: [finding] } }
 
@@ -62,6 +65,7 @@ fn split_statements(source: Str) -> List<Place> {
   for line in source.split('\n') {
     place = Place { start: next_start, end: next_start + line.size }
     next_start = place.end + 1
+    check_line_breaks(line, place.start)
     content = line.trim_start()
     if content.is_empty() or content.starts_with("#") { continue }
 
@@ -76,6 +80,19 @@ fn split_statements(source: Str) -> List<Place> {
   }
 
   statements
+}
+
+fn check_line_breaks(line: Str, start: Size) {
+  for line_break in odd_line_breaks {
+    if line.cut_text(line_break) is (before, some(after)) and not after.is_blank() {
+      fail Finding {
+        code: :syntax,
+        at: start + before.size,
+        message: "this line break isn't LF or CR LF",
+        help: "save the model with Unix or Windows line endings",
+      }
+    }
+  }
 }
 
 fn parse_timeline(edit input: Tokens) -> Span {
