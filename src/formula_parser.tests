@@ -45,6 +45,10 @@ test "a series less itself in another period is a change" {
     .contains("change")
 }
 
+test "a change is quoted with its parentheses" {
+  expect parse("(a) - (a[-1])").parts().map(part => part.place) == [Place { start: 0, end: 13 }]
+}
+
 test "each reference says which periods it reads" {
   expect reads("a[-1] + b[+2]") == [(0, :shift(-1)), (1, :shift(2))]
   expect reads("average(b[-2..0])") == [(1, :window(:average, Span { first: -2, last: 0 }))]
