@@ -49,6 +49,16 @@ test "a change is quoted with its parentheses" {
   expect parse("(a) - (a[-1])").parts().map(part => part.place) == [Place { start: 0, end: 13 }]
 }
 
+fn pieces(expression: Expression) -> List<Expression> {
+  expression.parts().flat_map(part => pieces(part)) + [expression]
+}
+
+test "any piece that a message could quote is a whole formula" {
+  terms: List<Text> = ["a", "(a)", "((a[-1]))", "-(a)", "(b - (b[-1]))", "(a) * (2)", "max((a), b)"]
+  text = "{terms[each(0..7)]} - {terms[each(0..7)]} + {terms[each(0..7)]}"
+  for piece in pieces(parse(text)) { expect refusal(piece.place.text_in(text)) == "accepted" }
+}
+
 test "each reference says which periods it reads" {
   expect reads("a[-1] + b[+2]") == [(0, :shift(-1)), (1, :shift(2))]
   expect reads("average(b[-2..0])") == [(1, :window(:average, Span { first: -2, last: 0 }))]
