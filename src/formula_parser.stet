@@ -54,7 +54,7 @@ fn pair_changes(terms: [Term]) -> List<Expression> {
       edit opposites = unpaired.get_or_insert((this.target, not term.is_negative), [])
       if opposites.find_last_where(((_, other)) => other.reach != this.reach) is some(found) {
         (index, other) = opposites.remove(found)
-        place = Place { start: other.place.start, end: this.place.end }
+        place = Place { start: parts[index].place.start, end: term.value.place.end }
         parts[index] = Expression { form: :change(other, this), place }
         continue
       }
