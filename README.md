@@ -102,6 +102,8 @@ Proved, for every model:
 - **Ranges.** A period is in a series' range only if it's inside the series' `from` and `to`, and
   each value that its formula needs is a constant, is defined in turn, or comes from an `opening` or
   a `closing` line. That no period is left out is only tested.
+- **The table.** No named series is left out of it. That a model which passes shows every range, and
+  never `-`, is only tested.
 - **Errors.** A model passes just when it can be parsed and the checks find no error. Turning that
   into an exit code is only tested.
 
@@ -112,8 +114,8 @@ Proved, for every model that passes:
   is only tested.
 - **Rollups.** Only a flow is summed by a rollup or a moving total, or spread. A series is a balance
   if it's declared one, or if a balance is added into it, compared in it or scaled to make it. A
-  product's kind follows from its units. The rule for rollups lets a flow be converted in no other
-  way, and applying that last rule is only tested.
+  product's kind follows from its units, with a flow times a rate counted as a flow. A series whose
+  formula gives a flow is a flow, and is converted only by `sum` or `spread`.
 - **Adding balances.** Wherever a formula adds or subtracts, the input balances and running balances
   in any two terms are taken at the same month's end. That holds however they got there: through
   other series, parentheses, flows, shifts, conversions, shares, `min` or `max`. Two averages start

@@ -27,7 +27,7 @@ pub data Summary {
 pub data Analysis { findings: List<Finding>, series: List<Summary> }
 
 pub fn analyze(model: Model) -> Analysis {
-  // What's listed is what was examined.
+  // What's listed is what was examined, and no series with a name is left out.
   spec examined = examine(model)
   claim result.findings == examined.found.all
   claim every summary in result.series {
@@ -37,6 +37,10 @@ pub fn analyze(model: Model) -> Analysis {
         and summary.cadence == examined.cadences[index]
         and (summary.range is none or summary.range == examined.covered.range(index))
     }
+  }
+
+  claim every series in model.series {
+    if series.is_named { result.series.any(summary => summary.name == series.name) }
   }
 
   outcome = examine(model)

@@ -7,15 +7,20 @@ import ./frequencies { Cadence, fits }
 import ./kinds { kind_in }
 import ./model { Kind, Model }
 
-// Everything in a formula has the formula's frequency, is converted to it, or is a plain constant.
+// A series has any frequency that it's declared with. Everything in its formula has the series'
+// frequency, is converted to it, or is a plain constant.
 pub spec fn frequencies_agree(model: Model, cadences: [Cadence]) -> Bool {
   cadences.size == model.series.size and every index, series in model.series {
-    cadences[index] != :unknown and every reference: Reference {
-      if series.mentions(reference) {
-        cadences.get(reference.target) is some(source)
-          and fits(cadences[index], reference.reach, source)
+    cadences[index] != :unknown
+      and (if series.declared_frequency is some(declared) {
+        cadences[index] == :periodic(declared)
+      })
+      and every reference: Reference {
+        if series.mentions(reference) {
+          cadences.get(reference.target) is some(source)
+            and fits(cadences[index], reference.reach, source)
+        }
       }
-    }
   }
 }
 

@@ -46,12 +46,15 @@ spec fn power(factor: Factor) -> Int {
   if factor.divides { -1 } else { 1 }
 }
 
-// Whether a series sums and spreads only flows, and is a balance if its formula gives one.
+// Whether a series sums and spreads only flows, converts a flow in no other way, and is a balance
+// or a flow if its formula gives one.
 pub spec fn keeps_balances(series: Series, own: Kind?, kinds: [Kind?]) -> Bool {
-  (if series.formula is some(formula) and kind_in(formula, kinds) == :balance { own == :balance })
-    and every each in series.references {
-      if each.reach.adds_up() { kinds.get(each.target) == some(:flow) }
+  given = if series.formula is some(formula) { kind_in(formula, kinds) } else { none }
+  (if given == :balance or given == :flow { own == given }) and every each in series.references {
+    if each.reach.adds_up() or each.reach.converts() {
+      each.reach.adds_up() == (kinds.get(each.target) == some(:flow))
     }
+  }
 }
 
 pub spec fn all_keep_balances(model: Model, kinds: [Kind?]) -> Bool {
@@ -214,7 +217,7 @@ fn formula_kind(series: Series, model: Model, kinds: [Kind?]) -> Kind? {
 
 // A declaration may say what plain numbers stand for, or that a ratio involves the period.
 fn can_be_called(declared: Kind, inferred: Kind, series: Series, cadences: [Cadence]) -> Bool {
-  claim if inferred == :balance { result == (declared == :balance) }
+  claim if inferred is :balance | :flow { result == (declared == inferred) }
 
   if inferred != :ratio { return declared == inferred }
   declared is :ratio | :rate | :duration
