@@ -14,9 +14,21 @@
   refuses `cash - (cash[-1] + net)`, which has to be written `cash - cash[-1] - net`.
 - **Does rule 1 cover what's made from a balance?** It's read as covering a balance's level and its
   change over several periods, and not a ratio or interest. So `cash / debt + cash[-1] / debt`
-  passes.
+  passes. Refusing it would also refuse `cash / debt - cash[-1] / debt[-1]`, unless signs were kept.
+- **May flows that overlap be added?** Only a `sum` or a running total of a balance's long changes
+  is refused. With `gain = cash - cash[-12]`, `gain + gain[-1]` passes, and so does
+  `sum(sum(net[-11..0]), year)`, which counts each month many times. Refusing the second would also
+  refuse the year's total of a royalty on trailing revenue.
 - **Is a high-water mark this month's balance?** `peak = max(peak[-1], cash)` is taken to be, so
   that `peak - cash` passes. Signs aren't kept, so `peak + cash` passes too.
+- **Does a flow have a moment?** No, so `revenue[-1] * days[-1]` is last month's balance only if the
+  shifts are written in the product. With names for them, it can be added to `revenue * days`. The
+  alternative is to refuse receivables that are made from last month's revenue.
+- **Is a flow times a rate a flow?** It's taken to be, for `signups * price`. That drops one "per
+  period", so `cash * signups * price / (signups * price)` is called a flow, and can be summed. The
+  alternative is a sixth kind, which couldn't be added to revenue.
+- **May a flow be limited by a balance?** No, so `sold = min(demand, stock[-1])` is refused. It has
+  to be written `min(demand, stock[-1] * share)`, with `share: monthly rate = 100%`.
 - **May a ratio be averaged over a quarter?** No, since that weighs a small month like a large one.
 - **When does a year start?** In January. There are no fiscal years.
 
@@ -51,6 +63,7 @@
 - An undeclared running total can't be compared with a flow, as in `max(cash[-1] + net, 2 * costs)`.
   The limit has to be a balance, such as `costs * cover` for a duration `cover`.
 - A series that only grows from its own past, like `x = x[-1] * (1 + growth)`, has to be declared.
+  If it has a limit, as in `min(x[-1] + 500, revenue)`, it takes the limit's kind.
 - Only a leading 1 turns a rate into a ratio: `1 - churn` is a ratio, and `churn + 1%` is a rate.
 - A series less itself in another period is a change, however far apart the two are. The change in
   a balance is a flow. `cash - debt[-1]` isn't a change, and is refused.

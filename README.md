@@ -89,7 +89,8 @@ periods, so they can't be converted: convert what they're made from.
 Balances can be added or subtracted only if they're taken at the same moment, so
 `(cash + cash[-1]) / 2` is refused in favor of `average(cash[-1..0])`. Adding a flow doesn't
 change the moment, so `(cash[-1] + revenue) + cash` is refused too. A balance that builds on its own
-past can't have another balance added to it. NOTES.md has the finer rules.
+past can't have another balance added to it. Changes over several periods overlap, so
+`sum(cash - cash[-3], quarter)` is refused as well. NOTES.md has the finer rules.
 
 ## What's proved, and what's tested
 
@@ -125,12 +126,13 @@ The proof about adding balances stops at these, which are only tested:
 
 - which balances are running ones, that is, build on their own past, and the moments of what passes
   into them. The proof takes each to be a new balance at the end of its period
+- that a running total with no declaration is never called a flow
 - that a running total doesn't pile up another balance, as `x = x[-1] + cash[-1]` does
 - the moment of a balance that's made from flows or numbers, such as `revenue * days`
 - that two averages cover the same moments between their ends
 
-It doesn't follow a balance into a change, a ratio or a flow that's made from it. NOTES.md says what
-that lets through.
+It doesn't follow a balance into a change, a ratio or a flow that's made from it. That changes over
+several periods aren't totaled is only tested, and NOTES.md says what else gets through.
 
 Checked on every run, since the proofs rely on it: no series is inferred twice, and before a model
 passes, each series has a frequency and a kind, and each balance has the moment that its formula
@@ -140,6 +142,6 @@ Tested: all the rest, including circles, missing opening values, warnings, and t
 pass. Ranges, frequencies, circles and gaps are compared with a separate, plain reading of the rules
 on 6,000 random models. In 20,000 more, each balance is followed through the calendar, and none that
 sums one across time may pass. Both draw subtraction, changes, products, constants, windows and
-formulas inside conversions, and `stet test --for 5m` keeps drawing them. Nonsense formulas and
-damaged text are tried for crashes, and so are a model of 20,000 series and a timeline of 9,999
-years.
+formulas inside conversions, and `stet test --for 5m` keeps drawing them. Another 4,000 get the
+same verdict in every order of their formulas. Nonsense formulas and damaged text are tried for
+crashes, and so are a model of 20,000 series and a timeline of 9,999 years.

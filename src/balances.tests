@@ -149,6 +149,17 @@ test "a ratio and a high-water mark don't count as another month's balance" {
   expect errors(lines) == ""
 }
 
+// So are these.
+test "nor do flows that overlap, a flow's name for last month, or a flow times a rate" {
+  lines = each(
+    "y = bank - bank[-12]\nx = y + y[-1]",
+    "x = sum(sum(revenue[-11..0]), year)",
+    "y = revenue[-1]\nz = churn[-1]\nx = y / z + revenue / churn",
+    "x = sum(bank * revenue * churn / (revenue * churn), year)",
+  )
+  expect errors(lines) == ""
+}
+
 test "a summed balance is reported once" {
   expect errors("y = bank + bank[-1]\nx = y + debt") == "summed-balance"
   expect errors("y = y[-1] + bank[-1]\nopening y\nopening bank\nx = y + debt") == "summed-balance"
