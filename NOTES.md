@@ -58,8 +58,8 @@
   declared, so that one figure can't serve as both a monthly and a quarterly flow.
 - A declaration has to agree with its formula, except that constant ratios may be declared any kind,
   and any ratio may be declared a rate or a duration.
-- Every running total in a loop whose kind isn't settled by the formulas is taken to be a balance. So
-  a running ratio that's made from another of them has to be declared.
+- The running totals in a loop are all taken to be balances, unless their formulas settle another
+  kind. So a running ratio that's made from another of them has to be declared.
 - An undeclared running total can't be compared with a flow, as in `max(cash[-1] + net, 2 * costs)`.
   The limit has to be a balance, such as `costs * cover` for a duration `cover`.
 - A series that only grows from its own past, like `x = x[-1] * (1 + growth)`, has to be declared.
