@@ -3,7 +3,7 @@
 // checker's.
 import ./parser
 import ./period_worlds { random_world }
-import ./sketches { Node, World, converted_starts }
+import ./sketches { Node, World, are_a_change, converted_starts, without_changes }
 
 // Each series and period that a formula reads, for one of its own periods.
 fn needs(world: World, node: Node, length: Int, start: Int) -> List<(Int, Int)> {
@@ -37,6 +37,72 @@ fn mixes_frequencies(world: World, node: Node, length: Int) -> Bool {
 fn depends(world: World, reader: Int, target: Int, steps: Int = 4) -> Bool {
   targets = Set.of(series_needs(world, reader, world.first_month / 12 * 12).map(need => need.0))
   steps > 0 and targets.any(each => each == target or depends(world, each, target, steps - 1))
+}
+
+// Whether a node is a moving total of two or more periods, or has one in it that isn't scaled.
+fn overlaps(world: World, node: Node, steps: Int = 4) -> Bool {
+  match node {
+    :window("sum", _, first, last) if first < last => true
+    :name(target, _) | :window(_, target, _, _) => {
+      steps > 0 and world.series[target].formula is some(own) and overlaps(world, own, steps - 1)
+    }
+    :product(_) => false
+    :terms([one, other])
+      if are_a_change(one, other)
+        and (one.value, other.value) is (:name(_, a), :name(_, b))
+        and (a == b + 1 or b == a + 1) => false
+    else => node.children().any(child => overlaps(world, child, steps))
+  }
+}
+
+fn sums_overlap(world: World, node: Node) -> Bool {
+  summed: Node? = match node {
+    :window("sum", target, _, _) => :name(target, 0)
+    :converted("sum", _, inner) => inner
+    else => none
+  }
+
+  (summed is some(value) and overlaps(world, value))
+    or node.children().any(child => sums_overlap(world, child))
+}
+
+// The parts whose values pass into a node, whole or as a share.
+fn kept_parts(node: Node) -> List<Node> {
+  match node {
+    :product(product) => [product.main]
+    :terms(terms) => without_changes(terms)
+    else => node.children()
+  }
+}
+
+fn keeps(world: World, node: Node, series: Int, steps: Int = 4) -> Bool {
+  if node is :name(target, _) | :window(_, target, _, _) {
+    if target == series { return true }
+    formula = world.series[target].formula else return false
+    return steps > 0 and keeps(world, formula, series, steps - 1)
+  }
+
+  kept_parts(node).any(part => keeps(world, part, series, steps))
+}
+
+// Whether a node in a series' formula adds what overlaps to that series' own past.
+fn piles_up_overlap(world: World, node: Node, series: Int) -> Bool {
+  parts = kept_parts(node)
+  if node is :terms(_) and parts is [one, other] {
+    if keeps(world, one, series) and overlaps(world, other) { return true }
+    if keeps(world, other, series) and overlaps(world, one) { return true }
+  }
+
+  parts.any(part => piles_up_overlap(world, part, series))
+}
+
+fn totals_overlap(world: World) -> Bool {
+  for index, sketch in world.series {
+    formula = sketch.formula else continue
+    if sums_overlap(world, formula) or piles_up_overlap(world, formula, index) { return true }
+  }
+
+  false
 }
 
 // Works out values until no more can be, and returns each series' defined periods. With
@@ -107,12 +173,16 @@ fn compare(world: World) -> Str {
   expect labels.has("circular") == is_circular
   if is_circular { return "circular" }
 
+  has_overlap = totals_overlap(world)
+  expect labels.has("invalid-rollup") == has_overlap
+
   lacks_opening = lacks(world, (reader, target, start) => {
     start < world.own(world.series[target])[0] and depends(world, target, reader)
   })
 
   expect labels.has("missing-opening") == lacks_opening
   if lacks_opening { return "missing-opening" }
+  if has_overlap { return "overlap" }
 
   has_empty =
     defined.count(starts => starts.is_empty()) > world.series.count(each => each.length == 0)
@@ -141,7 +211,7 @@ fn features(world: World) -> List<Text> {
   found
 }
 
-test "ranges, circles, gaps and mixed frequencies match the plain reading" {
+test "ranges, circles, gaps, overlaps and mixed frequencies match the plain reading" {
   set_time_limit(120s)
   var outcomes = Map<Text, Int>(), passed = Map<Text, Int>()
   for seed in 0..6000 {
@@ -153,7 +223,7 @@ test "ranges, circles, gaps and mixed frequencies match the plain reading" {
     }
   }
 
-  expect outcomes.size == 6 and outcomes.all((_, count) => count >= 30)
+  expect outcomes.size == 7 and outcomes.all((_, count) => count >= 30)
   expect passed.size == 22 and passed.all((_, count) => count >= 30)
 }
 
