@@ -15,10 +15,8 @@
 - **Does rule 1 cover what's made from a balance?** It's read as covering a balance's level and its
   change over several periods, and not a ratio or interest. So `cash / debt + cash[-1] / debt`
   passes. Refusing it would also refuse `cash / debt - cash[-1] / debt[-1]`, unless signs were kept.
-- **May flows that overlap be added?** Only a `sum` or a running total of a balance's long changes
-  is refused. With `gain = cash - cash[-12]`, `gain + gain[-1]` passes, and so does
-  `sum(sum(net[-11..0]), year)`, which counts each month many times. Refusing the second would also
-  refuse the year's total of a royalty on trailing revenue.
+- **May flows that overlap be added?** Only a `sum` or a running total of them is refused. With
+  `gain = cash - cash[-12]`, `gain + gain[-1]` passes.
 - **Is a high-water mark this month's balance?** `peak = max(peak[-1], cash)` is taken to be, so
   that `peak - cash` passes. Signs aren't kept, so `peak + cash` passes too.
 - **Does a flow have a moment?** No, so `revenue[-1] * days[-1]` is last month's balance only if the
@@ -42,6 +40,7 @@
 4. If a series builds on itself and I forgot its opening value, I'm told.
 5. If a value depends on itself, I'm told. Depending on an earlier period of itself is fine.
 6. A model with an error never passes, and no input crashes the checker.
+7. A trailing total that I haven't scaled never goes into a `sum` or a running total.
 
 ## Other rules
 
@@ -70,6 +69,10 @@
 - A balance's change over several periods, like `cash - cash[-3]`, can't go into a `sum` or be added
   to a running total. Nor can a share of it, even `(cash - cash[-3]) / 3`, but it may be multiplied
   by a rate first.
+- A formula gets one error for what overlaps in its totals, which isn't reported again in the series
+  that read it. It's `summed-balance` if a balance's long change goes in. Otherwise it's
+  `invalid-rollup`, and names the series of the first moving total.
+- Scaling a running total doesn't scale what's added to it: `x = (x[-1] + ltm) * 0.9` is refused.
 - A change or a moving total keeps its series' frequency, however many periods it covers.
 - A flow may be added to any balance, and leaves its moment as it was, with or without a name or
   parentheses.

@@ -90,7 +90,22 @@ Balances can be added or subtracted only if they're taken at the same moment, so
 `(cash + cash[-1]) / 2` is refused in favor of `average(cash[-1..0])`. Adding a flow doesn't
 change the moment, so `(cash[-1] + revenue) + cash` is refused too. A balance that builds on its own
 past can't have another balance added to it. Changes over several periods overlap, so
-`sum(cash - cash[-3], quarter)` is refused as well. NOTES.md has the finer rules.
+`sum(cash - cash[-3], quarter)` is refused as well.
+
+A moving total of two or more periods overlaps too, so with `ltm = sum(revenue[-11..0])`, both
+`sum(ltm, quarter)` and `cash = cash[-1] + ltm` are refused. It still overlaps after a name,
+parentheses, a shift, adding, subtracting, `min`, `max`, a moving average, `spread`, or a change over
+several periods. It stops once it's in a product, a quotient or a change over one period. So a
+royalty, `ltm * 2%`, and depreciation, `sum(capex[-35..0]) / 36`, can be summed.
+
+NOTES.md has the finer rules.
+
+### Limits
+
+These pass, though they may count something more than once:
+
+- A trailing total in any product or quotient, whatever the figure: `sum(ltm * 100%, year)`.
+- A trailing total that isn't written with `sum`: `sum(revenue + revenue[-1], year)`.
 
 ## What's proved, and what's tested
 

@@ -153,7 +153,6 @@ test "a ratio and a high-water mark don't count as another month's balance" {
 test "nor do flows that overlap, a flow's name for last month, or a flow times a rate" {
   lines = each(
     "y = bank - bank[-12]\nx = y + y[-1]",
-    "x = sum(sum(revenue[-11..0]), year)",
     "y = revenue[-1]\nz = churn[-1]\nx = y / z + revenue / churn",
     "x = sum(bank * revenue * churn / (revenue * churn), year)",
   )

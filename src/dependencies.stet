@@ -32,6 +32,13 @@ pub fn Dependencies.are_grouped(self, one: Int, other: Int) -> Bool {
   @components.labels[one] == @components.labels[other]
 }
 
+// Sorts some series into their groups, with each group after those that it reads.
+pub fn Dependencies.groups_among(self, series: [Int]) -> List<List<Int>> {
+  labels = @components.labels
+  sorted = series.sorted_by(each => labels[each])
+  sorted.chunks_by(each => labels[each]).map(members => copy members)
+}
+
 // Also flags each series that depends on a flagged one.
 pub fn Dependencies.with_dependents(self, is_flagged: [Bool]) -> List<Bool> {
   @readers.descendants(is_flagged)

@@ -1,5 +1,6 @@
-// Finds flows that are balances in disguise, and so could be summed across time: a running total
-// that was taken for a flow, and a balance's change over several periods.
+// Finds flows that can't be summed across time: a running total that was taken for a flow, and
+// those whose periods overlap, which come from a balance's change over several periods or a moving
+// total.
 import graph { Graph }
 import ./dependencies { Dependencies }
 import ./findings { Finding, Findings }
@@ -15,10 +16,18 @@ type Facts {
   // For each series, a balance whose change over several periods passes into it. Such changes
   // overlap, so a total of them adds up the balance itself.
   overlapped: List<Int?>,
+
+  // For each series, the series of the first moving total that passes into it with no scaling.
+  totaled: List<Int?>,
+}
+
+fn Facts.new(model: Model, kinds: [Kind?]) -> Facts {
+  unknown: List<Int?> = model.series.map(_ => none)
+  Facts { model, kinds, overlapped: unknown, totaled: unknown }
 }
 
 pub fn check(model: Model, dependencies: Dependencies, inferred: [Kind?], edit found: Findings) {
-  var facts = Facts { model, kinds: inferred, overlapped: model.series.map(_ => none) }
+  var facts = Facts(model, inferred)
 
   // Formulas with other mistakes are left out, so that each one here has a kind in all its parts.
   formulas = List.filled_by(model.series.size, index => {
@@ -36,20 +45,51 @@ pub fn check(model: Model, dependencies: Dependencies, inferred: [Kind?], edit f
     if carries.is_recursive(group[0]) { check_loop(facts, group, formulas, carries, edit found) }
   }
 
+  passes = passes_totals(formulas)
   for group in dependencies.groups {
-    dependencies.propagate(group, member => {
-      if facts.overlapped[member] is not none { return false }
-      facts.overlapped[member] = facts.overlapped_in(formulas[member] else return false)
-      facts.overlapped[member] is not none
-    })
-
+    facts.trace_overlaps(group, formulas, dependencies, passes)
     for member in group {
       formula = formulas[member] else continue
       facts.check_overlaps(member, formula, carries) catch finding {
         found.add(member, finding)
-        facts.overlapped[member] = none  // It isn't reported again in the series that read it.
+
+        // It isn't reported again in the series that read it. A moving total hides no balance.
+        facts.totaled[member] = none
+        if finding.code == :summed_balance { facts.overlapped[member] = none }
       }
     }
+  }
+}
+
+// Which series would pass a moving total on to which.
+fn passes_totals(formulas: [Expression?]) -> Dependencies {
+  Dependencies(Graph.of_lists(formulas.map(formula => {
+    references = formula.map(each => unscaled(each)) else []
+    references.filter(each => not is_moving_total(each)).map(each => Int(each.target))
+  })))
+}
+
+// Works out what overlaps in a group, once that's known of the groups that it reads.
+fn Facts.trace_overlaps(
+  edit self,
+  group: [Int],
+  formulas: [Expression?],
+  dependencies: Dependencies,
+  passes: Dependencies,
+) {
+  dependencies.propagate(group, member => {
+    if @overlapped[member] is not none { return false }
+    @overlapped[member] = @overlapped_in(formulas[member] else return false)
+    @overlapped[member] is not none
+  })
+
+  // A formula waits for those that pass into it, or a later total could be taken for its first.
+  for stage in passes.groups_among(group) {
+    passes.propagate(stage, member => {
+      if @totaled[member] is not none { return false }
+      @totaled[member] = @totaled_in(formulas[member] else return false)
+      @totaled[member] is not none
+    })
   }
 }
 
@@ -86,19 +126,37 @@ fn check_loop(
 }
 
 fn Facts.check_overlaps(self, member: Int, formula: Expression, carries: Dependencies) {
-  for reference in @model.series[member].references {
-    if reference.reach is :window(:sum, _) | :rollup(:sum, _)
-        and @overlapped[reference.target] is some(balance) {
-      fail @summed_overlap(@model.quote(reference.place), reference.place.start, balance)
+  series = @model.series[member]
+  sums = series.references.filter(each => each.reach is :window(:sum, _) | :rollup(:sum, _))
+  added = if carries.is_recursive(member) {
+    @added_to_own_past(formula, member, carries)
+  } else {
+    []
+  }
+
+  // Only one mistake is reported, and a summed balance comes first.
+  for sum in sums {
+    if @overlapped[sum.target] is some(balance) {
+      fail @summed_overlap(@model.quote(sum.place), sum.place.start, balance)
     }
   }
 
-  if not carries.is_recursive(member) { return }
-
-  for term in @added_to_own_past(formula, member, carries) {
+  for term in added {
     if @overlapped_in(term) is some(balance) {
-      fail @summed_overlap("'{@model.series[member].name}'", term.place.start, balance)
+      fail @summed_overlap("'{series.name}'", term.place.start, balance)
     }
+  }
+
+  for sum in sums {
+    if @totaled[sum.target] is some(flow) {
+      fail @summed_totals(@model.quote(sum.place), sum.place.start, flow)
+    }
+  }
+
+  // The terms come innermost first, but the total that's named is the first to be written.
+  if added.first_where(term => @totaled_in(term) is not none) is some(term) {
+    flows = added.sorted_by(each => each.place.start).filter_map(each => @totaled_in(each))
+    fail @summed_totals("'{series.name}'", term.place.start, flows[0])
   }
 }
 
@@ -109,6 +167,41 @@ fn Facts.summed_overlap(self, total: Str, at: Size, balance: Int) -> Finding {
     at,
     message: "{total} adds up changes that overlap, so it sums the balance '{name}' across time",
     help: "add up its change over one period, {name} - {name}[-1], or a moving average of that",
+  }
+}
+
+fn Facts.summed_totals(self, total: Str, at: Size, flow: Int) -> Finding {
+  name = @model.series[flow].name
+  Finding {
+    code: :invalid_rollup,
+    at,
+    message: "{total} adds up totals that overlap, so it counts '{name}' more than once",
+    help: "add up '{name}' itself, or multiply the total by the share that falls in one period",
+  }
+}
+
+// The series of the first moving total that passes into an expression with no scaling.
+fn Facts.totaled_in(self, expression: Expression) -> Int? {
+  unscaled(expression)
+    .filter_map(each => if is_moving_total(each) {
+      Int(each.target)
+    } else {
+      @totaled[each.target]
+    })
+    .first()
+}
+
+fn is_moving_total(reference: Reference) -> Bool {
+  reference.reach is :window(:sum, offsets) and offsets.first < offsets.last
+}
+
+// The references that aren't in a product, a quotient or a change over one period.
+fn unscaled(expression: Expression) -> List<Reference> {
+  match expression.form {
+    :number | :product(_) => []
+    :reference(reference) => [reference]
+    :change(one, other) => if are_adjacent(one, other) { [] } else { [one] }
+    :sum(parts) | :one_plus(parts) | :extreme(parts) => parts.flat_map(part => unscaled(part))
   }
 }
 
