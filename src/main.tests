@@ -206,3 +206,42 @@ test "the first trailing total is named, unless a balance's long change goes in 
 
   expect_report(model, printed, exit_code: 1)
 }
+
+test "a flow that overlaps isn't told to use sum" with scenarios {
+  model = """
+    timeline 2027
+    input revenue: monthly flow
+    input cash: monthly balance
+    opening revenue from 2026-01
+    opening cash from 2026-01
+    ltm = sum(revenue[-11..0])
+    gain = cash - cash[-12]
+    a = last(ltm, quarter)
+    b = max(gain, year)
+    c = last(revenue, quarter)
+
+    """
+
+  printed = """
+    -:8:5: error[invalid-rollup]: 'ltm' is a flow, so 'last(ltm, quarter)' has no meaning
+      help: its periods overlap: convert what it's made from first
+    -:9:5: error[invalid-rollup]: 'gain' is a flow, so 'max(gain, year)' has no meaning
+      help: its periods overlap: convert what it's made from first
+    -:10:5: error[invalid-rollup]: 'revenue' is a flow, so 'last(revenue, quarter)' has no meaning
+      help: a longer period's flow is the total of its parts: use sum
+
+    SERIES   KIND     FREQUENCY  DEFINED
+    revenue  flow     monthly    2027-01 to 2027-12
+    cash     balance  monthly    2027-01 to 2027-12
+    ltm      flow     monthly    2027-01 to 2027-12
+    gain     flow     monthly    2027-01 to 2027-12
+    a        ?        quarterly  -
+    b        ?        yearly     -
+    c        ?        quarterly  -
+
+    3 errors, 0 warnings
+
+    """
+
+  expect_report(model, printed, exit_code: 1)
+}
