@@ -72,6 +72,8 @@
 - A formula gets one error for what overlaps in its totals, which isn't reported again in the series
   that read it. It's `summed-balance` if a balance's long change goes in. Otherwise it's
   `invalid-rollup`, and names the series of the first moving total.
+- A flow that overlaps in either way is never told to use `sum` for a rollup, but to convert what
+  it's made from. A mistake in the kinds of its formula hides that it overlaps.
 - Scaling a running total doesn't scale what's added to it: `x = (x[-1] + ltm) * 0.9` is refused.
 - A change or a moving total keeps its series' frequency, however many periods it covers.
 - A flow may be added to any balance, and leaves its moment as it was, with or without a name or

@@ -1,6 +1,5 @@
 // Finds flows that can't be summed across time: a running total that was taken for a flow, and
-// those whose periods overlap, which come from a balance's change over several periods or a moving
-// total.
+// those that overlap, as a moving total and a balance's change over several periods do.
 import graph { Graph }
 import ./dependencies { Dependencies }
 import ./findings { Finding, Findings }
@@ -59,6 +58,27 @@ pub fn check(model: Model, dependencies: Dependencies, inferred: [Kind?], edit f
       }
     }
   }
+}
+
+// The series that overlap in either way. Unlike `check`, it looks past other mistakes, apart from
+// those that leave part of a formula with no kind.
+pub fn find_overlapping(model: Model, dependencies: Dependencies, inferred: [Kind?]) -> Set<Int> {
+  formulas = model.series.map(series => {
+    if series.references.any(reference => inferred[reference.target] is none) { return none }
+    _ = kinds.kind_of(try series.formula, model, inferred) catch _ { return none }
+    series.formula
+  })
+
+  var facts = Facts(model, inferred), overlapping = Set<Int>()
+  passes = passes_totals(formulas)
+  for group in dependencies.groups {
+    facts.trace_overlaps(group, formulas, dependencies, passes)
+    overlapping.extend(
+      group.filter(each => (facts.overlapped[each] else facts.totaled[each]) is not none)
+    )
+  }
+
+  overlapping
 }
 
 // Which series would pass a moving total on to which.

@@ -2,6 +2,7 @@
 // meaning for those kinds.
 import ./dependencies { Dependencies }
 import ./findings { Finding, Findings }
+import ./flows
 import ./formula { Expression, Factor, Reach, Reference }
 import ./frequencies { Cadence }
 import ./kind_guesses
@@ -75,13 +76,21 @@ pub fn infer(
   claim if not found.has_error and not result.has(none) { all_keep_balances(model, result) }
 
   kinds = propose(model, dependencies)
+
+  // Only the help for a bad rollup needs these, so a sound model doesn't wait for them.
+  overlapping = if model.series.all(series => can_read_all(series, kinds)) {
+    Set<Int>()
+  } else {
+    flows.find_overlapping(model, dependencies, kinds)
+  }
+
   for index, series in model.series {
     invariant if not found.has_error and not kinds.has(none) {
       every done in 0..index { keeps_balances(model.series[done], kinds[done], kinds) }
     }
 
     check_frequency(index, series, cadences[index], edit found)
-    check_formula(model, index, kinds, cadences, edit found)
+    check_formula(model, index, kinds, cadences, overlapping, edit found)
   }
 
   for group in dependencies.groups {
@@ -163,6 +172,7 @@ fn check_formula(
   index: Int,
   kinds: [Kind?],
   cadences: [Cadence],
+  overlapping: Set<Int>,
   edit found: Findings,
 ) {
   claim if old found.has_error { found.has_error }
@@ -177,7 +187,7 @@ fn check_formula(
     }
 
     if kinds[reference.target] is some(kind) and not kind_rules.allows(reference.reach, kind) {
-      found.add(index, invalid_rollup(model, reference, kind))
+      found.add(index, invalid_rollup(model, reference, kind, overlapping.has(reference.target)))
     }
   }
 
@@ -335,22 +345,23 @@ fn kind_of_product(factors: [Factor], place: Place, model: Model, kinds: [Kind?]
   }
 }
 
-fn invalid_rollup(model: Model, reference: Reference, kind: Kind) -> Finding {
+fn invalid_rollup(model: Model, reference: Reference, kind: Kind, overlaps: Bool) -> Finding {
   (name, text) = (model.series[reference.target].name, model.quote(reference.place))
   Finding {
     code: :invalid_rollup,
     at: reference.place.start,
     message: "'{name}' is a {kind.name}, so {text} has no meaning",
-    help: rollup_help(reference.reach, kind),
+    help: rollup_help(reference.reach, kind, overlaps),
   }
 }
 
-table rollup_help(reach: Reach, kind: Kind) -> Str {
-  :window(_, _) | _                  => "only a flow adds up across time: use average, min or max"
-  :rollup(_, _) | :balance           => "balances are never summed across time: use last or average"
-  :rollup(_, _) | :flow              => "a longer period's flow is the total of its parts: use sum"
-  :rollup(_, _) | :ratio             => "roll up what it's a ratio of and then divide, or use last"
-  :split(_, _)  | :balance or :ratio => "only a flow can be divided among periods: use repeat"
-  :split(_, _)  | :flow              => "that would count the whole flow in each period: use spread"
-  _             | _                  => "it's measured in its own periods: convert what it's a ratio of, and then divide"
+table rollup_help(reach: Reach, kind: Kind, overlaps: Bool) -> Str {
+  :window(_, _) | _                  | _    => "only a flow adds up across time: use average, min or max"
+  :rollup(_, _) | :balance           | _    => "balances are never summed across time: use last or average"
+  :rollup(_, _) | :flow              | true => "its periods overlap: convert what it's made from first"
+  :rollup(_, _) | :flow              | _    => "a longer period's flow is the total of its parts: use sum"
+  :rollup(_, _) | :ratio             | _    => "roll up what it's a ratio of and then divide, or use last"
+  :split(_, _)  | :balance or :ratio | _    => "only a flow can be divided among periods: use repeat"
+  :split(_, _)  | :flow              | _    => "that would count the whole flow in each period: use spread"
+  _             | _                  | _    => "it's measured in its own periods: convert what it's a ratio of, and then divide"
 }
