@@ -73,3 +73,8 @@ test "so is one that lacks a closing value, or whose parts never overlap" {
   expect errors(each("x = revenue[+24]", "a to 2027 = revenue\nb from 2028 = revenue\nx = a + b"))
     == "never-defined"
 }
+
+test "a shift past the year 0001 gets no opening line" {
+  expect advice("timeline 2027\ninput a: monthly flow\nb = b[-120000] + a")
+    == ["use a shorter shift (years run from 0001 to 9999)"]
+}

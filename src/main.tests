@@ -245,3 +245,34 @@ test "a flow that overlaps isn't told to use sum" with scenarios {
 
   expect_report(model, printed, exit_code: 1)
 }
+
+test "a help never names a period that can't be written" with scenarios {
+  model = """
+    timeline 9999
+    input a: monthly flow
+    b = b[-119988] + a
+    c = a[+2]
+    d = a[+1]
+
+    """
+
+  printed = """
+    -:3:5: error[missing-opening]: 'b' builds on its own past, but has no opening value for 0000-01 to 0000-12
+      help: use a shorter shift (years run from 0001 to 9999)
+    -:4:5: warning[beyond-timeline]: 'c' needs 'a' for 10000-01 to 10000-02, beyond the end of the timeline
+      help: use a shorter shift (years run from 0001 to 9999), or accept the shorter range with 'to 9999-10' before the '='
+    -:5:5: warning[beyond-timeline]: 'd' needs 'a' for 10000-01, beyond the end of the timeline
+      help: write 'closing a', or accept the shorter range with 'to 9999-11' before the '='
+
+    SERIES  KIND     FREQUENCY  DEFINED
+    a       flow     monthly    9999-01 to 9999-12
+    b       balance  monthly    -
+    c       flow     monthly    9999-01 to 9999-10
+    d       flow     monthly    9999-01 to 9999-11
+
+    1 error, 2 warnings
+
+    """
+
+  expect_report(model, printed, exit_code: 1)
+}
