@@ -1,5 +1,8 @@
 // Does what each help says, and checks that the checker accepts it.
+import random
+import ./findings { Finding }
 import ./samples { analyze, errors }
+import ./sketches { pick }
 
 const sum_help = "a longer period's flow is the total of its parts: use sum"
 const overlap_help = "its periods overlap: convert what it's made from first"
@@ -55,4 +58,67 @@ test "any other bad conversion of what overlaps keeps its help" {
     == "that would count the whole flow in each period: use spread"
   expect rollup_help("x = sum(bank + sum(revenue[-11..0]), year)")
     == "balances are never summed across time: use last or average"
+}
+
+// A model at either end of the calendar or in its middle, whose shifts often stop just inside the
+// calendar or just outside it. Now and then, a mistake hides x's periods.
+fn random_model(seed: Int) -> Text {
+  var rng = random.new(seed)
+  year = pick(edit rng, [1, 2, 2027, 9998, 9999])
+  (frequency, per_year) = pick(edit rng, [("monthly", 12), ("quarterly", 4), ("yearly", 1)])
+  (back, forward) = ((year - 1) * per_year, (9999 - year) * per_year)
+  shifts = List.filled_by(2, _ => {
+    (sign, room) = pick(edit rng, [("-", back), ("+", forward)])
+    "{sign}{max(1, pick(edit rng, [1, 2, room - 1, room, room + 1, room + 2, 120_000]))}"
+  })
+
+  formulas: List<Text> = [
+    "a[{shifts[0]}]",
+    "a[{shifts[0]}] + a[{shifts[1]}]",
+    "x[{shifts[0]}] + a[{shifts[1]}]",
+    "x[{shifts[0]}] + b",
+    "x[{shifts[0]}] + spread(a, year)",
+    "sum(a[{shifts[0]}] + b, year)",
+  ]
+
+  part = pick(edit rng, ["", "", " from {year.zero_pad(4)}-Q2", " to {year.zero_pad(4)}-Q3"])
+  "timeline {year.zero_pad(4)}\ninput a: {frequency} flow{if per_year > 1 { part } else { "" }}\n"
+    + "b = a[{shifts[1]}]\nx = {pick(edit rng, formulas)}\n"
+    + pick(edit rng, ["", "", "opening a\n", "closing a\n", "opening x\nclosing x\n"])
+}
+
+// Writes an `opening` or a `closing` line, in place of any that its series has.
+fn with_line(model: Str, line: Str) -> Text {
+  head = line.words().list()[..2].join(" ")
+  "{model.lines().filter(each => each != head).join("\n")}\n{line}"
+}
+
+// Whether a finding's message names a period before the year 0001 or after 9999.
+fn leaves_calendar(finding: Finding) -> Bool {
+  periods = finding.message.cut_text(" for ").1 else ""
+  periods.words().any(word => {
+    word.starts_with("-")
+      or (word.trim_suffix(",").cut('-').0.to_int() is some(year) and not 1 <= year <= 9999)
+  })
+}
+
+test "each opening or closing line that a help gives is accepted, and fills its gap" {
+  set_time_limit(120s)
+  var counts = Map<Text, Int>()
+  for seed in 0..2000 {
+    model = random_model(seed)
+    for finding in analyze(model).findings {
+      if finding.help.starts_with("use a shorter shift (years run from 0001 to 9999)") {
+        expect leaves_calendar(finding)
+        counts.increment("{finding.code.label} has no line")
+      }
+
+      line = (finding.help.strip_prefix("write '") else continue).cut('\'').0
+      mended = analyze(with_line(model, line)) catch _ { panic("'{line}' can't be parsed") }
+      expect not mended.findings.any(each => each.code == :bad_periods or each == finding)
+      counts.increment("{finding.code.label} has a line")
+    }
+  }
+
+  expect counts.size == 6 and counts.all((_, count) => count >= 30)
 }
