@@ -41,6 +41,7 @@
 5. If a value depends on itself, I'm told. Depending on an earlier period of itself is fine.
 6. A model with an error never passes, and no input crashes the checker.
 7. A trailing total that I haven't scaled never goes into a `sum` or a running total.
+8. Every `opening` or `closing` line that a help tells me to write is accepted.
 
 ## Other rules
 
@@ -89,5 +90,7 @@
 - Names are ASCII letters, digits and `_`, and can't be timeline, input, opening, closing, month,
   quarter or year. Only a name can be shifted, and a shift other than 0 needs its sign.
 - Lines end in LF or CR LF. Any other line break with text after it is an error, even in a comment.
+- The `opening` or `closing` line in a help takes the place of any that its series has. If it would
+  name a period outside the years 0001 to 9999, the help says to use a shorter shift.
 - Years run from 0001 to 9999, a shift is at most 120,000 periods, and a formula nests at most 200
   deep.

@@ -1,6 +1,8 @@
 // Months, quarters and years. A period is a number, counted from the start of the year 0 in its own
 // frequency, so the period before `p` is always `p - 1`.
 
+const last_year = 9999
+
 pub table Frequency | months: Int | unit: Str {
   monthly           | 1           | "month"
   quarterly         | 3           | "quarter"
@@ -30,6 +32,11 @@ pub fn Frequency.periods_within(self, months: Span) -> Span {
   Span { first: months.first.ceil_div(@months), last: (months.last + 1).floor_div(@months) - 1 }
 }
 
+// Whether a model can name this period, which has to be in the years 0001 to 9999.
+pub fn Frequency.is_writable(self, period: Int) -> Bool {
+  1 <= @months_of(period).first.floor_div(12) <= last_year
+}
+
 // Writes a period as a model does: 2027-03, 2027-Q1 or 2027.
 pub fn Frequency.period_text(self, period: Int) -> Text {
   month = @months_of(period).first
@@ -49,7 +56,7 @@ pub fn Frequency.span_text(self, span: Span) -> Text {
 // Reads 2027-03, 2027-Q1 or 2027, and returns the months in it.
 pub fn parse_months(text: Str) -> Span? {
   (year_digits, rest) = text.cut('-')
-  year = try parse_number(year_digits, 4, 9999)
+  year = try parse_number(year_digits, 4, last_year)
   within_year = rest else return Frequency.yearly.months_of(year)
   if within_year.strip_prefix("Q") is some(digit) {
     quarter = try parse_number(digit, 1, 4)

@@ -71,7 +71,7 @@ fn check_openings(
       at: gap.link.at,
       message: "'{model.series[gap.link.target].name}' builds on its own past, but has no "
         + "opening value for {gap.link.frequency.span_text(gap.periods)}",
-      help: "write '{filling_line(model, gap.link.target, gap.periods, covered)}'",
+      help: filling_advice(model, gap.link.target, gap.periods, covered),
     })
   }
 
@@ -128,23 +128,30 @@ fn check_timeline(
         at: gap.link.at,
         message: "'{model.series[reader].name}' needs '{model.series[gap.link.target].name}' for "
           + "{frequency.span_text(outside)}, beyond the {edge.name} of the timeline",
-        help: "write '{filling_line(model, gap.link.target, outside, covered)}'"
+        help: filling_advice(model, gap.link.target, outside, covered)
           + shortening_advice(model, reader, edge, covered),
       })
     }
   }
 }
 
-// The `opening` or `closing` line that would give a series these periods, which aren't its own.
-fn filling_line(model: Model, series: Int, periods: Span, covered: Coverage) -> Text {
+// Advises the `opening` or `closing` line that would give a series these periods, which aren't its
+// own, if there is such a line.
+fn filling_advice(model: Model, series: Int, periods: Span, covered: Coverage) -> Text {
   (name, schedule) = (model.series[series].name, schedule_of(series, covered))
-  if periods.first == schedule.own.first - 1 { return "opening {name}" }
-  if periods.last == schedule.own.last + 1 { return "closing {name}" }
+  if periods.first == schedule.own.first - 1 { return "write 'opening {name}'" }
+  if periods.last == schedule.own.last + 1 { return "write 'closing {name}'" }
 
-  if periods.first < schedule.own.first {
-    "opening {name} from {schedule.frequency.period_text(periods.first)}"
+  (head, period) = if periods.first < schedule.own.first {
+    ("opening {name} from", periods.first)
   } else {
-    "closing {name} to {schedule.frequency.period_text(periods.last)}"
+    ("closing {name} to", periods.last)
+  }
+
+  if schedule.frequency.is_writable(period) {
+    "write '{head} {schedule.frequency.period_text(period)}'"
+  } else {
+    "use a shorter shift (years run from 0001 to 9999)"
   }
 }
 
@@ -208,7 +215,7 @@ fn never_defined(model: Model, series: Int, covered: Coverage) -> Finding {
     at: model.series[series].at,
     message: "'{model.series[series].name}' has no value in any {schedule.frequency.unit}: "
       + "{first} depends on '{model.series[cause.series].name}' for {needed}, which has none",
-    help: "write '{filling_line(model, cause.series, Span.single(cause.period), covered)}', "
-      + "or choose other periods with 'from' or 'to'",
+    help: filling_advice(model, cause.series, Span.single(cause.period), covered)
+      + ", or choose other periods with 'from' or 'to'",
   }
 }
