@@ -36,9 +36,16 @@ test "it may be compared or spread, and what's made from it by a ratio or a rate
 // A formula, with how many times it counts `bank` for this month, for last month, and so on.
 type Counted { formula: Text, counts: List<Int>, lines: Text = "" }
 
-fn change(months: Int) -> Counted {
-  counts = List.filled_by(months + 1, ago => if ago == 0 { 1 } else { -(ago / months) })
-  Counted { formula: "bank - bank[-{months}]", counts }
+// A rise or a fall, with either month written first.
+fn change(months: Int, way: Int) -> Counted {
+  rise = List.filled_by(months + 1, ago => if ago == 0 { 1 } else { -(ago / months) })
+  fall = rise.map(each => -each)
+  match way {
+    0 => Counted { formula: "bank - bank[-{months}]", counts: rise }
+    1 => Counted { formula: "-bank[-{months}] + bank", counts: rise }
+    2 => Counted { formula: "bank[-{months}] - bank", counts: fall }
+    else => Counted { formula: "-bank + bank[-{months}]", counts: fall }
+  }
 }
 
 fn Counted.passed_on(self, way: Int, name: Str) -> Counted {
@@ -67,7 +74,8 @@ fn Counted.adds_balances(self, months: Int) -> Bool {
 
 test "a total of changes is refused just when it adds one month's balance to another's" {
   set_time_limit(120s)
-  counted = change(each(1, 2, 3, 12)).passed_on(each(0..8), "a").passed_on(each(0..8), "b")
+  counted =
+    change(each(1, 2, 3, 12), each(0..4)).passed_on(each(0..8), "a").passed_on(each(0..8), "b")
 
   // Each starts late enough to have all the months that it needs.
   (total, months) = each(

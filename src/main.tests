@@ -276,3 +276,31 @@ test "a help never names a period that can't be written" with scenarios {
 
   expect_report(model, printed, exit_code: 1)
 }
+
+test "a long change isn't summed and a short one is, with the earlier period first" with scenarios {
+  model = """
+    timeline 2027
+    input cash: monthly balance
+    opening cash from 2026-10
+    burn = cash[-3] - cash
+    wrong = sum(burn, quarter)
+    right = sum(cash[-1] - cash, quarter)
+
+    """
+
+  printed = """
+    -:5:9: error[summed-balance]: 'sum(burn, quarter)' adds up changes that overlap, so it sums the balance 'cash' across time
+      help: add up its change over one period, cash - cash[-1], or a moving average of that
+
+    SERIES  KIND     FREQUENCY  DEFINED
+    cash    balance  monthly    2027-01 to 2027-12
+    burn    flow     monthly    2027-01 to 2027-12
+    wrong   flow     quarterly  -
+    right   flow     quarterly  2027-Q1 to 2027-Q4
+
+    1 error, 0 warnings
+
+    """
+
+  expect_report(model, printed, exit_code: 1)
+}
