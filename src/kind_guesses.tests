@@ -32,6 +32,14 @@ test "what's added or compared can settle the kind" {
   expect kind("x = max(x[-1], bank)") == :balance
 }
 
+test "one less a rate is a ratio, even if part of the rate comes from the loop" {
+  kept = each("1 - churn - revenue / x[-1]", "1 - lost - churn", "1 + churn + lost", "1 - lost")
+  total = each("x[-1] * kept + revenue", "x[-1] * ({kept}) + revenue")
+  lines = "kept = {kept}\nlost = revenue / x[-1]\nx{each(": balance", "")} = {total}"
+  expect kind(lines) == :balance
+  expect summary(lines, "kept").kind == :ratio
+}
+
 test "a declaration outranks the guess" { expect kind("x: flow = x[-1] + revenue") == :flow }
 
 test "a series that only grows has to be declared" {

@@ -304,3 +304,30 @@ test "a long change isn't summed and a short one is, with the earlier period fir
 
   expect_report(model, printed, exit_code: 1)
 }
+
+test "customers are kept at one less their rates of loss" with scenarios {
+  model = """
+    timeline 2027
+    input signups: monthly flow
+    input churn: monthly rate
+    input outages: monthly flow
+    opening customers
+    kept = 1 - churn - outages / customers[-1]
+    customers = customers[-1] * kept + signups
+
+    """
+
+  printed = """
+    SERIES     KIND          FREQUENCY  DEFINED
+    signups    flow          monthly    2027-01 to 2027-12
+    churn      ratio (rate)  monthly    2027-01 to 2027-12
+    outages    flow          monthly    2027-01 to 2027-12
+    kept       ratio         monthly    2027-01 to 2027-12
+    customers  balance       monthly    2027-01 to 2027-12
+
+    0 errors, 0 warnings
+
+    """
+
+  expect_report(model, printed, exit_code: 0)
+}
