@@ -2,39 +2,15 @@
 
 ## Open questions about the spec
 
-- **Is a reference beyond the timeline an error?** Year-on-year growth always has one, so it's a
-  warning, and the series gets a shorter range. It's an error when a series that builds on itself
-  can't start, or when a series is left with no value at all.
-- **Is `x = x[-1] + flow` a balance or a flow?** Cash and recurring revenue are both written that
-  way. It's taken to be a balance, which is the stricter reading, unless it's declared a flow.
-- **Is a balance times a ratio a balance?** A share of cash is, but interest on cash isn't. So a
-  ratio can be declared a `rate`, meaning "per period", and a balance times a rate is a flow.
-- **Is `cash[-1] + net` this month's balance?** Only as the definition of `cash` itself. Anywhere
-  else it still holds last month's cash, so rule 1 forbids adding it to `cash` or `debt`. That also
-  refuses `cash - (cash[-1] + net)`, which has to be written `cash - cash[-1] - net`.
-- **Does rule 1 cover what's made from a balance?** It's read as covering a balance's level and its
-  change over several periods, and not a ratio or interest. So `cash / debt + cash[-1] / debt`
-  passes. Refusing it would also refuse `cash / debt - cash[-1] / debt[-1]`, unless signs were kept.
-- **May flows that overlap be added?** Only a `sum` or a running total of them is refused. With
-  `gain = cash - cash[-12]`, `gain + gain[-1]` passes.
-- **Is a high-water mark this month's balance?** `peak = max(peak[-1], cash)` is taken to be, so
-  that `peak - cash` passes. Signs aren't kept, so `peak + cash` passes too.
-- **Does a flow have a moment?** No, so `revenue[-1] * days[-1]` is last month's balance only if the
-  shifts are written in the product. With names for them, it can be added to `revenue * days`. The
-  alternative is to refuse receivables that are made from last month's revenue.
-- **Is a flow times a rate a flow?** It's taken to be, for `signups * price`. That drops one "per
-  period", so `cash * signups * price / (signups * price)` is called a flow, and can be summed. The
-  alternative is a sixth kind, which couldn't be added to revenue.
-- **May a flow be limited by a balance?** No, so `sold = min(demand, stock[-1])` is refused. It has
-  to be written `min(demand, stock[-1] * share)`, with `share: monthly rate = 100%`.
-- **May a ratio be averaged over a quarter?** No, since that weighs a small month like a large one.
-- **When does a year start?** In January. There are no fiscal years.
+- **May a running total that's capped by a trailing total lose a share of itself?** It then overlaps
+  too, so `x: flow = min(x[-1] - x[-1] * 3% + signups, ltm)` is refused, as it is when the cap is a
+  balance's long change. That may be too strict. It passes as `x[-1] * (1 - 3%)`.
 
 ## Rules that must always hold
 
 1. My balances are never summed across time: not by a rollup, not by adding one month's to
    another's, and not by piling them up in a running total.
-   The open questions say where that ends.
+   "Limits" in README.md says where that ends.
 2. My monthly, quarterly and yearly series never combine unless I convert one of them.
 3. A period is in a series' range only if every value that it needs is defined.
 4. If a series builds on itself and I forgot its opening value, I'm told.
@@ -44,6 +20,31 @@
 8. Every `opening` or `closing` line that a help tells me to write is accepted.
 
 ## Other rules
+
+The owner has decided these:
+
+- A reference beyond the timeline is a warning, since year-on-year growth always has one, and the
+  series gets a shorter range. It's an error when a series that builds on itself can't start, or
+  when a series is left with no value at all.
+- `x = x[-1] + flow` is a balance, which is the stricter reading, unless it's declared a flow.
+- A balance times a ratio is a balance, as a share of cash is. A balance times a `rate`, which means
+  "per period", is a flow, as interest is.
+- `cash[-1] + net` is this month's balance only as the definition of `cash` itself. Anywhere else it
+  still holds last month's cash, so it can't be added to `cash` or `debt`. That also refuses
+  `cash - (cash[-1] + net)`, which has to be written `cash - cash[-1] - net`.
+- Rule 1 covers a balance's level and its change over several periods, and not a ratio or interest
+  that's made from it.
+- Flows that overlap may be added to each other. Only a `sum` or a running total of them is refused.
+- A high-water mark, `peak = max(peak[-1], cash)`, is this month's balance, so `peak - cash` passes.
+- A flow has no moment, so `revenue[-1] * days[-1]` is last month's balance only if the shifts are
+  written in the product.
+- A flow times a rate is a flow, as `signups * price` is.
+- A flow can't be limited by a balance, so `sold = min(demand, stock[-1])` is refused. It has to be
+  written `min(demand, stock[-1] * share)`, with `share: monthly rate = 100%`.
+- A ratio can't be averaged over a quarter, since that weighs a small month like a large one.
+- A year starts in January. There are no fiscal years.
+
+The rest:
 
 - Mistakes in syntax or names are reported alone, with no table. Those in the heads of statements
   come first, and hide those in formulas.
@@ -75,7 +76,8 @@
   `invalid-rollup`, and names the series of the first moving total.
 - A flow that overlaps in either way is never told to use `sum` for a rollup, but to convert what
   it's made from. A mistake in the kinds of its formula hides that it overlaps.
-- Scaling a running total doesn't scale what's added to it: `x = (x[-1] + ltm) * 0.9` is refused.
+- A trailing total may be a running total's floor or cap, but isn't added to it, even if the two are
+  then scaled together, as in `x = (x[-1] + ltm) * 0.9`.
 - A change or a moving total keeps its series' frequency, however many periods it covers.
 - A flow may be added to any balance, and leaves its moment as it was, with or without a name or
   parentheses.

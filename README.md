@@ -94,8 +94,8 @@ past can't have another balance added to it. Changes over several periods overla
 
 A moving total of two or more periods overlaps too, so with `ltm = sum(revenue[-11..0])`, both
 `sum(ltm, quarter)` and `cash = cash[-1] + ltm` are refused. It still overlaps after a name,
-parentheses, a shift, adding, subtracting, `min`, `max`, a moving average, `spread`, or a change over
-several periods. It stops once it's in a product, a quotient or a change over one period. So a
+parentheses, a shift, adding, subtracting, `min`, `max`, a moving average, `spread`, or a change
+over several periods. It stops once it's in a product, a quotient or a change over one period. So a
 royalty, `ltm * 2%`, and depreciation, `sum(capex[-35..0]) / 36`, can be summed.
 
 NOTES.md has the finer rules.
@@ -106,6 +106,15 @@ These pass, though they may count something more than once:
 
 - A trailing total in any product or quotient, whatever the figure: `sum(ltm * 100%, year)`.
 - A trailing total that isn't written with `sum`: `sum(revenue + revenue[-1], year)`.
+- Flows that overlap, added by hand: `ltm + ltm[-1]`, or `gain + gain[-1]` for
+  `gain = cash - cash[-12]`.
+- A high-water mark added to its balance: `peak + cash`, for `peak = max(peak[-1], cash)`.
+- Ratios or interest from two months' balances: `cash / debt + cash[-1] / debt`.
+- Last month's `revenue * days` added to this month's, if the shifts have names of their own.
+- A balance that's multiplied and divided by a flow times a rate, as in
+  `cash * signups * price / (signups * price)`. It's called a flow, and can be summed.
+
+Formulas that are nested very deeply, and windows of thousands of periods, can take seconds.
 
 ## What's proved, and what's tested
 
@@ -147,16 +156,19 @@ The proof about adding balances stops at these, which are only tested:
 - that two averages cover the same moments between their ends
 
 It doesn't follow a balance into a change, a ratio or a flow that's made from it. That changes over
-several periods aren't totaled is only tested, and NOTES.md says what else gets through.
+several periods and trailing totals aren't totaled is only tested, and "Limits" above says what gets
+through.
 
 Checked on every run, since the proofs rely on it: no series is inferred twice, and before a model
 passes, each series has a frequency and a kind, and each balance has the moment that its formula
 gives. If one of those failed, the checker would crash with 101 and not pass the model.
 
-Tested: all the rest, including circles, missing opening values, warnings, and that sound models
-pass. Ranges, frequencies, circles and gaps are compared with a separate, plain reading of the rules
-on 6,000 random models. In 20,000 more, each balance is followed through the calendar, and none that
-sums one across time may pass. Both draw subtraction, changes, products, constants, windows and
-formulas inside conversions, and `stet test --for 5m` keeps drawing them. Another 4,000 get the
-same verdict in every order of their formulas. Nonsense formulas and damaged text are tried for
-crashes, and so are a model of 20,000 series and a timeline of 9,999 years.
+Tested: all the rest, including circles, missing opening values, warnings, helps, and that sound
+models pass. Ranges, frequencies, circles, gaps and sums of trailing totals are compared with a
+separate, plain reading of the rules on 6,000 random models. In 20,000 more, each balance is
+followed through the calendar, and none that sums one across time may pass. Both draw subtraction,
+changes, products, constants, windows and formulas inside conversions, and `stet test --for 5m`
+keeps drawing them. Another 4,000 get the same verdict in every order of their formulas, and in
+2,000 more, each `opening` or `closing` line that a help gives is written and has to be accepted.
+Nonsense formulas and damaged text are tried for crashes, and so are models of 20,000 series and a
+timeline of 9,999 years.

@@ -140,7 +140,7 @@ test "a running balance may lose a share of itself, however that's written and l
   expect errors("{piled}{rest}\npaid = min(start, {limit})") == "summed-balance"
 }
 
-// These are open questions in NOTES.md.
+// README.md lists these as limits.
 test "a ratio and a high-water mark don't count as another month's balance" {
   lines = each(
     "x = bank / debt + bank[-1] / debt",
@@ -153,10 +153,18 @@ test "a ratio and a high-water mark don't count as another month's balance" {
 test "nor do flows that overlap, a flow's name for last month, or a flow times a rate" {
   lines = each(
     "y = bank - bank[-12]\nx = y + y[-1]",
+    "y = sum(revenue[-11..0])\nx = y + y[-1]",
+    "x = sum(sum(revenue[-11..0]) * 100%, year)",
+    "x = sum(revenue + revenue[-1], year)",
     "y = revenue[-1]\nz = churn[-1]\nx = y / z + revenue / churn",
     "x = sum(bank * revenue * churn / (revenue * churn), year)",
   )
   expect errors(lines) == ""
+}
+
+test "a flow isn't limited by a balance, and last month's balance plus a flow isn't this month's" {
+  expect errors("x = min(revenue, bank[-1])") == "mixed-kinds"
+  expect errors("x = bank - (bank[-1] + revenue)") == "summed-balance"
 }
 
 test "a summed balance is reported once" {

@@ -81,6 +81,13 @@ test "but not with one beside it that isn't" {
   expect errors(lines) == if lines.contains("x = y") { "" } else { "invalid-rollup" }
 }
 
+// The refusal is an open question in NOTES.md.
+test "a trailing total may cap a running total, but then that can't be added to a share of itself" {
+  lines = "x: flow from 2028 = min(KEPT + revenue, sum(costs[-11..0]))\nopening x\n{inputs}"
+  expect errors(lines.replace("KEPT", "x[-1] * (1 - 3%)")) == ""
+  expect errors(lines.replace("KEPT", "x[-1] - x[-1] * 3%")) == "invalid-rollup"
+}
+
 test "the first trailing total is named, whatever the order of a loop's lines" (seed: u8) {
   var rng = random.new(seed)
   var lines: List<Text> = [
