@@ -30,3 +30,17 @@ MODEL
 expect_line '^decade +flow +monthly +0010-12 to 9999-12$'
 expect_line '^gap +balance +yearly +0001 to 9999$'
 expect_line '^0 errors, 1 warning$'
+
+# A trailing total that passes through 20,000 series in one loop, and is then added up.
+{
+  printf 'timeline 2027\ninput f: monthly flow\nopening cash\nopening fee from 2026\n'
+  printf 'cash = cash[-1] + s20000\nfee = cash[-1] * charge\ninput charge: monthly rate\n'
+  printf 's1 = sum(fee[-11..0])\nlatest = last(s20000, year)\n'
+  awk 'BEGIN { for (i = 20000; i > 1; i--) print "s" i " = s" i - 1 " + f" }'
+} > trailing
+code=0
+"$PROGRAM" trailing > out || code=$?
+[ "$code" = 1 ] || { echo "expected exit code 1, but got $code"; exit 1; }
+expect_line "'cash' adds up totals that overlap, so it counts 'fee' more than once$"
+expect_line "help: its periods overlap: convert what it's made from first$"
+expect_line '^2 errors, 0 warnings$'
