@@ -2,9 +2,10 @@
 
 ## Open questions about the spec
 
-- **May a running total that's capped by a trailing total lose a share of itself?** It then overlaps
-  too, so `x: flow = min(x[-1] - x[-1] * 3% + signups, ltm)` is refused, as it is when the cap is a
-  balance's long change. That may be too strict. It passes as `x[-1] * (1 - 3%)`.
+- **Should a loop that never reads another period be asked for opening values?** With
+  `share to 2027-03 = cogs / revenue` and `cogs = revenue * share`, actuals for `cogs` that start in
+  February get `missing-opening` for January, and don't just shorten `share`. A model with one line
+  for each name gets that error, and rule 10 then calls for it with phases too.
 
 ## Rules that must always hold
 
@@ -18,6 +19,10 @@
 6. A model with an error never passes, and no input crashes the checker.
 7. A trailing total that I haven't scaled never goes into a `sum` or a running total.
 8. Every `opening` or `closing` line that a help tells me to write is accepted.
+9. From a series' first period to its last, each period has exactly one phase, or I get an error.
+10. Cutting a line into phases with the same formula never makes a refused model pass, and never
+    lengthens a range.
+11. The order of a series' lines never changes whether my model passes.
 
 ## Other rules
 
@@ -43,6 +48,21 @@ The owner has decided these:
   written `min(demand, stock[-1] * share)`, with `share: monthly rate = 100%`.
 - A ratio can't be averaged over a quarter, since that weighs a small month like a large one.
 - A year starts in January. There are no fiscal years.
+- A running total that's capped by a trailing total overlaps too, so it can't lose a share of
+  itself: `x: flow = min(x[-1] - x[-1] * 3% + signups, ltm)` is refused. It passes as
+  `x[-1] * (1 - 3%)`.
+- A second undated line for a name is `duplicate`, and so is a dated line that shares months with a
+  dated one above. The message gives the months shared with the first such line.
+- A hole between phases is reported at the phase that follows it in time. It's `bad-periods`, as is
+  an undated line with no period left, and both hide other findings about that series' periods.
+- If two declarations of a series disagree, or two formulas on what isn't declared, the first line
+  that disagrees with one above is reported, and that column shows `?`.
+- An undeclared running total is a balance, whatever its other phases give.
+- Lines that read each other in the same period are circular only if they all cover some period.
+- One of several phases that has no value at all is an error. No help offers the shorter range to a
+  series with several phases.
+- A balance whose phases are taken at different moments is at no fixed moment. An input is at its
+  period's end, and a phase of plain numbers takes the others' moment.
 
 The rest:
 
@@ -89,6 +109,18 @@ The rest:
   unless everything in it is shifted alike, as in `revenue[-1] * days[-1]`.
 - A balance that's at no fixed moment, such as `max(cash, quarter)` or `repeat(staff, month)`, can
   be added only to a constant one. Two averages can be added if they cover the same moments.
+- A finding about one phase is on its line. One about the whole series, such as that it's a constant
+  or that nothing gives its kind, is on its first line.
+- A line that's refused as a duplicate still counts as a line above for those below it.
+- A phase of named numbers gives a ratio, unless its series is declared. A phase that's a constant
+  balance takes the others' moment, as plain numbers do.
+- A phase with a mistake of its own settles no kind or frequency, and so disagrees with no other.
+- Circles that share a line are reported once, at their first line, by the earliest circle through
+  it. Where a frequency is neither known nor declared, lines are compared by their months.
+- Series that read each other only in the same period, in different phases, aren't a running total.
+- A series gets one warning for each series that it reads beyond each end of the timeline, on the
+  phase that reaches furthest.
+- A phase that has no value isn't reported if that comes from another such phase of its series.
 - Names are ASCII letters, digits and `_`, and can't be timeline, input, opening, closing, month,
   quarter or year. Only a name can be shifted, and a shift other than 0 needs its sign.
 - Lines end in LF or CR LF. Any other line break with text after it is an error, even in a comment.
