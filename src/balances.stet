@@ -7,7 +7,7 @@ import ./formula { Expression, Reference }
 import ./frequencies { Cadence }
 import ./guarantees { Inferred, frequencies_agree }
 import ./kinds { kind_in }
-import ./model { Kind, Model }
+import ./model { Kind, Model, Phase }
 import ./timing { Timing }
 import ./timing_proof { is_settled, sums_are_timed }
 import ./tokens { Place }
@@ -43,20 +43,28 @@ pub fn check(
   for index, series in model.series {
     invariant if are_all_timed {
       every done in model.series[..index] {
-        if done.formula is some(formula) {
-          sums_are_timed(formula, inferred, cadences, facts.timings)
+        every phase in done.phases {
+          if phase.formula is some(formula) {
+            sums_are_timed(formula, inferred, cadences, facts.timings)
+          }
         }
       }
     }
 
-    formula = series.formula else continue
-    is_timed = facts.is_sound(index, found)
-      and (facts.check_sums(formula) catch finding {
+    if not facts.is_sound(index, found) {
+      are_all_timed = false
+      continue
+    }
+
+    for phase in series.phases {
+      formula = phase.formula else continue
+      is_timed = facts.check_sums(formula) catch finding {
         found.add(index, finding)
         false
-      })
+      }
 
-    if not is_timed { are_all_timed = false }
+      if not is_timed { are_all_timed = false }
+    }
   }
 
   if found.has_error { return facts.is_running }
@@ -79,11 +87,11 @@ pub fn check(
   facts.is_running
 }
 
-// Formulas with other mistakes are left out, so that each one here has a kind in all its parts.
+// Series with other mistakes are left out, so that each formula here has a kind in all its parts.
 fn Facts.is_sound(self, index: Int, found: Findings) -> Bool {
   not found.is_faulty[index]
     and @cadences[index] != :unknown
-    and @model.series[index].references.all(reference => @kinds[reference.target] is not none)
+    and @model.series[index].references().all(reference => @kinds[reference.target] is not none)
 }
 
 fn Facts.is_settled(self, index: Int) -> Bool {
@@ -91,7 +99,7 @@ fn Facts.is_settled(self, index: Int) -> Bool {
 
   own = @timings[index] else return false
   if @is_running[index] { return own is :at(0) | :various }
-  own == @series_timing(index, @model.series[index].formula)
+  own == @series_timing(index, is_sound: true)
 }
 
 // Works out the timing of each balance, and reports the running totals that pile one up.
@@ -111,24 +119,25 @@ fn time_balances(
     is_running: model.series.map(_ => false),
   }
 
-  formulas = List.filled_by(model.series.size, index => {
-    if facts.is_sound(index, found) { model.series[index].formula } else { none }
+  is_sound = List.filled_by(model.series.size, index => facts.is_sound(index, found))
+  sources = List.filled_by(model.series.size, index => {
+    if not is_sound[index] { return [] }
+    model.series[index].formulas().flat_map(formula => facts.sources(formula))
   })
 
-  sources = formulas.map(formula => formula.map(each => facts.sources(each)) else [])
   feeds = Dependencies(Graph.of_lists(sources.map(parts => {
     parts.filter_map(part => Int(try reference_in(part)?.target))
   })))
 
   for group in feeds.groups {
     if feeds.is_recursive(group[0]) {
-      check_running_total(facts, group, formulas, sources, feeds, edit found)
+      check_running_total(facts, group, sources, feeds, edit found)
       if not group.any(member => found.is_faulty[member]) { facts.anchor(group, sources, feeds) }
     }
 
     feeds.propagate(group, member => {
       if facts.timings[member] is not none or found.is_faulty[member] { return false }
-      facts.timings[member] = facts.series_timing(member, formulas[member])
+      facts.timings[member] = facts.series_timing(member, is_sound[member])
       facts.timings[member] is not none
     })
   }
@@ -173,7 +182,6 @@ fn Facts.sources(self, expression: Expression) -> List<Expression> {
 fn check_running_total(
   facts: Facts,
   group: [Int],
-  formulas: [Expression?],
   sources: [List<Expression>],
   feeds: Dependencies,
   edit found: Findings,
@@ -188,15 +196,17 @@ fn check_running_total(
   })
 
   for member in group {
-    formula = formulas[member] else panic("a series with no formula has no sources")
-    outsider = facts.added_to_own_past(formula, member, feeds, entries) else continue
-    (name, other) = (facts.model.series[member].name, facts.model.quote(outsider))
-    found.add(member, Finding {
-      code: :summed_balance,
-      at: formula.place.start,
-      message: "'{name}' builds on its own past, so it sums the balance {other} across time",
-      help: "only flows can move a running balance, and a balance times a rate is a flow",
-    })
+    series = facts.model.series[member]
+    for formula in series.formulas() {
+      outsider = facts.added_to_own_past(formula, member, feeds, entries) else continue
+      (name, other) = (series.name, facts.model.quote(outsider))
+      found.add(member, Finding {
+        code: :summed_balance,
+        at: formula.place.start,
+        message: "'{name}' builds on its own past, so it sums the balance {other} across time",
+        help: "only flows can move a running balance, and a balance times a rate is a flow",
+      })
+    }
   }
 }
 
@@ -262,15 +272,23 @@ fn Facts.anchor(edit self, group: [Int], sources: [List<Expression>], feeds: Dep
   }
 }
 
-fn Facts.series_timing(self, index: Int, formula: Expression?) -> Timing? {
+fn Facts.series_timing(self, index: Int, is_sound: Bool) -> Timing? {
   if @kinds[index] != :balance { return none }
 
   if @cadences[index] == :constant { return :timeless }
 
-  // An input, or a number that's declared a balance, is taken at the end of its period.
-  if @model.series[index].formula is none or not @has_kind(try formula, :balance) { return :at(0) }
-  own = try @timing_of(try formula)
+  var timings = List<Timing>()
+  for phase in @model.series[index].phases { timings.push(try @phase_timing(phase, is_sound)) }
+
+  // A number that's declared a balance is taken at the end of its period.
+  own = timing.of_choice(timings)
   if own == :timeless { :at(0) } else { own }
+}
+
+// An input is taken at the end of its period.
+fn Facts.phase_timing(self, phase: Phase, is_sound: Bool) -> Timing? {
+  formula = phase.formula else return :at(0)
+  if is_sound { @timing_of(formula) } else { none }
 }
 
 spec fn Facts.is_at(self, expression: Expression, timing: Timing) -> Bool {

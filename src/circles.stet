@@ -9,7 +9,7 @@ import ./model { Model }
 // series often lack. Returns a flag for each series, which is set if it's on such a circle.
 pub fn check_same_period(model: Model, edit found: Findings) -> List<Bool> {
   reads = Graph.of_lists(model.series.map(series => {
-    series.references.filter(each => reads_own_period(each.reach)).map(each => Int(each.target))
+    series.references().filter(each => reads_own_period(each.reach)).map(each => Int(each.target))
   }))
 
   same_period = Dependencies(reads)

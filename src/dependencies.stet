@@ -20,7 +20,7 @@ pub fn Dependencies.new(take reads: Graph) -> Dependencies {
 
 pub fn of_model(model: Model) -> Dependencies {
   Dependencies(Graph.of_lists(model.series.map(series => {
-    series.references.map(reference => Int(reference.target))
+    series.references().map(reference => Int(reference.target))
   })))
 }
 

@@ -6,7 +6,7 @@ import ./findings { Finding, Findings }
 import ./formula { Expression, Factor, Reference }
 import ./kind_rules
 import ./kinds
-import ./model { Kind, Model }
+import ./model { Kind, Model, Phase }
 
 type Facts {
   model: read Model,
@@ -28,16 +28,16 @@ fn Facts.new(model: Model, kinds: [Kind?]) -> Facts {
 pub fn check(model: Model, dependencies: Dependencies, inferred: [Kind?], edit found: Findings) {
   var facts = Facts(model, inferred)
 
-  // Formulas with other mistakes are left out, so that each one here has a kind in all its parts.
+  // Series with other mistakes are left out, so that each formula here has a kind in all its parts.
   formulas = List.filled_by(model.series.size, index => {
     series = model.series[index]
     is_sound = not found.is_faulty[index]
-      and series.references.all(reference => inferred[reference.target] is not none)
-    if is_sound { series.formula } else { none }
+      and series.references().all(reference => inferred[reference.target] is not none)
+    if is_sound { series.formulas() } else { [] }
   })
 
-  carries = Dependencies(Graph.of_lists(formulas.map(formula => {
-    formula.map(each => facts.carried_series(each)) else []
+  carries = Dependencies(Graph.of_lists(formulas.map(own => {
+    own.flat_map(formula => facts.carried_series(formula))
   })))
 
   for group in carries.groups {
@@ -48,8 +48,14 @@ pub fn check(model: Model, dependencies: Dependencies, inferred: [Kind?], edit f
   for group in dependencies.groups {
     facts.trace_overlaps(group, formulas, dependencies, passes)
     for member in group {
-      formula = formulas[member] else continue
-      facts.check_overlaps(member, formula, carries) catch finding {
+      if formulas[member].is_empty() { continue }
+
+      var mistakes = List<Finding>()
+      for phase in model.series[member].phases {
+        facts.check_overlaps(member, phase, carries) catch finding { mistakes.push(finding) }
+      }
+
+      for finding in mistakes {
         found.add(member, finding)
 
         // It isn't reported again in the series that read it. A moving total hides no balance.
@@ -64,9 +70,11 @@ pub fn check(model: Model, dependencies: Dependencies, inferred: [Kind?], edit f
 // those that leave part of a formula with no kind.
 pub fn find_overlapping(model: Model, dependencies: Dependencies, inferred: [Kind?]) -> Set<Int> {
   formulas = model.series.map(series => {
-    if series.references.any(reference => inferred[reference.target] is none) { return none }
-    _ = kinds.kind_of(try series.formula, model, inferred) catch _ { return none }
-    series.formula
+    series.phases.filter_map(phase => {
+      if phase.references.any(reference => inferred[reference.target] is none) { return none }
+      _ = kinds.kind_of(try phase.formula, model, inferred) catch _ { return none }
+      phase.formula
+    })
   })
 
   var facts = Facts(model, inferred), overlapping = Set<Int>()
@@ -82,9 +90,9 @@ pub fn find_overlapping(model: Model, dependencies: Dependencies, inferred: [Kin
 }
 
 // Which series would pass a moving total on to which.
-fn passes_totals(formulas: [Expression?]) -> Dependencies {
-  Dependencies(Graph.of_lists(formulas.map(formula => {
-    references = formula.map(each => unscaled(each)) else []
+fn passes_totals(formulas: [List<Expression>]) -> Dependencies {
+  Dependencies(Graph.of_lists(formulas.map(own => {
+    references = own.flat_map(formula => unscaled(formula))
     references.filter(each => not is_moving_total(each)).map(each => Int(each.target))
   })))
 }
@@ -93,13 +101,13 @@ fn passes_totals(formulas: [Expression?]) -> Dependencies {
 fn Facts.trace_overlaps(
   edit self,
   group: [Int],
-  formulas: [Expression?],
+  formulas: [List<Expression>],
   dependencies: Dependencies,
   passes: Dependencies,
 ) {
   dependencies.propagate(group, member => {
     if @overlapped[member] is not none { return false }
-    @overlapped[member] = @overlapped_in(formulas[member] else return false)
+    @overlapped[member] = formulas[member].filter_map(each => @overlapped_in(each)).first()
     @overlapped[member] is not none
   })
 
@@ -107,7 +115,7 @@ fn Facts.trace_overlaps(
   for stage in passes.groups_among(group) {
     passes.propagate(stage, member => {
       if @totaled[member] is not none { return false }
-      @totaled[member] = @totaled_in(formulas[member] else return false)
+      @totaled[member] = formulas[member].filter_map(each => @totaled_in(each)).first()
       @totaled[member] is not none
     })
   }
@@ -118,18 +126,18 @@ fn Facts.trace_overlaps(
 fn check_loop(
   facts: Facts,
   group: [Int],
-  formulas: [Expression?],
+  formulas: [List<Expression>],
   carries: Dependencies,
   edit found: Findings,
 ) {
   all_series = facts.model.series
   is_inferred_flow = group.all(member => {
-    facts.kinds[member] == :flow and all_series[member].declared_kind is none
+    facts.kinds[member] == :flow and all_series[member].declared_kind() is none
   })
 
   is_total = group.any(member => {
-    formula = formulas[member] else panic("a series with no formula carries nothing")
-    facts.added_to_own_past(formula, member, carries).any(term => not term.references().is_empty())
+    added = formulas[member].flat_map(formula => facts.added_to_own_past(formula, member, carries))
+    added.any(term => not term.references().is_empty())
   })
 
   if not is_inferred_flow or not is_total { return }
@@ -145,9 +153,10 @@ fn check_loop(
   })
 }
 
-fn Facts.check_overlaps(self, member: Int, formula: Expression, carries: Dependencies) {
+fn Facts.check_overlaps(self, member: Int, phase: Phase, carries: Dependencies) {
+  formula = phase.formula else return
   series = @model.series[member]
-  sums = series.references.filter(each => each.reach is :window(:sum, _) | :rollup(:sum, _))
+  sums = phase.references.filter(each => each.reach is :window(:sum, _) | :rollup(:sum, _))
   added = if carries.is_recursive(member) {
     @added_to_own_past(formula, member, carries)
   } else {

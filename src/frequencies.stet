@@ -3,7 +3,7 @@ import ./calendar { Frequency }
 import ./dependencies { Dependencies }
 import ./findings { Finding, Findings }
 import ./formula { Reach, Reference }
-import ./model { Model, Series }
+import ./model { Model, Phase, Series }
 
 // A constant is the same at all times. A series is unknown if it, or one that it depends on, has a
 // mistake in its frequencies.
@@ -29,10 +29,12 @@ pub spec fn fits(reader: Cadence, reach: Reach, source: Cadence) -> Bool {
 // Whether a series has the frequency that it's declared with, and so does all that it reads, once
 // that's converted.
 pub spec fn series_fits(series: Series, own: Cadence, cadences: [Cadence]) -> Bool {
-  (if series.declared_frequency is some(declared) { own == :periodic(declared) })
-    and every each in series.references {
-      each.target < cadences.size and fits(own, each.reach, cadences[each.target])
-    }
+  every phase in series.phases {
+    (if phase.declared_frequency is some(declared) { own == :periodic(declared) })
+      and every each in phase.references {
+        each.target < cadences.size and fits(own, each.reach, cadences[each.target])
+      }
+  }
 }
 
 pub spec fn known_ones_fit(model: Model, cadences: [Cadence]) -> Bool {
@@ -79,7 +81,7 @@ fn infer_group(
   if group.any(member => cadences[member] != :unknown) { panic("a series is in only one group") }
 
   for member in group {
-    declared = model.series[member].declared_frequency
+    declared = model.series[member].declared_frequency()
     cadences[member] = if declared is some(frequency) { :periodic(frequency) } else { :constant }
   }
 
@@ -87,7 +89,7 @@ fn infer_group(
 
   spec declared = cadences
   prove every member in group {
-    if model.series[member].declared_frequency is some(frequency) {
+    if model.series[member].declared_frequency() is some(frequency) {
       declared[member] == :periodic(frequency)
     }
   }
@@ -102,7 +104,7 @@ fn infer_group(
 
     // A constant from an earlier group reads only constants, so it would stay one.
     prove if not group.has(member) {
-      every each in model.series[member].references {
+      every each in model.series[member].references() {
         cadences[each.target] == :constant and each.reach == :shift(0)
       }
     } by {
@@ -125,9 +127,11 @@ fn infer_group(
   var all_fit = true
   for member in group {
     series = model.series[member]
-    check_fit(series.references, cadences[member], cadences) catch misfit {
-      found.add(member, explain(misfit, model, series, cadences))
-      all_fit = false
+    for phase in series.phases {
+      check_fit(phase.references, cadences[member], cadences) catch misfit {
+        found.add(member, explain(misfit, model, series, phase, cadences))
+        all_fit = false
+      }
     }
   }
 
@@ -135,17 +139,17 @@ fn infer_group(
 }
 
 fn reads_unknown(series: Series, cadences: [Cadence]) -> Bool {
-  series.references.any(reference => cadences[reference.target] == :unknown)
+  series.references().any(reference => cadences[reference.target] == :unknown)
 }
 
 fn first_frequency(series: Series, cadences: [Cadence]) -> Frequency? {
   claim if result is not none {
-    any each in series.references {
+    any each in series.references() {
       each.reach != :shift(0) or cadences[each.target] != :constant
     }
   }
 
-  series.references
+  series.references()
     .filter_map(reference => frequency_after(reference.reach, cadences[reference.target]))
     .first()
 }
@@ -201,15 +205,21 @@ fn undeclared(series: Series) -> Finding {
   }
 }
 
-fn explain(misfit: Misfit, model: Model, series: Series, cadences: [Cadence]) -> Finding {
+fn explain(
+  misfit: Misfit,
+  model: Model,
+  series: Series,
+  phase: Phase,
+  cadences: [Cadence],
+) -> Finding {
   match misfit {
     :cannot_reach(reference) => explain_reach(model, reference, cadences[reference.target])
     :mixed(reference, wanted, frequency) => {
-      leader = series.references.first_where(each => {
+      leader = phase.references.first_where(each => {
         frequency_after(each.reach, cadences[each.target]) == wanted
       })
 
-      other = if series.declared_frequency is none and leader is some(first) {
+      other = if series.declared_frequency() is none and leader is some(first) {
         "{model.quote(first.place)} is {wanted.name}"
       } else {
         "'{series.name}' is {wanted.name}"

@@ -78,7 +78,7 @@ fn check_openings(
   // Another mistake may hide the periods, but a missing `opening` line is still plain to see.
   var reported = Set<Int>()
   for member in group.filter(each => covered.schedules[each] is none) {
-    for reference in model.series[member].references {
+    for reference in model.series[member].references() {
       target = model.series[reference.target]
       is_missing = looks_back(reference.reach)
         and target.opening is none
@@ -182,7 +182,8 @@ fn check_never_defined(
   var is_explained = dependencies.with_dependents(found.is_faulty)
   for group in dependencies.groups {
     is_inherited = group.any(member => {
-      is_explained[member] or model.series[member].references.any(each => is_explained[each.target])
+      is_explained[member]
+        or model.series[member].references().any(each => is_explained[each.target])
     })
 
     if not is_inherited {

@@ -5,22 +5,21 @@ import ./coverage { Coverage, needs }
 import ./formula { Expression, Reach, Reference }
 import ./frequencies { Cadence, fits }
 import ./kinds { kind_in }
-import ./model { Kind, Model }
+import ./model { Kind, Model, Phase }
 
 // A series has any frequency that it's declared with. Everything in its formula has the series'
 // frequency, is converted to it, or is a plain constant.
 pub spec fn frequencies_agree(model: Model, cadences: [Cadence]) -> Bool {
   cadences.size == model.series.size and every index, series in model.series {
-    cadences[index] != :unknown
-      and (if series.declared_frequency is some(declared) {
-        cadences[index] == :periodic(declared)
-      })
-      and every reference: Reference {
-        if series.mentions(reference) {
-          cadences.get(reference.target) is some(source)
-            and fits(cadences[index], reference.reach, source)
+    cadences[index] != :unknown and every phase in series.phases {
+      (if phase.declared_frequency is some(declared) { cadences[index] == :periodic(declared) })
+        and every reference: Reference {
+          if phase.mentions(reference) {
+            cadences.get(reference.target) is some(source)
+              and fits(cadences[index], reference.reach, source)
+          }
         }
-      }
+    }
   }
 }
 
@@ -29,13 +28,13 @@ pub spec fn ranges_are_defined(model: Model, cadences: [Cadence], covered: Cover
   cadences.size == model.series.size and every index, series in model.series {
     every period: Int {
       if covered.is_computed(index, period) {
-        cadences[index] is :periodic(frequency)
-          and (not series.is_named or series.spans(frequency, period))
-          and every reference: Reference {
-            if series.mentions(reference) {
+        cadences[index] is :periodic(frequency) and any phase in series.phases {
+          (not series.is_named or phase.spans(frequency, period)) and every reference: Reference {
+            if phase.mentions(reference) {
               has_values(model, cadences, covered, reference, frequency, period)
             }
           }
+        }
       }
     }
   }
@@ -67,8 +66,9 @@ pub spec data Inferred { model: Model, cadences: [Cadence], kinds: [Kind?], is_r
 
 // Follows one route from an expression, in one period, back to an input balance or a running one,
 // and returns the end of the month that it's taken at. Each step of the route chooses a term, a
-// factor, or one of the periods that a reference reads. It returns none for a route that leads
-// nowhere, or into a change or a product that isn't a balance.
+// factor, or one of the periods that a reference reads and then any phase of its series, whichever
+// periods that covers. It returns none for a route that leads nowhere, or into a change or a
+// product that isn't a balance.
 //
 // An average is followed through its first period, or with `is_late` through its last.
 pub spec fn moment_by(
@@ -95,10 +95,11 @@ pub spec fn moment_by(
     :reference(reference) => {
       :periodic(source) = try inferred.cadences.get(reference.target) else return none
       if not may_follow(reference.reach, source, frequency, period, step, is_late) { return none }
-      if is_origin(inferred, reference.target) { return (step + 1) * source.months }
 
       series = try inferred.model.series.get(reference.target)
-      moment_by(inferred, try series.formula, source, step, route[1..], is_late)
+      phase = try series.phases.get(try route.get(1))
+      if is_origin(inferred, reference.target, phase) { return (step + 1) * source.months }
+      moment_by(inferred, try phase.formula, source, step, route[2..], is_late)
     }
   }
 }
@@ -117,9 +118,8 @@ pub spec fn may_follow(
       and needs(reach, source, reader, period, beside))
 }
 
-pub spec fn is_origin(inferred: Inferred, index: Int) -> Bool {
-  series = inferred.model.series.get(index) else return false
-  if series.formula is none { return series.declared_kind == :balance }
+pub spec fn is_origin(inferred: Inferred, index: Int, phase: Phase) -> Bool {
+  if phase.formula is none { return phase.declared_kind == :balance }
   inferred.is_running.get(index) == true and inferred.kinds.get(index) == some(:balance)
 }
 
@@ -168,9 +168,11 @@ pub spec fn share_a_moment(
 // No formula adds up balances from different moments, however many series they pass through.
 pub spec fn balances_are_not_summed(inferred: Inferred) -> Bool {
   every index, series in inferred.model.series {
-    if series.formula is some(formula)
-        and inferred.cadences.get(index) is some(:periodic(frequency)) {
-      sums_no_balances(inferred, formula, frequency)
+    every phase in series.phases {
+      if phase.formula is some(formula)
+          and inferred.cadences.get(index) is some(:periodic(frequency)) {
+        sums_no_balances(inferred, formula, frequency)
+      }
     }
   }
 }

@@ -11,7 +11,7 @@ import ./model { Kind, Model }
 // does.
 pub fn handovers(model: Model) -> Dependencies {
   Dependencies(Graph.of_lists(model.series.map(series => {
-    series.formula.map(formula => taken_over(formula)) else []
+    series.formulas().flat_map(formula => taken_over(formula))
   })))
 }
 
@@ -29,8 +29,9 @@ pub fn propose(
 
   settle(model, dependencies, group, edit known)
   for member in group {
-    formula = model.series[member].formula else panic("an input is in no loop")
-    if known[member] is none and is_running_total(formula, member, handed) {
+    formulas = model.series[member].formulas()
+    if known[member] is none
+        and formulas.any(formula => is_running_total(formula, member, handed)) {
       known[member] = :balance
     }
   }
@@ -41,8 +42,8 @@ pub fn propose(
 fn settle(model: Model, dependencies: Dependencies, group: [Int], edit known: List<Kind?>) {
   dependencies.propagate(group, member => {
     if known[member] is not none { return false }
-    formula = model.series[member].formula else panic("an input is in no loop")
-    known[member] = forced_kind(formula, model, known)
+    formulas = model.series[member].formulas()
+    known[member] = formulas.filter_map(formula => forced_kind(formula, model, known)).first()
     known[member] is not none
   })
 }

@@ -7,7 +7,7 @@ import ./formula { Expression, Factor, Reach, Reference }
 import ./frequencies { Cadence }
 import ./kind_guesses
 import ./kind_rules { amounts, kind_with, per_periods }
-import ./model { Kind, Model, Series }
+import ./model { Kind, Model, Phase, Series }
 import ./tokens { Place }
 
 // The kind of an expression, or none for a plain number. Whatever has a balance added to it or
@@ -47,11 +47,11 @@ spec fn power(factor: Factor) -> Int {
   if factor.divides { -1 } else { 1 }
 }
 
-// Whether a series sums and spreads only flows, converts a flow in no other way, and is a balance
-// or a flow if its formula gives one.
-pub spec fn keeps_balances(series: Series, own: Kind?, kinds: [Kind?]) -> Bool {
-  given = if series.formula is some(formula) { kind_in(formula, kinds) } else { none }
-  (if given == :balance or given == :flow { own == given }) and every each in series.references {
+// Whether a phase sums and spreads only flows, converts a flow in no other way, and makes its
+// series a balance or a flow if its formula gives one.
+pub spec fn keeps_balances(phase: Phase, own: Kind?, kinds: [Kind?]) -> Bool {
+  given = if phase.formula is some(formula) { kind_in(formula, kinds) } else { none }
+  (if given == :balance or given == :flow { own == given }) and every each in phase.references {
     if each.reach.adds_up() or each.reach.converts() {
       each.reach.adds_up() == (kinds.get(each.target) == some(:flow))
     }
@@ -60,8 +60,10 @@ pub spec fn keeps_balances(series: Series, own: Kind?, kinds: [Kind?]) -> Bool {
 
 pub spec fn all_keep_balances(model: Model, kinds: [Kind?]) -> Bool {
   kinds.size == model.series.size and every index, series in model.series {
-    keeps_balances(series, kinds[index], kinds)
-      and (series.declared_kind is none or kinds[index] == series.declared_kind)
+    every phase in series.phases {
+      keeps_balances(phase, kinds[index], kinds)
+        and (phase.declared_kind is none or kinds[index] == phase.declared_kind)
+    }
   }
 }
 
@@ -78,7 +80,7 @@ pub fn infer(
   kinds = propose(model, dependencies)
 
   // Only the help for a bad rollup needs these, so a sound model doesn't wait for them.
-  overlapping = if model.series.all(series => can_read_all(series, kinds)) {
+  overlapping = if model.series.all(series => can_read_all(series.references(), kinds)) {
     Set<Int>()
   } else {
     flows.find_overlapping(model, dependencies, kinds)
@@ -86,11 +88,15 @@ pub fn infer(
 
   for index, series in model.series {
     invariant if not found.has_error and not kinds.has(none) {
-      every done in 0..index { keeps_balances(model.series[done], kinds[done], kinds) }
+      every done in 0..index {
+        every phase in model.series[done].phases { keeps_balances(phase, kinds[done], kinds) }
+      }
     }
 
     check_frequency(index, series, cadences[index], edit found)
-    check_formula(model, index, kinds, cadences, overlapping, edit found)
+    for phase in series.phases {
+      check_formula(model, index, phase, kinds, cadences, overlapping, edit found)
+    }
   }
 
   for group in dependencies.groups {
@@ -106,10 +112,10 @@ pub fn infer(
 fn propose(model: Model, dependencies: Dependencies) -> List<Kind?> {
   claim result.size == model.series.size
   claim every index, series in model.series {
-    series.declared_kind is none or result[index] == series.declared_kind
+    series.declared_kind() is none or result[index] == series.declared_kind()
   }
 
-  var kinds = model.series.map(series => series.declared_kind)
+  var kinds = model.series.map(series => series.declared_kind())
   handed = kind_guesses.handovers(model)
   for group in dependencies.groups {
     if dependencies.is_recursive(group[0]) {
@@ -117,10 +123,11 @@ fn propose(model: Model, dependencies: Dependencies) -> List<Kind?> {
     }
 
     for member in group {
-      series = model.series[member]
-      if kinds[member] is none and can_read_all(series, kinds) {
-        // The check reports it.
-        kinds[member] = formula_kind(series, model, kinds) catch _ { none }
+      for phase in model.series[member].phases {
+        if kinds[member] is none and can_read_all(phase.references, kinds) {
+          // The check reports it.
+          kinds[member] = formula_kind(phase, model, kinds) catch _ { none }
+        }
       }
     }
   }
@@ -138,7 +145,8 @@ fn needs_declaration(
 ) -> Int? {
   if group.any(member => found.is_faulty[member]) { return none }
 
-  targets = group.flat_map(member => model.series[member].references.map(each => Int(each.target)))
+  targets =
+    group.flat_map(member => model.series[member].references().map(each => Int(each.target)))
   unknown = targets.filter(target => kinds[target] is none)
   if unknown.any(target => not dependencies.are_grouped(target, group[0])) { return none }
 
@@ -156,7 +164,7 @@ fn undeclared(series: Series) -> Finding {
 }
 
 fn check_frequency(index: Int, series: Series, cadence: Cadence, edit found: Findings) {
-  kind = series.declared_kind else return
+  kind = series.declared_kind() else return
   if kind_rules.needs_frequency(kind) and cadence == :constant {
     found.add(index, Finding {
       code: :undeclared,
@@ -170,6 +178,7 @@ fn check_frequency(index: Int, series: Series, cadence: Cadence, edit found: Fin
 fn check_formula(
   model: Model,
   index: Int,
+  phase: Phase,
   kinds: [Kind?],
   cadences: [Cadence],
   overlapping: Set<Int>,
@@ -177,12 +186,12 @@ fn check_formula(
 ) {
   claim if old found.has_error { found.has_error }
   claim if not found.has_error and not kinds.has(none) and index < kinds.size {
-    keeps_balances(model.series[index], kinds[index], kinds)
+    keeps_balances(phase, kinds[index], kinds)
   }
 
   series = model.series[index]
-  for at, reference in series.references {
-    invariant found.has_error or every done in series.references[..at] {
+  for at, reference in phase.references {
+    invariant found.has_error or every done in phase.references[..at] {
       if kinds.get(done.target) is some(some(kind)) { kind_rules.allows(done.reach, kind) }
     }
 
@@ -191,19 +200,19 @@ fn check_formula(
     }
   }
 
-  if not can_read_all(series, kinds) { return }
+  if not can_read_all(phase.references, kinds) { return }
 
-  inferred = (formula_kind(series, model, kinds) catch finding {
+  inferred = (formula_kind(phase, model, kinds) catch finding {
     found.add(index, finding)
     return
   }) else return
 
-  if kinds[index] is some(given) and not can_be_called(given, inferred, series, cadences) {
+  if kinds[index] is some(given) and not can_be_called(given, inferred, phase, cadences) {
     found.add(index, Finding {
       code: :mixed_kinds,
-      at: series.at,
+      at: phase.at,
       message: "'{series.name}' is a {given.name}, but its formula gives a {inferred.name}",
-      help: if series.declared_kind is none {
+      help: if series.declared_kind() is none {
         "its kind was inferred: try declaring it"
       } else {
         ""
@@ -212,26 +221,24 @@ fn check_formula(
   }
 }
 
-// Whether all that a series reads has a kind, and may be read in that way.
-fn can_read_all(series: Series, kinds: [Kind?]) -> Bool {
-  series.references.all(
-    each => kinds[each.target] is some(kind) and kind_rules.allows(each.reach, kind)
-  )
+// Whether all that's read has a kind, and may be read in that way.
+fn can_read_all(references: [Reference], kinds: [Kind?]) -> Bool {
+  references.all(each => kinds[each.target] is some(kind) and kind_rules.allows(each.reach, kind))
 }
 
 // A number that has a name is a ratio. If it took any kind, as one in a formula does, the same 5000
 // could be added to both a monthly and a quarterly flow.
-fn formula_kind(series: Series, model: Model, kinds: [Kind?]) -> Kind? {
-  kind_of(try series.formula, model, kinds) else Kind.ratio
+fn formula_kind(phase: Phase, model: Model, kinds: [Kind?]) -> Kind? {
+  kind_of(try phase.formula, model, kinds) else Kind.ratio
 }
 
 // A declaration may say what plain numbers stand for, or that a ratio involves the period.
-fn can_be_called(declared: Kind, inferred: Kind, series: Series, cadences: [Cadence]) -> Bool {
+fn can_be_called(declared: Kind, inferred: Kind, phase: Phase, cadences: [Cadence]) -> Bool {
   claim if inferred is :balance | :flow { result == (declared == inferred) }
 
   if inferred != :ratio { return declared == inferred }
   declared is :ratio | :rate | :duration
-    or series.references.all(reference => cadences[reference.target] == :constant)
+    or phase.references.all(reference => cadences[reference.target] == :constant)
 }
 
 // Returns none for a plain number, which takes the kind of whatever it's added to or compared with.

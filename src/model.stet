@@ -11,15 +11,12 @@ pub type Kind = balance | flow | ratio | rate | duration
 // one value if that's none.
 pub data Boundary { at: Size, month: Int? }
 
-pub type Series {
-  pub name: Text,
+// One line of a series' definition: an input or a formula.
+pub type Phase {
   pub at: Size,
-  pub is_named: Bool = true,  // A formula inside a conversion has only its own text for a name.
   pub declared_frequency: Frequency? = none,
   pub declared_kind: Kind? = none,
   pub months: Span,  // The timeline, or the part of it that `from` and `to` choose.
-  pub opening: Boundary? = none,
-  pub closing: Boundary? = none,
   pub readonly formula: Expression? = none,  // An input has none.
   pub readonly references: List<Reference> = [],
 }
@@ -28,14 +25,38 @@ pub type Series {
     @references.has(reference) == (@formula is some(written) and written.mentions(reference))
   }
 
-pub spec fn Series.mentions(self, reference: Reference) -> Bool {
+pub fn Phase.new(at: Size, months: Span) -> Phase { Phase { at, months } }
+
+pub fn Phase.define(edit self, take formula: Expression) {
+  @references = formula.references()
+  @formula = formula
+}
+
+pub spec fn Phase.mentions(self, reference: Reference) -> Bool {
   @formula is some(written) and written.mentions(reference)
 }
 
-// Whether a period lies wholly in the months that the series is for.
-pub spec fn Series.spans(self, frequency: Frequency, period: Int) -> Bool {
+// Whether a period lies wholly in the months that the line is for.
+pub spec fn Phase.spans(self, frequency: Frequency, period: Int) -> Bool {
   @months.first <= period * frequency.months and (period + 1) * frequency.months - 1 <= @months.last
 }
+
+pub type Series {
+  pub name: Text,
+  pub readonly at: Size,
+  pub is_named: Bool = true,  // A formula inside a conversion has only its own text for a name.
+  pub readonly phases: List<Phase>,  // In the order they were written.
+  pub readonly months: Span,
+  pub opening: Boundary? = none,
+  pub closing: Boundary? = none,
+}
+  // The months run from the start of the first phase to the end of the last.
+  claim every phase in @phases {
+    @months.first <= phase.months.first and phase.months.last <= @months.last
+  }
+
+  claim any phase in @phases { phase.months.first == @months.first }
+  claim any phase in @phases { phase.months.last == @months.last }
 
 // Whether an `opening` or a `closing` line gives a period its value.
 pub spec fn Series.supplies(self, frequency: Frequency, period: Int) -> Bool {
@@ -49,11 +70,25 @@ pub spec fn Series.supplies(self, frequency: Frequency, period: Int) -> Bool {
   opens or closes
 }
 
-pub fn Series.new(name: Str, at: Size, months: Span) -> Series { Series { name, at, months } }
+pub fn Series.new(name: Str, take first: Phase) -> Series {
+  Series { name, at: first.at, months: first.months, phases: [first] }
+}
 
-pub fn Series.define(edit self, take formula: Expression) {
-  @references = formula.references()
-  @formula = formula
+pub fn Series.define(edit self, phase: Size, take formula: Expression) {
+  @phases[phase].define(formula)
+}
+
+// What any of its phases reads.
+pub fn Series.references(self) -> List<Reference> { @phases.flat_map(phase => phase.references) }
+
+pub fn Series.formulas(self) -> List<Expression> { @phases.filter_map(phase => phase.formula) }
+
+pub fn Series.declared_frequency(self) -> Frequency? {
+  @phases.filter_map(phase => phase.declared_frequency).first()
+}
+
+pub fn Series.declared_kind(self) -> Kind? {
+  @phases.filter_map(phase => phase.declared_kind).first()
 }
 
 // The named series come first, in the order they were written. An unnamed one comes after the

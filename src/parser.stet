@@ -3,7 +3,7 @@
 import ./calendar { Frequency, Span }
 import ./findings { Finding }
 import ./formula_parser { Scope }
-import ./model { Boundary, Kind, Model, Series }
+import ./model { Boundary, Kind, Model, Phase, Series }
 import ./tokens { Place, Tokens }
 
 const keywords: List<Text> = ["timeline", "input", "opening", "closing", "month", "quarter", "year"]
@@ -17,7 +17,7 @@ pub data Unreadable { findings: List<Finding> }
 type Side = opening | closing
 
 // What's left of a statement once its head has been read.
-type Rest = formula(Size, Tokens) | boundary(Side, Tokens)
+type Rest = formula(series: Size, phase: Size, Tokens) | boundary(Side, Tokens)
 
 pub fn parse(source: Str) -> Model {
   claim if fails Unreadable(unreadable) {
@@ -50,9 +50,9 @@ pub fn parse(source: Str) -> Model {
   if not problems.is_empty() { fail Unreadable { findings: problems } }
 
   for formula in scope.unnamed {
-    var series = Series(formula.place.text_in(source), formula.place.start, timeline)
+    var series = Series(formula.place.text_in(source), Phase(formula.place.start, timeline))
     series.is_named = false
-    series.define(formula)
+    series.define(0, formula)
     parsed.series.push(series)
   }
 
@@ -146,21 +146,21 @@ fn parse_head(take input: Tokens, edit parsed: Model, edit scope: Scope) -> Rest
   }
 
   is_input = is_at_statement(input, "input") and input.eat_keyword("input")
-  series = parse_declaration(edit input, parsed.timeline)
-  if scope.indexes.has(series.name) {
-    fail Finding { code: :duplicate, at: series.at, message: "'{series.name}' is defined twice" }
+  (name, phase) = parse_declaration(edit input, parsed.timeline)
+  if scope.indexes.has(name) {
+    fail Finding { code: :duplicate, at: phase.at, message: "'{name}' is defined twice" }
   }
 
-  if is_input and series.declared_kind is none {
-    fail input.expected("the input's kind", help: "write it as 'input {series.name}: monthly flow'")
+  if is_input and phase.declared_kind is none {
+    fail input.expected("the input's kind", help: "write it as 'input {name}: monthly flow'")
   }
 
   if is_input { end_statement(edit input) } else { input.need("=") }
 
   index = parsed.series.size
-  scope.indexes[series.name] = index
-  parsed.series.push(series)
-  if is_input { none } else { :formula(index, input) }
+  scope.indexes[name] = index
+  parsed.series.push(Series(name, phase))
+  if is_input { none } else { :formula(index, 0, input) }
 }
 
 // A keyword before '=' or ':' was meant as a name, and gets a clearer message as one.
@@ -170,25 +170,25 @@ fn is_at_statement(input: Tokens, keyword: Str) -> Bool {
 }
 
 // Parses `name: monthly flow from 2027-03 to 2027-09`, where only the name is required.
-fn parse_declaration(edit input: Tokens, timeline: Span) -> Series {
+fn parse_declaration(edit input: Tokens, timeline: Span) -> (Text, Phase) {
   at = input.position()
   name = input.eat_word() else fail input.expected("a name")
   if keywords.has(name) {
     fail Finding { code: :syntax, at, message: "'{name}' is a keyword, so it can't name a series" }
   }
 
-  var series = Series(name, at, timeline)
+  var phase = Phase(at, timeline)
   if input.eat(":") {
-    series.declared_frequency = Frequency.all.first_where(each => input.eat_keyword(each.name))
-    series.declared_kind = Kind.all.first_where(each => input.eat_keyword(each.name))
-    if series.declared_frequency is none and series.declared_kind is none {
+    phase.declared_frequency = Frequency.all.first_where(each => input.eat_keyword(each.name))
+    phase.declared_kind = Kind.all.first_where(each => input.eat_keyword(each.name))
+    if phase.declared_frequency is none and phase.declared_kind is none {
       fail input.expected("a frequency or a kind, such as 'monthly flow'")
     }
   }
 
-  if input.eat_keyword("from") { series.months.first = parse_period(edit input).first }
-  if input.eat_keyword("to") { series.months.last = parse_period(edit input).last }
-  if not timeline.has(series.months.first) or not timeline.has(series.months.last) {
+  if input.eat_keyword("from") { phase.months.first = parse_period(edit input).first }
+  if input.eat_keyword("to") { phase.months.last = parse_period(edit input).last }
+  if not timeline.has(phase.months.first) or not timeline.has(phase.months.last) {
     fail Finding {
       code: :bad_periods,
       at,
@@ -197,21 +197,21 @@ fn parse_declaration(edit input: Tokens, timeline: Span) -> Series {
     }
   }
 
-  if series.months.is_empty() {
+  if phase.months.is_empty() {
     fail Finding { code: :bad_periods, at, message: "'{name}' ends before it starts" }
   }
 
-  series
+  (name, phase)
 }
 
 fn parse_rest(take rest: Rest, edit parsed: Model, edit scope: Scope) {
   claim if fails Finding(finding) { finding.code.is_error }
 
   match edit rest {
-    :formula(index, input) => {
+    :formula(index, phase, input) => {
       formula = formula_parser.parse_formula(edit input, edit scope)
       end_statement(edit input)
-      parsed.series[index].define(formula)
+      parsed.series[index].define(phase, formula)
     }
     :boundary(side, input) => parse_boundary(edit input, side, edit parsed, scope)
   }

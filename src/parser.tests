@@ -20,12 +20,12 @@ test "every statement is read" {
 
   expect Frequency.monthly.span_text(parsed.timeline) == "2027-04 to 2028-12"
   [cash, revenue, gain, change] = parsed.series else panic("there are four series")
-  expect cash.declared_kind == :balance and cash.declared_frequency is none
-  expect cash.references.map(reference => reference.target) == [0, 1]
+  expect cash.declared_kind() == :balance and cash.declared_frequency() is none
+  expect cash.references().map(reference => reference.target) == [0, 1]
   expect cash.opening?.month == 2026 * 12 + 11 and cash.closing is none
-  expect revenue.formula is none and revenue.closing is not none
+  expect revenue.phases[0].formula is none and revenue.closing is not none
   expect Frequency.monthly.span_text(revenue.months) == "2027-07 to 2028-03"
-  expect gain.references.map(reference => reference.target) == [3]
+  expect gain.references().map(reference => reference.target) == [3]
   expect change.name == "cash - cash[-1]" and not change.is_named
 }
 

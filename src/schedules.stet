@@ -13,7 +13,7 @@ pub spec fn has_its_periods(schedule: Schedule, series: Series) -> Bool {
       or series.supplies(schedule.frequency, period)
   }
     and every period in schedule.own.first..=schedule.own.last {
-      not series.is_named or series.spans(schedule.frequency, period)
+      not series.is_named or series.phases.any(phase => phase.spans(schedule.frequency, period))
     }
 }
 
@@ -33,7 +33,7 @@ pub spec fn are_faithful(schedules: [Schedule?], model: Model, cadences: [Cadenc
     if planned is some(schedule) {
       cadences.get(index) == :periodic(schedule.frequency)
         and has_its_periods(schedule, model.series[index])
-        and links_all(schedule.links, model.series[index].references, cadences)
+        and links_all(schedule.links, model.series[index].references(), cadences)
     }
   }
 }
@@ -79,7 +79,7 @@ fn place(
   proved require model.series.get(index) is some(series) and has_its_periods(schedule, series)
   claim are_faithful(schedules, model, cadences)
 
-  references = model.series[index].references
+  references = model.series[index].references()
   for at, reference in references {
     invariant links_all(schedule.links, references[..at], cadences)
 

@@ -76,7 +76,8 @@ pub spec fn sums_are_timed(
   }
 }
 
-// Whether a balance has a timing, which is its formula's or else the end of its period.
+// Whether a balance has a timing that's true of each phase: its formula's, or else the end of its
+// period.
 pub spec fn is_settled(inferred: Inferred, timings: [Timing?], index: Int) -> Bool {
   series = inferred.model.series.get(index) else return false
   if inferred.kinds.get(index) != some(:balance)
@@ -85,11 +86,13 @@ pub spec fn is_settled(inferred: Inferred, timings: [Timing?], index: Int) -> Bo
   }
 
   some(some(timing)) = timings.get(index) else return false
-  if series.formula is some(formula) and inferred.is_running.get(index) != true {
-    return is_at(formula, timing, inferred.kinds, inferred.cadences, timings)
+  every phase in series.phases {
+    if phase.formula is some(formula) and inferred.is_running.get(index) != true {
+      is_at(formula, timing, inferred.kinds, inferred.cadences, timings)
+    } else {
+      timing is :at(0) | :various
+    }
   }
-
-  timing is :at(0) | :various
 }
 
 pub spec fn is_checked(inferred: Inferred, timings: [Timing?]) -> Bool {
@@ -148,8 +151,10 @@ proof fn leads_to_balance(
     :reference(reference) => {
       some(:periodic(source)) = inferred.cadences.get(reference.target) else return
       series = inferred.model.series.get(reference.target) else return
-      formula = series.formula else return
-      leads_to_balance(inferred, formula, source, step, route[1..], is_late)
+      chosen = route.get(1) else return
+      phase = series.phases.get(chosen) else return
+      formula = phase.formula else return
+      leads_to_balance(inferred, formula, source, step, route[2..], is_late)
     }
   }
 }
@@ -198,10 +203,11 @@ proof fn timing_is_right(
       :periodic(source) = inferred.cadences[target] else return
       own = timings[target] else return
       lag_is_right(reference.reach, source, frequency, period, step, is_late)
-      if is_origin(inferred, target) { return }
+      phase = inferred.model.series[target].phases[route[1]]
+      if is_origin(inferred, target, phase) { return }
 
-      formula = inferred.model.series[target].formula else return
-      timing_is_right(inferred, timings, formula, own, source, step, rest, is_late)
+      formula = phase.formula else return
+      timing_is_right(inferred, timings, formula, own, source, step, route[2..], is_late)
     }
   }
 }
@@ -319,20 +325,24 @@ proof fn timed_sums_are_safe(
 pub proof fn timed_models_are_safe(inferred: Inferred, timings: [Timing?]) {
   require is_checked(inferred, timings)
   require every series in inferred.model.series {
-    if series.formula is some(formula) {
-      sums_are_timed(formula, inferred.kinds, inferred.cadences, timings)
+    every phase in series.phases {
+      if phase.formula is some(formula) {
+        sums_are_timed(formula, inferred.kinds, inferred.cadences, timings)
+      }
     }
   }
 
   claim guarantees.balances_are_not_summed(inferred)
 
   prove every index, series in inferred.model.series {
-    if series.formula is some(formula)
-        and inferred.cadences.get(index) is some(:periodic(frequency)) {
-      sums_no_balances(inferred, formula, frequency)
+    every phase in series.phases {
+      if phase.formula is some(formula)
+          and inferred.cadences.get(index) is some(:periodic(frequency)) {
+        sums_no_balances(inferred, formula, frequency)
+      }
     }
   } by {
-    if series.formula is some(written) and inferred.cadences.get(index) is some(:periodic(own)) {
+    if phase.formula is some(written) and inferred.cadences.get(index) is some(:periodic(own)) {
       timed_sums_are_safe(inferred, timings, written, own)
     }
   }
@@ -349,12 +359,15 @@ pub proof fn two_months_are_caught(
     and one.form == :reference(now)
     and other.form == :reference(before)
   require now.target == before.target, now.reach == :shift(0), before.reach == :shift(-1)
-  require is_origin(inferred, now.target), inferred.cadences.get(now.target) == :periodic(:monthly)
+  require inferred.model.series.get(now.target) is some(series)
+    and series.phases.first() is some(phase)
+    and is_origin(inferred, now.target, phase)
+  require inferred.cadences.get(now.target) == :periodic(:monthly)
   claim not sums_no_balances(inferred, sum, :monthly)
 
   :sum(terms) = sum.form else return
 
   // In period 1, the two terms lead to the ends of different months.
-  prove moment_by(inferred, terms[0], :monthly, 1, [1], false) == 2
-  prove moment_by(inferred, terms[1], :monthly, 1, [0], false) == 1
+  prove moment_by(inferred, terms[0], :monthly, 1, [1, 0], false) == 2
+  prove moment_by(inferred, terms[1], :monthly, 1, [0, 0], false) == 1
 }
