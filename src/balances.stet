@@ -1,7 +1,6 @@
 // Finds balances that a formula sums across time, which their kinds alone don't show: either by
 // adding two that are taken at different moments, or by piling one up in a running total.
-import graph { Graph }
-import ./dependencies { Dependencies }
+import ./dependencies { Dependencies, of_references }
 import ./findings { Finding, Findings }
 import ./formula { Expression, Reference }
 import ./frequencies { Cadence }
@@ -125,21 +124,22 @@ fn time_balances(
     model.series[index].formulas().flat_map(formula => facts.sources(formula))
   })
 
-  feeds = Dependencies(Graph.of_lists(sources.map(parts => {
-    parts.filter_map(part => Int(try reference_in(part)?.target))
-  })))
-
+  references = sources.map(parts => parts.filter_map(part => reference_in(part)))
+  feeds = of_references(references)
+  same_period = of_references(references.map(own => own.filter(each => each.reach == :shift(0))))
   for group in feeds.groups {
-    if feeds.is_recursive(group[0]) {
+    if feeds.builds_on_its_past(group[0]) {
       check_running_total(facts, group, sources, feeds, edit found)
-      if not group.any(member => found.is_faulty[member]) { facts.anchor(group, sources, feeds) }
     }
 
-    feeds.propagate(group, member => {
-      if facts.timings[member] is not none or found.is_faulty[member] { return false }
-      facts.timings[member] = facts.series_timing(member, is_sound[member])
-      facts.timings[member] is not none
-    })
+    if group.any(member => found.is_faulty[member]) { continue }
+
+    if feeds.is_recursive(group[0]) {
+      facts.anchor(group, sources, feeds)
+      for stage in same_period.groups_among(group) { facts.time_together(stage, same_period) }
+    } else {
+      facts.timings[group[0]] = facts.series_timing(group[0], is_sound[group[0]])
+    }
   }
 
   facts
@@ -272,17 +272,50 @@ fn Facts.anchor(edit self, group: [Int], sources: [List<Expression>], feeds: Dep
   }
 }
 
+// Times the members of a loop that read each other in the same period, as lines for different
+// periods may. Each starts with no moment, and takes on those that reach it. A sum that has no
+// timing is left for `check_sums` to report.
+fn Facts.time_together(edit self, members: [Int], same_period: Dependencies) {
+  untimed = members.filter(member => not @is_running[member])
+  if not same_period.is_recursive(members[0]) {
+    for member in untimed { @timings[member] = @series_timing(member, is_sound: true) }
+    return
+  }
+
+  for member in untimed { @timings[member] = :timeless }
+
+  var is_hidden = false
+  same_period.propagate(untimed, member => {
+    if @is_running[member] { return false }
+
+    own = @phases_timing(member, is_sound: true)
+    if own is none { is_hidden = true }
+    if own is none or own == @timings[member] { return false }
+    @timings[member] = own
+    true
+  })
+
+  if is_hidden { return }
+
+  for member in untimed {
+    if @timings[member] == :timeless { @timings[member] = :at(0) }
+  }
+}
+
 fn Facts.series_timing(self, index: Int, is_sound: Bool) -> Timing? {
   if @kinds[index] != :balance { return none }
 
   if @cadences[index] == :constant { return :timeless }
 
+  // A number that's declared a balance is taken at the end of its period.
+  own = try @phases_timing(index, is_sound)
+  if own == :timeless { :at(0) } else { own }
+}
+
+fn Facts.phases_timing(self, index: Int, is_sound: Bool) -> Timing? {
   var timings = List<Timing>()
   for phase in @model.series[index].phases { timings.push(try @phase_timing(phase, is_sound)) }
-
-  // A number that's declared a balance is taken at the end of its period.
-  own = timing.of_choice(timings)
-  if own == :timeless { :at(0) } else { own }
+  timing.of_choice(timings)
 }
 
 // An input is taken at the end of its period.

@@ -18,8 +18,16 @@ pub fn Span.has(self, period: Int) -> Bool { @first <= period <= @last }
 
 pub fn Span.is_empty(self) -> Bool { @last < @first }
 
+pub fn Span.shared_with(self, other: Span) -> Span {
+  Span { first: max(@first, other.first), last: min(@last, other.last) }
+}
+
 pub fn Frequency.months_of(self, period: Int) -> Span {
   Span { first: period * @months, last: period * @months + @months - 1 }
+}
+
+pub fn Frequency.months_in(self, periods: Span) -> Span {
+  Span { first: @months_of(periods.first).first, last: @months_of(periods.last).last }
 }
 
 // Returns the periods that lie wholly inside a span of months.

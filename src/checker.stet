@@ -86,8 +86,9 @@ fn examine(model: Model) -> Outcome {
 
   var found = Findings(model.series.size)
   needs = dependencies.of_model(model)
-  is_circular = circles.check_same_period(model, edit found)
   cadences = frequencies.infer(model, needs, edit found)
+  is_circular = circles.check_same_period(model, cadences, edit found)
+  frequencies.check_undeclared(model, needs, cadences, edit found)
   inferred = kinds.infer(model, needs, cadences, edit found)
   is_running = balances.check(model, inferred, cadences, edit found)
   flows.check(model, needs, inferred, edit found)

@@ -1,34 +1,101 @@
 // Finds values that depend on themselves.
 import graph { Graph }
+import ./calendar { Frequency, Span }
 import ./dependencies { Dependencies }
 import ./findings { Finding, Findings }
-import ./formula { Reach }
+import ./formula { Reach, Reference }
+import ./frequencies { Cadence }
 import ./model { Model }
 
-// Reports series that read each other within one period. That needs no frequencies, which such
-// series often lack. Returns a flag for each series, which is set if it's on such a circle.
-pub fn check_same_period(model: Model, edit found: Findings) -> List<Bool> {
-  reads = Graph.of_lists(model.series.map(series => {
-    series.references().filter(each => reads_own_period(each.reach)).map(each => Int(each.target))
-  }))
+// A phase, with a run of months that it covers and the series that it reads in the same period.
+type Line { series: Int, at: Size, months: Span, targets: List<Int> }
 
-  same_period = Dependencies(reads)
+// Lines that all cover some month and depend on each other in it, and a path from the first line's
+// series back to itself.
+type Circle { lines: List<Line>, path: List<Int> }
+
+// Reports lines that read each other within a period that they all cover. Returns a flag for each
+// series, which is set if it's on such a circle.
+pub fn check_same_period(model: Model, cadences: [Cadence], edit found: Findings) -> List<Bool> {
+  same_period = Dependencies(Graph.of_lists(model.series.map(series => {
+    read_in_own_period(series.references())
+  })))
+
+  var is_circular = List.filled(model.series.size, false), seen = Set<Size>()
   for group in same_period.groups {
-    first = group[0]
-    if not same_period.is_recursive(first) { continue }
+    if not same_period.is_recursive(group[0]) { continue }
 
-    path = reads.shortest_path(first, node => node == first) else panic("it's on a cycle")
-    series = model.series[first]
-    found.add(first, Finding {
-      code: :circular,
-      at: series.at,
-      message: "'{series.name}' depends on itself in the same period: "
-        + path.map(step => model.series[step].name).join(" -> "),
-      help: "have one of these read an earlier period, as in {series.name}[-1]",
-    })
+    lines = group.flat_map(member => lines_of(model, member, cadences[member]))
+    for circle in circles_among(lines, model.timeline).sorted_by(each => each.lines[0].at) {
+      if not circle.lines.any(line => seen.has(line.at)) {
+        found.add(circle.path[0], explain(circle, model))
+      }
+
+      for line in circle.lines {
+        seen.add(line.at)
+        is_circular[line.series] = true
+      }
+    }
   }
 
-  List.filled_by(model.series.size, series => same_period.is_recursive(series))
+  is_circular
+}
+
+// Series on a circle often lack a frequency, and then they go by their months.
+fn lines_of(model: Model, index: Int, cadence: Cadence) -> List<Line> {
+  series = model.series[index]
+  frequency = cadence.frequency() else series.declared_frequency() else Frequency.monthly
+  series.phases.map(phase => {
+    months = frequency.months_in(frequency.periods_within(phase.months))
+    Line { series: index, at: phase.at, months, targets: read_in_own_period(phase.references) }
+  })
+}
+
+// Finds the circles in some months. Where lines would make one if they applied throughout, each
+// half of the months is searched in turn, so a line's earlier circles come first.
+fn circles_among(lines: [Line], months: Span) -> List<Circle> {
+  var by_node = List<List<Line>>(), nodes = Map<Int, Int>()
+  for line in lines.sorted_by(each => each.at) {
+    if line.months.shared_with(months).is_empty() { continue }
+
+    if not nodes.has(line.series) {
+      nodes[line.series] = by_node.size
+      by_node.push([])
+    }
+
+    by_node[nodes[line.series]].push(line)
+  }
+
+  reads = Graph.of_lists(by_node.map(own => {
+    own.flat_map(line => line.targets.filter_map(target => nodes.get(target)))
+  }))
+
+  loops = Dependencies(reads)
+  loops.groups.filter(group => loops.is_recursive(group[0])).flat_map(group => {
+    involved = group.flat_map(node => by_node[node])
+    if involved.all(line => line.months.shared_with(months) == months) {
+      path = reads.shortest_path(group[0], node => node == group[0]) else panic("it's on a cycle")
+      return [Circle { lines: involved, path: path.map(node => by_node[node][0].series) }]
+    }
+
+    middle = (months.first + months.last) / 2
+    circles_among(involved, Span { ..months, last: middle })
+      + circles_among(involved, Span { ..months, first: middle + 1 })
+  })
+}
+
+fn explain(circle: Circle, model: Model) -> Finding {
+  names = circle.path.map(step => model.series[step].name)
+  Finding {
+    code: :circular,
+    at: circle.lines[0].at,
+    message: "'{names[0]}' depends on itself in the same period: {names.join(" -> ")}",
+    help: "have one of these read an earlier period, as in {names[0]}[-1]",
+  }
+}
+
+fn read_in_own_period(references: [Reference]) -> List<Int> {
+  references.filter(each => reads_own_period(each.reach)).map(each => Int(each.target))
 }
 
 fn reads_own_period(reach: Reach) -> Bool {

@@ -1,11 +1,13 @@
 // Which series read which, in any period.
 import graph { Graph }
+import ./formula { Reference }
 import ./model { Model }
 
 pub type Dependencies {
   reads: Graph,
   readers: Graph,
   components: graph.Components,
+  lagged: Set<Int> = Set(),  // The labels of the groups in which a member reads another period.
 
   // Series that depend on each other form a group, and any other is a group by itself. Each group
   // is in the order it was written, and comes after the groups that it reads.
@@ -18,10 +20,26 @@ pub fn Dependencies.new(take reads: Graph) -> Dependencies {
   Dependencies { readers: reads.reversed(), reads, components, groups }
 }
 
+// Takes the references that count for each series.
+pub fn of_references(references: [List<Reference>]) -> Dependencies {
+  var needs = Dependencies(Graph.of_lists(references.map(own => own.map(each => Int(each.target)))))
+  for reader, own in references {
+    if own.any(each => each.reach != :shift(0) and needs.are_grouped(reader, each.target)) {
+      needs.lagged.add(needs.components.labels[reader])
+    }
+  }
+
+  needs
+}
+
 pub fn of_model(model: Model) -> Dependencies {
-  Dependencies(Graph.of_lists(model.series.map(series => {
-    series.references().map(reference => Int(reference.target))
-  })))
+  of_references(model.series.map(series => series.references()))
+}
+
+// Whether a series is in a loop that passes through another period. Lines for different periods can
+// make a loop that doesn't, and isn't a circle either. This needs `of_references`.
+pub fn Dependencies.builds_on_its_past(self, series: Int) -> Bool {
+  @lagged.has(@components.labels[series])
 }
 
 pub fn Dependencies.is_recursive(self, series: Int) -> Bool {

@@ -1,7 +1,7 @@
 // Finds flows that can't be summed across time: a running total that was taken for a flow, and
 // those that overlap, as a moving total and a balance's change over several periods do.
 import graph { Graph }
-import ./dependencies { Dependencies }
+import ./dependencies { Dependencies, of_references }
 import ./findings { Finding, Findings }
 import ./formula { Expression, Factor, Reference }
 import ./kind_rules
@@ -36,12 +36,11 @@ pub fn check(model: Model, dependencies: Dependencies, inferred: [Kind?], edit f
     if is_sound { series.formulas() } else { [] }
   })
 
-  carries = Dependencies(Graph.of_lists(formulas.map(own => {
-    own.flat_map(formula => facts.carried_series(formula))
-  })))
-
+  carries = of_references(formulas.map(own => own.flat_map(formula => facts.carried(formula))))
   for group in carries.groups {
-    if carries.is_recursive(group[0]) { check_loop(facts, group, formulas, carries, edit found) }
+    if carries.builds_on_its_past(group[0]) {
+      check_loop(facts, group, formulas, carries, edit found)
+    }
   }
 
   passes = passes_totals(formulas)
@@ -157,7 +156,7 @@ fn Facts.check_overlaps(self, member: Int, phase: Phase, carries: Dependencies) 
   formula = phase.formula else return
   series = @model.series[member]
   sums = phase.references.filter(each => each.reach is :window(:sum, _) | :rollup(:sum, _))
-  added = if carries.is_recursive(member) {
+  added = if carries.builds_on_its_past(member) {
     @added_to_own_past(formula, member, carries)
   } else {
     []
@@ -261,7 +260,7 @@ fn Facts.added_to_own_past(
   var added = parts.flat_map(part => @added_to_own_past(part, member, carries))
   if not expression.is_sum() { return added }
 
-  is_own = parts.map(part => @carried_series(part).any(each => carries.are_grouped(each, member)))
+  is_own = parts.map(part => @carried(part).any(each => carries.are_grouped(each.target, member)))
   own_count = is_own.count(each => each)
   for at, part in parts {
     if own_count > 1 or (own_count == 1 and not is_own[at]) { added.push(part) }
@@ -270,10 +269,10 @@ fn Facts.added_to_own_past(
   added
 }
 
-// The series whose values pass into an expression, whole or as a share.
-fn Facts.carried_series(self, expression: Expression) -> List<Int> {
-  if expression.form is :reference(reference) { return [reference.target] }
-  @carried_parts(expression).flat_map(part => @carried_series(part))
+// The references whose values pass into an expression, whole or as a share.
+fn Facts.carried(self, expression: Expression) -> List<Reference> {
+  if expression.form is :reference(reference) { return [reference] }
+  @carried_parts(expression).flat_map(part => @carried(part))
 }
 
 fn Facts.carried_parts(self, expression: Expression) -> List<Expression> {

@@ -115,14 +115,8 @@ fn infer_group(
     true
   })
 
-  first = group[0]
-  if dependencies.is_recursive(first) and cadences[first] == :constant {
-    if not group.any(member => found.is_faulty[member]) {
-      found.add(first, undeclared(model.series[first]))
-    }
-
-    return false
-  }
+  // `check_undeclared` reports this.
+  if dependencies.is_recursive(group[0]) and cadences[group[0]] == :constant { return false }
 
   var all_fit = true
   for member in group {
@@ -193,6 +187,26 @@ fn check_fit(references: [Reference], own: Cadence, cadences: [Cadence]) {
       wanted = own.frequency() else panic("a series takes a frequency from what it reads")
       if frequency != wanted { fail Misfit.mixed(reference, wanted, frequency) }
     }
+  }
+}
+
+// Reports each loop whose frequency is unknown though no mistake hides it. A circle is such a
+// mistake, so call this once those have been found.
+pub fn check_undeclared(
+  model: Model,
+  dependencies: Dependencies,
+  cadences: [Cadence],
+  edit found: Findings,
+) {
+  for group in dependencies.groups {
+    first = group[0]
+    if cadences[first] != :unknown or group.any(member => found.is_faulty[member]) { continue }
+
+    is_inherited = group.flat_map(member => model.series[member].references()).any(each => {
+      cadences[each.target] == :unknown and not dependencies.are_grouped(each.target, first)
+    })
+
+    if not is_inherited { found.add(first, undeclared(model.series[first])) }
   }
 }
 
