@@ -6,6 +6,7 @@ import ./findings { Finding, Findings }
 import ./formula { Reach, Reference }
 import ./frequencies { Cadence }
 import ./model { Model }
+import ./phases
 
 // A phase, with a run of months that it covers and the series that it reads in the same period.
 type Line { series: Int, at: Size, months: Span, targets: List<Int> }
@@ -45,8 +46,9 @@ pub fn check_same_period(model: Model, cadences: [Cadence], edit found: Findings
 fn lines_of(model: Model, index: Int, cadence: Cadence) -> List<Line> {
   series = model.series[index]
   frequency = cadence.frequency() else series.declared_frequency() else Frequency.monthly
-  series.phases.map(phase => {
-    months = frequency.months_in(frequency.periods_within(phase.months))
+  phases.lay_out(series, frequency).map(run => {
+    phase = series.phases[run.phase]
+    months = frequency.months_in(run.periods)
     Line { series: index, at: phase.at, months, targets: read_in_own_period(phase.references) }
   })
 }

@@ -1,15 +1,17 @@
 // Which periods of which series have a value. Nothing outside this module can mark one as defined.
 import ./calendar { Frequency, Span }
 import ./formula { Reach }
+import ./phases { Run }
 
 // A reference to a series that has periods, and that series' frequency.
 pub data Link { target: Size, frequency: Frequency, reach: Reach, at: Size }
 
 pub data Schedule {
   frequency: Frequency,
-  own: Span,    // The periods that its formula is for, or that an input has.
-  known: Span,  // The same, widened by its opening and closing values.
-  links: List<Link>,
+  own: Span,                     // From the first period that a phase covers to the last.
+  known: Span,                   // The same, widened by its opening and closing values.
+  runs: List<Run>,               // In order of time. Only an unnamed series can skip periods.
+  links: List<List<Link>> = [],  // What each phase reads.
 }
 
 pub data Cell { series: Size, period: Int }
@@ -31,12 +33,23 @@ pub fn Link.needed(self, reader: Frequency, period: Int) -> Span {
   }
 }
 
-// From the first period that a link reads to the last, over all of the series' own periods.
-pub fn Schedule.extent_of(self, link: Link) -> Span {
+// From the first period that a link reads to the last, over some of the series' own periods.
+pub fn Schedule.extent_of(self, link: Link, periods: Span) -> Span {
   Span {
-    first: link.needed(@frequency, @own.first).first,
-    last: link.needed(@frequency, @own.last).last,
+    first: link.needed(@frequency, periods.first).first,
+    last: link.needed(@frequency, periods.last).last,
   }
+}
+
+// The index of the phase that covers a period.
+pub fn Schedule.phase_in(self, period: Int) -> Size {
+  claim any run in @runs {
+    run.phase == result and run.periods.first <= period <= run.periods.last
+  }
+
+  run = @runs[@runs.partition_point(each => each.periods.last < period)]
+  if not run.periods.has(period) { panic("only a series' own periods are computed") }
+  run.phase
 }
 
 // Whether a reference, in `period` of its reader, needs period `other` of its source.
@@ -66,17 +79,20 @@ pub spec fn is_given(schedules: [Schedule?], series: Int, period: Int) -> Bool {
 
 // A series has no schedule if it's a constant, or its frequency is unknown.
 pub type Coverage { pub readonly schedules: List<Schedule?>, computed: Set<(Int, Int)> }
-  // Every value that a computed period needs is computed too, or is an opening or closing value.
+  // Every value that a computed period's phase needs is computed too, or is an opening or closing
+  // value.
   claim every cell in @computed {
-    @schedules.get(cell.0) is some(some(schedule))
-      and schedule.own.first <= cell.1 <= schedule.own.last
-      and every link in schedule.links {
-        every other: Int {
-          if needs(link.reach, link.frequency, schedule.frequency, cell.1, other) {
-            @computed.has((link.target, other)) or is_given(@schedules, link.target, other)
+    @schedules.get(cell.0) is some(some(schedule)) and any run in schedule.runs {
+      run.periods.first <= cell.1 <= run.periods.last
+        and schedule.links.get(run.phase) is some(links)
+        and every link in links {
+          every other: Int {
+            if needs(link.reach, link.frequency, schedule.frequency, cell.1, other) {
+              @computed.has((link.target, other)) or is_given(@schedules, link.target, other)
+            }
           }
         }
-      }
+    }
   }
 
 pub fn Coverage.new(take schedules: List<Schedule?>) -> Coverage {
@@ -95,7 +111,7 @@ pub fn Coverage.has(self, series: Int, period: Int) -> Bool {
 // Returns the first value that a period needs and doesn't have.
 pub fn Coverage.first_missing(self, schedule: Schedule, period: Int) -> Cell? {
   claim if result is none {
-    every link in schedule.links {
+    every link in schedule.links[schedule.phase_in(period)] {
       every other: Int {
         if needs(link.reach, link.frequency, schedule.frequency, period, other) {
           @computed.has((link.target, other)) or is_given(@schedules, link.target, other)
@@ -104,7 +120,7 @@ pub fn Coverage.first_missing(self, schedule: Schedule, period: Int) -> Cell? {
     }
   }
 
-  for link in schedule.links {
+  for link in schedule.links[schedule.phase_in(period)] {
     needed = link.needed(schedule.frequency, period)
     for other in needed.first..needed.last + 1 {
       if not @has(link.target, other) { return Cell { series: link.target, period: other } }
@@ -117,7 +133,6 @@ pub fn Coverage.first_missing(self, schedule: Schedule, period: Int) -> Cell? {
 // Marks a period as computed if all that it needs is there, so call it on those periods first.
 pub fn Coverage.compute(edit self, cell: Cell) {
   schedule = @schedules[cell.series] else panic("only a series with a schedule has periods")
-  if not schedule.own.has(cell.period) { panic("only a series' own periods are computed") }
   if @first_missing(schedule, cell.period) is none { @computed.add((cell.series, cell.period)) }
 }
 

@@ -14,7 +14,8 @@ test "each reach needs its own periods" {
 test "a series that skips a period has a range in several runs" {
   link = Link { target: 0, frequency: :monthly, reach: :shift(-3), at: 0 }
   (own, known) = (Span { first: 0, last: 5 }, Span { first: -2, last: 5 })
-  var coverage = Coverage([Schedule { frequency: :monthly, own, known, links: [link] }])
+  runs: List<Run> = [Run { phase: 0, periods: own }]
+  var coverage = Coverage([Schedule { frequency: :monthly, own, known, runs, links: [[link]] }])
   for period in 0..6 { coverage.compute(Cell { series: 0, period }) }
 
   expect coverage.range(0) == [Span { first: 1, last: 2 }, Span { first: 4, last: 5 }]

@@ -192,7 +192,7 @@ fn parse_call(edit input: Tokens, edit scope: Scope, name: Str, start: Size) -> 
   :extreme(arguments)
 }
 
-fn is_at_keyword(input: Tokens, keyword: Str) -> Bool {
+pub fn is_at_keyword(input: Tokens, keyword: Str) -> Bool {
   var ahead = copy input
   ahead.eat_keyword(keyword)
 }

@@ -25,10 +25,12 @@ pub fn check(model: Model, dependencies: Dependencies, covered: Coverage, edit f
 
 fn gaps_of(reader: Int, edge: Edge, covered: Coverage) -> List<Gap> {
   schedule = covered.schedules[reader] else return []
-  schedule.links.filter_map(link => {
-    known = try covered.schedules[link.target]?.known
-    periods = beyond(schedule.extent_of(link), known, edge)
-    if periods.is_empty() { none } else { Gap { reader, link, edge, periods } }
+  schedule.runs.flat_map(run => {
+    schedule.links[run.phase].filter_map(link => {
+      known = try covered.schedules[link.target]?.known
+      periods = beyond(schedule.extent_of(link, run.periods), known, edge)
+      if periods.is_empty() { none } else { Gap { reader, link, edge, periods } }
+    })
   })
 }
 

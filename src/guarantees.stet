@@ -23,17 +23,18 @@ pub spec fn frequencies_agree(model: Model, cadences: [Cadence]) -> Bool {
   }
 }
 
-// A period that's computed is one of the series' own, and has each value that its formula needs.
+// A period that's computed is covered by a phase, and has each value that the phase needs.
 pub spec fn ranges_are_defined(model: Model, cadences: [Cadence], covered: Coverage) -> Bool {
   cadences.size == model.series.size and every index, series in model.series {
     every period: Int {
       if covered.is_computed(index, period) {
-        cadences[index] is :periodic(frequency) and any phase in series.phases {
-          (not series.is_named or phase.spans(frequency, period)) and every reference: Reference {
-            if phase.mentions(reference) {
-              has_values(model, cadences, covered, reference, frequency, period)
+        cadences[index] is :periodic(frequency) and any at, phase in series.phases {
+          (not series.is_named or series.covers(at, frequency, period))
+            and every reference: Reference {
+              if phase.mentions(reference) {
+                has_values(model, cadences, covered, reference, frequency, period)
+              }
             }
-          }
         }
       }
     }

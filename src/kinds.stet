@@ -123,16 +123,24 @@ fn propose(model: Model, dependencies: Dependencies) -> List<Kind?> {
     }
 
     for member in group {
-      for phase in model.series[member].phases {
-        if kinds[member] is none and can_read_all(phase.references, kinds) {
-          // The check reports it.
-          kinds[member] = formula_kind(phase, model, kinds) catch _ { none }
-        }
+      if kinds[member] is none {
+        kinds[member] = series_kind(model.series[member], model, kinds)
       }
     }
   }
 
   kinds
+}
+
+// A phase of plain numbers takes the others' kind, if there are others.
+fn series_kind(series: Series, model: Model, kinds: [Kind?]) -> Kind? {
+  if series.phases.all(phase => phase.references.is_empty()) { return :ratio }
+  series.phases.filter_map(phase => phase_kind(phase, model, kinds)).first()
+}
+
+fn phase_kind(phase: Phase, model: Model, kinds: [Kind?]) -> Kind? {
+  if not can_read_all(phase.references, kinds) { return none }
+  kind_of(try phase.formula, model, kinds) catch _ { none }  // The check reports it.
 }
 
 // Returns a member to ask about, if a group's kinds are unknown though no mistake hides them.

@@ -16,6 +16,7 @@ pub type Phase {
   pub at: Size,
   pub declared_frequency: Frequency? = none,
   pub declared_kind: Kind? = none,
+  pub is_dated: Bool = false,  // Whether it has a `from` or a `to`.
   pub months: Span,  // The timeline, or the part of it that `from` and `to` choose.
   pub readonly formula: Expression? = none,  // An input has none.
   pub readonly references: List<Reference> = [],
@@ -58,6 +59,14 @@ pub type Series {
   claim any phase in @phases { phase.months.first == @months.first }
   claim any phase in @phases { phase.months.last == @months.last }
 
+// Whether the phase with this index covers a period. An undated one covers what the others leave.
+pub spec fn Series.covers(self, index: Int, frequency: Frequency, period: Int) -> Bool {
+  phase = @phases.get(index) else return false
+  phase.spans(frequency, period)
+    and (phase.is_dated
+      or every other in @phases { not (other.is_dated and other.spans(frequency, period)) })
+}
+
 // Whether an `opening` or a `closing` line gives a period its value.
 pub spec fn Series.supplies(self, frequency: Frequency, period: Int) -> Bool {
   (first, last) = (period * frequency.months, (period + 1) * frequency.months - 1)
@@ -72,6 +81,12 @@ pub spec fn Series.supplies(self, frequency: Frequency, period: Int) -> Bool {
 
 pub fn Series.new(name: Str, take first: Phase) -> Series {
   Series { name, at: first.at, months: first.months, phases: [first] }
+}
+
+pub fn Series.add(edit self, take phase: Phase) {
+  @months.first = min(@months.first, phase.months.first)
+  @months.last = max(@months.last, phase.months.last)
+  @phases.push(phase)
 }
 
 pub fn Series.define(edit self, phase: Size, take formula: Expression) {
@@ -91,7 +106,7 @@ pub fn Series.declared_kind(self) -> Kind? {
   @phases.filter_map(phase => phase.declared_kind).first()
 }
 
-// The named series come first, in the order they were written. An unnamed one comes after the
+// The named series come first, in the order of their first lines. An unnamed one comes after the
 // unnamed ones that it reads.
 pub data Model { source: Text, timeline: Span, series: List<Series> }
 

@@ -2,7 +2,7 @@
 // used above the line that defines it.
 import ./calendar { Frequency, Span }
 import ./findings { Finding }
-import ./formula_parser { Scope }
+import ./formula_parser { Scope, is_at_keyword }
 import ./model { Boundary, Kind, Model, Phase, Series }
 import ./tokens { Place, Tokens }
 
@@ -19,6 +19,9 @@ type Side = opening | closing
 // What's left of a statement once its head has been read.
 type Rest = formula(series: Size, phase: Size, Tokens) | boundary(Side, Tokens)
 
+// The months of a name's dated lines so far, even those that were duplicates.
+type Dated = Map<Size, List<Span>>
+
 pub fn parse(source: Str) -> Model {
   claim if fails Unreadable(unreadable) {
     unreadable.findings.any(finding => finding.code.is_error)
@@ -29,11 +32,12 @@ pub fn parse(source: Str) -> Model {
   timeline = parse_timeline(edit first) catch finding { fail Unreadable { findings: [finding] } }
 
   var parsed = Model { source, timeline, series: [] }, scope = Scope { indexes: Map() }
-  var rests = List<Rest>(), problems = List<Finding>()
+  var rests = List<Rest>(), problems = List<Finding>(), dated = Dated()
   for statement in statements[1..] {
     invariant every problem in problems { problem.code.is_error }
 
-    rest = parse_head(Tokens(source, statement), edit parsed, edit scope) catch finding {
+    input = Tokens(source, statement)
+    rest = parse_head(input, edit parsed, edit scope, edit dated) catch finding {
       problems.push(finding)
       continue
     }
@@ -127,7 +131,12 @@ fn end_statement(edit input: Tokens) {
   fail input.expected("the end of the statement", help)
 }
 
-fn parse_head(take input: Tokens, edit parsed: Model, edit scope: Scope) -> Rest? {
+fn parse_head(
+  take input: Tokens,
+  edit parsed: Model,
+  edit scope: Scope,
+  edit dated: Dated,
+) -> Rest? {
   claim if fails Finding(finding) { finding.code.is_error }
 
   for side in Side.all {
@@ -147,8 +156,8 @@ fn parse_head(take input: Tokens, edit parsed: Model, edit scope: Scope) -> Rest
 
   is_input = is_at_statement(input, "input") and input.eat_keyword("input")
   (name, phase) = parse_declaration(edit input, parsed.timeline)
-  if scope.indexes.has(name) {
-    fail Finding { code: :duplicate, at: phase.at, message: "'{name}' is defined twice" }
+  if scope.indexes.get(name) is some(index) {
+    check_duplicate(parsed.series[index], phase, edit dated.get_or_insert(index, []))
   }
 
   if is_input and phase.declared_kind is none {
@@ -157,10 +166,31 @@ fn parse_head(take input: Tokens, edit parsed: Model, edit scope: Scope) -> Rest
 
   if is_input { end_statement(edit input) } else { input.need("=") }
 
-  index = parsed.series.size
-  scope.indexes[name] = index
-  parsed.series.push(Series(name, phase))
-  if is_input { none } else { :formula(index, 0, input) }
+  index = scope.indexes.get_or_insert(name, parsed.series.size)
+  if index == parsed.series.size {
+    parsed.series.push(Series(name, phase))
+  } else {
+    parsed.series[index].add(phase)
+  }
+
+  if is_input { none } else { :formula(index, parsed.series[index].phases.size - 1, input) }
+}
+
+// Refuses a line that's for the same months as one above.
+fn check_duplicate(series: Series, phase: Phase, edit dated: List<Span>) {
+  twice = Finding { code: :duplicate, at: phase.at, message: "'{series.name}' is defined twice" }
+  if not phase.is_dated {
+    if series.phases.any(above => not above.is_dated) { fail twice }
+    return
+  }
+
+  if dated.is_empty() and series.phases[0].is_dated { dated.push(series.phases[0].months) }
+  clash = dated.find_where(above => not above.shared_with(phase.months).is_empty())
+  dated.push(phase.months)
+  if clash is some(first) {
+    shared = Frequency.monthly.span_text(dated[first].shared_with(phase.months))
+    fail Finding { ..twice, message: "{twice.message} for {shared}" }
+  }
 }
 
 // A keyword before '=' or ':' was meant as a name, and gets a clearer message as one.
@@ -186,6 +216,7 @@ fn parse_declaration(edit input: Tokens, timeline: Span) -> (Text, Phase) {
     }
   }
 
+  phase.is_dated = is_at_keyword(input, "from") or is_at_keyword(input, "to")
   if input.eat_keyword("from") { phase.months.first = parse_period(edit input).first }
   if input.eat_keyword("to") { phase.months.last = parse_period(edit input).last }
   if not timeline.has(phase.months.first) or not timeline.has(phase.months.last) {

@@ -44,6 +44,25 @@ test "each bad head is reported" {
   ]
 }
 
+test "a series has a phase for each of its lines, and is placed by the first" {
+  parsed = parse("timeline 2027\na from 2027-07 = b\nb = 1\ninput a: flow from 2027-02 to 2027-Q1")
+  [a, _] = parsed.series else panic("there are two series")
+  expect a.phases.map(phase => phase.references.size) == [1, 0]
+  expect Frequency.monthly.span_text(a.months) == "2027-02 to 2027-12"
+}
+
+test "only one line may be undated" {
+  expect refusals("a = 1\na from 2027 = 2") == []
+  expect refusals("a to 2027-03 = 1\na = 2\ninput a: flow") == ["'a' is defined twice"]
+}
+
+test "a dated line is told the months that it shares with the first line above that has any" {
+  expect refusals("a from 2027-Q3 = 1\na = 2\na to 2027-Q1 = 3\na from 2027-03 to 2027-08 = 4")
+    == ["'a' is defined twice for 2027-07 to 2027-08"]
+  expect refusals("a to 2027-03 = 1\na from 2027-03 to 2027-06 = 2\na from 2027-06 = 3")
+    == ["'a' is defined twice for 2027-03", "'a' is defined twice for 2027-06"]
+}
+
 test "each bad formula, opening and closing is reported" {
   expect refusals("a = b\nc = 1 2\nopening d\nopening a\nopening a\nclosing a = c") == [
     "no series is named 'b'",

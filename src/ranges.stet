@@ -77,14 +77,16 @@ fn visiting_order(group: [Int], dependencies: Dependencies, schedules: [Schedule
 
 fn own_cells(series: Int, schedules: [Schedule?]) -> List<Cell> {
   schedule = schedules[series] else return []
-  List.filled_by(schedule.own.last - schedule.own.first + 1, offset => {
-    Cell { series, period: schedule.own.first + offset }
+  schedule.runs.flat_map(run => {
+    List.filled_by(run.periods.last - run.periods.first + 1, offset => {
+      Cell { series, period: run.periods.first + offset }
+    })
   })
 }
 
 fn Visit.next_need(edit self, schedules: [Schedule?]) -> Cell? {
   schedule = schedules[@cell.series] else panic("only a series with a schedule has periods")
-  link = try schedule.links.get(@link)
+  link = try schedule.links[schedule.phase_in(@cell.period)].get(@link)
   needed = link.needed(schedule.frequency, @cell.period)
   period = needed.first + @period_offset
   if period < needed.last {
@@ -108,10 +110,12 @@ fn explain(circle: Circle, model: Model, schedules: [Schedule?]) -> Finding {
     "{model.series[cell.series].name} in {schedule.frequency.period_text(cell.period)}"
   })
 
-  series = model.series[circle.cells[0].series]
+  start = circle.cells[0]
+  series = model.series[start.series]
+  schedule = schedules[start.series] else panic("only a series with a schedule has periods")
   Finding {
     code: :circular,
-    at: series.at,
+    at: series.phases[schedule.phase_in(start.period)].at,
     message: "'{series.name}' depends on itself: {steps.join(" -> ")}",
     help: "have one of these read an earlier period",
   }

@@ -5,6 +5,7 @@ import ./findings { Finding, Findings }
 import ./formula { Reference }
 import ./frequencies { Cadence }
 import ./model { Model, Series }
+import ./phases { Run }
 
 // Whether a schedule has no period that the series doesn't.
 pub spec fn has_its_periods(schedule: Schedule, series: Series) -> Bool {
@@ -12,8 +13,10 @@ pub spec fn has_its_periods(schedule: Schedule, series: Series) -> Bool {
     (schedule.own.first <= period <= schedule.own.last)
       or series.supplies(schedule.frequency, period)
   }
-    and every period in schedule.own.first..=schedule.own.last {
-      not series.is_named or series.phases.any(phase => phase.spans(schedule.frequency, period))
+    and every run in schedule.runs {
+      run.phase < series.phases.size and every period in run.periods.first..=run.periods.last {
+        not series.is_named or series.covers(run.phase, schedule.frequency, period)
+      }
     }
 }
 
@@ -33,7 +36,10 @@ pub spec fn are_faithful(schedules: [Schedule?], model: Model, cadences: [Cadenc
     if planned is some(schedule) {
       cadences.get(index) == :periodic(schedule.frequency)
         and has_its_periods(schedule, model.series[index])
-        and links_all(schedule.links, model.series[index].references(), cadences)
+        and schedule.links.size == model.series[index].phases.size
+        and every at, links in schedule.links {
+          links_all(links, model.series[index].phases[at].references, cadences)
+        }
     }
   }
 }
@@ -45,8 +51,9 @@ pub fn plan(model: Model, cadences: [Cadence], edit found: Findings) -> List<Sch
   for index, series in model.series {
     if not series.is_named { continue }
 
-    has_periods =
-      series.months != model.timeline or (series.opening else series.closing) is not none
+    has_periods = series.phases.size > 1
+      or series.months != model.timeline
+      or (series.opening else series.closing) is not none
     if cadences[index] == :constant and has_periods {
       found.add(
         index,
@@ -55,15 +62,53 @@ pub fn plan(model: Model, cadences: [Cadence], edit found: Findings) -> List<Sch
     }
 
     frequency = cadences[index].frequency() else continue
+    runs = phases.lay_out(series, frequency)
+    mistakes = mistakes_in(series, frequency, runs)
+    for finding in mistakes { found.add(index, finding) }
+    if not mistakes.is_empty() { continue }
+
     (own, known) = spans(series, frequency) catch finding {
       found.add(index, finding)
       continue
     }
 
-    place(model, cadences, index, Schedule { frequency, own, known, links: [] }, edit schedules)
+    place(model, cadences, index, Schedule { frequency, own, known, runs }, edit schedules)
   }
 
   schedules
+}
+
+// Finds the periods that have no phase, and the phases that have no period.
+fn mistakes_in(series: Series, frequency: Frequency, runs: [Run]) -> List<Finding> {
+  name = series.name
+  var mistakes = List<Finding>()
+  for next in 1..runs.size {
+    hole = Span { first: runs[next - 1].periods.last + 1, last: runs[next].periods.first - 1 }
+    if hole.is_empty() { continue }
+
+    at = series.phases[runs[next].phase].at
+    mistakes.push(bad_periods(at, "'{name}' has no phase for {frequency.span_text(hole)}"))
+  }
+
+  if series.phases.size > 1
+      and series.phases.find_where(phase => not phase.is_dated) is some(undated)
+      and not runs.any(run => run.phase == undated) {
+    mistakes.push(
+      bad_periods(series.phases[undated].at, "'{name}' has no period left for this line")
+    )
+  }
+
+  if not mistakes.is_empty() { return mistakes }
+
+  series.phases.filter_map(phase => {
+    if not frequency.periods_within(phase.months).is_empty() { return none }
+
+    months = Frequency.monthly.span_text(phase.months)
+    bad_periods(
+      phase.at,
+      "'{name}' is {frequency.name}, but {months} has no whole {frequency.unit}",
+    )
+  })
 }
 
 // Schedules a series, and each unnamed one inside its formula for just the periods that it needs.
@@ -79,42 +124,41 @@ fn place(
   proved require model.series.get(index) is some(series) and has_its_periods(schedule, series)
   claim are_faithful(schedules, model, cadences)
 
-  references = model.series[index].references()
-  for at, reference in references {
-    invariant links_all(schedule.links, references[..at], cadences)
+  schedule.links = model.series[index].phases.map(phase => links_of(phase.references, cadences))
+  for phase, links in schedule.links {
+    for link in links {
+      if model.series[link.target].is_named { continue }
 
-    frequency = cadences[reference.target].frequency() else continue
-    (target, reach) = (reference.target, reference.reach)
-    link = Link { target, frequency, reach, at: reference.place.start }
-    schedule.links.push(link)
-    if not model.series[target].is_named {
-      own = schedule.extent_of(link)
-      place(
-        model,
-        cadences,
-        target,
-        Schedule { frequency, own, known: own, links: [] },
-        edit schedules,
-      )
+      runs = schedule.runs.filter(run => run.phase == phase).map(run => {
+        Run { phase: 0, periods: schedule.extent_of(link, run.periods) }
+      })
+
+      own = Span { first: runs[0].periods.first, last: runs[runs.size - 1].periods.last }
+      inner = Schedule { frequency: link.frequency, own, known: own, runs }
+      place(model, cadences, link.target, inner, edit schedules)
     }
   }
 
   schedules[index] = schedule
 }
 
+fn links_of(references: [Reference], cadences: [Cadence]) -> List<Link> {
+  claim links_all(result, references, cadences)
+
+  references.filter_map(each => {
+    frequency = try cadences[each.target].frequency()
+    Link { target: each.target, frequency, reach: each.reach, at: each.place.start }
+  })
+}
+
 // Returns a series' own periods, and those together with its opening and closing ones.
 fn spans(series: Series, frequency: Frequency) -> (Span, Span) {
   claim if succeeds {
-    has_its_periods(Schedule { frequency, own: result.0, known: result.1, links: [] }, series)
+    has_its_periods(Schedule { frequency, own: result.0, known: result.1, runs: [] }, series)
   }
 
   (name, unit) = (series.name, frequency.unit)
   own = frequency.periods_within(series.months)
-  if own.is_empty() {
-    months = Frequency.monthly.span_text(series.months)
-    fail bad_periods(series.at, "'{name}' is {frequency.name}, but {months} has no whole {unit}")
-  }
-
   var known = own
   if series.opening is some(opening) {
     known.first = match opening.month {
