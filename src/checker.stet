@@ -94,7 +94,7 @@ fn examine(model: Model) -> Outcome {
   flows.check(model, needs, inferred, edit found)
   planned = schedules.plan(model, cadences, edit found)
   covered = ranges.compute(model, needs, planned, is_circular, edit found)
-  gaps.check(model, needs, covered, edit found)
+  gaps.check(model, needs, cadences, covered, edit found)
   if not found.has_error and (cadences.has(:unknown) or inferred.has(none)) {
     panic("only a mistake hides a frequency or a kind")
   }

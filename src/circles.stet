@@ -1,6 +1,6 @@
 // Finds values that depend on themselves.
 import graph { Graph }
-import ./calendar { Frequency, Span }
+import ./calendar { Span }
 import ./dependencies { Dependencies }
 import ./findings { Finding, Findings }
 import ./formula { Reach, Reference }
@@ -45,7 +45,7 @@ pub fn check_same_period(model: Model, cadences: [Cadence], edit found: Findings
 // Series on a circle often lack a frequency, and then they go by their months.
 fn lines_of(model: Model, index: Int, cadence: Cadence) -> List<Line> {
   series = model.series[index]
-  frequency = cadence.frequency() else series.declared_frequency() else Frequency.monthly
+  frequency = cadence.likely_frequency(series)
   phases.lay_out(series, frequency).map(run => {
     phase = series.phases[run.phase]
     months = frequency.months_in(run.periods)

@@ -108,6 +108,14 @@ pub fn Coverage.has(self, series: Int, period: Int) -> Bool {
   @computed.has((series, period)) or (schedule.known.has(period) and not schedule.own.has(period))
 }
 
+pub fn Coverage.has_any(self, series: Int, periods: Span) -> Bool {
+  for period in periods.first..=periods.last {
+    if @has(series, period) { return true }
+  }
+
+  false
+}
+
 // Returns the first value that a period needs and doesn't have.
 pub fn Coverage.first_missing(self, schedule: Schedule, period: Int) -> Cell? {
   claim if result is none {

@@ -13,6 +13,11 @@ pub fn Cadence.frequency(self) -> Frequency? {
   if self is :periodic(frequency) { frequency } else { none }
 }
 
+// The frequency to lay a series out in, even if a mistake hides it.
+pub fn Cadence.likely_frequency(self, series: Series) -> Frequency {
+  @frequency() else series.declared_frequency() else Frequency.monthly
+}
+
 type Misfit = cannot_reach(Reference) | mixed(Reference, wanted: Frequency, found: Frequency)
 
 // Whether a series whose cadence is `reader` may read one whose cadence is `source` in this way.

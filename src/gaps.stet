@@ -4,17 +4,25 @@ import ./calendar { Span }
 import ./coverage { Cell, Coverage, Link, Schedule }
 import ./dependencies { Dependencies }
 import ./findings { Finding, Findings }
-import ./formula { Reach }
+import ./formula { Reach, Reference }
+import ./frequencies { Cadence }
 import ./model { Model }
+import ./phases
 
 type Edge = start | end
 
 // Periods that `reader` needs from the link's target, which has no values so early or so late.
 type Gap { reader: Int, link: Link, edge: Edge, periods: Span }
 
-pub fn check(model: Model, dependencies: Dependencies, covered: Coverage, edit found: Findings) {
+pub fn check(
+  model: Model,
+  dependencies: Dependencies,
+  cadences: [Cadence],
+  covered: Coverage,
+  edit found: Findings,
+) {
   for group in dependencies.groups {
-    check_openings(model, dependencies, group, covered, edit found)
+    check_openings(model, dependencies, group, cadences, covered, edit found)
     for member in group {
       check_timeline(model, dependencies, member, covered, edit found)
     }
@@ -63,6 +71,7 @@ fn check_openings(
   model: Model,
   dependencies: Dependencies,
   group: [Int],
+  cadences: [Cadence],
   covered: Coverage,
   edit found: Findings,
 ) {
@@ -78,13 +87,18 @@ fn check_openings(
   }
 
   // Another mistake may hide the periods, but a missing `opening` line is still plain to see.
+  has_phases = group.any(member => model.series[member].phases.size > 1)
   var reported = Set<Int>()
   for member in group.filter(each => covered.schedules[each] is none) {
-    for reference in model.series[member].references() {
+    early = if has_phases {
+      reaching_before_start(model, member, cadences[member])
+    } else {
+      model.series[member].references().filter(each => periods_back(each.reach) > 0)
+    }
+
+    for reference in early {
       target = model.series[reference.target]
-      is_missing = looks_back(reference.reach)
-        and target.opening is none
-        and dependencies.are_grouped(member, reference.target)
+      is_missing = target.opening is none and dependencies.are_grouped(member, reference.target)
       if not is_missing or reported.has(reference.target) { continue }
 
       reported.add(reference.target)
@@ -102,11 +116,28 @@ fn is_recursive(gap: Gap, dependencies: Dependencies) -> Bool {
   dependencies.are_grouped(gap.reader, gap.link.target)
 }
 
-fn looks_back(reach: Reach) -> Bool {
+// A phase may look back only as far as another. A series whose frequency is known is left out,
+// since a mistake in its phases hides the rest, and so is one whose periods depend on its reader's.
+fn reaching_before_start(model: Model, index: Int, cadence: Cadence) -> List<Reference> {
+  series = model.series[index]
+  if cadence != :unknown or not series.is_named { return [] }
+
+  frequency = cadence.likely_frequency(series)
+  phases.lay_out(series, frequency).flat_map(run => {
+    series.phases[run.phase].references.filter(each => {
+      back = periods_back(each.reach)
+      back > 0
+        and frequency.months_of(run.periods.first - back).first
+          < model.series[each.target].months.first
+    })
+  })
+}
+
+fn periods_back(reach: Reach) -> Int {
   match reach {
-    :shift(offset) => offset < 0
-    :window(_, offsets) => offsets.first < 0
-    :rollup(_, _) | :split(_, _) => false
+    :shift(offset) => -offset
+    :window(_, offsets) => -offsets.first
+    :rollup(_, _) | :split(_, _) => 0
   }
 }
 
@@ -158,8 +189,10 @@ fn filling_advice(model: Model, series: Int, periods: Span, covered: Coverage) -
 }
 
 fn shortening_advice(model: Model, series: Int, edge: Edge, covered: Coverage) -> Text {
+  if not model.series[series].is_named or model.series[series].phases.size > 1 { return "" }
+
   runs = covered.range(series)
-  if runs.is_empty() or not model.series[series].is_named { return "" }
+  if runs.is_empty() { return "" }
 
   frequency = schedule_of(series, covered).frequency
   limit = match edge {
@@ -174,7 +207,8 @@ fn schedule_of(series: Int, covered: Coverage) -> read Schedule {
   covered.schedules[series] else panic("a series with periods has a schedule")
 }
 
-// Reports the first series on each path that has no value at all, if no other error explains it.
+// Reports the first series on each path that has a phase with no value at all, if no other error
+// explains it.
 fn check_never_defined(
   model: Model,
   dependencies: Dependencies,
@@ -189,34 +223,77 @@ fn check_never_defined(
     })
 
     if not is_inherited {
-      empty = group.first_where(member => {
-        covered.schedules[member] is not none and covered.range(member).is_empty()
-      }) else continue
-
-      found.add(empty, never_defined(model, empty, covered))
+      empty =
+        group.first_where(member => not empty_phases(member, covered).is_empty()) else continue
+      for finding in never_defined(model, empty, covered) { found.add(empty, finding) }
     }
 
     for member in group { is_explained[member] = true }
   }
 }
 
-fn never_defined(model: Model, series: Int, covered: Coverage) -> Finding {
-  schedule = schedule_of(series, covered)
+// The phases that have no value in any period, each with its first period.
+fn empty_phases(series: Int, covered: Coverage) -> Map<Size, Int> {
+  var empty = Map<Size, Int>(), has_value = Set<Size>()
+  schedule = covered.schedules[series] else return empty
+  for run in schedule.runs {
+    if covered.has_any(series, run.periods) {
+      has_value.add(run.phase)
+    } else {
+      _ = empty.get_or_insert(run.phase, run.periods.first)
+    }
+  }
 
-  // Follows what's missing to a period that no formula covers. This ends, as there's no circle.
-  var cause = Cell { series, period: schedule.own.first }
+  empty.retain((phase, _) => not has_value.has(phase))
+  empty
+}
+
+// Explains each empty phase, apart from those that are empty because another is.
+fn never_defined(model: Model, series: Int, covered: Coverage) -> List<Finding> {
+  (schedule, empty) = (schedule_of(series, covered), empty_phases(series, covered))
+  findings = empty.filter_map((phase, period) => {
+    start = Cell { series, period }
+    cause = cause_of(start, covered, cell => {
+      cell.series == series
+        and schedule.phase_in(cell.period) != phase
+        and empty.has(schedule.phase_in(cell.period))
+    })
+
+    explain_empty(model, start, try cause, covered)
+  })
+
+  if not findings.is_empty() { return findings }
+
+  // Each is empty because of another, so the earliest is followed to the end.
+  start = Cell { series, period: empty.values()[0] }
+  cause = cause_of(start, covered, _ => false) else panic("nothing else explains it")
+  [explain_empty(model, start, cause, covered)]
+}
+
+// Follows what's missing to a period that no formula covers, or returns none on meeting one that's
+// explained already. This ends, as there's no circle.
+fn cause_of(start: Cell, covered: Coverage, is_explained: fn(Cell) -> Bool) -> Cell? {
+  var cause = start
   while schedule_of(cause.series, covered).own.has(cause.period) {
+    if is_explained(cause) { return none }
+
     cause = covered.first_missing(schedule_of(cause.series, covered), cause.period) else {
       panic("a period that has all it needs is computed")
     }
   }
 
-  first = schedule.frequency.period_text(schedule.own.first)
+  cause
+}
+
+fn explain_empty(model: Model, start: Cell, cause: Cell, covered: Coverage) -> Finding {
+  (series, schedule) = (model.series[start.series], schedule_of(start.series, covered))
+  scope = if series.phases.size > 1 { " of this phase" } else { "" }
+  first = schedule.frequency.period_text(start.period)
   needed = schedule_of(cause.series, covered).frequency.period_text(cause.period)
   Finding {
     code: :never_defined,
-    at: model.series[series].at,
-    message: "'{model.series[series].name}' has no value in any {schedule.frequency.unit}: "
+    at: series.phases[schedule.phase_in(start.period)].at,
+    message: "'{series.name}' has no value in any {schedule.frequency.unit}{scope}: "
       + "{first} depends on '{model.series[cause.series].name}' for {needed}, which has none",
     help: filling_advice(model, cause.series, Span.single(cause.period), covered)
       + ", or choose other periods with 'from' or 'to'",

@@ -78,3 +78,42 @@ test "a shift past the year 0001 gets no opening line" {
   expect advice("timeline 2027\ninput a: monthly flow\nb = b[-120000] + a")
     == ["use a shorter shift (years run from 0001 to 9999)"]
 }
+
+test "a series with phases isn't offered the shorter range" {
+  expect advice("x to 2027 = revenue[-1]\nx = revenue[+1]")
+    == ["write 'opening revenue'", "write 'closing revenue'"]
+}
+
+test "it's warned once, of the periods that its furthest phase needs" {
+  expect messages("x = revenue[-3]\nx from 2027-02 to 2027-06 = revenue[-3]")
+    == ["beyond-timeline: 'x' needs 'revenue' for 2026-10, beyond the start of the timeline"]
+}
+
+test "each phase with no value is an error, unless another is the cause" {
+  lines = "input y: monthly flow from 2027-04 to 2027\nx to 2027-03 = y\n"
+  early = "never-defined: 'x' has no value in any month of this phase: "
+    + "2027-01 depends on 'y' for 2027-01, which has none"
+  late = "never-defined: 'x' has no value in any month of this phase: "
+    + "2028-01 depends on 'y' for 2028-01, which has none"
+  expect messages("{lines}x = 0\nx from 2028 = y") == [early, late]
+  expect messages("x = x[-1] * 2\n{lines}") == [early]
+}
+
+test "phases that each lack a value because of the other are still refused" {
+  expect errors("x: monthly flow = x[+1] * 2\nx from 2027-06 to 2027-06 = x[+1]") == "never-defined"
+}
+
+test "an undated phase may have its values on just one side of a dated one" {
+  expect range("input y: monthly flow from 2028\nx = y\nx from 2027-06 to 2027-06 = 0")
+    == "2027-06, 2028-01 to 2028-12"
+}
+
+test "a mistake in frequencies doesn't make what follows actuals need an opening value" {
+  lines = "input x: monthly balance to 2027-03\nx = x[-LAG] + revenue + hires"
+  expect errors(lines.replace("LAG", "3")) == "mixed-periods"
+  expect errors(lines.replace("LAG", "4")) == "mixed-periods missing-opening"
+}
+
+test "a hole hides a missing opening value" {
+  expect errors("x to 2027-03 = x[-1] + revenue\nx from 2027-05 = 0") == "bad-periods"
+}
