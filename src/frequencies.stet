@@ -4,6 +4,7 @@ import ./dependencies { Dependencies }
 import ./findings { Finding, Findings }
 import ./formula { Reach, Reference }
 import ./model { Model, Phase, Series }
+import ./phases
 
 // A constant is the same at all times. A series is unknown if it, or one that it depends on, has a
 // mistake in its frequencies.
@@ -90,6 +91,10 @@ fn infer_group(
     cadences[member] = if declared is some(frequency) { :periodic(frequency) } else { :constant }
   }
 
+  if not phases_agree(model, group, (_, phase) => phase.declared_frequency, edit found) {
+    return false
+  }
+
   if group.any(member => reads_unknown(model.series[member], cadences)) { return false }
 
   spec declared = cadences
@@ -116,12 +121,19 @@ fn infer_group(
       prove (old cadences)[member] == :constant
     }
 
-    cadences[member] = :periodic(first_frequency(model.series[member], cadences) else return false)
+    cadences[member] = :periodic(first_frequency(model, member, cadences) else return false)
     true
   })
 
   // `check_undeclared` reports this.
   if dependencies.is_recursive(group[0]) and cadences[group[0]] == :constant { return false }
+
+  inferred = group.filter(member => model.series[member].declared_frequency() is none)
+  formulas_agree = phases_agree(model, inferred, (member, phase) => {
+    settled_by(phase, member, cadences)
+  }, edit found)
+
+  if not formulas_agree { return false }
 
   var all_fit = true
   for member in group {
@@ -137,20 +149,55 @@ fn infer_group(
   all_fit
 }
 
+// Reports each of these series whose phases say that it has different frequencies.
+fn phases_agree(
+  model: Model,
+  members: [Int],
+  said_by: fn(Int, Phase) -> Frequency?,
+  edit found: Findings,
+) -> Bool {
+  var all_agree = true
+  for member in members {
+    series = model.series[member]
+    if series.phases.size == 1 { continue }
+
+    said = series.phases.map(phase => said_by(member, phase))
+    if phases.disagreement(series, said, :mixed_periods, each => each.name) is some(finding) {
+      found.add(member, finding)
+      all_agree = false
+    }
+  }
+
+  all_agree
+}
+
+// The frequency that a phase gives its series, unless its formula mixes them. The series' own other
+// periods say nothing, since they may come from another phase.
+fn settled_by(phase: Phase, series: Int, cadences: [Cadence]) -> Frequency? {
+  given = phase.references
+    .filter(each => each.target != series or each.reach.converts())
+    .filter_map(each => frequency_after(each.reach, cadences[each.target]))
+  first = try given.first()
+  if given.all(frequency => frequency == first) { first } else { none }
+}
+
 fn reads_unknown(series: Series, cadences: [Cadence]) -> Bool {
   series.references().any(reference => cadences[reference.target] == :unknown)
 }
 
-fn first_frequency(series: Series, cadences: [Cadence]) -> Frequency? {
+// A phase that mixes frequencies counts only if no other settles one.
+fn first_frequency(model: Model, index: Int, cadences: [Cadence]) -> Frequency? {
   claim if result is not none {
-    any each in series.references() {
+    any each in model.series[index].references() {
       each.reach != :shift(0) or cadences[each.target] != :constant
     }
   }
 
-  series.references()
-    .filter_map(reference => frequency_after(reference.reach, cadences[reference.target]))
-    .first()
+  series = model.series[index]
+  series.phases.filter_map(phase => settled_by(phase, index, cadences)).first()
+    else series.references()
+      .filter_map(each => frequency_after(each.reach, cadences[each.target]))
+      .first()
 }
 
 fn frequency_after(reach: Reach, source: Cadence) -> Frequency? {

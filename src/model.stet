@@ -14,6 +14,7 @@ pub data Boundary { at: Size, month: Int? }
 // One line of a series' definition: an input or a formula.
 pub type Phase {
   pub at: Size,
+  pub line: Int,
   pub declared_frequency: Frequency? = none,
   pub declared_kind: Kind? = none,
   pub is_dated: Bool = false,  // Whether it has a `from` or a `to`.
@@ -26,7 +27,7 @@ pub type Phase {
     @references.has(reference) == (@formula is some(written) and written.mentions(reference))
   }
 
-pub fn Phase.new(at: Size, months: Span) -> Phase { Phase { at, months } }
+pub fn Phase.new(at: Size, line: Int, months: Span) -> Phase { Phase { at, line, months } }
 
 pub fn Phase.define(edit self, take formula: Expression) {
   @references = formula.references()

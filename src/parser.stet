@@ -1,5 +1,6 @@
 // Parses a model. The heads of all statements are read before any formula, so that a series can be
 // used above the line that defines it.
+import scan { LineIndex }
 import ./calendar { Frequency, Span }
 import ./findings { Finding }
 import ./formula_parser { Scope, is_at_keyword }
@@ -32,12 +33,13 @@ pub fn parse(source: Str) -> Model {
   timeline = parse_timeline(edit first) catch finding { fail Unreadable { findings: [finding] } }
 
   var parsed = Model { source, timeline, series: [] }, scope = Scope { indexes: Map() }
+  lines = LineIndex(source)
   var rests = List<Rest>(), problems = List<Finding>(), dated = Dated()
   for statement in statements[1..] {
     invariant every problem in problems { problem.code.is_error }
 
     input = Tokens(source, statement)
-    rest = parse_head(input, edit parsed, edit scope, edit dated) catch finding {
+    rest = parse_head(input, lines, edit parsed, edit scope, edit dated) catch finding {
       problems.push(finding)
       continue
     }
@@ -54,7 +56,8 @@ pub fn parse(source: Str) -> Model {
   if not problems.is_empty() { fail Unreadable { findings: problems } }
 
   for formula in scope.unnamed {
-    var series = Series(formula.place.text_in(source), Phase(formula.place.start, timeline))
+    at = formula.place.start
+    var series = Series(formula.place.text_in(source), Phase(at, lines.line_at(at), timeline))
     series.is_named = false
     series.define(0, formula)
     parsed.series.push(series)
@@ -133,6 +136,7 @@ fn end_statement(edit input: Tokens) {
 
 fn parse_head(
   take input: Tokens,
+  lines: LineIndex,
   edit parsed: Model,
   edit scope: Scope,
   edit dated: Dated,
@@ -155,7 +159,7 @@ fn parse_head(
   }
 
   is_input = is_at_statement(input, "input") and input.eat_keyword("input")
-  (name, phase) = parse_declaration(edit input, parsed.timeline)
+  (name, phase) = parse_declaration(edit input, lines, parsed.timeline)
   if scope.indexes.get(name) is some(index) {
     check_duplicate(parsed.series[index], phase, edit dated.get_or_insert(index, []))
   }
@@ -200,14 +204,14 @@ fn is_at_statement(input: Tokens, keyword: Str) -> Bool {
 }
 
 // Parses `name: monthly flow from 2027-03 to 2027-09`, where only the name is required.
-fn parse_declaration(edit input: Tokens, timeline: Span) -> (Text, Phase) {
+fn parse_declaration(edit input: Tokens, lines: LineIndex, timeline: Span) -> (Text, Phase) {
   at = input.position()
   name = input.eat_word() else fail input.expected("a name")
   if keywords.has(name) {
     fail Finding { code: :syntax, at, message: "'{name}' is a keyword, so it can't name a series" }
   }
 
-  var phase = Phase(at, timeline)
+  var phase = Phase(at, lines.line_at(at), timeline)
   if input.eat(":") {
     phase.declared_frequency = Frequency.all.first_where(each => input.eat_keyword(each.name))
     phase.declared_kind = Kind.all.first_where(each => input.eat_keyword(each.name))

@@ -1,5 +1,6 @@
-// Shares a series' periods out among its phases.
+// Shares a series' periods out among its phases, and compares what the phases say of it.
 import ./calendar { Frequency, Span }
+import ./findings { Code, Finding }
 import ./model { Series }
 
 // Consecutive periods that one phase covers. `phase` is its index in the series.
@@ -32,4 +33,21 @@ pub fn lay_out(series: Series, frequency: Frequency) -> List<Run> {
 
   if not left.is_empty() { runs.push(Run { phase: rest, periods: left }) }
   runs
+}
+
+// Takes what each phase says its series is, and reports the first that disagrees with one above.
+pub fn disagreement<T: Equal + Copy>(
+  series: Series,
+  said: [T?],
+  code: Code,
+  wording: fn(T) -> Text,
+) -> Finding? {
+  above = try said.find_where(each => each is not none)
+  here = try said.find_where(each => each is not none and each != said[above])
+  (is_here, is_above) = (wording(try said[here]), wording(try said[above]))
+  Finding {
+    code,
+    at: series.phases[here].at,
+    message: "'{series.name}' is {is_here} here, but {is_above} on line {series.phases[above].line}",
+  }
 }
