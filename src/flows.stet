@@ -143,9 +143,14 @@ fn check_loop(
 
   total = group.first_where(member => all_series[member].opening is not none) else group[0]
   name = all_series[total].name
+  phase = all_series[total].phases.first_where(each => {
+    each.formula is some(formula)
+      and facts.carried(formula).any(reference => carries.are_grouped(reference.target, total))
+  }) else panic("it's in the loop")
+
   found.add(total, Finding {
     code: :mixed_kinds,
-    at: all_series[total].at,
+    at: phase.at,
     message: "'{name}' is a running total, like a balance, but it's compared with a flow",
     help: "compare it with a balance, such as a flow times a duration, "
       + "or declare it, as in '{name}: flow = ...'",

@@ -1,51 +1,107 @@
 // Proposes kinds for series that depend on each other, whose formulas can't be worked out in order.
 // A proposal is only a start: every formula is checked against it afterward.
-import graph { Graph }
-import ./dependencies { Dependencies }
-import ./formula { Expression }
+import ./dependencies { Dependencies, of_references }
+import ./formula { Expression, Reference }
 import ./kind_rules
 import ./kinds
-import ./model { Kind, Model }
+import ./model { Kind, Model, Phase }
 
 // Which series take over another's value as it stands, or with growth, as `cash[-1] * (1 + r)`
 // does.
 pub fn handovers(model: Model) -> Dependencies {
-  Dependencies(Graph.of_lists(model.series.map(series => {
+  of_references(model.series.map(series => {
     series.formulas().flat_map(formula => taken_over(formula))
-  })))
+  }))
 }
 
-// Gives kinds to the members of a loop. No total is guessed to be a balance until the formulas have
-// settled all that they can, and then every total is, so the order of the lines doesn't matter.
+// Gives kinds to some members of a loop. No total is guessed to be a balance until the formulas
+// have settled all that they can, and then every total is, so the order of the lines doesn't
+// matter. The phases that are no part of a running total come last, so they can't make it something
+// else.
 pub fn propose(
   model: Model,
   dependencies: Dependencies,
-  group: [Int],
+  members: [Int],
   handed: Dependencies,
   edit known: List<Kind?>,
 ) {
   claim known.size == (old known).size
-  claim every index, kind in old known { kind is none or known[index] == kind }
+  claim every index, kind in old known { members.has(index) or known[index] == kind }
 
-  settle(model, dependencies, group, edit known)
-  for member in group {
+  leading = leading_formulas(model, members, handed)
+  settle(model, dependencies, leading, edit known)
+  for member in members {
     formulas = model.series[member].formulas()
-    if known[member] is none
-        and formulas.any(formula => is_running_total(formula, member, handed)) {
+    if known[member] is none and formulas.any(each => is_running_total(each, member, handed)) {
       known[member] = :balance
     }
   }
 
-  settle(model, dependencies, group, edit known)
+  settle(model, dependencies, leading, edit known)
+  rest = members.filter(member => known[member] is none)
+  settle(
+    model,
+    dependencies,
+    Map.of(rest, each => (each, model.series[each].formulas())),
+    edit known,
+  )
 }
 
-fn settle(model: Model, dependencies: Dependencies, group: [Int], edit known: List<Kind?>) {
-  dependencies.propagate(group, member => {
+// For each member, the formulas that add to its own past, or else those that hand a running total
+// on, or else all of them.
+fn leading_formulas(
+  model: Model,
+  members: [Int],
+  handed: Dependencies,
+) -> Map<Int, List<Expression>> {
+  var leading = Map<Int, List<Expression>>()
+  for stage in handed.groups_among(members) {
+    totals = stage.map(member => {
+      model.series[member].formulas().filter(each => adds_to_own_past(each, member, handed))
+    })
+
+    has_total = totals.any(formulas => not formulas.is_empty())
+    for at, member in stage {
+      leading[member] = if not totals[at].is_empty() {
+        totals[at]
+      } else {
+        model.series[member].formulas()
+          .filter(formula => { not has_total or hands_on(formula, member, handed) })
+      }
+    }
+  }
+
+  leading
+}
+
+// Gives these series the kinds that these formulas of theirs have to have.
+fn settle(
+  model: Model,
+  dependencies: Dependencies,
+  formulas: Map<Int, List<Expression>>,
+  edit known: List<Kind?>,
+) {
+  dependencies.propagate(formulas.keys().sorted(), member => {
     if known[member] is not none { return false }
-    formulas = model.series[member].formulas()
-    known[member] = formulas.filter_map(formula => forced_kind(formula, model, known)).first()
+    own = formulas.get(member) else return false
+    known[member] = own.filter_map(formula => forced_kind(formula, model, known)).first()
     known[member] is not none
   })
+}
+
+// The kind that a phase which reads series `index` gives it, while that isn't known.
+pub fn own_kind(
+  phase: Phase,
+  index: Int,
+  model: Model,
+  handed: Dependencies,
+  known: [Kind?],
+) -> Kind? {
+  formula = try phase.formula
+  if not reads(formula, index) { return none }
+
+  forced_kind(formula, model, known)
+    else if is_running_total(formula, index, handed) { Kind.balance } else { none }
 }
 
 // The kind that an expression has to have, going by the kinds that are known so far.
@@ -87,15 +143,29 @@ fn is_number(expression: Expression) -> Bool { expression.references().is_empty(
 fn is_running_total(expression: Expression, index: Int, handed: Dependencies) -> Bool {
   parts = main_parts(expression)
   if expression.form is :sum(_) and parts.count(term => not is_number(term)) > 1 {
-    if expression.references().any(reference => reference.target == index) { return true }
-    if taken_over(expression).any(target => handed.are_grouped(target, index)) { return true }
+    if reads(expression, index) or hands_on(expression, index, handed) { return true }
   }
 
   parts.any(part => is_running_total(part, index, handed))
 }
 
-fn taken_over(expression: Expression) -> List<Int> {
-  if expression.form is :reference(reference) { return [reference.target] }
+// The same, unless series `index` is only handed around within one period, by different phases.
+fn adds_to_own_past(expression: Expression, index: Int, handed: Dependencies) -> Bool {
+  is_running_total(expression, index, handed)
+    and (handed.builds_on_its_past(index) or reads(expression, index))
+}
+
+fn reads(expression: Expression, index: Int) -> Bool {
+  expression.references().any(reference => reference.target == index)
+}
+
+// Whether the expression takes over a value that comes from series `index`.
+fn hands_on(expression: Expression, index: Int, handed: Dependencies) -> Bool {
+  taken_over(expression).any(reference => handed.are_grouped(reference.target, index))
+}
+
+fn taken_over(expression: Expression) -> List<Reference> {
+  if expression.form is :reference(reference) { return [reference] }
   main_parts(expression).flat_map(part => taken_over(part))
 }
 

@@ -79,6 +79,32 @@ test "a loop of ratios passes, whichever line comes first" {
   expect kind(each("{total}\n{step}", "{step}\n{total}")) == :ratio
 }
 
+test "a running total is a balance, whatever its other phases give" {
+  other = each("revenue", "max(x[-1], revenue)")
+  total = each("x[-1] + revenue", "x[-1] * 0.97 + revenue", "y + revenue\ny = x[-1]")
+  expect messages("x to 2027-03 = {other}\nx = {total}\nopening x")
+    == ["mixed-kinds: 'x' is a balance here, but a flow on line 11"]
+  expect kind("x to 2027-03 = {each("0", "bank + debt")}\nx = {total}") == :balance
+  expect kind("x: flow to 2027-03 = {other}\nx = {total}") == :flow
+}
+
+test "or the phases of a series that hands it on" {
+  lines = "y to 2027-01 = revenue\ny = x[-1]\nx = y - revenue"
+  expect messages(lines) == ["mixed-kinds: 'y' is a balance here, but a flow on line 11"]
+  expect summary(lines).kind == :balance
+  expect errors(lines.replace("y - revenue", "y * 0.9 + revenue")) == "mixed-kinds"
+}
+
+test "a loop keeps no kind that it took from phases that disagree" {
+  lines = "x to 2027-03 = revenue\nx from 2028 = bank\nx = y\ny = x[-1]\nopening x"
+  expect errors("{lines}\nz = last(y, year) + sum(y, year)") == "mixed-kinds"
+}
+
+test "flows that are worked out from each other in turn are no running total" {
+  lines = "x to 2027 = y + revenue\nx = revenue * 3\ny to 2027 = revenue * 2\ny = x - revenue"
+  expect kind(lines) == :flow
+}
+
 // A formula for one of x, y and z, which reads the others only in ways that make no circle.
 fn random_formula(edit rng: random.Rng, own: Str, earlier: Str) -> Text {
   one = pick(edit rng, [own, "x[-1]", "y[-1]", "z[-1]", earlier])

@@ -8,6 +8,7 @@ import ./frequencies { Cadence }
 import ./kind_guesses
 import ./kind_rules { amounts, kind_with, per_periods }
 import ./model { Kind, Model, Phase, Series }
+import ./phases
 import ./tokens { Place }
 
 // The kind of an expression, or none for a plain number. Whatever has a balance added to it or
@@ -77,7 +78,7 @@ pub fn infer(
   claim result.size == model.series.size
   claim if not found.has_error and not result.has(none) { all_keep_balances(model, result) }
 
-  kinds = propose(model, dependencies)
+  kinds = propose(model, dependencies, edit found)
 
   // Only the help for a bad rollup needs these, so a sound model doesn't wait for them.
   overlapping = if model.series.all(series => can_read_all(series.references(), kinds)) {
@@ -93,7 +94,7 @@ pub fn infer(
       }
     }
 
-    check_frequency(index, series, cadences[index], edit found)
+    check_frequency(index, series, kinds[index], cadences[index], edit found)
     for phase in series.phases {
       check_formula(model, index, phase, kinds, cadences, overlapping, edit found)
     }
@@ -108,28 +109,88 @@ pub fn infer(
   kinds
 }
 
-// Gives each series that has no declaration the kind that its formula suggests.
-fn propose(model: Model, dependencies: Dependencies) -> List<Kind?> {
+// Gives each series that has no declaration the kind that its formulas suggest. One whose phases
+// disagree is reported, and gets none.
+fn propose(model: Model, dependencies: Dependencies, edit found: Findings) -> List<Kind?> {
   claim result.size == model.series.size
-  claim every index, series in model.series {
-    series.declared_kind() is none or result[index] == series.declared_kind()
-  }
-
-  var kinds = model.series.map(series => series.declared_kind())
-  handed = kind_guesses.handovers(model)
-  for group in dependencies.groups {
-    if dependencies.is_recursive(group[0]) {
-      kind_guesses.propose(model, dependencies, group, handed, edit kinds)
-    }
-
-    for member in group {
-      if kinds[member] is none {
-        kinds[member] = series_kind(model.series[member], model, kinds)
+  claim if not found.has_error {
+    every index, series in model.series {
+      every phase in series.phases {
+        phase.declared_kind is none or result[index] == phase.declared_kind
       }
     }
   }
 
+  var kinds = model.series.map(series => series.declared_kind()), disputed = Set<Int>()
+  for index, series in model.series {
+    if disagreement(series, series.phases.map(phase => phase.declared_kind)) is some(finding) {
+      found.add(index, finding)
+      disputed.add(index)
+      kinds[index] = none
+    }
+  }
+
+  handed = kind_guesses.handovers(model)
+  for group in dependencies.groups {
+    open = group.filter(member => kinds[member] is none and not disputed.has(member))
+    propose_for(open, model, dependencies, handed, edit kinds)
+
+    agreed = open.filter(member => {
+      finding = formulas_disagree(member, model, handed, edit kinds) else return true
+      found.add(member, finding)
+      false
+    })
+
+    // The rest of a loop mustn't keep what it took from a series that has no kind after all.
+    if agreed.size < open.size {
+      for member in open { kinds[member] = none }
+      propose_for(agreed, model, dependencies, handed, edit kinds)
+    }
+  }
+
   kinds
+}
+
+// Gives kinds to some members of one group.
+fn propose_for(
+  members: [Int],
+  model: Model,
+  dependencies: Dependencies,
+  handed: Dependencies,
+  edit kinds: List<Kind?>,
+) {
+  if members.first() is some(first) and dependencies.is_recursive(first) {
+    kind_guesses.propose(model, dependencies, members, handed, edit kinds)
+  }
+
+  for member in members {
+    if kinds[member] is none {
+      kinds[member] = series_kind(model.series[member], model, kinds)
+    }
+  }
+}
+
+fn disagreement(series: Series, said: [Kind?]) -> Finding? {
+  phases.disagreement(series, said, :mixed_kinds, kind => "a {kind.name}")
+}
+
+// A phase that reads its own series is first asked what it gives without the series' kind, since
+// that may have come from another phase.
+fn formulas_disagree(
+  index: Int,
+  model: Model,
+  handed: Dependencies,
+  edit kinds: List<Kind?>,
+) -> Finding? {
+  series = model.series[index]
+  if series.phases.size == 1 { return none }
+
+  proposed = kinds[index].take()
+  alone = series.phases.map(phase => kind_guesses.own_kind(phase, index, model, handed, kinds))
+  kinds[index] = proposed
+  disagreement(series, List.filled_by(alone.size, at => {
+    alone[at] else phase_kind(series.phases[at], model, kinds)
+  }))
 }
 
 // A phase of plain numbers takes the others' kind, if there are others.
@@ -171,8 +232,10 @@ fn undeclared(series: Series) -> Finding {
   }
 }
 
-fn check_frequency(index: Int, series: Series, cadence: Cadence, edit found: Findings) {
+fn check_frequency(index: Int, series: Series, own: Kind?, cadence: Cadence, edit found: Findings) {
   kind = series.declared_kind() else return
+  if own != kind { return }  // Its declarations disagree.
+
   if kind_rules.needs_frequency(kind) and cadence == :constant {
     found.add(index, Finding {
       code: :undeclared,

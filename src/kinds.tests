@@ -66,3 +66,41 @@ test "a mistake in a kind is reported once" {
   lines = "y = revenue + margin\nx = sum(y, quarter) + tax"
   expect errors(lines) == "mixed-kinds" and summary(lines).kind is none
 }
+
+test "a phase that settles no kind takes the others'" {
+  (plain, settling) = (each("0", "x[-1] * 1.05", "x[-1] + 500"), "x to 2027 = revenue")
+  expect kind(each("x = {plain}\n{settling}", "{settling}\nx = {plain}")) == :flow
+  expect kind("x: monthly to 2027 = 2%\nx = 3%") == :ratio
+  expect errors("x: monthly to 2027 = 100\nx = x[-1] * 1.05") == "undeclared"
+}
+
+test "a kind that's declared on any line holds for all" {
+  expect kind("x to 2027 = base\nx: flow = revenue\nbase = 5000") == :flow
+  expect kind("x to 2027 = margin\nx: rate = 3%") == :rate
+  expect messages("x to 2027 = bank\nx: flow = 0")
+    == ["mixed-kinds: 'x' is a flow, but its formula gives a balance"]
+}
+
+test "the first line that disagrees with one above is reported, and hides the kind" {
+  lines = each(
+    "x: flow to 2027-03 = 1\ninput x: monthly balance\nx: ratio from 2028 = 1",
+    "x to 2027-03 = revenue\nx = bank\nx from 2028 = margin",
+    "x to 2027-03 = revenue\nx = max(x[-1], bank)",
+    "x to 2027-03 = revenue\nx = x[-1] * (bank / revenue)",
+  )
+  both = "{lines}\ny = sum(x, year) + last(x, year)"
+  expect messages(both) == ["mixed-kinds: 'x' is a balance here, but a flow on line 11"]
+  expect summary(both).kind is none and summary(both, "y").kind is none
+}
+
+test "a named number in a phase is still a ratio, and a ratio isn't a rate" {
+  expect messages("x to 2027 = base\nx = revenue\nbase = 5000")
+    == ["mixed-kinds: 'x' is a flow here, but a ratio on line 11"]
+  expect messages("x to 2027 = churn\nx = {each("margin", "x[-1] / x[-2]")}")
+    == ["mixed-kinds: 'x' is a ratio here, but a rate on line 11"]
+}
+
+test "plain numbers don't settle a kind that a mistake hides" {
+  lines = "x to 2027 = 0\nx = revenue + margin"
+  expect errors(lines) == "mixed-kinds" and summary(lines).kind is none
+}
