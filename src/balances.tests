@@ -171,3 +171,39 @@ test "a summed balance is reported once" {
   expect errors("y = bank + bank[-1]\nx = y + debt") == "summed-balance"
   expect errors("y = y[-1] + bank[-1]\nopening y\nopening bank\nx = y + debt") == "summed-balance"
 }
+
+test "a balance whose phases are taken at different moments is at no fixed moment" {
+  first = each("y to 2027 = debt", "input y: monthly balance to 2027")
+  expect errors("{first}\ny = bank\nx = y + bank") == ""
+  expect errors("{first}\ny = bank[-1]\nx = y + {each("bank", "bank[-1]")}") == "summed-balance"
+  expect errors("{first}\ny = bank[-1]\nx = y + floor") == ""
+}
+
+test "a phase of plain numbers, or a constant, takes the others' moment" {
+  lines = "y to 2027 = {each("500", "floor")}\ny = bank[-1]"
+  expect errors("{lines}\nx = y + debt[-1]") == ""
+  expect errors("{lines}\nx = y + debt") == "summed-balance"
+  expect errors("y: monthly balance to 2027 = 1\ny = 2\nx = y + y[-1]") == "summed-balance"
+}
+
+test "a running balance may start from other balances, if they're at its period's end" {
+  lines = "y to 2027-03 = bank[SHIFT] + debt[SHIFT]\ny = y[-1] + revenue\nx = y + bank"
+  expect errors(lines.replace("SHIFT", "0")) == ""
+  expect errors(lines.replace("SHIFT", "+1")) == "summed-balance"
+}
+
+test "a running total doesn't pile up a balance by way of another series' phase" {
+  first = each("y to 2027 = floor", "y to 2027 = bank[-1]", "input y: monthly balance to 2027")
+  expect errors("{first}\ny = x[-1] * 10%\nx: monthly = x[-1] + y\nopening x") == "summed-balance"
+}
+
+test "each phase that sums a balance is reported" {
+  expect errors("x to 2027 = bank + bank[+1]\nx = debt + debt[-1]")
+    == "summed-balance summed-balance"
+}
+
+// README.md gives this as a limit.
+test "phases are judged together, even where only one of them is read" {
+  lines = "y to 2027 = bank\ny = bank[-1]\nx to 2027 = y + debt"
+  expect errors(lines) == "summed-balance"
+}

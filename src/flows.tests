@@ -91,3 +91,15 @@ test "a total of changes is refused just when it adds one month's balance to ano
   lines = "{counted.lines}y = {counted.formula}\n{total}\nopening bank from 2026"
   expect errors(lines) == if counted.adds_balances(months) { "summed-balance" } else { "" }
 }
+
+test "a flow overlaps if any phase does, whichever periods are read" {
+  (overlapping, code) =
+    each(("bank - bank[-3]", "summed-balance"), ("sum(revenue[-2..0])", "invalid-rollup"))
+  phases = each("y to 2027 = revenue\ny = {overlapping}", "y = {overlapping}\ny to 2027 = revenue")
+  total = each("x to 2027 = sum(y, quarter)", "x to 2027 = x[-1] + y\nopening x")
+  expect errors("{phases}\n{total}") == code
+}
+
+test "a phase that overlaps isn't added to the running total that follows it" {
+  expect errors("x: flow to 2027 = sum(revenue[0..+1])\nx = x[-1] + revenue") == ""
+}

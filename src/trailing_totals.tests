@@ -81,7 +81,6 @@ test "but not with one beside it that isn't" {
   expect errors(lines) == if lines.contains("x = y") { "" } else { "invalid-rollup" }
 }
 
-// The refusal is an open question in NOTES.md.
 test "a trailing total may cap a running total, but then that can't be added to a share of itself" {
   lines = "x: flow from 2028 = min(KEPT + revenue, sum(costs[-11..0]))\nopening x\n{inputs}"
   expect errors(lines.replace("KEPT", "x[-1] * (1 - 3%)")) == ""
