@@ -3,7 +3,7 @@
 // checker's.
 import ./parser
 import ./period_worlds { random_world }
-import ./sketches { Node, World, are_a_change, converted_starts, without_changes }
+import ./sketches { Node, Sketch, World, are_a_change, converted_starts, without_changes }
 
 // Each series and period that a formula reads, for one of its own periods.
 fn needs(world: World, node: Node, length: Int, start: Int) -> List<(Int, Int)> {
@@ -21,9 +21,25 @@ fn needs(world: World, node: Node, length: Int, start: Int) -> List<(Int, Int)> 
   }
 }
 
-fn series_needs(world: World, index: Int, start: Int) -> List<(Int, Int)> {
+// What each period of a series needs, which is only what its own line reads.
+fn all_needs(world: World, index: Int) -> List<(Int, List<(Int, Int)>)> {
   sketch = world.series[index]
-  sketch.formula.map(formula => needs(world, formula, sketch.length, start)) else []
+  var all = List<(Int, List<(Int, Int)>)>()
+  for at, starts in world.covered(sketch) {
+    formula = sketch.lines()[at].formula
+    all += starts.map(start => {
+      (start, formula.map(node => needs(world, node, sketch.length, start)) else [])
+    })
+  }
+
+  all
+}
+
+// Whether a line has no period, or one between two others has no line.
+fn has_bad_periods(world: World, sketch: Sketch) -> Bool {
+  own = world.own(sketch)
+  world.covered(sketch).any(starts => starts.is_empty())
+    or (own is [first, .., last] and last - first != (own.size - 1) * sketch.length)
 }
 
 fn mixes_frequencies(world: World, node: Node, length: Int) -> Bool {
@@ -35,7 +51,9 @@ fn mixes_frequencies(world: World, node: Node, length: Int) -> Bool {
 }
 
 fn depends(world: World, reader: Int, target: Int, steps: Int = 4) -> Bool {
-  targets = Set.of(series_needs(world, reader, world.first_month / 12 * 12).map(need => need.0))
+  sketch = world.series[reader]
+  needed = sketch.formulas().flat_map(formula => needs(world, formula, sketch.length, 2028 * 12))
+  targets = Set.of(needed.map(need => need.0))
   steps > 0 and targets.any(each => each == target or depends(world, each, target, steps - 1))
 }
 
@@ -44,7 +62,7 @@ fn overlaps(world: World, node: Node, steps: Int = 4) -> Bool {
   match node {
     :window("sum", _, first, last) if first < last => true
     :name(target, _) | :window(_, target, _, _) => {
-      steps > 0 and world.series[target].formula is some(own) and overlaps(world, own, steps - 1)
+      steps > 0 and world.series[target].formulas().any(own => overlaps(world, own, steps - 1))
     }
     :product(_) => false
     :terms([one, other])
@@ -78,11 +96,23 @@ fn kept_parts(node: Node) -> List<Node> {
 fn keeps(world: World, node: Node, series: Int, steps: Int = 4) -> Bool {
   if node is :name(target, _) | :window(_, target, _, _) {
     if target == series { return true }
-    formula = world.series[target].formula else return false
-    return steps > 0 and keeps(world, formula, series, steps - 1)
+    return steps > 0
+      and world.series[target].formulas().any(own => keeps(world, own, series, steps - 1))
   }
 
   kept_parts(node).any(part => keeps(world, part, series, steps))
+}
+
+// Whether a series' value passes into a node by way of another period.
+fn keeps_past(world: World, node: Node, series: Int, steps: Int = 8) -> Bool {
+  match node {
+    :name(target, 0) => {
+      steps > 0
+        and world.series[target].formulas().any(own => keeps_past(world, own, series, steps - 1))
+    }
+    :name(_, _) | :window(_, _, _, _) | :converted(_, _, _) => keeps(world, node, series)
+    else => kept_parts(node).any(part => keeps_past(world, part, series, steps))
+  }
 }
 
 // Whether a node in a series' formula adds what overlaps to that series' own past.
@@ -98,8 +128,12 @@ fn piles_up_overlap(world: World, node: Node, series: Int) -> Bool {
 
 fn totals_overlap(world: World) -> Bool {
   for index, sketch in world.series {
-    formula = sketch.formula else continue
-    if sums_overlap(world, formula) or piles_up_overlap(world, formula, index) { return true }
+    for formula in sketch.formulas() {
+      if sums_overlap(world, formula) { return true }
+      if piles_up_overlap(world, formula, index) and keeps_past(world, :name(index, 0), index) {
+        return true
+      }
+    }
   }
 
   false
@@ -111,14 +145,15 @@ fn totals_overlap(world: World) -> Bool {
 fn work_out(world: World, is_generous: Bool) -> List<List<Int>> {
   own = world.series.map(sketch => world.own(sketch))
   given = world.series.map(sketch => world.given(sketch))
+  wanted = List.filled_by(own.size, index => all_needs(world, index))
   var values = Set<(Int, Int)>()
   loop {
     count = values.size
-    for index, starts in own {
-      for start in starts {
+    for index, periods in wanted {
+      for (start, cells) in periods {
         if values.has((index, start)) { continue }
 
-        has_all = series_needs(world, index, start).all(((target, needed)) => {
+        has_all = cells.all(((target, needed)) => {
           values.has((target, needed))
             or given[target].has(needed)
             or (is_generous and not own[target].has(needed))
@@ -137,8 +172,8 @@ fn work_out(world: World, is_generous: Bool) -> List<List<Int>> {
 // Whether any formula needs a period that its target doesn't have, and which passes the test.
 fn lacks(world: World, test: fn(Int, Int, Int) -> Bool) -> Bool {
   has = world.series.map(sketch => world.own(sketch) + world.given(sketch))
-  for reader, sketch in world.series {
-    for (target, start) in world.own(sketch).flat_map(each => series_needs(world, reader, each)) {
+  for reader in 0..world.series.size {
+    for (target, start) in all_needs(world, reader).flat_map(each => each.1) {
       if not has[target].has(start) and test(reader, target, start) { return true }
     }
   }
@@ -155,11 +190,15 @@ fn compare(world: World) -> Str {
   analysis = analyze(parser.parse(world.text()))
   labels = analysis.findings.map(finding => finding.code.label)
   is_mixed = world.series.any(sketch => {
-    sketch.formula is some(formula) and mixes_frequencies(world, formula, sketch.length)
+    sketch.formulas().any(formula => mixes_frequencies(world, formula, sketch.length))
   })
 
   expect labels.has("mixed-periods") == is_mixed
   if is_mixed { return "mixed" }
+
+  is_misplaced = world.series.any(sketch => has_bad_periods(world, sketch))
+  expect labels.has("bad-periods") == is_misplaced
+  if is_misplaced { return "bad-periods" }
 
   defined = work_out(world, is_generous: false)
   for index, summary in analysis.series {
@@ -184,8 +223,13 @@ fn compare(world: World) -> Str {
   if lacks_opening { return "missing-opening" }
   if has_overlap { return "overlap" }
 
-  has_empty =
-    defined.count(starts => starts.is_empty()) > world.series.count(each => each.length == 0)
+  var has_empty = false
+  for index, sketch in world.series {
+    for starts in world.covered(sketch) {
+      if not starts.any(start => defined[index].has(start)) { has_empty = true }
+    }
+  }
+
   expect analysis.findings.any(finding => finding.code.is_error) == has_empty
   if has_empty { return "never-defined" }
 
@@ -227,5 +271,17 @@ test "ranges, circles, gaps, overlaps and mixed frequencies match the plain read
   expect passed.size == 22 and passed.all((_, count) => count >= 30)
 }
 
+test "they match it where series have phases, and so do holes" {
+  set_time_limit(120s)
+  var outcomes = Map<Text, Int>()
+  for seed in 0..6000 {
+    outcomes.increment(compare(random_world(seed, has_phases: true)))
+  }
+
+  expect outcomes.size == 8 and outcomes.all((_, count) => count >= 30)
+}
+
 // `stet test --for 5m` keeps drawing these.
-test "and so do those from any other seed" (seed: u32) { _ = compare(random_world(seed)) }
+test "and so do those from any other seed" (seed: u32) {
+  _ = compare(random_world(seed, has_phases: each(false, true)))
+}

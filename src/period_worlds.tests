@@ -1,20 +1,20 @@
 // Draws models whose series are all flows or all ratios, so that only their periods can be wrong.
 import random
-import ./sketches { Node, Product, Sketch, Term, World, pick }
+import ./sketches { Line, Node, Product, Sketch, Term, World, pick }
 
 // The series after those that have periods is a constant.
 const periodic_count = 4
 
-type Drawing { rng: random.Rng, kind: Text, lengths: List<Int>, reader: Int = 0 }
+type Drawing { rng: random.Rng, kind: Text, lengths: List<Int>, has_phases: Bool, reader: Int = 0 }
 
-pub fn random_world(seed: Int) -> World {
+pub fn random_world(seed: Int, has_phases: Bool = false) -> World {
   var rng = random.new(seed)
   first_month = 2027 * 12 + pick(edit rng, [0, 0, 1, 5, 9])
   last_month = 2029 * 12 + pick(edit rng, [-1, -1, 1, 4])
   lengths = List.filled_by(periodic_count, _ => pick(edit rng, [1, 1, 1, 3, 3, 12]))
   kind: Text = if rng.below(2) == 0 { "flow" } else { "ratio" }
 
-  var drawing = Drawing { rng, kind, lengths }, series = List<Sketch>()
+  var drawing = Drawing { rng, kind, lengths, has_phases }, series = List<Sketch>()
   for _ in lengths { series.push(drawing.next_series(first_month, last_month)) }
 
   formula: Node? = if drawing.rng.below(2) == 0 { :number } else { none }
@@ -44,8 +44,34 @@ fn Drawing.next_series(edit self, first_month: Int, last_month: Int) -> Sketch {
     sketch.formula = formula
   }
 
+  if @has_phases and length < 12 and @rng.below(3) > 0 { @add_phases(edit sketch) }
+
   @reader += 1
   sketch
+}
+
+// Cuts the timeline in three, mostly between quarters, and gives a line to some of the parts.
+fn Drawing.add_phases(edit self, edit sketch: Sketch) {
+  second = 2028 * 12 + pick(edit @rng, [0, 0, 0, 1, 3])
+  third = 2028 * 12 + pick(edit @rng, [6, 6, 6, 6, 7, 9])
+  var parts: List<(Int?, Int?)> = [(sketch.from, second - 1), (second, third - 1), (third, none)]
+  @rng.shuffle(edit parts)
+  (sketch.from, sketch.to) = if @rng.below(3) == 0 { parts[2] } else { (none, none) }
+
+  is_undated = (sketch.from else sketch.to) is none
+  count = pick(
+    edit @rng,
+    if is_undated { [1, 1, 1, 1, 1, 1, 2, 2, 2, 3] } else { [1, 2, 2, 2, 2, 2, 2, 2, 2, 2] },
+  )
+  for (from, to) in parts[..count] {
+    formula: Node? = match @rng.below(6) {
+      0 | 1 => none
+      drawn if drawn == 2 or @reader == 0 => :number
+      else => @around(@read(@rng.below(periodic_count), sketch.length, 1), sketch.length, 1)
+    }
+
+    sketch.others.push(Line { formula, from, to })
+  }
 }
 
 // Whether a formula is sure to have this frequency with no declaration.

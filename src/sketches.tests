@@ -20,6 +20,9 @@ pub type Effect = scales | makes_flow | makes_balance
 // Each of the others comes with its `*` or `/`.
 pub data Product { effect: Effect, main: Node, others: List<(Text, Node)>, is_main_last: Bool }
 
+// An input has no formula.
+pub data Line { formula: Node?, from: Int? = none, to: Int? = none }
+
 pub data Sketch {
   kind: Text,
   length: Int,  // It's 0 for a constant.
@@ -30,7 +33,16 @@ pub data Sketch {
   to: Int? = none,
   openings: Int = 0,
   closings: Int = 0,
+  others: List<Line> = [],  // The lines after the first, which `formula`, `from` and `to` are for.
 }
+
+pub fn Sketch.lines(self) -> List<Line> {
+  [Line { formula: @formula, from: @from, to: @to }] + @others
+}
+
+pub fn Sketch.formulas(self) -> List<Node> { @lines().filter_map(line => line.formula) }
+
+pub fn Line.is_dated(self) -> Bool { (@from else @to) is not none }
 
 pub data World { first_month: Int, last_month: Int, series: List<Sketch> }
 
@@ -82,10 +94,22 @@ fn starts_between(length: Int, first_month: Int, last_month: Int) -> List<Int> {
   starts
 }
 
-pub fn World.own(self, sketch: Sketch) -> List<Int> {
+// The periods of each line. One that's undated has all that the others leave.
+pub fn World.covered(self, sketch: Sketch) -> List<List<Int>> {
   if sketch.length == 0 { return [] }
-  starts_between(sketch.length, sketch.from else @first_month, sketch.to else @last_month)
+
+  whole = sketch.lines().map(line => {
+    (
+      line.is_dated(),
+      starts_between(sketch.length, line.from else @first_month, line.to else @last_month),
+    )
+  })
+
+  taken = whole.flat_map(((is_dated, starts)) => if is_dated { starts } else { [] })
+  whole.map(((is_dated, starts)) => starts.filter(start => is_dated or not taken.has(start)))
 }
+
+pub fn World.own(self, sketch: Sketch) -> List<Int> { @covered(sketch).flatten().sorted() }
 
 // The opening periods, and then the closing ones.
 pub fn World.given(self, sketch: Sketch) -> List<Int> {
@@ -104,9 +128,12 @@ pub fn converted_starts(function: Str, from: Int, length: Int, start: Int) -> Li
 pub fn World.text(self) -> Text {
   var text = "timeline {month_text(@first_month)} to {month_text(@last_month)}\n"
   for index, sketch in @series {
-    text += match sketch.formula {
-      some(formula) => "s{index}{head_text(sketch)} = {formula.written(sketch.length)}\n"
-      none => "input s{index}{head_text(sketch)}\n"
+    for at, line in sketch.lines() {
+      head = head_text(sketch, line, is_first: at == 0)
+      text += match line.formula {
+        some(formula) => "s{index}{head} = {formula.written(sketch.length)}\n"
+        none => "input s{index}{head}\n"
+      }
     }
 
     given = @given(sketch)
@@ -121,13 +148,16 @@ pub fn World.text(self) -> Text {
   text
 }
 
-fn head_text(sketch: Sketch) -> Text {
+fn head_text(sketch: Sketch, line: Line, is_first: Bool) -> Text {
   var head = ""
-  if sketch.declares_length and sketch.length > 0 { head += " {words(sketch.length).0}" }
-  if sketch.declares_kind { head += " {sketch.kind}" }
+  if is_first and sketch.declares_length and sketch.length > 0 {
+    head += " {words(sketch.length).0}"
+  }
+
+  if line.formula is none or (is_first and sketch.declares_kind) { head += " {sketch.kind}" }
   if not head.is_empty() { head = ":{head}" }
-  if sketch.from is some(month) { head += " from {month_text(month)}" }
-  if sketch.to is some(month) { head += " to {month_text(month)}" }
+  if line.from is some(month) { head += " from {month_text(month)}" }
+  if line.to is some(month) { head += " to {month_text(month)}" }
   head
 }
 
