@@ -135,8 +135,9 @@ fn check_loop(
   })
 
   is_total = group.any(member => {
-    added = formulas[member].flat_map(formula => facts.added_to_own_past(formula, member, carries))
-    added.any(term => not term.references().is_empty())
+    formulas[member].any(
+      formula => facts.is_total(formula, each => carries.are_grouped(each, member))
+    )
   })
 
   if not is_inferred_flow or not is_total { return }
@@ -157,12 +158,22 @@ fn check_loop(
   })
 }
 
+// Whether a formula adds a series to the past of series `index`, even if it then takes a share. It
+// has to have a kind in all its parts.
+pub fn adds_to_itself(formula: Expression, index: Int, model: Model, kinds: [Kind?]) -> Bool {
+  Facts { model, kinds, overlapped: [], totaled: [] }.is_total(formula, each => each == index)
+}
+
+fn Facts.is_total(self, formula: Expression, is_own: fn(Int) -> Bool) -> Bool {
+  @added_to_own_past(formula, is_own).any(term => not term.references().is_empty())
+}
+
 fn Facts.check_overlaps(self, member: Int, phase: Phase, carries: Dependencies) {
   formula = phase.formula else return
   series = @model.series[member]
   sums = phase.references.filter(each => each.reach is :window(:sum, _) | :rollup(:sum, _))
   added = if carries.builds_on_its_past(member) {
-    @added_to_own_past(formula, member, carries)
+    @added_to_own_past(formula, each => carries.are_grouped(each, member))
   } else {
     []
   }
@@ -254,21 +265,21 @@ fn are_adjacent(one: Reference, other: Reference) -> Bool {
   (one.reach, other.reach) is (:shift(a), :shift(b)) and (a - b).abs() == 1
 }
 
-// The terms that are added to, or subtracted from, a value that comes from `member`'s own past.
+// The terms that are added to, or subtracted from, a value that comes from a series' own past.
+// `is_own` says which series hold that.
 fn Facts.added_to_own_past(
   self,
   expression: Expression,
-  member: Int,
-  carries: Dependencies,
+  is_own: fn(Int) -> Bool,
 ) -> List<Expression> {
   parts = @carried_parts(expression)
-  var added = parts.flat_map(part => @added_to_own_past(part, member, carries))
+  var added = parts.flat_map(part => @added_to_own_past(part, is_own))
   if not expression.is_sum() { return added }
 
-  is_own = parts.map(part => @carried(part).any(each => carries.are_grouped(each.target, member)))
-  own_count = is_own.count(each => each)
+  has_own = parts.map(part => @carried(part).any(each => is_own(each.target)))
+  own_count = has_own.count(each => each)
   for at, part in parts {
-    if own_count > 1 or (own_count == 1 and not is_own[at]) { added.push(part) }
+    if own_count > 1 or (own_count == 1 and not has_own[at]) { added.push(part) }
   }
 
   added

@@ -88,7 +88,15 @@ test "a running total is a balance, whatever its other phases give" {
   expect kind("x: flow to 2027-03 = {other}\nx = {total}") == :flow
 }
 
-test "or the phases of a series that hands it on" {
+test "so is one that's then scaled, or that's in a loop with a declared flow" {
+  total = each("(x[-1] + y) * 0.9", "1 + x[-1] - y")
+  lines =
+    "x to 2027-03 = revenue\nx = {total}\ny: flow = {each("revenue", "x[-1] * 2%")}\nopening x"
+  expect messages(lines) == ["mixed-kinds: 'x' is a balance here, but a flow on line 11"]
+  expect kind("x to 2027-03 = margin\nx = (x[-1] + x[-2]) / 2") == :ratio
+}
+
+test "the phases of a series that hands a running total on don't make it a flow" {
   lines = "y to 2027-01 = revenue\ny = x[-1]\nx = y - revenue"
   expect messages(lines) == ["mixed-kinds: 'y' is a balance here, but a flow on line 11"]
   expect summary(lines).kind == :balance

@@ -189,7 +189,16 @@ fn formulas_disagree(
   alone = series.phases.map(phase => kind_guesses.own_kind(phase, index, model, handed, kinds))
   kinds[index] = proposed
   disagreement(series, List.filled_by(alone.size, at => {
-    alone[at] else phase_kind(series.phases[at], model, kinds)
+    if alone[at] is not none { return alone[at] }
+
+    // No running total becomes a flow by way of another phase.
+    phase = series.phases[at]
+    kind = phase_kind(phase, model, kinds)
+    if kind == :flow and flows.adds_to_itself(try phase.formula, index, model, kinds) {
+      :balance
+    } else {
+      kind
+    }
   }))
 }
 
