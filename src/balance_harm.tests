@@ -3,7 +3,7 @@
 import ./balance_worlds { random_world }
 import ./checker
 import ./parser
-import ./sketches { Node, World, converted_starts, without_changes }
+import ./sketches { Node, Sketch, World, converted_starts, without_changes }
 
 // The months at whose ends a value's balances are taken. There's one set for each value that a
 // `min` or a `max` might choose, and none if it holds no balance that varies.
@@ -29,7 +29,7 @@ fn carried(node: Node) -> List<(Int, Bool)> {
 }
 
 fn Reading.carried_into(self, series: Int) -> List<(Int, Bool)> {
-  @world.series[series].formula.map(formula => carried(formula)) else []
+  @world.series[series].formulas().flat_map(formula => carried(formula))
 }
 
 // The series that both pass into this one and come from it.
@@ -249,5 +249,61 @@ test "no model that sums a balance across time passes, and every shape of formul
   expect counts["harmful"] >= 3000
 }
 
+// Each world that keeps just one line of each series, for all of its periods.
+fn with_one_line_each(world: World) -> List<World> {
+  var worlds: List<World> = [world]
+  for index, sketch in world.series {
+    // A kind that's declared on any line, as an input's is, counts for all of a loop.
+    declares_kind = (Reading { world, is_balance: [] }).loop_of(index).any(member => {
+      world.series[member].declares_kind
+        or world.series[member].lines().any(line => line.formula is none)
+    })
+
+    worlds = worlds.flat_map(other => {
+      sketch.lines().map(line => {
+        var chosen = copy other
+        chosen.series[index] = Sketch { ..sketch, formula: line.formula, declares_kind, others: [] }
+        chosen
+      })
+    })
+  }
+
+  worlds
+}
+
+// Phases are judged together, so no choice among them may do harm. Returns whether the model
+// passed.
+fn judge_phases(world: World) -> Bool {
+  analysis = checker.analyze(parser.parse(world.text()))
+  if analysis.findings.any(finding => finding.code.is_error) { return false }
+
+  is_balance = analysis.series.map(series => series.kind == :balance)
+  for chosen in with_one_line_each(world) {
+    wrongly_passed = if (Reading { world: chosen, is_balance }).is_harmful() {
+      world.text()
+    } else {
+      ""
+    }
+
+    expect wrongly_passed == ""
+  }
+
+  true
+}
+
+test "nor does one that would with any one phase of each series" {
+  set_time_limit(120s)
+  var passed = 0
+  for seed in 0..12_000 {
+    world = random_world(seed, has_phases: true)
+    if judge_phases(world) and world.series.any(each => not each.others.is_empty()) { passed += 1 }
+  }
+
+  expect passed >= 500
+}
+
 // `stet test --for 5m` keeps drawing these.
-test "nor does one from any other seed" (seed: u32) { _ = judge(random_world(seed)) }
+test "nor does one from any other seed" (seed: u32) {
+  _ = judge(random_world(seed))
+  _ = judge_phases(random_world(seed, has_phases: true))
+}

@@ -1,12 +1,13 @@
 // Draws models of balances and flows, with formulas of every shape. Most make sense, and now and
 // then a balance slips in where a flow belongs.
 import random
-import ./sketches { Effect, Node, Product, Sketch, Term, World, are_a_change, pick }
+import ./sketches { Effect, Line, Node, Product, Sketch, Term, World, are_a_change, pick }
 
-type Drawing { rng: random.Rng, series: List<Sketch>, reader: Int = 0 }
+type Drawing { rng: random.Rng, series: List<Sketch>, has_phases: Bool, reader: Int = 0 }
 
-pub fn random_world(seed: Int) -> World {
-  var drawing = Drawing { rng: random.new(seed), series: [Sketch { kind: "balance", length: 0 }] }
+pub fn random_world(seed: Int, has_phases: Bool = false) -> World {
+  constant = Sketch { kind: "balance", length: 0 }
+  var drawing = Drawing { rng: random.new(seed), series: [constant], has_phases }
   for length in [1, 3, 12] {
     for kind in ["balance", "flow", "ratio", "rate", "duration"] {
       drawing.series.push(Sketch { kind, length })
@@ -29,6 +30,16 @@ pub fn random_world(seed: Int) -> World {
     drawing.reader = index
     (kind, length) = (drawing.series[index].kind, drawing.series[index].length)
     drawing.series[index].formula = drawing.node(kind, length, 1 + drawing.rng.below(2))
+    if has_phases and drawing.rng.below(4) > 0 {
+      depth = pick(edit drawing.rng, [0, 0, 1])
+      formula: Node? = if drawing.rng.below(4) == 0 {
+        none
+      } else {
+        drawing.node(kind, length, depth)
+      }
+
+      drawing.series[index].others.push(Line { formula, from: 2028 * 12, to: 2029 * 12 - 1 })
+    }
   }
 
   World { first_month: 2027 * 12, last_month: 2030 * 12 - 1, series: drawing.series }
@@ -120,7 +131,8 @@ fn Drawing.product(edit self, kind: Str, length: Int, depth: Int) -> Node {
 
 fn Drawing.reference(edit self, kind: Str, length: Int) -> Node {
   match @rng.below(12) {
-    0 if kind == "balance" => :name(0, 0)
+    // A phase that's constant takes the others' moment, so it can't be judged by itself.
+    0 if kind == "balance" and not @has_phases => :name(0, 0)
     1 | 2 => {
       function = pick(edit @rng, ["average", "average", "max", "sum"])
       :window(function, @target(kind, length), pick(edit @rng, [-1, -2, -3]), 0)

@@ -37,11 +37,19 @@ fn random_formula(edit rng: random.Rng, depth: Int) -> Text {
   ])
 }
 
-fn random_model(seed: Int) -> Text {
+fn random_model(seed: Int, has_phases: Bool) -> Text {
   var rng = random.new(seed), text = "{inputs}"
   for name in ["a", "b", "c"] {
     head = one_of(edit rng, ["", "", "", "", ": monthly", ": balance", ": flow", " from 2028"])
     text += "{name}{head} = {random_formula(edit rng, rng.below(3))}\n"
+    if has_phases and rng.below(2) == 0 {
+      end = one_of(edit rng, ["2027", "2027", "2027-07"])
+      text += one_of(edit rng, [
+        "{name} to {end} = {random_formula(edit rng, rng.below(2))}\n",
+        "input {name}: {one_of(edit rng, ["flow", "balance", "monthly ratio"])} to {end}\n",
+      ])
+    }
+
     if rng.below(3) == 0 {
       text += "{one_of(edit rng, ["opening", "opening", "closing"])} {name}\n"
     }
@@ -51,9 +59,11 @@ fn random_model(seed: Int) -> Text {
 }
 
 test "a model either has an error, or has a kind and some periods for every series" {
+  set_time_limit(120s)
+  has_phases = each(false, true)
   var passed = 0
   for seed in 0..20_000 {
-    analysis = checker.analyze(parser.parse(random_model(seed)))
+    analysis = checker.analyze(parser.parse(random_model(seed, has_phases)))
     if analysis.findings.any(finding => finding.code.is_error) { continue }
 
     passed += 1
@@ -63,11 +73,11 @@ test "a model either has an error, or has a kind and some periods for every seri
     }
   }
 
-  expect passed >= 500
+  expect passed >= if has_phases { 100 } else { 500 }
 }
 
 test "a damaged model gets a report" (seed: u16, position: u16, inserted: Text, removed: u8) {
-  text = random_model(seed)
+  text = random_model(seed, has_phases: each(false, true))
   at = Int(position) % text.size
   damaged = text[..at] + inserted + text[min(at + removed % 4, text.size)..]
   report = check("model", damaged)
