@@ -197,6 +197,7 @@ fn Reading.is_plain_total(self, series: Int) -> Bool {
 
 fn adds_to(node: Node, members: [Int]) -> Bool {
   if not carried(node).any(((target, _)) => members.has(target)) { return false }
+  if node is :product(product) { return adds_to(product.main, members) }
 
   (node is :terms(terms) and terms.count(term => term.value is not :number) > 1)
     or node.children().any(child => adds_to(child, members))
