@@ -90,7 +90,7 @@ pub fn check(
 fn Facts.is_sound(self, index: Int, found: Findings) -> Bool {
   not found.is_faulty[index]
     and @cadences[index] != :unknown
-    and @model.series[index].references().all(reference => @kinds[reference.target] is not none)
+    and @model.series[index].reads_only(target => @kinds[target] is not none)
 }
 
 fn Facts.is_settled(self, index: Int) -> Bool {
@@ -121,7 +121,9 @@ fn time_balances(
   is_sound = List.filled_by(model.series.size, index => facts.is_sound(index, found))
   sources = List.filled_by(model.series.size, index => {
     if not is_sound[index] { return [] }
-    model.series[index].formulas().flat_map(formula => facts.sources(formula))
+    model.series[index].phases.flat_map(
+      phase => phase.formula.map(each => facts.sources(each)) else []
+    )
   })
 
   references = sources.map(parts => parts.filter_map(part => reference_in(part)))
@@ -197,7 +199,8 @@ fn check_running_total(
 
   for member in group {
     series = facts.model.series[member]
-    for formula in series.formulas() {
+    for phase in series.phases {
+      formula = phase.formula else continue
       outsider = facts.added_to_own_past(formula, member, feeds, entries) else continue
       (name, other) = (series.name, facts.model.quote(outsider))
       found.add(member, Finding {

@@ -31,8 +31,8 @@ pub fn check(model: Model, dependencies: Dependencies, inferred: [Kind?], edit f
   // Series with other mistakes are left out, so that each formula here has a kind in all its parts.
   formulas = List.filled_by(model.series.size, index => {
     series = model.series[index]
-    is_sound = not found.is_faulty[index]
-      and series.references().all(reference => inferred[reference.target] is not none)
+    is_sound =
+      not found.is_faulty[index] and series.reads_only(target => inferred[target] is not none)
     if is_sound { series.formulas() } else { [] }
   })
 

@@ -182,7 +182,7 @@ fn settled_by(phase: Phase, series: Int, cadences: [Cadence]) -> Frequency? {
 }
 
 fn reads_unknown(series: Series, cadences: [Cadence]) -> Bool {
-  series.references().any(reference => cadences[reference.target] == :unknown)
+  not series.reads_only(target => cadences[target] != :unknown)
 }
 
 // A phase that mixes frequencies counts only if no other settles one.

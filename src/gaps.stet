@@ -219,7 +219,7 @@ fn check_never_defined(
   for group in dependencies.groups {
     is_inherited = group.any(member => {
       is_explained[member]
-        or model.series[member].references().any(each => is_explained[each.target])
+        or not model.series[member].reads_only(target => not is_explained[target])
     })
 
     if not is_inherited {

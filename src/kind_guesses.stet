@@ -10,7 +10,7 @@ import ./model { Kind, Model, Phase }
 // does.
 pub fn handovers(model: Model) -> Dependencies {
   of_references(model.series.map(series => {
-    series.formulas().flat_map(formula => taken_over(formula))
+    series.phases.flat_map(phase => phase.formula.map(formula => taken_over(formula)) else [])
   }))
 }
 
@@ -29,7 +29,7 @@ pub fn propose(
   claim every index, kind in old known { members.has(index) or known[index] == kind }
 
   leading = leading_formulas(model, members, handed)
-  settle(model, dependencies, leading, edit known)
+  settle(model, dependencies, members, leading, edit known)
   for member in members {
     formulas = model.series[member].formulas()
     if known[member] is none and formulas.any(each => is_running_total(each, member, handed)) {
@@ -37,24 +37,20 @@ pub fn propose(
     }
   }
 
-  settle(model, dependencies, leading, edit known)
-  rest = members.filter(member => known[member] is none)
-  settle(
-    model,
-    dependencies,
-    Map.of(rest, each => (each, model.series[each].formulas())),
-    edit known,
-  )
+  settle(model, dependencies, members, leading, edit known)
+  if not leading.is_empty() { settle(model, dependencies, members, Map(), edit known) }
 }
 
 // For each member, the formulas that add to its own past, or else those that hand a running total
-// on, or else all of them.
+// on, or else all of them. It's empty if no member has a choice.
 fn leading_formulas(
   model: Model,
   members: [Int],
   handed: Dependencies,
 ) -> Map<Int, List<Expression>> {
   var leading = Map<Int, List<Expression>>()
+  if members.all(member => model.series[member].phases.size == 1) { return leading }
+
   for stage in handed.groups_among(members) {
     totals = stage.map(member => {
       model.series[member].formulas().filter(each => adds_to_own_past(each, member, handed))
@@ -74,17 +70,26 @@ fn leading_formulas(
   leading
 }
 
-// Gives these series the kinds that these formulas of theirs have to have.
+// Gives each member the kind that its formulas have to have, or just its leading ones if it has
+// any.
 fn settle(
   model: Model,
   dependencies: Dependencies,
-  formulas: Map<Int, List<Expression>>,
+  members: [Int],
+  leading: Map<Int, List<Expression>>,
   edit known: List<Kind?>,
 ) {
-  dependencies.propagate(formulas.keys().sorted(), member => {
-    if known[member] is not none { return false }
-    own = formulas.get(member) else return false
-    known[member] = own.filter_map(formula => forced_kind(formula, model, known)).first()
+  is_member = Set.of(members)
+  dependencies.propagate(members, member => {
+    if known[member] is not none or not is_member.has(member) { return false }
+
+    forced = if leading.get(member) is some(formulas) {
+      forced_kinds(formulas, model, known)
+    } else {
+      model.series[member].phases.filter_map(phase => forced_kind(try phase.formula, model, known))
+    }
+
+    known[member] = forced.first()
     known[member] is not none
   })
 }

@@ -97,6 +97,10 @@ pub fn Series.define(edit self, phase: Size, take formula: Expression) {
 // What any of its phases reads.
 pub fn Series.references(self) -> List<Reference> { @phases.flat_map(phase => phase.references) }
 
+pub fn Series.reads_only(self, is_allowed: fn(Size) -> Bool) -> Bool {
+  @phases.all(phase => phase.references.all(reference => is_allowed(reference.target)))
+}
+
 pub fn Series.formulas(self) -> List<Expression> { @phases.filter_map(phase => phase.formula) }
 
 pub fn Series.declared_frequency(self) -> Frequency? {

@@ -44,3 +44,27 @@ code=0
 expect_line "'cash' adds up totals that overlap, so it counts 'fee' more than once$"
 expect_line "help: its periods overlap: convert what it's made from first$"
 expect_line '^2 errors, 0 warnings$'
+
+# A phase for every other month of 2,000 years, and an undated line for the months between them.
+{
+  printf 'timeline 0001 to 2000\ninput f: monthly flow\nx = y + f\ny = x[-1]\nopening x\n'
+  awk 'BEGIN { for (i = 23999; i > 0; i -= 2) {
+    month = sprintf("%04d-%02d", i / 12 + 1, i % 12 + 1)
+    print "x from " month " to " month " = x[-1] - f"
+  } }'
+} > phases
+"$PROGRAM" phases > out
+expect_line '^x +balance +monthly +0001-01 to 2000-12$'
+expect_line '^0 errors, 0 warnings$'
+
+# 20,000 balances that are worked out from each other one way, and later the other way.
+{
+  printf 'timeline 2027\ninput f: monthly flow\ninput s0: monthly balance to 2027-06\ns0 = s1\n'
+  printf 'input s20000: monthly balance from 2027-07\ns20000 = s19999\n'
+  awk 'BEGIN { for (i = 1; i < 20000; i++) {
+    print "s" i " to 2027-06 = s" i - 1 " + f\ns" i " = s" i + 1 " - f"
+  } }'
+} > turning
+"$PROGRAM" turning > out
+expect_line '^s10000 +balance +monthly +2027-01 to 2027-12$'
+expect_line '^0 errors, 0 warnings$'
