@@ -316,8 +316,18 @@ fn Facts.series_timing(self, index: Int, is_sound: Bool) -> Timing? {
 }
 
 fn Facts.phases_timing(self, index: Int, is_sound: Bool) -> Timing? {
+  claim if result is some(own) {
+    every phase in @model.series[index].phases { @is_phase_at(phase, own) }
+  }
+
   var timings = List<Timing>()
-  for phase in @model.series[index].phases { timings.push(try @phase_timing(phase, is_sound)) }
+  for at, phase in @model.series[index].phases {
+    invariant timings.size == at
+      and every done, own in timings { @is_phase_at(@model.series[index].phases[done], own) }
+
+    timings.push(try @phase_timing(phase, is_sound))
+  }
+
   timing.of_choice(timings)
 }
 
@@ -325,6 +335,14 @@ fn Facts.phases_timing(self, index: Int, is_sound: Bool) -> Timing? {
 fn Facts.phase_timing(self, phase: Phase, is_sound: Bool) -> Timing? {
   formula = phase.formula else return :at(0)
   if is_sound { @timing_of(formula) } else { none }
+}
+
+// Whether this timing is true of a phase, and so is any wider one.
+spec fn Facts.is_phase_at(self, phase: Phase, timing: Timing) -> Bool {
+  formula = phase.formula else return timing is :at(0) | :various
+  every wider: Timing {
+    if timing.is_within(wider) { @is_at(formula, wider) }
+  }
 }
 
 spec fn Facts.is_at(self, expression: Expression, timing: Timing) -> Bool {

@@ -74,6 +74,7 @@ fn examine(model: Model) -> Outcome {
   claim result.kinds.size == model.series.size
   claim guarantees.ranges_are_defined(model, result.cadences, result.covered)
   claim if not result.found.has_error { guarantees.frequencies_agree(model, result.cadences) }
+  claim if not result.found.has_error { guarantees.periods_have_one_phase(model, result.cadences) }
   claim if not result.found.has_error { kinds.all_keep_balances(model, result.kinds) }
   claim if not result.found.has_error {
     guarantees.balances_are_not_summed(guarantees.Inferred {

@@ -55,7 +55,25 @@ fn lines_of(model: Model, index: Int, cadence: Cadence) -> List<Line> {
 
 // Finds the circles in some months. Where lines would make one if they applied throughout, each
 // half of the months is searched in turn, so a line's earlier circles come first.
-fn circles_among(lines: [Line], months: Span) -> List<Circle> {
+fn circles_among(take lines: List<Line>, timeline: Span) -> List<Circle> {
+  var circles = List<Circle>(), due: List<(List<Line>, Span)> = [(lines, timeline)]
+  while due.pop() is some((suspects, months)) {
+    for circle in take loops_among(suspects, months) {
+      if circle.lines.all(line => line.months.shared_with(months) == months) {
+        circles.push(circle)
+      } else {
+        middle = (months.first + months.last) / 2
+        due.push((circle.lines, Span { ..months, first: middle + 1 }))
+        due.push((circle.lines, Span { ..months, last: middle }))
+      }
+    }
+  }
+
+  circles
+}
+
+// The circles that there would be if each line that covers some of these months covered them all.
+fn loops_among(lines: [Line], months: Span) -> List<Circle> {
   var by_node = List<List<Line>>(), nodes = Map<Int, Int>()
   for line in lines.sorted_by(each => each.at) {
     if line.months.shared_with(months).is_empty() { continue }
@@ -73,16 +91,12 @@ fn circles_among(lines: [Line], months: Span) -> List<Circle> {
   }))
 
   loops = Dependencies(reads)
-  loops.groups.filter(group => loops.is_recursive(group[0])).flat_map(group => {
-    involved = group.flat_map(node => by_node[node])
-    if involved.all(line => line.months.shared_with(months) == months) {
-      path = reads.shortest_path(group[0], node => node == group[0]) else panic("it's on a cycle")
-      return [Circle { lines: involved, path: path.map(node => by_node[node][0].series) }]
+  loops.groups.filter(group => loops.is_recursive(group[0])).map(group => {
+    path = reads.shortest_path(group[0], node => node == group[0]) else panic("it's on a cycle")
+    Circle {
+      lines: group.flat_map(node => by_node[node]),
+      path: path.map(node => by_node[node][0].series),
     }
-
-    middle = (months.first + months.last) / 2
-    circles_among(involved, Span { ..months, last: middle })
-      + circles_among(involved, Span { ..months, first: middle + 1 })
   })
 }
 

@@ -91,16 +91,13 @@ fn infer_group(
     cadences[member] = if declared is some(frequency) { :periodic(frequency) } else { :constant }
   }
 
-  if not phases_agree(model, group, (_, phase) => phase.declared_frequency, edit found) {
-    return false
-  }
-
+  if not declarations_agree(model, group, edit found) { return false }
   if group.any(member => reads_unknown(model.series[member], cadences)) { return false }
 
   spec declared = cadences
   prove every member in group {
-    if model.series[member].declared_frequency() is some(frequency) {
-      declared[member] == :periodic(frequency)
+    every phase in model.series[member].phases {
+      if phase.declared_frequency is some(frequency) { declared[member] == :periodic(frequency) }
     }
   }
 
@@ -114,8 +111,10 @@ fn infer_group(
 
     // A constant from an earlier group reads only constants, so it would stay one.
     prove if not group.has(member) {
-      every each in model.series[member].references() {
-        cadences[each.target] == :constant and each.reach == :shift(0)
+      every phase in model.series[member].phases {
+        every each in phase.references {
+          cadences[each.target] == :constant and each.reach == :shift(0)
+        }
       }
     } by {
       prove (old cadences)[member] == :constant
@@ -128,12 +127,64 @@ fn infer_group(
   // `check_undeclared` reports this.
   if dependencies.is_recursive(group[0]) and cadences[group[0]] == :constant { return false }
 
-  inferred = group.filter(member => model.series[member].declared_frequency() is none)
-  formulas_agree = phases_agree(model, inferred, (member, phase) => {
-    settled_by(phase, member, cadences)
-  }, edit found)
+  formulas_agree(model, group, cadences, edit found)
+    and formulas_fit(model, group, cadences, edit found)
+}
 
-  if not formulas_agree { return false }
+fn declarations_agree(model: Model, group: [Int], edit found: Findings) -> Bool {
+  claim if result {
+    every member in group {
+      every phase in model.series[member].phases {
+        phase.declared_frequency is none
+          or phase.declared_frequency == model.series[member].declared_frequency()
+      }
+    }
+  }
+
+  var all_agree = true
+  for member in group {
+    series = model.series[member]
+    if disagreement(series, series.phases.map(phase => phase.declared_frequency)) is some(finding) {
+      found.add(member, finding)
+      all_agree = false
+    }
+  }
+
+  all_agree
+}
+
+fn formulas_agree(model: Model, group: [Int], cadences: [Cadence], edit found: Findings) -> Bool {
+  var all_agree = true
+  for member in group {
+    series = model.series[member]
+    if series.phases.size == 1 or series.declared_frequency() is not none { continue }
+
+    said = series.phases.map(phase => settled_by(phase, member, cadences))
+    if disagreement(series, said) is some(finding) {
+      found.add(member, finding)
+      all_agree = false
+    }
+  }
+
+  all_agree
+}
+
+fn disagreement(series: Series, said: [Frequency?]) -> Finding? {
+  phases.disagreement(series, said, :mixed_periods, frequency => frequency.name)
+}
+
+fn formulas_fit(model: Model, group: [Int], cadences: [Cadence], edit found: Findings) -> Bool {
+  require every member in group { 0 <= member < model.series.size and member < cadences.size }
+
+  claim if result {
+    every member in group {
+      every phase in model.series[member].phases {
+        every each in phase.references {
+          each.target < cadences.size and fits(cadences[member], each.reach, cadences[each.target])
+        }
+      }
+    }
+  }
 
   var all_fit = true
   for member in group {
@@ -147,28 +198,6 @@ fn infer_group(
   }
 
   all_fit
-}
-
-// Reports each of these series whose phases say that it has different frequencies.
-fn phases_agree(
-  model: Model,
-  members: [Int],
-  said_by: fn(Int, Phase) -> Frequency?,
-  edit found: Findings,
-) -> Bool {
-  var all_agree = true
-  for member in members {
-    series = model.series[member]
-    if series.phases.size == 1 { continue }
-
-    said = series.phases.map(phase => said_by(member, phase))
-    if phases.disagreement(series, said, :mixed_periods, each => each.name) is some(finding) {
-      found.add(member, finding)
-      all_agree = false
-    }
-  }
-
-  all_agree
 }
 
 // The frequency that a phase gives its series, unless its formula mixes them. The series' own other
@@ -188,8 +217,10 @@ fn reads_unknown(series: Series, cadences: [Cadence]) -> Bool {
 // A phase that mixes frequencies counts only if no other settles one.
 fn first_frequency(model: Model, index: Int, cadences: [Cadence]) -> Frequency? {
   claim if result is not none {
-    any each in model.series[index].references() {
-      each.reach != :shift(0) or cadences[each.target] != :constant
+    any phase in model.series[index].phases {
+      any each in phase.references {
+        each.reach != :shift(0) or cadences.get(each.target) != :constant
+      }
     }
   }
 

@@ -5,7 +5,7 @@ import ./coverage { Coverage, needs }
 import ./formula { Expression, Reach, Reference }
 import ./frequencies { Cadence, fits }
 import ./kinds { kind_in }
-import ./model { Kind, Model, Phase }
+import ./model { Kind, Model, Phase, Series }
 
 // A series has any frequency that it's declared with. Everything in its formula has the series'
 // frequency, is converted to it, or is a plain constant.
@@ -21,6 +21,30 @@ pub spec fn frequencies_agree(model: Model, cadences: [Cadence]) -> Bool {
         }
     }
   }
+}
+
+// From a named series' first period to its last, each period has exactly one phase.
+pub spec fn periods_have_one_phase(model: Model, cadences: [Cadence]) -> Bool {
+  every index, series in model.series {
+    if series.is_named and cadences.get(index) is some(:periodic(frequency)) {
+      has_one_phase_each(series, frequency)
+    }
+  }
+}
+
+pub spec fn has_one_phase_each(series: Series, frequency: Frequency) -> Bool {
+  (every one: Int, other: Int, period: Int {
+    if series.covers(one, frequency, period) and series.covers(other, frequency, period) {
+      one == other
+    }
+  })
+    and every one: Int, first: Int, other: Int, last: Int, period: Int {
+      if series.covers(one, frequency, first)
+          and series.covers(other, frequency, last)
+          and first <= period <= last {
+        any at in 0..series.phases.size { series.covers(at, frequency, period) }
+      }
+    }
 }
 
 // A period that's computed is covered by a phase, and has each value that the phase needs.

@@ -26,7 +26,7 @@ pub fn propose(
   edit known: List<Kind?>,
 ) {
   claim known.size == (old known).size
-  claim every index, kind in old known { members.has(index) or known[index] == kind }
+  claim every index, kind in old known { kind is none or known[index] == kind }
 
   leading = leading_formulas(model, members, handed)
   settle(model, dependencies, members, leading, edit known)

@@ -122,7 +122,15 @@ fn propose(model: Model, dependencies: Dependencies, edit found: Findings) -> Li
   }
 
   var kinds = model.series.map(series => series.declared_kind()), disputed = Set<Int>()
+  spec declared = kinds
   for index, series in model.series {
+    invariant found.has_error
+      or (kinds == declared and every done in 0..index {
+        every phase in model.series[done].phases {
+          phase.declared_kind is none or declared[done] == phase.declared_kind
+        }
+      })
+
     if disagreement(series, series.phases.map(phase => phase.declared_kind)) is some(finding) {
       found.add(index, finding)
       disputed.add(index)
@@ -131,8 +139,15 @@ fn propose(model: Model, dependencies: Dependencies, edit found: Findings) -> Li
   }
 
   handed = kind_guesses.handovers(model)
+  spec undisputed = kinds
+  spec had_error = found.has_error
   for group in dependencies.groups {
+    invariant found.has_error or not had_error
+    invariant kinds.size == undisputed.size
+      and every index, kind in undisputed { kind is none or kinds[index] == kind }
+
     open = group.filter(member => kinds[member] is none and not disputed.has(member))
+    prove every member in open { undisputed.get(member) == some(none) }
     propose_for(open, model, dependencies, handed, edit kinds)
 
     agreed = open.filter(member => {
@@ -143,7 +158,13 @@ fn propose(model: Model, dependencies: Dependencies, edit found: Findings) -> Li
 
     // The rest of a loop mustn't keep what it took from a series that has no kind after all.
     if agreed.size < open.size {
-      for member in open { kinds[member] = none }
+      for member in open {
+        invariant kinds.size == undisputed.size
+          and every index, kind in undisputed { kind is none or kinds[index] == kind }
+
+        kinds[member] = none
+      }
+
       propose_for(agreed, model, dependencies, handed, edit kinds)
     }
   }
@@ -159,6 +180,9 @@ fn propose_for(
   handed: Dependencies,
   edit kinds: List<Kind?>,
 ) {
+  claim kinds.size == (old kinds).size
+  claim every index, kind in old kinds { kind is none or kinds[index] == kind }
+
   if members.first() is some(first) and dependencies.is_recursive(first) {
     kind_guesses.propose(model, dependencies, members, handed, edit kinds)
   }
@@ -182,6 +206,8 @@ fn formulas_disagree(
   handed: Dependencies,
   edit kinds: List<Kind?>,
 ) -> Finding? {
+  claim kinds == old kinds
+
   series = model.series[index]
   if series.phases.size == 1 { return none }
 

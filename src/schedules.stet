@@ -4,6 +4,7 @@ import ./coverage { Link, Schedule }
 import ./findings { Finding, Findings }
 import ./formula { Reference }
 import ./frequencies { Cadence }
+import ./guarantees { has_one_phase_each, periods_have_one_phase }
 import ./model { Model, Series }
 import ./phases { Run }
 
@@ -46,6 +47,7 @@ pub spec fn are_faithful(schedules: [Schedule?], model: Model, cadences: [Cadenc
 
 pub fn plan(model: Model, cadences: [Cadence], edit found: Findings) -> List<Schedule?> {
   claim are_faithful(result, model, cadences)
+  claim if not found.has_error { periods_have_one_phase(model, cadences) }
 
   var schedules: List<Schedule?> = model.series.map(_ => none)
   for index, series in model.series {
@@ -80,9 +82,17 @@ pub fn plan(model: Model, cadences: [Cadence], edit found: Findings) -> List<Sch
 
 // Finds the periods that have no phase, and the phases that have no period.
 fn mistakes_in(series: Series, frequency: Frequency, runs: [Run]) -> List<Finding> {
+  proved require phases.are_laid_out(runs, series, frequency)
+  claim every finding in result { finding.code.is_error }
+  claim if result.is_empty() { has_one_phase_each(series, frequency) }
+
   name = series.name
   var mistakes = List<Finding>()
   for next in 1..runs.size {
+    invariant every finding in mistakes { finding.code.is_error }
+    invariant not mistakes.is_empty()
+      or every done in 1..next { runs[done].periods.first <= runs[done - 1].periods.last + 1 }
+
     hole = Span { first: runs[next - 1].periods.last + 1, last: runs[next].periods.first - 1 }
     if hole.is_empty() { continue }
 
@@ -99,6 +109,14 @@ fn mistakes_in(series: Series, frequency: Frequency, runs: [Run]) -> List<Findin
   }
 
   if not mistakes.is_empty() { return mistakes }
+
+  prove every period: Int {
+    if runs.size > 0 and runs[0].periods.first <= period <= runs[runs.size - 1].periods.last {
+      any at in 0..series.phases.size { series.covers(at, frequency, period) }
+    }
+  } by {
+    phases.no_period_is_skipped(runs, period)
+  }
 
   series.phases.filter_map(phase => {
     if not frequency.periods_within(phase.months).is_empty() { return none }
