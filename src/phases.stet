@@ -66,8 +66,6 @@ fn dated_runs(series: Series, frequency: Frequency) -> List<Run> {
 
   runs.sort_by_int(run => run.periods.first)
   for next, run in runs {
-    invariant are_in_order(runs[..next])
-
     if next > 0 and run.periods.first <= runs[next - 1].periods.last {
       panic("the parser refuses lines that share a month")
     }

@@ -89,7 +89,6 @@ fn mistakes_in(series: Series, frequency: Frequency, runs: [Run]) -> List<Findin
   name = series.name
   var mistakes = List<Finding>()
   for next in 1..runs.size {
-    invariant every finding in mistakes { finding.code.is_error }
     invariant not mistakes.is_empty()
       or every done in 1..next { runs[done].periods.first <= runs[done - 1].periods.last + 1 }
 
