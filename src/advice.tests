@@ -1,6 +1,7 @@
 // Does what each help says, and checks that the checker accepts it.
 import random
 import ./findings { Finding }
+import ./period_worlds { random_world }
 import ./samples { analyze, errors }
 import ./sketches { pick }
 
@@ -90,7 +91,7 @@ fn random_model(seed: Int) -> Text {
 // Writes an `opening` or a `closing` line, in place of any that its series has.
 fn with_line(model: Str, line: Str) -> Text {
   head = line.words().list()[..2].join(" ")
-  "{model.lines().filter(each => each != head).join("\n")}\n{line}"
+  "{model.lines().filter(each => not "{each} ".starts_with("{head} ")).join("\n")}\n{line}"
 }
 
 // Whether a finding's message names a period before the year 0001 or after 9999.
@@ -121,4 +122,25 @@ test "each opening or closing line that a help gives is accepted, and fills its 
   }
 
   expect counts.size == 6 and counts.all((_, count) => count >= 30)
+}
+
+test "so is each that's given in a model with phases" {
+  set_time_limit(120s)
+  var written = 0
+  for seed in 0..1500 {
+    model = random_world(seed, has_phases: true).text()
+    findings = analyze(model).findings
+    if findings.any(finding => finding.code == :bad_periods) { continue }
+
+    for finding in findings {
+      line = (finding.help.strip_prefix("write '") else continue).cut('\'').0
+      if not line.starts_with("opening") and not line.starts_with("closing") { continue }
+
+      mended = analyze(with_line(model, line)).findings
+      expect not mended.any(each => each.code == :bad_periods or each.message == finding.message)
+      written += 1
+    }
+  }
+
+  expect written >= 500
 }
