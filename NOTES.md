@@ -114,13 +114,18 @@ The rest:
 - A line that's refused as a duplicate still counts as a line above for those below it.
 - A phase of named numbers gives a ratio, unless its series is declared. A phase that's a constant
   balance takes the others' moment, as plain numbers do.
-- A phase with a mistake of its own settles no kind or frequency, and so disagrees with no other.
+- A phase whose own formula mixes kinds or frequencies isn't said to disagree with another as well.
+- A running total that's then scaled, like `(x[-1] + net) * 0.9`, never becomes a flow by way of its
+  other phases. It may take any other kind from them.
+- Holes are looked for only once a series' frequency is known. They don't hide a circle in the same
+  period.
 - Circles that share a line are reported once, at their first line, by the earliest circle through
   it. Where a frequency is neither known nor declared, lines are compared by their months.
 - Series that read each other only in the same period, in different phases, aren't a running total.
 - A series gets one warning for each series that it reads beyond each end of the timeline, on the
   phase that reaches furthest.
-- A phase that has no value isn't reported if that comes from another such phase of its series.
+- A phase that has no value isn't reported if that comes from another such phase of its series. If
+  it comes from a formula inside a conversion, that formula is named, as it is with one line.
 - Names are ASCII letters, digits and `_`, and can't be timeline, input, opening, closing, month,
   quarter or year. Only a name can be shifted, and a shift other than 0 needs its sign.
 - Lines end in LF or CR LF. Any other line break with text after it is an error, even in a comment.

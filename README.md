@@ -72,6 +72,26 @@ A formula has numbers, names, `+ - * /`, parentheses, `min(a, b)` and `max(a, b)
 
 In the last five rows, `x` may be a formula, as in `sum(sales - costs, year)`.
 
+### Phases
+
+A series may have several lines, its phases, each an input or a formula, in any order:
+
+    input cogs: monthly flow to 2027-03
+    cogs = revenue * share
+    share to 2027-03 = cogs / revenue
+    share = average(share[-3..-1])
+
+A line with `from` or `to` covers the whole periods in those months. One line may be undated, and
+covers all the periods that are left. Lines can't share a month, or leave a hole between them.
+
+It's still one series, with one kind, one frequency and one row. A declaration on any line holds for
+all, and a phase like `0` or `x[-1] * 1.05` takes the others' kind and frequency. `opening` and
+`closing` go before the first phase and after the last.
+
+A period needs only what its own phase reads, so cash that follows actuals needs no `opening`. Lines
+that read each other in the same period are circular only if there's a period that they all cover,
+so the model above is sound.
+
 ### Kinds
 
 | Kind | What it is | Comes from |
@@ -114,7 +134,14 @@ These pass, though they may count something more than once:
 - A balance that's multiplied and divided by a flow times a rate, as in
   `cash * signups * price / (signups * price)`. It's called a flow, and can be summed.
 
-Formulas that are nested very deeply, and windows of thousands of periods, can take seconds.
+A sound model can be refused, because a series' kind and totals are judged from all of its phases
+together, whichever periods are read. It builds on its own past if any phase does, and overlaps if
+any phase does. A balance whose phases are at different moments is at no fixed moment. So with
+`pace to 2027 = revenue` and `pace = sum(revenue[-11..0])`, even a sum of `pace` that stops in 2027
+is refused. Give such phases names of their own.
+
+Formulas that are nested very deeply, windows of thousands of periods, and a series with tens of
+thousands of phases can take seconds.
 
 ## What's proved, and what's tested
 
@@ -124,9 +151,9 @@ has the exact statements.
 
 Proved, for every model:
 
-- **Ranges.** A period is in a series' range only if it's inside the series' `from` and `to`, and
-  each value that its formula needs is a constant, is defined in turn, or comes from an `opening` or
-  a `closing` line. That no period is left out is only tested.
+- **Ranges.** A period is in a series' range only if one of its phases covers it, and each value
+  that the phase needs is a constant, is defined in turn, or comes from an `opening` or a `closing`
+  line. That no period is left out is only tested.
 - **The table.** No named series is left out of it. That a model which passes shows every range, and
   never `-`, is only tested.
 - **Errors.** A model passes just when it can be parsed and the checks find no error. Turning that
@@ -134,22 +161,24 @@ Proved, for every model:
 
 Proved, for every model that passes:
 
-- **Frequencies.** Each series has any frequency that it's declared with, and everything in its
-  formula has that frequency, is converted to it, or is a constant. That a flow can't be a constant
-  is only tested.
+- **Phases.** From a series' first period to its last, no period is without a phase. That none has
+  two is checked on every run.
+- **Frequencies.** Each series has any frequency that any of its lines declares, and everything in
+  its formulas has that frequency, is converted to it, or is a constant. That a flow, or a series
+  with several phases, can't be a constant is only tested.
 - **Rollups.** Only a flow is summed by a rollup or a moving total, or spread. A series is a balance
-  if it's declared one, or if a balance is added into it, compared in it or scaled to make it. A
-  product's kind follows from its units, with a flow times a rate counted as a flow. A series whose
-  formula gives a flow is a flow, and is converted only by `sum` or `spread`.
+  if any of its lines declares it one, or if a balance is added into it, compared in it or scaled to
+  make it. A product's kind follows from its units, with a flow times a rate counted as a flow. A
+  series with a formula that gives a flow is a flow, and is converted only by `sum` or `spread`.
 - **Adding balances.** Wherever a formula adds or subtracts, the input balances and running balances
   in any two terms are taken at the same month's end. That holds however they got there: through
-  other series, parentheses, flows, shifts, conversions, shares, `min` or `max`. Two averages start
-  and end at the same moments.
+  other series and any of their phases, parentheses, flows, shifts, conversions, shares, `min` or
+  `max`. Two averages start and end at the same moments.
 
 The proof about adding balances stops at these, which are only tested:
 
 - which balances are running ones, that is, build on their own past, and the moments of what passes
-  into them. The proof takes each to be a new balance at the end of its period
+  into them, from any phase. The proof takes each to be a new balance at the end of its period
 - that a running total with no declaration is never called a flow
 - that a running total doesn't pile up another balance, as `x = x[-1] + cash[-1]` does
 - the moment of a balance that's made from flows or numbers, such as `revenue * days`
@@ -159,9 +188,10 @@ It doesn't follow a balance into a change, a ratio or a flow that's made from it
 several periods and trailing totals aren't totaled is only tested, and "Limits" above says what gets
 through.
 
-Checked on every run, since the proofs rely on it: no series is inferred twice, and before a model
-passes, each series has a frequency and a kind, and each balance has the moment that its formula
-gives. If one of those failed, the checker would crash with 101 and not pass the model.
+Checked on every run, since the proofs rely on it: no series is inferred twice, no two lines are for
+the same period, and before a model passes, each series has a frequency and a kind, and each balance
+has the moment that its formulas give. If one of those failed, the checker would crash with 101 and
+not pass the model. Refusing such lines first, as `duplicate`, is only tested.
 
 Tested: all the rest, including circles, missing opening values, warnings, helps, and that sound
 models pass. Ranges, frequencies, circles, gaps and sums of trailing totals are compared with a
@@ -170,5 +200,9 @@ followed through the calendar, and none that sums one across time may pass. Both
 changes, products, constants, windows and formulas inside conversions, and `stet test --for 5m`
 keeps drawing them. Another 4,000 get the same verdict in every order of their formulas, and in
 2,000 more, each `opening` or `closing` line that a help gives is written and has to be accepted.
-Nonsense formulas and damaged text are tried for crashes, and so are models of 20,000 series and a
-timeline of 9,999 years.
+Nonsense formulas and damaged text are tried for crashes, and so are models of 20,000 series, a
+series of 12,000 phases and a timeline of 9,999 years.
+
+Models with phases are drawn too: 6,000 for the plain reading, 12,000 for summed balances and 1,500
+for helps. That cutting a line into phases never makes a refused model pass or lengthens a range is
+only tested, on 6,000 models, and so is that the order of lines changes nothing, on 4,000.
