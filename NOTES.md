@@ -2,10 +2,9 @@
 
 ## Open questions about the spec
 
-- **Should a loop that never reads another period be asked for opening values?** With
-  `share to 2027-03 = cogs / revenue` and `cogs = revenue * share`, actuals for `cogs` that start in
-  February get `missing-opening` for January, and don't just shorten `share`. A model with one line
-  for each name gets that error, and rule 10 then calls for it with phases too.
+- **Should `spread(ytd(budget), month)` be refused?** It's a third of the total through the end of
+  the quarter, and not the budget so far, which is `ytd(spread(budget, month))`. It passes, as the
+  spread of a moving total does, and still can't be summed.
 
 ## Rules that must always hold
 
@@ -17,12 +16,15 @@
 4. If a series builds on itself and I forgot its opening value, I'm told.
 5. If a value depends on itself, I'm told. Depending on an earlier period of itself is fine.
 6. A model with an error never passes, and no input crashes the checker.
-7. A trailing total that I haven't scaled never goes into a `sum` or a running total.
+7. A trailing total that I haven't scaled never goes into a `sum`, a `ytd` or a running total.
+   A year-to-date total counts as a trailing total.
 8. Every `opening` or `closing` line that a help tells me to write is accepted.
 9. From a series' first period to its last, each period has exactly one phase, or I get an error.
 10. Cutting a line into phases with the same formula never makes a refused model pass, and never
     lengthens a range.
 11. The order of a series' lines never changes whether my model passes.
+12. `ytd(revenue)` has a value only where every period of that year so far has revenue.
+13. It never needs revenue from another year, or from a later period.
 
 ## Other rules
 
@@ -63,6 +65,12 @@ The owner has decided these:
   series with several phases.
 - A balance whose phases are taken at different moments is at no fixed moment. An input is at its
   period's end, and a phase of plain numbers takes the others' moment.
+- A loop that never reads another period still gets `missing-opening`, if one of its series starts
+  later than its reader.
+- A `ytd` gets the same warnings, errors and helps for missing values as a moving total. A formula
+  inside it is named as one inside a conversion is.
+- `ytd` of a yearly series is `invalid-rollup`, with no help, and of a constant is `undeclared`.
+- `ytd` may be a series' name.
 
 The rest:
 
@@ -99,6 +107,11 @@ The rest:
 - A trailing total may be a running total's floor or cap, but isn't added to it, even if the two are
   then scaled together, as in `x = (x[-1] + ltm) * 0.9`.
 - A change or a moving total keeps its series' frequency, however many periods it covers.
+- What these notes say of a moving total or its `sum` goes for `ytd` too. So `ytd` of anything but a
+  flow gets a moving total's error and help, and `ytd(x)` overlaps even on a line for January alone.
+- `ytd(x)` reads its own period, so `x` can't depend on it in that period.
+- If another mistake hides a loop's frequency, its `ytd` gets `missing-opening` only where it reaches
+  back before the start of what it totals.
 - A flow may be added to any balance, and leaves its moment as it was, with or without a name or
   parentheses.
 - A balance that builds on its own past is taken at the end of its period. It's at no fixed moment
