@@ -40,6 +40,9 @@ pub fn Frequency.periods_within(self, months: Span) -> Span {
   Span { first: months.first.ceil_div(@months), last: (months.last + 1).floor_div(@months) - 1 }
 }
 
+// The first period of the year that this one is in.
+pub fn Frequency.start_of_year(self, period: Int) -> Int { period - period.floor_mod(12 / @months) }
+
 // Whether a model can name this period, which has to be in the years 0001 to 9999.
 pub fn Frequency.is_writable(self, period: Int) -> Bool {
   1 <= @months_of(period).first.floor_div(12) <= last_year

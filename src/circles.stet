@@ -118,6 +118,7 @@ fn reads_own_period(reach: Reach) -> Bool {
   match reach {
     :shift(offset) => offset == 0
     :window(_, offsets) => offsets.has(0)
+    :year_to_date => true
     :rollup(_, _) | :split(_, _) => false
   }
 }

@@ -25,6 +25,7 @@ pub fn Link.needed(self, reader: Frequency, period: Int) -> Span {
   match @reach {
     :shift(offset) => Span.single(period + offset)
     :window(_, offsets) => Span { first: period + offsets.first, last: period + offsets.last }
+    :year_to_date => Span { first: reader.start_of_year(period), last: period }
     :rollup(method, _) => {
       parts = @frequency.periods_within(reader.months_of(period))
       if method == :last { Span.single(parts.last) } else { parts }
@@ -65,6 +66,8 @@ pub spec fn needs(
   match reach {
     :shift(offset) => other == period + offset
     :window(_, offsets) => offsets.first <= other - period <= offsets.last
+    :year_to_date =>
+      other <= period and (other * reader.months).floor_div(12) == start.floor_div(12)
     :rollup(:last, _) => other_end == end
     :rollup(_, _) => start <= other_start and other_end <= end
     :split(_, _) => other_start <= start and end <= other_end

@@ -12,6 +12,7 @@ pub type Split = spread | repeat
 pub type Reach =
   | shift(Int)                 // x, x[-1] or x[+2]
   | window(Method, Span)       // sum(x[-11..0])
+  | year_to_date               // ytd(x)
   | rollup(Method, Frequency)  // sum(x, quarter)
   | split(Split, Frequency)    // spread(x, month)
 
@@ -19,7 +20,7 @@ pub fn Reach.converts(self) -> Bool { self is :rollup(_, _) | :split(_, _) }
 
 // Whether it totals several periods, or divides a period's total.
 pub spec fn Reach.adds_up(self) -> Bool {
-  self is :window(:sum, _) | :rollup(:sum, _) | :split(:spread, _)
+  self is :window(:sum, _) | :year_to_date | :rollup(:sum, _) | :split(:spread, _)
 }
 
 // `target` is the index of a series in the model.

@@ -10,8 +10,8 @@ const max_offset = 120_000
 pub data Scope {
   indexes: Map<Text, Size>,
 
-  // A formula that's converted, like `a - b` in sum(a - b, quarter), becomes a series with no name.
-  // These are numbered after the named ones.
+  // A formula inside a conversion or `ytd`, like `a - b` in sum(a - b, quarter), becomes a series
+  // with no name. These are numbered after the named ones.
   unnamed: List<Expression> = [],
 }
 
@@ -158,9 +158,16 @@ fn parse_offset(edit input: Tokens) -> Int {
 
 // Parses what follows `name(`.
 fn parse_call(edit input: Tokens, edit scope: Scope, name: Str, start: Size) -> Form {
+  if name == "ytd" {
+    totaled = parse_sum(edit input, edit scope)
+    input.need(")")
+    target = scope.series_for(totaled)
+    return :reference(Reference { target, reach: :year_to_date, place: input.place_since(start) })
+  }
+
   method = Method.from_name(name)
   if method is none and Split.from_name(name) is none {
-    help = "there are sum, average, last, min, max, spread and repeat"
+    help = "there are sum, average, last, min, max, spread, repeat and ytd"
     fail Finding { code: :unknown_name, at: start, message: "no function is named '{name}'", help }
   }
 
@@ -202,10 +209,10 @@ fn conversion(function: Str, to: Frequency) -> Reach {
   :split(Split.from_name(function) else panic("parse_call has checked the name"), to)
 }
 
-fn Scope.series_for(edit self, converted: Expression) -> Size {
-  if converted.form is :reference(plain) and plain.reach == :shift(0) { return plain.target }
+fn Scope.series_for(edit self, inner: Expression) -> Size {
+  if inner.form is :reference(plain) and plain.reach == :shift(0) { return plain.target }
 
-  @unnamed.push(converted)
+  @unnamed.push(inner)
   @indexes.size + @unnamed.size - 1
 }
 

@@ -27,6 +27,7 @@ pub spec fn fits(reader: Cadence, reach: Reach, source: Cadence) -> Bool {
   match reach {
     :shift(offset) => source == reader or (source == :constant and offset == 0)
     :window(_, _) => source == reader
+    :year_to_date => source == reader and own != :yearly
     :rollup(_, to) => to == own and source is :periodic(from) and from.months < to.months
     :split(_, to) => to == own and source is :periodic(from) and from.months > to.months
   }
@@ -233,7 +234,7 @@ fn first_frequency(model: Model, index: Int, cadences: [Cadence]) -> Frequency? 
 
 fn frequency_after(reach: Reach, source: Cadence) -> Frequency? {
   match reach {
-    :shift(_) | :window(_, _) => source.frequency()
+    :shift(_) | :window(_, _) | :year_to_date => source.frequency()
     :rollup(_, to) | :split(_, to) => to
   }
 }
@@ -242,6 +243,7 @@ fn can_reach(reach: Reach, source: Cadence) -> Bool {
   :periodic(from) = source else return source == :constant and reach == :shift(0)
   match reach {
     :shift(_) | :window(_, _) => true
+    :year_to_date => from != :yearly
     :rollup(_, to) => from.months < to.months
     :split(_, to) => from.months > to.months
   }
@@ -348,6 +350,11 @@ fn explain_reach(model: Model, reference: Reference, source: Cadence) -> Finding
     at,
     message: "'{name}' is a constant, so it has no periods to shift or convert",
     help: "use it as it is, or declare it monthly, quarterly or yearly",
+  }
+
+  if reference.reach == :year_to_date {
+    message = "'{name}' is {from.name}, so {model.quote(reference.place)} has no meaning"
+    return Finding { code: :invalid_rollup, at, message }
   }
 
   Finding {

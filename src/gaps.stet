@@ -137,7 +137,7 @@ fn periods_back(reach: Reach) -> Int {
   match reach {
     :shift(offset) => -offset
     :window(_, offsets) => -offsets.first
-    :rollup(_, _) | :split(_, _) => 0
+    :year_to_date | :rollup(_, _) | :split(_, _) => 0
   }
 }
 

@@ -5,7 +5,7 @@ import ./model { Kind }
 // Whether a series of this kind may be read in this way. What's read is always of the same kind.
 pub fn allows(reach: Reach, kind: Kind) -> Bool {
   // Only a flow is ever summed across time or spread over it, and a flow always may be.
-  claim if reach is :window(:sum, _) | :rollup(:sum, _) | :split(:spread, _) {
+  claim if reach is :window(:sum, _) | :year_to_date | :rollup(:sum, _) | :split(:spread, _) {
     result == (kind == :flow)
   }
 
@@ -16,6 +16,7 @@ pub fn allows(reach: Reach, kind: Kind) -> Bool {
   match reach {
     :shift(_) => true
     :window(method, _) => method != :sum or kind == :flow
+    :year_to_date => kind == :flow
     :rollup(_, _) | :split(_, _) => converts(reach, kind)
   }
 }

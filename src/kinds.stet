@@ -470,6 +470,7 @@ fn invalid_rollup(model: Model, reference: Reference, kind: Kind, overlaps: Bool
 
 table rollup_help(reach: Reach, kind: Kind, overlaps: Bool) -> Str {
   :window(_, _) | _                  | _    => "only a flow adds up across time: use average, min or max"
+  :year_to_date | _                  | _    => "only a flow adds up across time: use average, min or max"
   :rollup(_, _) | :balance           | _    => "balances are never summed across time: use last or average"
   :rollup(_, _) | :flow              | true => "its periods overlap: convert what it's made from first"
   :rollup(_, _) | :flow              | _    => "a longer period's flow is the total of its parts: use sum"

@@ -46,7 +46,7 @@ pub spec fn Phase.spans(self, frequency: Frequency, period: Int) -> Bool {
 pub type Series {
   pub name: Text,
   pub readonly at: Size,
-  pub is_named: Bool = true,  // A formula inside a conversion has only its own text for a name.
+  pub is_named: Bool = true,         // A formula inside a conversion or `ytd` is named by its text.
   pub readonly phases: List<Phase>,  // In the order they were written.
   pub readonly months: Span,
   pub opening: Boundary? = none,

@@ -87,7 +87,7 @@ pub fn Timing.after_reading(self, reach: Reach, frequency: Frequency) -> Timing 
     }
     :rollup(:last, _) => self
     :rollup(method, to) => @over(method, Span { first: step - to.months, last: 0 }, step)
-    :split(_, _) => :various
+    :year_to_date | :split(_, _) => :various
   }
 }
 

@@ -1,0 +1,63 @@
+// What `ytd` may total, and which periods it needs.
+import ./samples { analyze, errors, messages, range }
+
+test "only a flow has a year-to-date total" {
+  expect messages("x = ytd(bank + revenue)")
+    == ["invalid-rollup: 'bank + revenue' is a balance, so 'ytd(bank + revenue)' has no meaning"]
+  expect errors("x = ytd({each("bank", "staff", "margin", "churn", "bank / revenue")})")
+    == "invalid-rollup"
+  expect errors("x = ytd({each("bank - bank[-1]", "bank * churn", "revenue * margin")})") == ""
+}
+
+test "a constant, or what isn't a flow, gets a moving total's errors and helps" {
+  name = each("floor", "five", "bank", "margin")
+  said = ["ytd({name})", "sum({name}[-2..0])"].map(total => {
+    analyze("five = 5\nx = {total}").findings
+      .filter(each => each.code.is_error)
+      .map(each => (each.code, each.at, each.message.replace(total, ""), each.help))
+  })
+
+  expect said[0] == said[1] and not said[0].is_empty()
+}
+
+test "a total has the frequency of what it totals, which can't be yearly" {
+  formula = each("ytd(revenue) - ytd(hires)", "ytd(revenue - hires)", "ytd(revenue) * tax")
+  expect errors("x = {formula}") == "mixed-periods"
+  expect messages("x = ytd(sum(hires, year))")
+    == ["invalid-rollup: 'sum(hires, year)' is yearly, so 'ytd(sum(hires, year))' has no meaning"]
+}
+
+test "it takes one formula, and can't be shifted" {
+  formula = each("ytd()", "ytd(revenue, year)", "ytd(revenue[-2..0])", "ytd(revenue)[-1]")
+  expect analyze("x = {formula}") fails _
+}
+
+test "a missing month spoils the rest of its year, and nothing else" {
+  lines = "input z: monthly flow from 2028\ny = revenue\ny from 2027-05 to 2027-06 = z[+7]\n"
+  expect range("{lines}x = ytd({each("y", "y * 2")})") == "2027-01 to 2027-04, 2028-01 to 2028-12"
+}
+
+test "a line that starts partway still counts from January" {
+  lines = "input y: monthly flow from 2027-02\nx from 2027-07 = ytd({each("y", "y - revenue")})"
+  expect range(lines) == "2028-01 to 2028-12" and messages(lines) == []
+  expect range("{lines}\nopening y") == "2027-07 to 2028-12"
+}
+
+test "an undated line may need the same months on both sides of a dated one" {
+  lines = "x = ytd(revenue * 2)\nx from 2027-04 to 2027-05 = 0"
+  expect range(lines) == "2027-01 to 2028-12" and messages(lines) == []
+}
+
+test "a formula is named in a warning, and its series in the help" {
+  lines = "timeline 2027-02 to 2028\ninput q: quarterly flow\nx = ytd(q * 2)"
+  expect analyze(lines).findings.map(each => "{each.message}: {each.help}")
+    == ["'q * 2' needs 'q' for 2027-Q1, beyond the start of the timeline: write 'opening q'"]
+}
+
+test "a total reads its own period" {
+  expect messages("x: flow = revenue - ytd(x) * 1%")
+    == ["circular: 'x' depends on itself in the same period: x -> x"]
+  expect messages("x: flow = ytd(revenue - x) * 1%")
+    == ["circular: 'x' depends on itself in the same period: x -> revenue - x -> x"]
+  expect messages("x: flow = ytd(revenue - x[-1]) * 1%\nopening x") == []
+}
