@@ -32,6 +32,7 @@ test "a bad rollup of a flow is told to use sum just when a sum would pass" {
     "revenue",
     "sum(revenue[0..0])",
     "sum(revenue[-11..0])",
+    "ytd(revenue)",
     "spread(sum(hires[-1..0]), month)",
     "bank - bank[-1]",
     "bank - bank[-12]",

@@ -1,5 +1,6 @@
 // Finds flows that can't be summed across time: a running total that was taken for a flow, and
-// those that overlap, as a moving total and a balance's change over several periods do.
+// those that overlap, as a moving total and a balance's change over several periods do. A
+// year-to-date total counts as a moving total here.
 import graph { Graph }
 import ./dependencies { Dependencies, of_references }
 import ./findings { Finding, Findings }
@@ -171,7 +172,9 @@ fn Facts.is_total(self, formula: Expression, is_own: fn(Int) -> Bool) -> Bool {
 fn Facts.check_overlaps(self, member: Int, phase: Phase, carries: Dependencies) {
   formula = phase.formula else return
   series = @model.series[member]
-  sums = phase.references.filter(each => each.reach is :window(:sum, _) | :rollup(:sum, _))
+  sums = phase.references.filter(
+    each => each.reach is :window(:sum, _) | :year_to_date | :rollup(:sum, _)
+  )
   added = if carries.builds_on_its_past(member) {
     @added_to_own_past(formula, each => carries.are_grouped(each, member))
   } else {
@@ -236,7 +239,8 @@ fn Facts.totaled_in(self, expression: Expression) -> Int? {
 }
 
 fn is_moving_total(reference: Reference) -> Bool {
-  reference.reach is :window(:sum, offsets) and offsets.first < offsets.last
+  reference.reach == :year_to_date
+    or (reference.reach is :window(:sum, offsets) and offsets.first < offsets.last)
 }
 
 // The references that aren't in a product, a quotient or a change over one period.

@@ -83,6 +83,7 @@ test "a total of changes is refused just when it adds one month's balance to ano
     ("x = sum(y, quarter)", 3),
     ("x = sum({counted.formula}, year)", 12),
     ("x = sum(y[-1..0])", 2),
+    ("x = ytd({counted.formula})", 12),
     ("x from 2028 = x[-1] + y\nopening x", 12),
     ("x: flow from 2028 = {counted.formula} + x[-1]\nopening x", 12),
     ("x from 2028 = max(z, floor)\nz from 2028 = x[-1] * 0.9 + y\nopening x", 12),

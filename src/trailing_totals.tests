@@ -51,6 +51,7 @@ fn each_total() -> (Str, Int) {
     ("x = y", 1),
     ("x = sum(y, quarter)", 3),
     ("x = sum(y[-1..0])", 2),
+    ("x = ytd(y)", 12),
     ("x from 2028-07 = x[-1] + y\nopening x", 6),
     ("x: flow from 2028-07 = (y + x[-1]) * (1 + margin)\nopening x", 6),
     ("x from 2028-07 = max(z, floor)\nz from 2028-07 = x[-1] * 0.9 - y\nopening x", 6),
@@ -71,14 +72,30 @@ test "a total is refused just when it counts a month's revenue more than once" {
     == if counts_twice { "invalid-rollup" } else { "" }
 }
 
+test "a year-to-date total is refused in just the totals that a trailing one is" {
+  set_time_limit(120s)
+  weighed = trailing(12).passed_on(each(0..7), "a").changed(each(0..5))
+  lines = "{weighed.lines}y = {weighed.formula}\n{each_total().0}\n{inputs}"
+  expect errors(lines.replace(trailing(12).formula, each("ytd(revenue)", "ytd(revenue - costs)")))
+    == errors(lines)
+}
+
+test "what it totals is named, even if that's a formula" {
+  expect messages("x = ytd(ytd(revenue * 2))") == [
+    "invalid-rollup: 'ytd(ytd(revenue * 2))' adds up totals that overlap, "
+      + "so it counts 'revenue * 2' more than once",
+  ]
+}
+
 test "a trailing total that's scaled may go into any total" {
   scaled = each("a * 2%", "a / 12", "margin * (a + costs)", "costs * a / a[-1]", "a * churn")
-  expect errors("a = sum(revenue[-11..0])\ny = {scaled}\n{each_total().0}\n{inputs}") == ""
+  total = each("sum(revenue[-11..0])", "ytd(revenue)")
+  expect errors("a = {total}\ny = {scaled}\n{each_total().0}\n{inputs}") == ""
 }
 
 test "but not with one beside it that isn't" {
   lines = "a = sum(revenue[-11..0])\ny = a * 2% + sum(costs[-1..0])\n{each_total().0}\n{inputs}"
-  expect errors(lines) == if lines.contains("x = y") { "" } else { "invalid-rollup" }
+  expect errors(lines) == if lines.contains("x = y\n") { "" } else { "invalid-rollup" }
 }
 
 test "a trailing total may cap a running total, but then that can't be added to a share of itself" {
