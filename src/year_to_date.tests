@@ -61,3 +61,21 @@ test "a total reads its own period" {
     == ["circular: 'x' depends on itself in the same period: x -> revenue - x -> x"]
   expect messages("x: flow = ytd(revenue - x[-1]) * 1%\nopening x") == []
 }
+
+test "a loop that starts partway through a year needs opening values, whatever else is wrong" {
+  total = each("ytd(x)", "ytd(x - revenue)", "ytd(ytd(x * 2) * 2)")
+  (mistake, code) = each(("", ""), (" + hires", "mixed-periods "))
+  phase = each("", "\nx from 2028 = 0")
+  lines = "x: flow from START to 2027 = revenue - y[-1] * 1%{mistake}{phase}\n"
+    + "y from START = {total}\nopening y from 2026"
+
+  expect errors(lines.replace("START", "2027-01")) == code.trim()
+  expect errors(lines.replace("START", "2027-01").replace("y from 2027-01", "y from 2027-02"))
+    == code.trim()
+
+  late = lines.replace("START", "2027-04")
+  expect errors(late) == "{code}missing-opening"
+  expect analyze(late).findings.last()?.help
+    == if mistake == "" { "write 'opening x from 2027-01'" } else { "write 'opening x'" }
+  expect errors("{late}\nopening x from 2027-01") == code.trim()
+}
