@@ -125,11 +125,12 @@ test "each opening or closing line that a help gives is accepted, and fills its 
   expect counts.size == 6 and counts.all((_, count) => count >= 30)
 }
 
-test "so is each that's given in a model with phases" {
+test "so is each that's given in a model with phases, with or without ytd" {
   set_time_limit(120s)
+  has_ytd = each(false, true)
   var written = 0
   for seed in 0..1500 {
-    model = random_world(seed, has_phases: true).text()
+    model = random_world(seed, has_phases: true, has_ytd).text()
     findings = analyze(model).findings
     if findings.any(finding => finding.code == :bad_periods) { continue }
 

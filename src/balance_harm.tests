@@ -3,7 +3,7 @@
 import ./balance_worlds { random_world }
 import ./checker
 import ./parser
-import ./sketches { Node, Sketch, World, converted_starts, without_changes }
+import ./sketches { Node, Sketch, World, converted_starts, starts_so_far, without_changes }
 
 // The months at whose ends a value's balances are taken. There's one set for each value that a
 // `min` or a `max` might choose, and none if it holds no balance that varies.
@@ -21,7 +21,7 @@ fn carried(node: Node) -> List<(Int, Bool)> {
     :number => []
     :name(target, offset) => [(target, offset != 0)]
     :window(_, target, _, _) => [(target, true)]
-    :converted(_, _, inner) => carried(inner).map(((target, _)) => (target, true))
+    :converted(_, _, inner) | :ytd(inner) => carried(inner).map(((target, _)) => (target, true))
     :terms(terms) => without_changes(terms).flat_map(term => carried(term))
     :extreme(_, choices) => choices.flat_map(choice => carried(choice))
     :product(product) => if product.effect == :scales { carried(product.main) } else { [] }
@@ -79,6 +79,7 @@ fn Reading.of_parts(self, node: Node, length: Int, start: Int) -> List<Moments> 
     :converted(function, from, inner) => {
       converted_starts(function, from, length, start).map(each => @of_node(inner, from, each))
     }
+    :ytd(inner) => starts_so_far(length, start).map(each => @of_node(inner, length, each))
     :terms(terms) => without_changes(terms).map(term => @of_node(term, length, start))
     :extreme(_, choices) => choices.map(choice => @of_node(choice, length, start))
     :product(product) => match product.effect {
@@ -96,7 +97,7 @@ fn Reading.of_parts(self, node: Node, length: Int, start: Int) -> List<Moments> 
 fn Reading.offsets_in(self, node: Node) -> Set<Int> {
   match node {
     :name(target, offset) if @world.series[target].length > 0 => Set.of([offset])
-    :window(_, _, _, _) | :converted(_, _, _) => Set.of([0])
+    :window(_, _, _, _) | :converted(_, _, _) | :ytd(_) => Set.of([0])
     else => Set.of(node.children().flat_map(child => @offsets_in(child).keys()))
   }
 }
@@ -111,7 +112,8 @@ fn Reading.of_node(self, node: Node, length: Int, start: Int) -> Moments {
 
 fn Reading.sums_across_time(self, node: Node, length: Int, start: Int) -> Bool {
   varying = @of_parts(node, length, start).filter(part => not part.is_empty())
-  if node is :window("sum", _, _, _) | :converted("sum" | "spread", _, _) and varying.size > 0 {
+  if node is :window("sum", _, _, _) | :converted("sum" | "spread", _, _) | :ytd(_)
+      and varying.size > 0 {
     return true
   }
 
@@ -136,7 +138,7 @@ fn weight(node: Node, weights: [F64], edit sides: Int) -> F64 {
   match node {
     :number => 0.0
     :name(target, _) | :window(_, target, _, _) => weights[target]
-    :converted(_, _, inner) => weight(inner, weights, edit sides)
+    :converted(_, _, inner) | :ytd(inner) => weight(inner, weights, edit sides)
     :terms(terms) => without_changes(terms).sum(term => weight(term, weights, edit sides))
     :extreme(_, choices) => {
       side = sides % 2
@@ -250,6 +252,17 @@ test "no model that sums a balance across time passes, and every shape of formul
   expect counts["harmful"] >= 3000
 }
 
+test "nor does one with year-to-date totals" {
+  set_time_limit(120s)
+  var counts = Map<Text, Int>()
+  for seed in 0..6000 {
+    for outcome in judge(random_world(seed, has_ytd: true)) { counts.increment(outcome) }
+  }
+
+  expect counts["ytd of a name"] >= 30 and counts["ytd of a formula"] >= 30
+  expect counts["harmful"] >= 1000
+}
+
 // Each world that keeps just one line of each series, for all of its periods.
 fn with_one_line_each(world: World) -> List<World> {
   var worlds: List<World> = [world]
@@ -305,6 +318,7 @@ test "nor does one that would with any one phase of each series" {
 
 // `stet test --for 5m` keeps drawing these.
 test "nor does one from any other seed" (seed: u32) {
-  _ = judge(random_world(seed))
-  _ = judge_phases(random_world(seed, has_phases: true))
+  has_ytd = each(false, true)
+  _ = judge(random_world(seed, has_ytd: has_ytd))
+  _ = judge_phases(random_world(seed, has_phases: true, has_ytd))
 }

@@ -3,11 +3,17 @@
 import random
 import ./sketches { Effect, Line, Node, Product, Sketch, Term, World, are_a_change, pick }
 
-type Drawing { rng: random.Rng, series: List<Sketch>, has_phases: Bool, reader: Int = 0 }
+type Drawing {
+  rng: random.Rng,
+  series: List<Sketch>,
+  has_phases: Bool,
+  has_ytd: Bool,
+  reader: Int = 0,
+}
 
-pub fn random_world(seed: Int, has_phases: Bool = false) -> World {
+pub fn random_world(seed: Int, has_phases: Bool = false, has_ytd: Bool = false) -> World {
   constant = Sketch { kind: "balance", length: 0 }
-  var drawing = Drawing { rng: random.new(seed), series: [constant], has_phases }
+  var drawing = Drawing { rng: random.new(seed), series: [constant], has_phases, has_ytd }
   for length in [1, 3, 12] {
     for kind in ["balance", "flow", "ratio", "rate", "duration"] {
       drawing.series.push(Sketch { kind, length })
@@ -47,6 +53,10 @@ pub fn random_world(seed: Int, has_phases: Bool = false) -> World {
 
 fn Drawing.node(edit self, wanted: Str, length: Int, depth: Int) -> Node {
   kind = if @rng.below(20) == 0 { "balance" } else { wanted }
+  if @has_ytd and length < 12 and @rng.below(if kind == "flow" { 3 } else { 20 }) == 0 {
+    return :ytd(@node(kind, length, @rng.below(depth + 1)))
+  }
+
   if depth == 0 { return @reference(kind, length) }
 
   match @rng.below(10) {

@@ -3,7 +3,9 @@
 // checker's.
 import ./parser
 import ./period_worlds { random_world }
-import ./sketches { Node, Sketch, World, are_a_change, converted_starts, without_changes }
+import ./sketches {
+  Node, Sketch, World, are_a_change, converted_starts, starts_so_far, without_changes,
+}
 
 // Each series and period that a formula reads, for one of its own periods.
 fn needs(world: World, node: Node, length: Int, start: Int) -> List<(Int, Int)> {
@@ -17,6 +19,7 @@ fn needs(world: World, node: Node, length: Int, start: Int) -> List<(Int, Int)> 
       converted_starts(function, from, length, start)
         .flat_map(each => needs(world, inner, from, each))
     }
+    :ytd(inner) => starts_so_far(length, start).flat_map(each => needs(world, inner, length, each))
     else => node.children().flat_map(child => needs(world, child, length, start))
   }
 }
@@ -57,10 +60,12 @@ fn depends(world: World, reader: Int, target: Int, steps: Int = 4) -> Bool {
   steps > 0 and targets.any(each => each == target or depends(world, each, target, steps - 1))
 }
 
-// Whether a node is a moving total of two or more periods, or has one in it that isn't scaled.
+// Whether a node is a moving total of two or more periods or a year-to-date total, or has one in it
+// that isn't scaled.
 fn overlaps(world: World, node: Node, steps: Int = 4) -> Bool {
   match node {
     :window("sum", _, first, last) if first < last => true
+    :ytd(_) => true
     :name(target, _) | :window(_, target, _, _) => {
       steps > 0 and world.series[target].formulas().any(own => overlaps(world, own, steps - 1))
     }
@@ -76,7 +81,7 @@ fn overlaps(world: World, node: Node, steps: Int = 4) -> Bool {
 fn sums_overlap(world: World, node: Node) -> Bool {
   summed: Node? = match node {
     :window("sum", target, _, _) => :name(target, 0)
-    :converted("sum", _, inner) => inner
+    :converted("sum", _, inner) | :ytd(inner) => inner
     else => none
   }
 
@@ -110,7 +115,7 @@ fn keeps_past(world: World, node: Node, series: Int, steps: Int = 8) -> Bool {
       steps > 0
         and world.series[target].formulas().any(own => keeps_past(world, own, series, steps - 1))
     }
-    :name(_, _) | :window(_, _, _, _) | :converted(_, _, _) => keeps(world, node, series)
+    :name(_, _) | :window(_, _, _, _) | :converted(_, _, _) | :ytd(_) => keeps(world, node, series)
     else => kept_parts(node).any(part => keeps_past(world, part, series, steps))
   }
 }
@@ -281,7 +286,23 @@ test "they match it where series have phases, and so do holes" {
   expect outcomes.size == 8 and outcomes.all((_, count) => count >= 30)
 }
 
+test "they match it where there are year-to-date totals" {
+  set_time_limit(120s)
+  var outcomes = Map<Text, Int>(), passed = Map<Text, Int>()
+  for seed in 0..6000 {
+    world = random_world(seed, has_phases: seed % 2 == 0, has_ytd: true)
+    outcome = compare(world)
+    outcomes.increment(outcome)
+    if outcome is "warned" | "clean" {
+      for feature in features(world) { passed.increment(feature) }
+    }
+  }
+
+  expect outcomes.size == 8 and outcomes.all((_, count) => count >= 30)
+  expect passed["ytd of a name"] >= 30 and passed["ytd of a formula"] >= 30
+}
+
 // `stet test --for 5m` keeps drawing these.
 test "and so do those from any other seed" (seed: u32) {
-  _ = compare(random_world(seed, has_phases: each(false, true)))
+  _ = compare(random_world(seed, has_phases: each(false, true), has_ytd: each(false, true)))
 }

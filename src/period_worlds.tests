@@ -5,16 +5,23 @@ import ./sketches { Line, Node, Product, Sketch, Term, World, pick }
 // The series after those that have periods is a constant.
 const periodic_count = 4
 
-type Drawing { rng: random.Rng, kind: Text, lengths: List<Int>, has_phases: Bool, reader: Int = 0 }
+type Drawing {
+  rng: random.Rng,
+  kind: Text,
+  lengths: List<Int>,
+  has_phases: Bool,
+  has_ytd: Bool,
+  reader: Int = 0,
+}
 
-pub fn random_world(seed: Int, has_phases: Bool = false) -> World {
+pub fn random_world(seed: Int, has_phases: Bool = false, has_ytd: Bool = false) -> World {
   var rng = random.new(seed)
   first_month = 2027 * 12 + pick(edit rng, [0, 0, 1, 5, 9])
   last_month = 2029 * 12 + pick(edit rng, [-1, -1, 1, 4])
   lengths = List.filled_by(periodic_count, _ => pick(edit rng, [1, 1, 1, 3, 3, 12]))
-  kind: Text = if rng.below(2) == 0 { "flow" } else { "ratio" }
+  kind: Text = if has_ytd or rng.below(2) == 0 { "flow" } else { "ratio" }
 
-  var drawing = Drawing { rng, kind, lengths, has_phases }, series = List<Sketch>()
+  var drawing = Drawing { rng, kind, lengths, has_phases, has_ytd }, series = List<Sketch>()
   for _ in lengths { series.push(drawing.next_series(first_month, last_month)) }
 
   formula: Node? = if drawing.rng.below(2) == 0 { :number } else { none }
@@ -113,6 +120,16 @@ fn scaled(main: Node, others: [(Text, Node)], is_main_last: Bool) -> Node {
 // Reads a series for one whose periods are `length` months long.
 fn Drawing.read(edit self, target: Int, length: Int, depth: Int) -> Node {
   (from, offset, is_flow) = (@lengths[target], @offset(), @kind == "flow")
+  if @has_ytd and length < 12 and depth >= 0 and @rng.below(3) == 0 {
+    inner = @read(target, length, -1)
+    total =
+      Node.ytd(if depth > 0 and @rng.below(2) == 0 { @around(inner, length, depth) } else { inner })
+
+    // A share of it may go into another total.
+    if @rng.below(2) == 0 { return total }
+    return scaled(total, [("*", :number)], is_main_last: false)
+  }
+
   if from == length {
     if @rng.below(4) > 0 { return :name(target, offset) }
 

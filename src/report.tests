@@ -16,13 +16,16 @@ const inputs = """
 
 fn one_of(edit rng: random.Rng, choices: [Str]) -> Text { choices[rng.below(choices.size)] }
 
-fn random_formula(edit rng: random.Rng, depth: Int) -> Text {
+fn random_formula(edit rng: random.Rng, depth: Int, has_ytd: Bool) -> Text {
+  if has_ytd and rng.below(8) == 0 { return "ytd({random_formula(edit rng, depth, has_ytd)})" }
+
   name = names[rng.below(names.size)]
   if depth == 0 {
     return one_of(edit rng, [name, name, name, "{name}[-1]", "{name}[-1]", "{name}[+1]", "1", "5%"])
   }
 
-  (left, right) = (random_formula(edit rng, depth - 1), random_formula(edit rng, rng.below(depth)))
+  left = random_formula(edit rng, depth - 1, has_ytd)
+  right = random_formula(edit rng, rng.below(depth), has_ytd)
   method = one_of(edit rng, ["sum", "average", "max"])
   conversion = one_of(edit rng, [method, "last", "spread", "repeat"])
   unit = one_of(edit rng, ["month", "quarter", "year"])
@@ -37,15 +40,15 @@ fn random_formula(edit rng: random.Rng, depth: Int) -> Text {
   ])
 }
 
-fn random_model(seed: Int, has_phases: Bool) -> Text {
+fn random_model(seed: Int, has_phases: Bool, has_ytd: Bool) -> Text {
   var rng = random.new(seed), text = "{inputs}"
   for name in ["a", "b", "c"] {
     head = one_of(edit rng, ["", "", "", "", ": monthly", ": balance", ": flow", " from 2028"])
-    text += "{name}{head} = {random_formula(edit rng, rng.below(3))}\n"
+    text += "{name}{head} = {random_formula(edit rng, rng.below(3), has_ytd)}\n"
     if has_phases and rng.below(2) == 0 {
       end = one_of(edit rng, ["2027", "2027", "2027-07"])
       text += one_of(edit rng, [
-        "{name} to {end} = {random_formula(edit rng, rng.below(2))}\n",
+        "{name} to {end} = {random_formula(edit rng, rng.below(2), has_ytd)}\n",
         "input {name}: {one_of(edit rng, ["flow", "balance", "monthly ratio"])} to {end}\n",
       ])
     }
@@ -60,10 +63,10 @@ fn random_model(seed: Int, has_phases: Bool) -> Text {
 
 test "a model either has an error, or has a kind and some periods for every series" {
   set_time_limit(120s)
-  has_phases = each(false, true)
+  (has_phases, has_ytd) = (each(false, true), each(false, true))
   var passed = 0
   for seed in 0..20_000 {
-    analysis = checker.analyze(parser.parse(random_model(seed, has_phases)))
+    analysis = checker.analyze(parser.parse(random_model(seed, has_phases, has_ytd)))
     if analysis.findings.any(finding => finding.code.is_error) { continue }
 
     passed += 1
@@ -77,7 +80,7 @@ test "a model either has an error, or has a kind and some periods for every seri
 }
 
 test "a damaged model gets a report" (seed: u16, position: u16, inserted: Text, removed: u8) {
-  text = random_model(seed, has_phases: each(false, true))
+  text = random_model(seed, has_phases: each(false, true), has_ytd: each(false, true))
   at = Int(position) % text.size
   damaged = text[..at] + inserted + text[min(at + removed % 4, text.size)..]
   report = check("model", damaged)

@@ -6,12 +6,12 @@ import ./parser
 import ./period_worlds
 import ./sketches { Line, World, pick }
 
-fn random_world(seed: Int) -> World {
+fn random_world(seed: Int, has_ytd: Bool) -> World {
   has_phases = seed % 4 < 2
   if seed % 2 == 0 {
-    period_worlds.random_world(seed, has_phases)
+    period_worlds.random_world(seed, has_phases, has_ytd)
   } else {
-    balance_worlds.random_world(seed, has_phases)
+    balance_worlds.random_world(seed, has_phases, has_ytd)
   }
 }
 
@@ -49,8 +49,8 @@ fn cut(take world: World, index: Int, edit rng: random.Rng) -> World {
 }
 
 // Returns whether the model passed, both before and after.
-fn check_cutting(seed: Int) -> (Bool, Bool) {
-  var rng = random.new(seed), world = random_world(seed)
+fn check_cutting(seed: Int, has_ytd: Bool) -> (Bool, Bool) {
+  var rng = random.new(seed), world = random_world(seed, has_ytd)
   before = checker.analyze(parser.parse(world.text()))
   for index in 0..world.series.size {
     for _ in 0..pick(edit rng, [0, 1, 1, 2]) { world = cut(world, index, edit rng) }
@@ -74,15 +74,17 @@ fn check_cutting(seed: Int) -> (Bool, Bool) {
 
 test "cutting a line into phases never makes a refused model pass, or changes a range" {
   set_time_limit(120s)
+  has_ytd = each(false, true)
   var counts = Map<(Bool, Bool), Int>()
-  for seed in 0..6000 { counts.increment(check_cutting(seed)) }
+  for seed in 0..6000 { counts.increment(check_cutting(seed, has_ytd)) }
 
   expect counts[(true, true)] >= 300 and counts[(false, false)] >= 300
 }
 
 // Returns whether the model passed.
-fn check_order(seed: Int) -> Bool {
-  var rng = random.new(seed), lines = random_world(seed).text().lines().map(line => "{line}")
+fn check_order(seed: Int, has_ytd: Bool) -> Bool {
+  var rng = random.new(seed)
+  var lines = random_world(seed, has_ytd).text().lines().map(line => "{line}")
   expected = checker.analyze(parser.parse(lines.join("\n")))
   for _ in 0..3 {
     rng.shuffle(edit lines[1..])
@@ -97,9 +99,10 @@ fn check_order(seed: Int) -> Bool {
 
 test "the order of lines changes neither whether a model passes nor its rows" {
   set_time_limit(120s)
+  has_ytd = each(false, true)
   var passed = 0
   for seed in 0..4000 {
-    if check_order(seed) { passed += 1 }
+    if check_order(seed, has_ytd) { passed += 1 }
   }
 
   expect passed >= 300
@@ -107,6 +110,7 @@ test "the order of lines changes neither whether a model passes nor its rows" {
 
 // `stet test --for 5m` keeps drawing these.
 test "both hold for any other seed" (seed: u32) {
-  _ = check_cutting(seed)
-  _ = check_order(seed)
+  has_ytd = each(false, true)
+  _ = check_cutting(seed, has_ytd)
+  _ = check_order(seed, has_ytd)
 }

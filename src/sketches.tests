@@ -7,6 +7,7 @@ pub type Node =
   | name(target: Int, offset: Int)
   | window(function: Text, target: Int, first: Int, last: Int)
   | converted(function: Text, from: Int, Node)  // The inner node's periods are `from` months long.
+  | ytd(Node)
   | terms(List<Term>)
   | extreme(function: Text, List<Node>)
   | product(Product)
@@ -51,7 +52,7 @@ pub fn pick<T: Copy>(edit rng: random.Rng, choices: [T]) -> T { choices[rng.belo
 pub fn Node.children(self) -> List<Node> {
   match self {
     :number | :name(_, _) | :window(_, _, _, _) => []
-    :converted(_, _, inner) => [inner]
+    :converted(_, _, inner) | :ytd(inner) => [inner]
     :terms(terms) => terms.map(term => term.value)
     :extreme(_, choices) => choices
     :product(product) => product.others.map(other => other.1) + [product.main]
@@ -76,6 +77,8 @@ pub fn Node.shapes(self) -> List<Text> {
     :window(function, _, _, _) => "moving {function}"
     :converted(function, _, :name(_, 0)) => "{function} of a name"
     :converted(function, _, _) => "{function} of a formula"
+    :ytd(:name(_, 0)) => "ytd of a name"
+    :ytd(_) => "ytd of a formula"
     :terms(terms) if without_changes(terms).size < terms.size => "change"
     :terms(terms) => if terms.any(term => term.is_negative) { "subtraction" } else { "addition" }
     :extreme(function, _) => function
@@ -125,6 +128,11 @@ pub fn converted_starts(function: Str, from: Int, length: Int, start: Int) -> Li
   starts_between(from, start, start + length - 1)
 }
 
+// The periods from the start of a year through the one that starts in this month.
+pub fn starts_so_far(length: Int, start: Int) -> List<Int> {
+  starts_between(length, start / 12 * 12, start + length - 1)
+}
+
 pub fn World.text(self) -> Text {
   var text = "timeline {month_text(@first_month)} to {month_text(@last_month)}\n"
   for index, sketch in @series {
@@ -169,6 +177,7 @@ fn Node.written(self, length: Int) -> Text {
       "{function}(s{target}[{signed(first)}..{signed(last)}])"
     }
     :converted(function, from, inner) => "{function}({inner.written(from)}, {words(length).1})"
+    :ytd(inner) => "ytd({inner.written(length)})"
     :terms(terms) => {
       parts = terms.map(term => {
         "{if term.is_negative { "-" } else { "+" }} {term.value.operand(length)}"
