@@ -202,10 +202,12 @@ fn formulas_fit(model: Model, group: [Int], cadences: [Cadence], edit found: Fin
 }
 
 // The frequency that a phase gives its series, unless its formula mixes them. The series' own other
-// periods say nothing, since they may come from another phase.
+// periods say nothing, since they may come from another phase, and nor does a `ytd` with no
+// meaning.
 fn settled_by(phase: Phase, series: Int, cadences: [Cadence]) -> Frequency? {
   given = phase.references
     .filter(each => each.target != series or each.reach.converts())
+    .filter(each => each.reach != :year_to_date or can_reach(each.reach, cadences[each.target]))
     .filter_map(each => frequency_after(each.reach, cadences[each.target]))
   first = try given.first()
   if given.all(frequency => frequency == first) { first } else { none }

@@ -27,6 +27,12 @@ test "a total has the frequency of what it totals, which can't be yearly" {
     == ["invalid-rollup: 'sum(hires, year)' is yearly, so 'ytd(sum(hires, year))' has no meaning"]
 }
 
+test "a yearly total is reported as such, and not as a phase that disagrees" {
+  phases = each("x to 2027 = revenue\nx = ytd(y)", "x = ytd(y)\nx to 2027 = revenue")
+  expect messages("input y: yearly flow\n{phases}")
+    == ["invalid-rollup: 'y' is yearly, so 'ytd(y)' has no meaning"]
+}
+
 test "it takes one formula, and can't be shifted" {
   formula = each("ytd()", "ytd(revenue, year)", "ytd(revenue[-2..0])", "ytd(revenue)[-1]")
   expect analyze("x = {formula}") fails _
