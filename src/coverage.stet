@@ -22,6 +22,13 @@ pub fn Link.needed(self, reader: Frequency, period: Int) -> Span {
     if needs(@reach, @frequency, reader, period, other) { result.first <= other <= result.last }
   }
 
+  // A year-to-date total reads all of its year so far, and nothing else.
+  claim if @reach == :year_to_date {
+    every other: Int {
+      result.has(other) == is_in_year_so_far(reader, period, other)
+    }
+  }
+
   match @reach {
     :shift(offset) => Span.single(period + offset)
     :window(_, offsets) => Span { first: period + offsets.first, last: period + offsets.last }
@@ -72,6 +79,14 @@ pub spec fn needs(
     :rollup(_, _) => start <= other_start and other_end <= end
     :split(_, _) => other_start <= start and end <= other_end
   }
+}
+
+// Whether `other` is in the same calendar year as `period`, and no later. Unlike `needs`, it goes
+// by the years that the two periods end in.
+pub spec fn is_in_year_so_far(frequency: Frequency, period: Int, other: Int) -> Bool {
+  other <= period
+    and ((other + 1) * frequency.months).ceil_div(12)
+      == ((period + 1) * frequency.months).ceil_div(12)
 }
 
 pub spec fn is_given(schedules: [Schedule?], series: Int, period: Int) -> Bool {
@@ -128,6 +143,15 @@ pub fn Coverage.first_missing(self, schedule: Schedule, period: Int) -> Cell? {
           @computed.has((link.target, other)) or is_given(@schedules, link.target, other)
         }
       }
+    }
+  }
+
+  // A period is never held back by a `ytd` for another year's value, or a later period's.
+  claim if result is some(cell) {
+    not @has(cell.series, cell.period) and any link in schedule.links[schedule.phase_in(period)] {
+      link.target == cell.series
+        and (link.reach != :year_to_date
+          or is_in_year_so_far(schedule.frequency, period, cell.period))
     }
   }
 

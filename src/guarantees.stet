@@ -1,7 +1,7 @@
 // What the checker promises of a model, in terms of its formulas and the calendar. Only claims use
 // this module, and checker.stet makes them.
 import ./calendar { Frequency }
-import ./coverage { Coverage, needs }
+import ./coverage { Coverage, is_in_year_so_far, needs }
 import ./formula { Expression, Reach, Reference }
 import ./frequencies { Cadence, fits }
 import ./kinds { kind_in }
@@ -85,6 +85,12 @@ spec fn has_values(
   }
 }
 
+// So a `ytd` has a value only where every period of its year so far has one. It needs no others.
+claim every frequency: Frequency, period: Int, other: Int {
+  needs(:year_to_date, frequency, frequency, period, other)
+    == is_in_year_so_far(frequency, period, other)
+}
+
 // A model, and what was inferred of it. `is_running` flags the balances that build on their own
 // past.
 pub spec data Inferred { model: Model, cadences: [Cadence], kinds: [Kind?], is_running: [Bool] }
@@ -148,8 +154,8 @@ pub spec fn is_origin(inferred: Inferred, index: Int, phase: Phase) -> Bool {
   inferred.is_running.get(index) == true and inferred.kinds.get(index) == some(:balance)
 }
 
-// No route through a moving total, a rollup's sum or a spread leads to a balance. And any two
-// routes through different terms of a sum lead to the same month.
+// No route through a moving total, a `ytd`, a rollup's sum or a spread leads to a balance. And any
+// two routes through different terms of a sum lead to the same month.
 pub spec fn sums_no_balances(
   inferred: Inferred,
   expression: Expression,
