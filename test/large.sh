@@ -31,6 +31,27 @@ expect_line '^decade +flow +monthly +0010-12 to 9999-12$'
 expect_line '^gap +balance +yearly +0001 to 9999$'
 expect_line '^0 errors, 1 warning$'
 
+# Year-to-date totals over the longest timeline, one of them in a loop, and 20,000 in a chain.
+cat > years <<'MODEL'
+timeline 0001-04 to 9999
+input f: monthly flow
+sold = ytd(f)
+opening profit from 0002-12
+profit: flow from 0003 = f - ytd(profit[-1]) * 1%
+MODEL
+"$PROGRAM" years > out
+expect_line '^sold +flow +monthly +0002-01 to 9999-12$'
+expect_line '^profit +flow +monthly +0003-01 to 9999-12$'
+expect_line '^0 errors, 1 warning$'
+
+{
+  printf 'timeline 2027 to 2028\ninput s0: monthly flow from 2027-02\n'
+  awk 'BEGIN { for (i = 20000; i > 0; i--) print "s" i " = ytd(s" i - 1 " * 2%)" }'
+} > chain
+"$PROGRAM" chain > out
+expect_line '^s20000 +flow +monthly +2028-01 to 2028-12$'
+expect_line '^0 errors, 0 warnings$'
+
 # A trailing total that passes through 20,000 series in one loop, and is then added up.
 {
   printf 'timeline 2027\ninput f: monthly flow\nopening cash\nopening fee from 2026\n'
