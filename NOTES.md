@@ -128,6 +128,7 @@ The rest:
 - A phase of named numbers gives a ratio, unless its series is declared. A phase that's a constant
   balance takes the others' moment, as plain numbers do.
 - A phase whose own formula mixes kinds or frequencies isn't said to disagree with another as well.
+  Nor is one for its `ytd` of a yearly series.
 - A running total that's then scaled, like `(x[-1] + net) * 0.9`, never becomes a flow by way of its
   other phases. It may take any other kind from them.
 - Holes are looked for only once a series' frequency is known. They don't hide a circle in the same

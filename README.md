@@ -64,13 +64,26 @@ A formula has numbers, names, `+ - * /`, parentheses, `min(a, b)` and `max(a, b)
 | an earlier or a later period | `x[-1]`, `x[+2]` | any kind |
 | a moving total | `sum(x[-11..0])` | flows |
 | a moving average or extreme | `average(x[-2..0])`, or `min` or `max` | any kind |
+| the total for the year so far | `ytd(x)` | monthly and quarterly flows |
 | a longer period's total | `sum(x, quarter)`, or `year` | flows |
 | its average | `average(x, quarter)` | balances |
 | its last value or extreme | `last(x, quarter)`, or `min` or `max` | balances and ratios |
 | a shorter period's share | `spread(x, month)`, or `quarter` | flows |
 | the same value in each shorter period | `repeat(x, month)` | balances and ratios |
 
-In the last five rows, `x` may be a formula, as in `sum(sales - costs, year)`.
+In the last six rows, `x` may be a formula, as in `sum(sales - costs, year)`.
+
+### Year-to-date totals
+
+    ahead = ytd(revenue) - ytd(spread(budget, month))
+    margin = ytd(revenue - cogs) / ytd(revenue)
+
+`ytd(x)` totals `x` from January through the present period, and is a flow with the same frequency.
+A year is never counted from partway: if `x` starts in April, its total starts next January, unless
+`opening` gives the months before.
+
+It overlaps, as a moving total does (see "Kinds"), so convert inside it. For a quarterly figure,
+write `ytd(sum(revenue, quarter))`, and not a `sum` or `last` of `ytd(revenue)`.
 
 ### Phases
 
@@ -118,6 +131,9 @@ parentheses, a shift, adding, subtracting, `min`, `max`, a moving average, `spre
 over several periods. It stops once it's in a product, a quotient or a change over one period. So a
 royalty, `ltm * 2%`, and depreciation, `sum(capex[-35..0]) / 36`, can be summed.
 
+`ytd` is both a sum and a trailing total, here and under "Limits". So `ytd(ltm)` is refused, and so
+is `cash = cash[-1] + ytd(revenue)`.
+
 NOTES.md has the finer rules.
 
 ### Limits
@@ -154,6 +170,9 @@ Proved, for every model:
 - **Ranges.** A period is in a series' range only if one of its phases covers it, and each value
   that the phase needs is a constant, is defined in turn, or comes from an `opening` or a `closing`
   line. That no period is left out is only tested.
+- **Year-to-date totals.** `ytd(x)` has a value only where `x` has one in every period of that year
+  so far. The periods that it asks of `x` are just those, and none in another year or later. That
+  its range leaves no period out, and which periods a warning names, are only tested.
 - **The table.** No named series is left out of it. That a model which passes shows every range, and
   never `-`, is only tested.
 - **Errors.** A model passes just when it can be parsed and the checks find no error. Turning that
@@ -166,10 +185,11 @@ Proved, for every model that passes:
 - **Frequencies.** Each series has any frequency that any of its lines declares, and everything in
   its formulas has that frequency, is converted to it, or is a constant. That a flow, or a series
   with several phases, can't be a constant is only tested.
-- **Rollups.** Only a flow is summed by a rollup or a moving total, or spread. A series is a balance
-  if any of its lines declares it one, or if a balance is added into it, compared in it or scaled to
-  make it. A product's kind follows from its units, with a flow times a rate counted as a flow. A
-  series with a formula that gives a flow is a flow, and is converted only by `sum` or `spread`.
+- **Rollups.** Only a flow is summed by a rollup, a moving total or `ytd`, or spread. A series is a
+  balance if any of its lines declares it one, or if a balance is added into it, compared in it or
+  scaled to make it. A product's kind follows from its units, with a flow times a rate counted as a
+  flow. A series with a formula that gives a flow is a flow, and is converted only by `sum` or
+  `spread`.
 - **Adding balances.** Wherever a formula adds or subtracts, the input balances and running balances
   in any two terms are taken at the same month's end. That holds however they got there: through
   other series and any of their phases, parentheses, flows, shifts, conversions, shares, `min` or
@@ -206,3 +226,6 @@ series of 12,000 phases and a timeline of 9,999 years.
 Models with phases are drawn too: 6,000 for the plain reading, 12,000 for summed balances and 1,500
 for helps. That cutting a line into phases never makes a refused model pass or lengthens a range is
 only tested, on 6,000 models, and so is that the order of lines changes nothing, on 4,000.
+
+So are models with `ytd`: 6,000 for the plain reading, 6,000 for summed balances, 1,500 for helps,
+6,000 for cutting a line and 4,000 for the order of lines.
