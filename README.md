@@ -169,10 +169,10 @@ Proved, for every model:
 
 - **Ranges.** A period is in a series' range only if one of its phases covers it, and each value
   that the phase needs is a constant, is defined in turn, or comes from an `opening` or a `closing`
-  line. That no period is left out is only tested.
+  line. That no period is left out, with or without `ytd`, is only tested.
 - **Year-to-date totals.** `ytd(x)` has a value only where `x` has one in every period of that year
-  so far. The periods that it asks of `x` are just those, and none in another year or later. That
-  its range leaves no period out, and which periods a warning names, are only tested.
+  so far. It never needs `x` from another year, or from a later period. Which periods a warning
+  names is only tested.
 - **The table.** No named series is left out of it. That a model which passes shows every range, and
   never `-`, is only tested.
 - **Errors.** A model passes just when it can be parsed and the checks find no error. Turning that
@@ -185,28 +185,30 @@ Proved, for every model that passes:
 - **Frequencies.** Each series has any frequency that any of its lines declares, and everything in
   its formulas has that frequency, is converted to it, or is a constant. That a flow, or a series
   with several phases, can't be a constant is only tested.
-- **Rollups.** Only a flow is summed by a rollup, a moving total or `ytd`, or spread. A series is a
-  balance if any of its lines declares it one, or if a balance is added into it, compared in it or
-  scaled to make it. A product's kind follows from its units, with a flow times a rate counted as a
-  flow. A series with a formula that gives a flow is a flow, and is converted only by `sum` or
-  `spread`.
-- **Adding balances.** Wherever a formula adds or subtracts, the input balances and running balances
-  in any two terms are taken at the same month's end. That holds however they got there: through
-  other series and any of their phases, parentheses, flows, shifts, conversions, shares, `min` or
-  `max`. Two averages start and end at the same moments.
+- **Kinds.** A series has any kind that any of its lines declares. If one of its formulas gives a
+  balance or a flow, the series has that kind. A balance stays one when it's added to, put in `min`
+  or `max`, or multiplied by a ratio. That a formula which gives a ratio makes its series a ratio,
+  so that it can't be summed, is only tested.
+- **Rollups.** Only a flow goes into `sum`, `ytd` or `spread`, and a flow changes frequency only by
+  `sum` or `spread`.
+- **Adding balances.** Balances that are added or subtracted are taken at the same month's end,
+  except in a change such as `cash - cash[-1]`. That holds through other series and their phases,
+  parentheses, added flows, shifts, conversions, shares, `min` and `max`. Two averages that are
+  added start and end at the same moments.
 
-The proof about adding balances stops at these, which are only tested:
+Those three rules stop following a balance once it's made into a change, a ratio or a flow. A
+balance times a rate is a flow, and `interest + 1` is still a rate, so `cash * (interest + 1)` can
+be summed. Write `1 + interest`.
 
-- which balances are running ones, that is, build on their own past, and the moments of what passes
-  into them, from any phase. The proof takes each to be a new balance at the end of its period
-- that a running total with no declaration is never called a flow
-- that a running total doesn't pile up another balance, as `x = x[-1] + cash[-1]` does
-- the moment of a balance that's made from flows or numbers, such as `revenue * days`
-- that two averages cover the same moments between their ends
+These parts of "balances are never summed across time" are only tested. Some mistakes get through,
+and "Limits" above and REVIEWS.md list those that are known.
 
-It doesn't follow a balance into a change, a ratio or a flow that's made from it. That changes over
-several periods and trailing totals aren't totaled is only tested, and "Limits" above says what gets
-through.
+- Running totals, which build on their own past: finding them, and not calling an undeclared one a
+  flow. The proof takes each to be a new balance at the end of its period, whatever goes into it.
+- That a running total doesn't pile up another balance, as `x = x[-1] + cash[-1]` does.
+- That a trailing total, a `ytd` or a change over several periods isn't totaled again.
+- The moment of a balance that's made from flows or numbers, such as `revenue * days`.
+- That two averages cover the same moments between their ends.
 
 Checked on every run, since the proofs rely on it: no series is inferred twice, no two lines are for
 the same period, and before a model passes, each series has a frequency and a kind, and each balance
