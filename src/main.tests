@@ -783,3 +783,85 @@ test "the list of functions ends with ytd" with scenarios {
 
   expect_report(model, printed, exit_code: 1)
 }
+
+test "mixed frequencies aren't mended by converting a flow that overlaps" with scenarios {
+  model = """
+    timeline 2027
+    input revenue: monthly flow
+    input budget: quarterly flow
+    input debt: quarterly balance
+    opening revenue from 2026-02
+    ltm = sum(revenue[-11..0])
+    ahead = ytd(revenue) - ytd(budget)
+    behind = ytd(budget) - ytd(revenue)
+    leverage = debt / ltm
+    gap = revenue - budget
+
+    """
+
+  printed = """
+    -:7:24: error[mixed-periods]: 'ytd(budget)' is quarterly, but 'ytd(revenue)' is monthly
+      help: its periods overlap: convert what it's made from first
+    -:8:24: error[mixed-periods]: 'ytd(revenue)' is monthly, but 'ytd(budget)' is quarterly
+      help: its periods overlap: convert what it's made from first
+    -:9:19: error[mixed-periods]: 'ltm' is monthly, but 'debt' is quarterly
+      help: its periods overlap: convert what it's made from first
+    -:10:17: error[mixed-periods]: 'budget' is quarterly, but 'revenue' is monthly
+      help: convert it: spread(budget, month) for a flow, or repeat(budget, month) for a balance or a ratio
+
+    SERIES    KIND              FREQUENCY  DEFINED
+    revenue   flow              monthly    2027-01 to 2027-12
+    budget    flow              quarterly  2027-Q1 to 2027-Q4
+    debt      balance           quarterly  2027-Q1 to 2027-Q4
+    ltm       flow              monthly    2027-01 to 2027-12
+    ahead     flow              ?          -
+    behind    flow              ?          -
+    leverage  ratio (duration)  ?          -
+    gap       flow              ?          -
+
+    4 errors, 0 warnings
+
+    """
+
+  expect_report(model, printed, exit_code: 1)
+}
+
+test "a year-to-date total isn't spread, though a moving total may be" with scenarios {
+  model = """
+    timeline 2027
+    input revenue: monthly flow
+    input budget: quarterly flow
+    opening budget
+    plan = ytd(budget)
+    ahead = ytd(revenue) - spread(ytd(budget), month)
+    earlier = spread(plan - budget, month)
+    held = repeat(plan, month)
+    sound = ytd(revenue) - ytd(spread(budget, month))
+    half = spread(sum(budget[-1..0]), month)
+
+    """
+
+  printed = """
+    -:6:24: error[invalid-rollup]: 'spread(ytd(budget), month)' spreads a year-to-date total, so it has no meaning
+      help: its periods overlap: convert what it's made from first
+    -:7:11: error[invalid-rollup]: 'spread(plan - budget, month)' spreads a year-to-date total, so it has no meaning
+      help: its periods overlap: convert what it's made from first
+    -:8:8: error[invalid-rollup]: 'plan' is a flow, so 'repeat(plan, month)' has no meaning
+      help: its periods overlap: convert what it's made from first
+
+    SERIES   KIND  FREQUENCY  DEFINED
+    revenue  flow  monthly    2027-01 to 2027-12
+    budget   flow  quarterly  2027-Q1 to 2027-Q4
+    plan     flow  quarterly  2027-Q1 to 2027-Q4
+    ahead    flow  monthly    -
+    earlier  flow  monthly    -
+    held     ?     monthly    -
+    sound    flow  monthly    2027-01 to 2027-12
+    half     flow  monthly    2027-01 to 2027-12
+
+    3 errors, 0 warnings
+
+    """
+
+  expect_report(model, printed, exit_code: 1)
+}
