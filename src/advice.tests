@@ -55,9 +55,56 @@ test "nor is it told to use sum when the flow that overlaps has a mistake of its
   expect rollup_help("x: flow = last(y, quarter)\n{lines}") == overlap_help
 }
 
-test "any other bad conversion of what overlaps keeps its help" {
-  expect rollup_help("x = repeat(sum(hires[-3..0]), month)")
-    == "that would count the whole flow in each period: use spread"
+fn error_helps(lines: Str) -> List<Text> {
+  analyze(lines).findings.filter(each => each.code.is_error).map(each => each.help)
+}
+
+test "a help says to sum or spread a flow just when its periods don't overlap" {
+  set_time_limit(120s)
+  source = each(
+    "hires",
+    "sum(hires[0..0])",
+    "sum(hires[-3..0])",
+    "ytd(hires)",
+    "staff - staff[-1]",
+    "staff - staff[-4]",
+  )
+  passed = each_passed_on("a").replace("revenue", "hires").replace("churn", "hires / staff")
+  lines = "a = {source}\nb = {passed}"
+  (value, is_total) = each(
+    ("b", false),
+    ("b[-1]", false),
+    ("max(b[-1..0])", false),
+    ("sum(hires[-1..0])", true),
+    ("ytd(b * 2%)", true),
+  )
+  (mistake, advice) = each(
+    ("x = revenue - {value}", "convert it: spread("),
+    ("x = bank / {value}", "convert it: spread("),
+    ("x: yearly = {value} * 2%", "convert it: sum("),
+    ("x = sum(revenue + {value}, year)", "convert it: spread("),
+    ("x = repeat({value}, month)", "use spread"),
+    ("x = last({value}, year)", "use sum"),
+    ("y = {value}\nz = sum(y[-1..0])\nw = sum(z[-1..0])\nx = sum(w, year)", "add up '"),
+  )
+
+  overlaps = is_total or errors("{lines}\nx = sum(b, year)") != ""
+  helps = error_helps("{lines}\n{mistake}")
+  if advice == "add up '" {
+    // Of these totals of totals, the first to be refused is told what to add up in its place.
+    expect not helps.any(help => help.starts_with("add up 'z'"))
+    expect helps.any(help => help.starts_with("add up 'y'")) == not overlaps
+  } else {
+    expect helps is [help] and if overlaps { help == overlap_help } else { help.contains(advice) }
+  }
+}
+
+test "a balance is told how to convert, whatever flows are in it" {
+  expect error_helps("y = bank + ytd(revenue)\nx = staff + y")
+    == ["convert it: sum(y, quarter) for a flow, or last(y, quarter) for a balance or a ratio"]
+}
+
+test "any other bad conversion keeps its help" {
   expect rollup_help("x = sum(bank + sum(revenue[-11..0]), year)")
     == "balances are never summed across time: use last or average"
 }

@@ -60,33 +60,35 @@ fn depends(world: World, reader: Int, target: Int, steps: Int = 4) -> Bool {
   steps > 0 and targets.any(each => each == target or depends(world, each, target, steps - 1))
 }
 
-// Whether a node is a moving total of two or more periods or a year-to-date total, or has one in it
-// that isn't scaled.
-fn overlaps(world: World, node: Node, steps: Int = 4) -> Bool {
+// Whether a node is a year-to-date total or a moving total of two or more periods, or has one in it
+// that isn't scaled. With `only_ytd`, a moving total doesn't count.
+fn overlaps(world: World, node: Node, only_ytd: Bool = false, steps: Int = 4) -> Bool {
   match node {
-    :window("sum", _, first, last) if first < last => true
+    :window("sum", _, first, last) if first < last and not only_ytd => true
     :ytd(_) => true
     :name(target, _) | :window(_, target, _, _) => {
-      steps > 0 and world.series[target].formulas().any(own => overlaps(world, own, steps - 1))
+      steps > 0
+        and world.series[target].formulas().any(own => overlaps(world, own, only_ytd, steps - 1))
     }
     :product(_) => false
     :terms([one, other])
       if are_a_change(one, other)
         and (one.value, other.value) is (:name(_, a), :name(_, b))
         and (a == b + 1 or b == a + 1) => false
-    else => node.children().any(child => overlaps(world, child, steps))
+    else => node.children().any(child => overlaps(world, child, only_ytd, steps))
   }
 }
 
+// Whether a node sums what overlaps, or spreads what overlaps because of a year-to-date total.
 fn sums_overlap(world: World, node: Node) -> Bool {
-  summed: Node? = match node {
-    :window("sum", target, _, _) => :name(target, 0)
-    :converted("sum", _, inner) | :ytd(inner) => inner
-    else => none
+  is_refused = match node {
+    :window("sum", target, _, _) => overlaps(world, :name(target, 0))
+    :converted("sum", _, inner) | :ytd(inner) => overlaps(world, inner)
+    :converted("spread", _, inner) => overlaps(world, inner, only_ytd: true)
+    else => false
   }
 
-  (summed is some(value) and overlaps(world, value))
-    or node.children().any(child => sums_overlap(world, child))
+  is_refused or node.children().any(child => sums_overlap(world, child))
 }
 
 // The parts whose values pass into a node, whole or as a share.

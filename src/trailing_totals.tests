@@ -80,6 +80,29 @@ test "a year-to-date total is refused in just the totals that a trailing one is"
     == errors(lines)
 }
 
+test "it can't be spread wherever it can't be summed, though a moving total can" {
+  set_time_limit(120s)
+  weighed = trailing(12).passed_on(each(0..7), "a").changed(each(0..5)).passed_on(each(0..7), "b")
+  moving = "{weighed.lines}y = {weighed.formula}\ninput costs: quarterly flow".replace(
+    trailing(12).formula,
+    "sum(hires[-1..0])",
+  )
+  so_far = moving.replace("sum(hires[-1..0])", each("ytd(hires)", "sum(hires[-1..0]) - ytd(costs)"))
+  expect errors("{moving}\nx = spread(y, month)") == ""
+  expect errors("{so_far}\nx = spread(y, month)") == errors("{so_far}\nx = sum(y[0..0])")
+}
+
+test "a spread of it is reported once, and not again where that's added up" {
+  lines = each(
+    "x = sum(spread(ytd(hires), month), year)",
+    "x = x[-1] + spread(ytd(hires), month)\nopening x",
+    "y = spread(ytd(hires), month)\nx = ytd(y)",
+  )
+  expect messages(lines) == [
+    "invalid-rollup: 'spread(ytd(hires), month)' spreads a year-to-date total, so it has no meaning",
+  ]
+}
+
 test "what it totals is named, even if that's a formula" {
   expect messages("x = ytd(ytd(revenue * 2))") == [
     "invalid-rollup: 'ytd(ytd(revenue * 2))' adds up totals that overlap, "
