@@ -2,9 +2,7 @@
 
 ## Open questions about the spec
 
-- **Should `spread(ytd(budget), month)` be refused?** It's a third of the total through the end of
-  the quarter, and not the budget so far, which is `ytd(spread(budget, month))`. It passes, as the
-  spread of a moving total does, and still can't be summed.
+None.
 
 ## Rules that must always hold
 
@@ -25,6 +23,7 @@
 11. The order of a series' lines never changes whether my model passes.
 12. `ytd(revenue)` has a value only where every period of that year so far has revenue.
 13. It never needs revenue from another year, or from a later period.
+14. No help tells me to sum or spread a flow that overlaps.
 
 ## Other rules
 
@@ -71,6 +70,8 @@ The owner has decided these:
   inside it is named as one inside a conversion is.
 - `ytd` of a yearly series is `invalid-rollup`, with no help, and of a constant is `undeclared`.
 - `ytd` may be a series' name.
+- What overlaps because of a `ytd` can't be spread. That's `invalid-rollup`, placed at `spread`, and
+  the table still shows a flow. A moving total can be spread.
 
 The rest:
 
@@ -101,14 +102,17 @@ The rest:
   by a rate first.
 - A formula gets one error for what overlaps in its totals, which isn't reported again in the series
   that read it. It's `summed-balance` if a balance's long change goes in. Otherwise it's
-  `invalid-rollup`, and names the series of the first moving total.
-- A flow that overlaps in either way is never told to use `sum` for a rollup, but to convert what
-  it's made from. A mistake in the kinds of its formula hides that it overlaps.
+  `invalid-rollup`, and names the series of the first moving total. The spread of a `ytd` counts as
+  that one error. It comes after a `sum` that overlaps, and before a running total.
+- Where a help would say to sum or spread a flow that overlaps in either way, it says to convert what
+  that's made from. A mistake in the kinds of its formula hides that it overlaps. A conversion in the
+  wrong direction is only told which functions go which way, whatever it converts.
 - A trailing total may be a running total's floor or cap, but isn't added to it, even if the two are
   then scaled together, as in `x = (x[-1] + ltm) * 0.9`.
 - A change or a moving total keeps its series' frequency, however many periods it covers.
-- What these notes say of a moving total or its `sum` goes for `ytd` too. So `ytd` of anything but a
-  flow gets a moving total's error and help, and `ytd(x)` overlaps even on a line for January alone.
+- What these notes say of a moving total or its `sum` goes for `ytd` too, but for `spread`. So `ytd`
+  of anything but a flow gets a moving total's error and help, and `ytd(x)` overlaps even on a line
+  for January alone.
 - `ytd(x)` reads its own period, so `x` can't depend on it in that period.
 - If another mistake hides a loop's frequency, its `ytd` gets `missing-opening` only where it reaches
   back before the start of what it totals.

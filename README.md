@@ -83,7 +83,8 @@ A year is never counted from partway: if `x` starts in April, its total starts n
 `opening` gives the months before.
 
 It overlaps, as a moving total does (see "Kinds"), so convert inside it. For a quarterly figure,
-write `ytd(sum(revenue, quarter))`, and not a `sum` or `last` of `ytd(revenue)`.
+write `ytd(sum(revenue, quarter))`, and not a `sum` or `last` of `ytd(revenue)`. For a monthly one,
+write `ytd(spread(budget, month))`: unlike a moving total, `ytd(budget)` can't be spread.
 
 ### Phases
 
@@ -206,7 +207,8 @@ and "Limits" above and REVIEWS.md list those that are known.
 - Running totals, which build on their own past: finding them, and not calling an undeclared one a
   flow. The proof takes each to be a new balance at the end of its period, whatever goes into it.
 - That a running total doesn't pile up another balance, as `x = x[-1] + cash[-1]` does.
-- That a trailing total, a `ytd` or a change over several periods isn't totaled again.
+- That a trailing total, a `ytd` or a change over several periods isn't totaled again, that no help
+  says to sum or spread one, and that a `ytd` isn't spread.
 - The moment of a balance that's made from flows or numbers, such as `revenue * days`.
 - That two averages cover the same moments between their ends.
 

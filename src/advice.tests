@@ -70,13 +70,13 @@ test "a help says to sum or spread a flow just when its periods don't overlap" {
     "staff - staff[-4]",
   )
   passed = each_passed_on("a").replace("revenue", "hires").replace("churn", "hires / staff")
-  lines = "a = {source}\nb = {passed}"
+  lines = "a = {source}\nb = {passed}\nopening hires from 2026\nopening staff from 2026"
   (value, is_total) = each(
     ("b", false),
     ("b[-1]", false),
     ("max(b[-1..0])", false),
     ("sum(hires[-1..0])", true),
-    ("ytd(b * 2%)", true),
+    ("ytd(b * hires / staff)", true),
   )
   (mistake, advice) = each(
     ("x = revenue - {value}", "convert it: spread("),

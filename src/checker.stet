@@ -93,6 +93,7 @@ fn examine(model: Model) -> Outcome {
   inferred = kinds.infer(model, needs, cadences, edit found)
   is_running = balances.check(model, inferred, cadences, edit found)
   flows.check(model, needs, inferred, edit found)
+  flows.mend_helps(model, needs, inferred, edit found)
   planned = schedules.plan(model, cadences, edit found)
   covered = ranges.compute(model, needs, planned, is_circular, edit found)
   gaps.check(model, needs, cadences, covered, edit found)

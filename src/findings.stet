@@ -1,4 +1,5 @@
 // What the checker has to say about a model.
+import ./formula { Reach }
 
 pub table Code    | label: Str        | is_error: Bool {
   syntax          | "syntax"          | true
@@ -17,7 +18,16 @@ pub table Code    | label: Str        | is_error: Bool {
 }
 
 // `at` is a byte offset in the model's text. `help` says how to mend the problem, or is empty.
-pub data Finding { code: Code, at: Size, message: Text, help: Text = "" }
+pub data Finding {
+  code: Code,
+  at: Size,
+  message: Text,
+  help: Text = "",
+
+  // What the help says to sum or spread, if that's a flow: a series, and how it's read. The help is
+  // replaced if that turns out to overlap.
+  to_add_up: (Int, Reach)? = none,
+}
 
 // The findings so far, and which series they've found fault with.
 pub type Findings {
@@ -39,3 +49,5 @@ pub fn Findings.add(edit self, series: Int, take finding: Finding) {
 
   @all.push(finding)
 }
+
+pub fn Findings.set_help(edit self, index: Int, help: Str) { @all[index].help = help }

@@ -4,10 +4,12 @@
 import graph { Graph }
 import ./dependencies { Dependencies, of_references }
 import ./findings { Finding, Findings }
-import ./formula { Expression, Factor, Reference }
+import ./formula { Expression, Factor, Reach, Reference }
 import ./kind_rules
 import ./kinds
 import ./model { Kind, Model, Phase }
+
+const overlap_help = "its periods overlap: convert what it's made from first"
 
 type Facts {
   model: read Model,
@@ -19,6 +21,9 @@ type Facts {
 
   // For each series, the series of the first moving total that passes into it with no scaling.
   totaled: List<Int?>,
+
+  // The series that a year-to-date total passes into with no scaling.
+  has_ytd: Set<Int> = Set(),
 }
 
 fn Facts.new(model: Model, kinds: [Kind?]) -> Facts {
@@ -60,15 +65,36 @@ pub fn check(model: Model, dependencies: Dependencies, inferred: [Kind?], edit f
 
         // It isn't reported again in the series that read it. A moving total hides no balance.
         facts.totaled[member] = none
+        _ = facts.has_ytd.swap_remove(member)
         if finding.code == :summed_balance { facts.overlapped[member] = none }
       }
     }
   }
 }
 
+// Replaces each help that says to sum or spread a flow that overlaps.
+pub fn mend_helps(
+  model: Model,
+  dependencies: Dependencies,
+  inferred: [Kind?],
+  edit found: Findings,
+) {
+  advised = found.all.map(finding => finding.to_add_up)
+  if advised.all(each => each is none) { return }
+
+  overlapping = find_overlapping(model, dependencies, inferred)
+  for index, each in advised {
+    (series, reach) = each else continue
+    may_be_flow = inferred[series] is none or inferred[series] == :flow
+    if may_be_flow and (is_moving_total(reach) or overlapping.has(series)) {
+      found.set_help(index, overlap_help)
+    }
+  }
+}
+
 // The series that overlap in either way. Unlike `check`, it looks past other mistakes, apart from
 // those that leave part of a formula with no kind.
-pub fn find_overlapping(model: Model, dependencies: Dependencies, inferred: [Kind?]) -> Set<Int> {
+fn find_overlapping(model: Model, dependencies: Dependencies, inferred: [Kind?]) -> Set<Int> {
   formulas = model.series.map(series => {
     series.phases.filter_map(phase => {
       if phase.references.any(reference => inferred[reference.target] is none) { return none }
@@ -93,7 +119,7 @@ pub fn find_overlapping(model: Model, dependencies: Dependencies, inferred: [Kin
 fn passes_totals(formulas: [List<Expression>]) -> Dependencies {
   Dependencies(Graph.of_lists(formulas.map(own => {
     references = own.flat_map(formula => unscaled(formula))
-    references.filter(each => not is_moving_total(each)).map(each => Int(each.target))
+    references.filter(each => not is_moving_total(each.reach)).map(each => Int(each.target))
   })))
 }
 
@@ -119,6 +145,17 @@ fn Facts.trace_overlaps(
       @totaled[member] is not none
     })
   }
+
+  dependencies.propagate(group, member => {
+    if @totaled[member] is none or @has_ytd.has(member) { return false }
+
+    references = formulas[member].flat_map(formula => unscaled(formula))
+    if references.any(each => each.reach == :year_to_date or @has_ytd.has(each.target)) {
+      @has_ytd.add(member)
+    }
+
+    @has_ytd.has(member)
+  })
 }
 
 // A running total is a balance unless it's declared a flow. If one was inferred to be a flow, that
@@ -200,6 +237,17 @@ fn Facts.check_overlaps(self, member: Int, phase: Phase, carries: Dependencies) 
     }
   }
 
+  for spread in phase.references {
+    if spread.reach is :split(:spread, _) and @has_ytd.has(spread.target) {
+      fail Finding {
+        code: :invalid_rollup,
+        at: spread.place.start,
+        message: "{@model.quote(spread.place)} spreads a year-to-date total, so it has no meaning",
+        help: overlap_help,
+      }
+    }
+  }
+
   // The terms come innermost first, but the total that's named is the first to be written.
   if added.first_where(term => @totaled_in(term) is not none) is some(term) {
     flows = added.sorted_by(each => each.place.start).filter_map(each => @totaled_in(each))
@@ -224,13 +272,14 @@ fn Facts.summed_totals(self, total: Str, at: Size, flow: Int) -> Finding {
     at,
     message: "{total} adds up totals that overlap, so it counts '{name}' more than once",
     help: "add up '{name}' itself, or multiply the total by the share that falls in one period",
+    to_add_up: (flow, :shift(0)),
   }
 }
 
 // The series of the first moving total that passes into an expression with no scaling.
 fn Facts.totaled_in(self, expression: Expression) -> Int? {
   unscaled(expression)
-    .filter_map(each => if is_moving_total(each) {
+    .filter_map(each => if is_moving_total(each.reach) {
       Int(each.target)
     } else {
       @totaled[each.target]
@@ -238,9 +287,8 @@ fn Facts.totaled_in(self, expression: Expression) -> Int? {
     .first()
 }
 
-fn is_moving_total(reference: Reference) -> Bool {
-  reference.reach == :year_to_date
-    or (reference.reach is :window(:sum, offsets) and offsets.first < offsets.last)
+fn is_moving_total(reach: Reach) -> Bool {
+  reach == :year_to_date or (reach is :window(:sum, offsets) and offsets.first < offsets.last)
 }
 
 // The references that aren't in a product, a quotient or a change over one period.

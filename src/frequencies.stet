@@ -339,6 +339,7 @@ fn explain(
         message: "'{text}' is {frequency.name}, but {other}",
         help: "convert it: {of_flow}({text}, {wanted.unit}) for a flow, "
           + "or {of_other}({text}, {wanted.unit}) for a balance or a ratio",
+        to_add_up: (reference.target, reference.reach),
       }
     }
   }

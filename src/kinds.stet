@@ -80,13 +80,6 @@ pub fn infer(
 
   kinds = propose(model, dependencies, edit found)
 
-  // Only the help for a bad rollup needs these, so a sound model doesn't wait for them.
-  overlapping = if model.series.all(series => can_read_all(series.references(), kinds)) {
-    Set<Int>()
-  } else {
-    flows.find_overlapping(model, dependencies, kinds)
-  }
-
   for index, series in model.series {
     invariant if not found.has_error and not kinds.has(none) {
       every done in 0..index {
@@ -96,7 +89,7 @@ pub fn infer(
 
     check_frequency(index, series, kinds[index], cadences[index], edit found)
     for phase in series.phases {
-      check_formula(model, index, phase, kinds, cadences, overlapping, edit found)
+      check_formula(model, index, phase, kinds, cadences, edit found)
     }
   }
 
@@ -287,7 +280,6 @@ fn check_formula(
   phase: Phase,
   kinds: [Kind?],
   cadences: [Cadence],
-  overlapping: Set<Int>,
   edit found: Findings,
 ) {
   claim if old found.has_error { found.has_error }
@@ -302,7 +294,7 @@ fn check_formula(
     }
 
     if kinds[reference.target] is some(kind) and not kind_rules.allows(reference.reach, kind) {
-      found.add(index, invalid_rollup(model, reference, kind, overlapping.has(reference.target)))
+      found.add(index, invalid_rollup(model, reference, kind))
     }
   }
 
@@ -458,24 +450,24 @@ fn kind_of_product(factors: [Factor], place: Place, model: Model, kinds: [Kind?]
   }
 }
 
-fn invalid_rollup(model: Model, reference: Reference, kind: Kind, overlaps: Bool) -> Finding {
+fn invalid_rollup(model: Model, reference: Reference, kind: Kind) -> Finding {
   (name, text) = (model.series[reference.target].name, model.quote(reference.place))
   Finding {
     code: :invalid_rollup,
     at: reference.place.start,
     message: "'{name}' is a {kind.name}, so {text} has no meaning",
-    help: rollup_help(reference.reach, kind, overlaps),
+    help: rollup_help(reference.reach, kind),
+    to_add_up: (reference.target, :shift(0)),
   }
 }
 
-table rollup_help(reach: Reach, kind: Kind, overlaps: Bool) -> Str {
-  :window(_, _) | _                  | _    => "only a flow adds up across time: use average, min or max"
-  :year_to_date | _                  | _    => "only a flow adds up across time: use average, min or max"
-  :rollup(_, _) | :balance           | _    => "balances are never summed across time: use last or average"
-  :rollup(_, _) | :flow              | true => "its periods overlap: convert what it's made from first"
-  :rollup(_, _) | :flow              | _    => "a longer period's flow is the total of its parts: use sum"
-  :rollup(_, _) | :ratio             | _    => "roll up what it's a ratio of and then divide, or use last"
-  :split(_, _)  | :balance or :ratio | _    => "only a flow can be divided among periods: use repeat"
-  :split(_, _)  | :flow              | _    => "that would count the whole flow in each period: use spread"
-  _             | _                  | _    => "it's measured in its own periods: convert what it's a ratio of, and then divide"
+table rollup_help(reach: Reach, kind: Kind) -> Str {
+  :window(_, _) | _                  => "only a flow adds up across time: use average, min or max"
+  :year_to_date | _                  => "only a flow adds up across time: use average, min or max"
+  :rollup(_, _) | :balance           => "balances are never summed across time: use last or average"
+  :rollup(_, _) | :flow              => "a longer period's flow is the total of its parts: use sum"
+  :rollup(_, _) | :ratio             => "roll up what it's a ratio of and then divide, or use last"
+  :split(_, _)  | :balance or :ratio => "only a flow can be divided among periods: use repeat"
+  :split(_, _)  | :flow              => "that would count the whole flow in each period: use spread"
+  _             | _                  => "it's measured in its own periods: convert what it's a ratio of, and then divide"
 }
