@@ -865,3 +865,84 @@ test "a year-to-date total isn't spread, though a moving total may be" with scen
 
   expect_report(model, printed, exit_code: 1)
 }
+
+test "a 1 that's added makes a ratio of a rate, wherever it stands" with scenarios {
+  model = """
+    timeline 2027
+    input cash: monthly balance
+    input interest: monthly rate
+    input fee: monthly rate
+    grown = cash * (interest + 1)
+    total = sum(grown, year)
+    net = cash * (interest + 100% - fee)
+    earned = sum(cash * (interest + 1%), year)
+
+    """
+
+  printed = """
+    -:6:9: error[invalid-rollup]: 'grown' is a balance, so 'sum(grown, year)' has no meaning
+      help: balances are never summed across time: use last or average
+
+    SERIES    KIND          FREQUENCY  DEFINED
+    cash      balance       monthly    2027-01 to 2027-12
+    interest  ratio (rate)  monthly    2027-01 to 2027-12
+    fee       ratio (rate)  monthly    2027-01 to 2027-12
+    grown     balance       monthly    2027-01 to 2027-12
+    total     ?             yearly     -
+    net       balance       monthly    2027-01 to 2027-12
+    earned    flow          yearly     2027
+
+    1 error, 0 warnings
+
+    """
+
+  expect_report(model, printed, exit_code: 1)
+}
+
+test "running totals keep their kinds beside a 1, a declaration or their own change"
+    with scenarios {
+  model = """
+    timeline 2027
+    input net: monthly flow
+    input leavers: monthly flow
+    input new: monthly flow
+    input interest: monthly rate
+    input salary: monthly rate
+    opening cash
+    opening staff
+    opening crew
+    opening mrr
+    opening trend from 2026-11
+    cash = cash[-1] * (interest + 1) + net
+    staff = staff[-1] + 1 - leavers
+    crew = 1 + crew[-1] - leavers
+    payroll = staff * (salary + 500)
+    gross = mrr[-1] + new
+    mrr: flow = gross * 0.97
+    sales = sum(mrr, year)
+    trend = trend[-1] + (trend[-1] - trend[-2]) + net
+
+    """
+
+  printed = """
+    SERIES    KIND          FREQUENCY  DEFINED
+    net       flow          monthly    2027-01 to 2027-12
+    leavers   flow          monthly    2027-01 to 2027-12
+    new       flow          monthly    2027-01 to 2027-12
+    interest  ratio (rate)  monthly    2027-01 to 2027-12
+    salary    ratio (rate)  monthly    2027-01 to 2027-12
+    cash      balance       monthly    2027-01 to 2027-12
+    staff     balance       monthly    2027-01 to 2027-12
+    crew      balance       monthly    2027-01 to 2027-12
+    payroll   flow          monthly    2027-01 to 2027-12
+    gross     flow          monthly    2027-01 to 2027-12
+    mrr       flow          monthly    2027-01 to 2027-12
+    sales     flow          yearly     2027
+    trend     balance       monthly    2027-01 to 2027-12
+
+    0 errors, 0 warnings
+
+    """
+
+  expect_report(model, printed, exit_code: 0)
+}
