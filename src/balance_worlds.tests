@@ -120,7 +120,11 @@ fn Drawing.product(edit self, kind: Str, length: Int, depth: Int) -> Node {
   match @rng.below(8) {
     0 => others.push(("/", :number))
     1 => others.push((pick(edit @rng, ["*", "/"]), ratio))
-    2 => others.push(("*", :terms([Term { value: :number }, Term { value: rate }])))
+    2 => {
+      var growth: List<Term> = [Term { value: :number }, Term { value: rate }]
+      @rng.shuffle(edit growth)
+      others.push(("*", :terms(growth)))
+    }
     3 => {
       both = @node(pick(edit @rng, ["balance", "flow"]), length, depth)
       others = [("*", both), ("/", both)]
