@@ -24,6 +24,7 @@ None.
 12. `ytd(revenue)` has a value only where every period of that year so far has revenue.
 13. It never needs revenue from another year, or from a later period.
 14. No help tells me to sum or spread a flow that overlaps.
+15. Moving an added 1 within its sum never changes my kinds, or whether my model passes.
 
 ## Other rules
 
@@ -89,12 +90,13 @@ The rest:
 - A declaration has to agree with its formula, except that constant ratios may be declared any kind,
   and any ratio may be declared a rate or a duration.
 - The running totals in a loop are all taken to be balances, unless their formulas settle another
-  kind. So a running ratio that's made from another of them has to be declared.
+  kind. So a running ratio that's made from another of them has to be declared, unless it adds a 1.
 - An undeclared running total can't be compared with a flow, as in `max(cash[-1] + net, 2 * costs)`.
   The limit has to be a balance, such as `costs * cover` for a duration `cover`.
 - A series that only grows from its own past, like `x = x[-1] * (1 + growth)`, has to be declared.
   If it has a limit, as in `min(x[-1] + 500, revenue)`, it takes the limit's kind.
-- Only a leading 1 turns a rate into a ratio: `1 - churn` is a ratio, and `churn + 1%` is a rate.
+- An added 1 turns a rate into a ratio only in its own sum. It may be in parentheses by itself, but
+  `churn + 2 / 2` and `churn - -1` are rates.
 - A series less itself in another period is a change, however far apart the two are. The change in
   a balance is a flow. `cash - debt[-1]` isn't a change, and is refused.
 - A balance's change over several periods, like `cash - cash[-3]`, can't go into a `sum` or be added

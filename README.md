@@ -120,6 +120,9 @@ Declare churn or interest as a `rate`. As a plain `ratio`, `customers * churn` i
 balance, which is still a balance and can't be summed. Rates and durations are measured in their own
 periods, so they can't be converted: convert what they're made from.
 
+A 1 that's added, also written `1.0` or `100%`, turns a rate into a ratio wherever it stands in its
+sum. So `cash * (interest + 1)` is a balance.
+
 Balances can be added or subtracted only if they're taken at the same moment, so
 `(cash + cash[-1]) / 2` is refused in favor of `average(cash[-1..0])`. Adding a flow doesn't
 change the moment, so `(cash[-1] + revenue) + cash` is refused too. A balance that builds on its own
@@ -150,6 +153,9 @@ These pass, though they may count something more than once:
 - Last month's `revenue * days` added to this month's, if the shifts have names of their own.
 - A balance that's multiplied and divided by a flow times a rate, as in
   `cash * signups * price / (signups * price)`. It's called a flow, and can be summed.
+- A rate with any other number, or with a 1 that's subtracted, is still a rate. So
+  `cash * (1.02 - churn)` and `cash * (churn - 1)` are called flows, and can be summed. Write
+  `1 + 2% - churn` and `-(1 - churn)`.
 
 A sound model can be refused, because a series' kind and totals are judged from all of its phases
 together, whichever periods are read. It builds on its own past if any phase does, and overlaps if
@@ -198,8 +204,7 @@ Proved, for every model that passes:
   added start and end at the same moments.
 
 Those three rules stop following a balance once it's made into a change, a ratio or a flow. A
-balance times a rate is a flow, and `interest + 1` is still a rate, so `cash * (interest + 1)` can
-be summed. Write `1 + interest`.
+balance times a rate is a flow, so they rely on an added 1 being recognized, which is only tested.
 
 These parts of "balances are never summed across time" are only tested. Some mistakes get through,
 and "Limits" above and REVIEWS.md list those that are known.

@@ -33,7 +33,7 @@ pub type Form =
   | reference(Reference)
   | change(Reference, Reference)  // x - x[-1]: one series, less itself in another period
   | sum(List<Expression>)         // terms that are added or subtracted
-  | one_plus(List<Expression>)    // the same after a leading 1, as in 1 - churn
+  | one_plus(List<Expression>)    // the same with an added 1, as in 1 - churn
   | product(List<Factor>)
   | extreme(List<Expression>)  // min(a, b) or max(a, b)
 

@@ -29,12 +29,13 @@ fn parse_sum(edit input: Tokens, edit scope: Scope) -> Expression {
   claim if fails Finding(finding) { finding.code.is_error }
 
   start = input.position()
-  var after_one = copy input
-  starts_with_one = after_one.eat_number() == 1.0 and (after_one.eat("+") or after_one.eat("-"))
-
-  var terms = List<Term>(), is_negative = input.eat("-")
+  var terms = List<Term>(), is_negative = input.eat("-"), adds_one = false
   loop {
-    terms.push(Term { value: parse_product(edit input, edit scope), is_negative })
+    starts_with_one = is_at_one(input)
+    value = parse_product(edit input, edit scope)
+    if starts_with_one and value.form is :number and not is_negative { adds_one = true }
+
+    terms.push(Term { value, is_negative })
     is_negative = input.eat("-")
     if not is_negative and not input.eat("+") { break }
   }
@@ -42,8 +43,15 @@ fn parse_sum(edit input: Tokens, edit scope: Scope) -> Expression {
   if terms is [only] and not only.is_negative { return only.value }
 
   parts = pair_changes(terms)
-  form: Form = if starts_with_one { :one_plus(parts) } else { :sum(parts) }
+  form: Form = if adds_one { :one_plus(parts) } else { :sum(parts) }
   Expression { form, place: input.place_since(start) }
+}
+
+// Whether a 1 comes next, after any opening parentheses.
+fn is_at_one(input: Tokens) -> Bool {
+  var ahead = copy input
+  while ahead.eat("(") {}
+  ahead.eat_number() == 1.0
 }
 
 // Joins each `x[a]` with a `- x[b]` from the same sum, since together they're the change in x.

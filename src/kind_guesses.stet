@@ -16,8 +16,8 @@ pub fn handovers(model: Model) -> Dependencies {
 
 // Gives kinds to some members of a loop. No total is guessed to be a balance until the formulas
 // have settled all that they can, and then every total is, so the order of the lines doesn't
-// matter. The phases that are no part of a running total come last, so they can't make it something
-// else.
+// matter. A total with an added 1 waits for the others, which may show that it's a ratio. The
+// phases that are no part of a running total come last, so they can't make it something else.
 pub fn propose(
   model: Model,
   dependencies: Dependencies,
@@ -30,14 +30,19 @@ pub fn propose(
 
   leading = leading_formulas(model, members, handed)
   settle(model, dependencies, members, leading, edit known)
-  for member in members {
-    formulas = model.series[member].formulas()
-    if known[member] is none and formulas.any(each => is_running_total(each, member, handed)) {
-      known[member] = :balance
+  for may_add_one in [false, true] {
+    for member in members {
+      if known[member] is not none { continue }
+
+      formulas = model.series[member].formulas()
+      if formulas.any(each => is_running_total(each, member, handed, may_add_one)) {
+        known[member] = :balance
+      }
     }
+
+    settle(model, dependencies, members, leading, edit known)
   }
 
-  settle(model, dependencies, members, leading, edit known)
   if not leading.is_empty() { settle(model, dependencies, members, Map(), edit known) }
 }
 
@@ -145,13 +150,20 @@ fn forced_kinds(expressions: [Expression], model: Model, known: [Kind?]) -> List
 fn is_number(expression: Expression) -> Bool { expression.references().is_empty() }
 
 // Whether the expression adds another series to an earlier value of series `index`.
-fn is_running_total(expression: Expression, index: Int, handed: Dependencies) -> Bool {
+fn is_running_total(
+  expression: Expression,
+  index: Int,
+  handed: Dependencies,
+  may_add_one: Bool = true,
+) -> Bool {
+  if expression.form is :one_plus(_) and not may_add_one { return false }
+
   parts = main_parts(expression)
-  if expression.form is :sum(_) and parts.count(term => not is_number(term)) > 1 {
+  if expression.is_sum() and parts.count(term => not is_number(term)) > 1 {
     if reads(expression, index) or hands_on(expression, index, handed) { return true }
   }
 
-  parts.any(part => is_running_total(part, index, handed))
+  parts.any(part => is_running_total(part, index, handed, may_add_one))
 }
 
 // The same, unless series `index` is only handed around within one period, by different phases.
@@ -177,11 +189,15 @@ fn taken_over(expression: Expression) -> List<Reference> {
 // The parts whose values pass into the whole, unchanged but for growth.
 fn main_parts(expression: Expression) -> List<Expression> {
   match expression.form {
-    :number | :reference(_) | :change(_, _) | :one_plus(_) => []
-    :sum(parts) | :extreme(parts) => parts
+    :number | :reference(_) | :change(_, _) => []
+    :sum(parts) | :one_plus(parts) | :extreme(parts) => parts
     :product(factors) => {
       others = factors.filter(factor => factor.value.form is not :one_plus(_))
-      if others is [main] and not main.divides { [main.value] } else { [] }
+      if others.size > 1 { return [] }
+
+      // If each factor has a 1, any may be the amount, as in `(staff[-1] + 1) * (1 - churn)`.
+      main = if others.is_empty() { factors } else { others }
+      main.filter(factor => not factor.divides).map(factor => factor.value)
     }
   }
 }
