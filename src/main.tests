@@ -946,3 +946,61 @@ test "running totals keep their kinds beside a 1, a declaration or their own cha
 
   expect_report(model, printed, exit_code: 0)
 }
+
+test "actuals for what's lost don't make a flow of a running total" with scenarios {
+  model = """
+    timeline 2027
+    input signups: monthly flow
+    input lost: monthly flow to 2027-03
+    lost = customers[-1] * 3%
+    opening customers
+    customers = max(customers[-1] + signups - lost, signups)
+    total = sum(customers, year)
+
+    """
+
+  printed = """
+    -:6:1: error[mixed-kinds]: 'customers' is a running total, like a balance, but it's compared with a flow
+      help: compare it with a balance, such as a flow times a duration, or declare it, as in 'customers: flow = ...'
+
+    SERIES     KIND  FREQUENCY  DEFINED
+    signups    flow  monthly    2027-01 to 2027-12
+    lost       flow  monthly    -
+    customers  flow  monthly    -
+    total      flow  yearly     -
+
+    1 error, 0 warnings
+
+    """
+
+  expect_report(model, printed, exit_code: 1)
+}
+
+test "nor do a declared loss and a first month of signups" with scenarios {
+  model = """
+    timeline 2027
+    input signups: monthly flow
+    customers to 2027-01 = signups
+    kept from 2027-02 = customers[-1] * 0.97
+    lost: flow from 2027-02 = customers[-1] * 1%
+    customers = kept + signups - lost
+    total = sum(customers, year)
+
+    """
+
+  printed = """
+    -:6:1: error[mixed-kinds]: 'customers' is a balance here, but a flow on line 3
+
+    SERIES     KIND  FREQUENCY  DEFINED
+    signups    flow  monthly    2027-01 to 2027-12
+    customers  ?     monthly    -
+    kept       ?     monthly    -
+    lost       flow  monthly    -
+    total      ?     yearly     -
+
+    1 error, 0 warnings
+
+    """
+
+  expect_report(model, printed, exit_code: 1)
+}
