@@ -189,12 +189,15 @@ fn Reading.grows(self, series: Int, members: [Int], sides: Int) -> Bool {
   weights[series] > halfway
 }
 
-// Whether a series adds something to its own past, and nothing in its loop is declared.
+// Whether a series adds something to its own past, which reaches it by way of nothing declared.
 fn Reading.is_plain_total(self, series: Int) -> Bool {
-  members = @loop_of(series)
-  not members.any(member => @world.series[member].declares_kind)
-    and @world.series[series].formula is some(formula)
-    and adds_to(formula, members)
+  var undeclared = copy @world
+  for edit sketch in undeclared.series {
+    if sketch.declares_kind { sketch.formula = none }
+  }
+
+  members = (Reading { world: undeclared, is_balance: [] }).loop_of(series)
+  undeclared.series[series].formula is some(formula) and adds_to(formula, members)
 }
 
 fn adds_to(node: Node, members: [Int]) -> Bool {
@@ -267,12 +270,8 @@ test "nor does one with year-to-date totals" {
 fn with_one_line_each(world: World) -> List<World> {
   var worlds: List<World> = [world]
   for index, sketch in world.series {
-    // A kind that's declared on any line, as an input's is, counts for all of a loop.
-    declares_kind = (Reading { world, is_balance: [] }).loop_of(index).any(member => {
-      world.series[member].declares_kind
-        or world.series[member].lines().any(line => line.formula is none)
-    })
-
+    // A kind that's declared on any line, as an input's is, counts for all of them.
+    declares_kind = sketch.declares_kind or sketch.lines().any(line => line.formula is none)
     worlds = worlds.flat_map(other => {
       sketch.lines().map(line => {
         var chosen = copy other

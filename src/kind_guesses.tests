@@ -60,14 +60,18 @@ test "a running total doesn't become a flow by being compared with one" {
     == ["mixed-kinds: 'cash' is a running total, like a balance, but it's compared with a flow"]
 }
 
-test "nor by way of other series, unless one of them is declared a flow" {
+test "nor by way of other series, unless it's declared a flow" {
   lines = each(
     "x = max(y, revenue)\ny = x[-1] + revenue",
     "x = min(1 + y * bank / debt - revenue, revenue)\ny = x[-1] * 0.97",
     "x = max(x[-1] - y, revenue)\ny = min(revenue, x[-1])",
   )
   expect errors("{lines}\nopening x") == "mixed-kinds"
-  expect kind(lines.replace("\ny =", "\ny: flow =")) == :flow
+  expect kind("x: flow{lines.trim_prefix("x")}") == :flow
+
+  // Declaring y will do only where y adds to the total, and isn't a share of it.
+  expect errors("{lines.replace("\ny =", "\ny: flow =")}\nopening x")
+    == if lines.ends_with("y = x[-1] + revenue") { "" } else { "mixed-kinds" }
 }
 
 test "a flow that grows up to a limit is no running total" {
