@@ -25,6 +25,7 @@ None.
 13. It never needs revenue from another year, or from a later period.
 14. No help tells me to sum or spread a flow that overlaps.
 15. Moving an added 1 within its sum never changes my kinds, or whether my model passes.
+16. A running total is a flow only if I declare it one.
 
 ## Other rules
 
@@ -60,6 +61,9 @@ The owner has decided these:
 - If two declarations of a series disagree, or two formulas on what isn't declared, the first line
   that disagrees with one above is reported, and that column shows `?`.
 - An undeclared running total is a balance, whatever its other phases give.
+- Declaring a share that's added to a running total or taken off it never makes the total a flow.
+  Declaring the total does, even over two lines. Where it's unclear which is the total, the model is
+  refused.
 - Lines that read each other in the same period are circular only if they all cover some period.
 - One of several phases that has no value at all is an error. No help offers the shorter range to a
   series with several phases.
@@ -91,6 +95,12 @@ The rest:
   and any ratio may be declared a rate or a duration.
 - The running totals in a loop are all taken to be balances, unless their formulas settle another
   kind. So a running ratio that's made from another of them has to be declared, unless it adds a 1.
+- A declared flow is the total of its loop if its own past comes back to it through no other series'
+  past, or if only declared flows add anything in that loop. So with `gross = mrr[-1] + new` and
+  `mrr = gross * 0.97`, either may be declared. With `kept: flow = customers[-1] * 0.97` and
+  `customers = kept + signups`, `customers` gets `mixed-kinds` until it's declared too.
+- A loop with a declared flow in it is no running total if one series subtracts all that comes back
+  to it. So `profit = revenue - bonus` is a flow, for `bonus: flow = profit[-1] * 10%`.
 - An undeclared running total can't be compared with a flow, as in `max(cash[-1] + net, 2 * costs)`.
   The limit has to be a balance, such as `costs * cover` for a duration `cover`.
 - A series that only grows from its own past, like `x = x[-1] * (1 + growth)`, has to be declared.

@@ -129,6 +129,9 @@ change the moment, so `(cash[-1] + revenue) + cash` is refused too. A balance th
 past can't have another balance added to it. Changes over several periods overlap, so
 `sum(cash - cash[-3], quarter)` is refused as well.
 
+A running total, like `x = x[-1] + signups`, is a flow only if you declare it one. Declaring a share
+of it, such as what's lost each month, isn't enough.
+
 A moving total of two or more periods overlaps too, so with `ltm = sum(revenue[-11..0])`, both
 `sum(ltm, quarter)` and `cash = cash[-1] + ltm` are refused. It still overlaps after a name,
 parentheses, a shift, adding, subtracting, `min`, `max`, a moving average, `spread`, or a change

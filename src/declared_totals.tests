@@ -34,7 +34,11 @@ test "declaring a share of a running total never makes it a flow, and declaring 
   rest = "{first}\n{lost_lines}\n{kept_line}\nopening x"
   undeclared = "x = {formula}\n{rest}"
   expect errors(undeclared) != "" or summary(undeclared).kind == :balance
-  expect errors("x: flow = {formula}\n{rest}\ny = sum(x, year)") == ""
+
+  // If x comes back only by way of kept's past, another series that adds could be the total.
+  has_other_sum = formula.contains("gross") or lost_lines.contains("+ revenue")
+  is_unclear = kept == "kept[-1]" and has_other_sum
+  expect is_unclear or errors("x: flow = {formula}\n{rest}\ny = sum(x, year)") == ""
 }
 
 test "a total that's written over two lines may be declared on either" {
@@ -48,7 +52,14 @@ test "a declared total may be moved by a share of another flow that comes from i
   expect errors(lines) == "" and summary(lines, "profit").kind == :flow
 }
 
-test "it doesn't make a flow of a second running total in its loop" {
+test "a flow that keeps none of its past, and only pays a declared share of it, is no total" {
+  formula =
+    each("revenue - y", "-y + revenue", "revenue - z\nz = y + 500", "revenue - y - y[-1] * 2%")
+  lines = "y: flow = max(x[-1], 0) * 10%\nx = {formula}\nopening x\nopening y"
+  expect errors(lines) == "" and summary(lines).kind == :flow
+}
+
+test "a declared total doesn't make a flow of a second running total in its loop" {
   lines = "y: monthly flow = y[-1] + x[-1] * 1%\nx = max(x[-1] + y, y)\nopening x\nopening y"
   expect messages(lines)
     == ["mixed-kinds: 'x' is a running total, like a balance, but it's compared with a flow"]
@@ -59,10 +70,13 @@ test "where either of two series could be the total, declaring one isn't enough"
     "y: flow = x[-1] * 0.97\nx = y + revenue",
     "y: flow = x[-1] * 0.97\nx = y[-1] + revenue",
     "y: flow = x[-1] + revenue\nx = y - revenue * 3%",
+    "y: flow = x[-1]\nx = y + revenue",
+    "y: flow = revenue - x[-1]\nx = revenue * 2 - y",
+    "y: flow = x[-1] * 0.97\nx = revenue - (500 - y)",
     "y: flow = x[-1] * 0.97\nx = y + revenue - y[-1] * 1%",
   )
   expect messages("{lines}\nopening x\nopening y")
-    == ["mixed-kinds: 'x' is a running total, like a balance, but only 'y' is declared a flow"]
+    == ["mixed-kinds: 'x' is a running total, like a balance, but it's 'y' that's declared a flow"]
   expect errors("{lines.replace("\nx =", "\nx: flow =")}\nopening x\nopening y") == ""
 }
 

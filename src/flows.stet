@@ -1,13 +1,16 @@
 // Finds flows that can't be summed across time: a running total that was taken for a flow, and
 // those that overlap, as a moving total and a balance's change over several periods do. A
 // year-to-date total counts as a moving total here.
+part undeclared_totals
+
 import graph { Graph }
 import ./dependencies { Dependencies, of_references }
 import ./findings { Finding, Findings }
 import ./formula { Expression, Factor, Reach, Reference }
 import ./kind_rules
 import ./kinds
-import ./model { Kind, Model, Phase }
+import ./model { Kind, Model, Phase, Series }
+import ./tokens { Place }
 
 const overlap_help = "its periods overlap: convert what it's made from first"
 
@@ -44,8 +47,10 @@ pub fn check(model: Model, dependencies: Dependencies, inferred: [Kind?], edit f
 
   carries = of_references(formulas.map(own => own.flat_map(formula => facts.carried(formula))))
   for group in carries.groups {
-    if carries.builds_on_its_past(group[0]) {
-      check_loop(facts, group, formulas, carries, edit found)
+    if not carries.builds_on_its_past(group[0]) { continue }
+
+    for total in facts.undeclared_totals(Map.of(group, member => (member, formulas[member]))) {
+      facts.report_total(total, edit found)
     }
   }
 
@@ -95,14 +100,7 @@ pub fn mend_helps(
 // The series that overlap in either way. Unlike `check`, it looks past other mistakes, apart from
 // those that leave part of a formula with no kind.
 fn find_overlapping(model: Model, dependencies: Dependencies, inferred: [Kind?]) -> Set<Int> {
-  formulas = model.series.map(series => {
-    series.phases.filter_map(phase => {
-      if phase.references.any(reference => inferred[reference.target] is none) { return none }
-      _ = kinds.kind_of(try phase.formula, model, inferred) catch _ { return none }
-      phase.formula
-    })
-  })
-
+  formulas = model.series.map(series => formulas_with_kinds(series, model, inferred))
   var facts = Facts(model, inferred), overlapping = Set<Int>()
   passes = passes_totals(formulas)
   for group in dependencies.groups {
@@ -113,6 +111,15 @@ fn find_overlapping(model: Model, dependencies: Dependencies, inferred: [Kind?])
   }
 
   overlapping
+}
+
+// Those of a series' formulas that have a kind in all their parts.
+fn formulas_with_kinds(series: Series, model: Model, inferred: [Kind?]) -> List<Expression> {
+  series.phases.filter_map(phase => {
+    if phase.references.any(reference => inferred[reference.target] is none) { return none }
+    _ = kinds.kind_of(try phase.formula, model, inferred) catch _ { return none }
+    phase.formula
+  })
 }
 
 // Which series would pass a moving total on to which.
@@ -156,54 +163,6 @@ fn Facts.trace_overlaps(
 
     @has_ytd.has(member)
   })
-}
-
-// A running total is a balance unless it's declared a flow. If one was inferred to be a flow, that
-// came from comparing it with a flow, as in `max(cash[-1] + net, 2 * costs)`.
-fn check_loop(
-  facts: Facts,
-  group: [Int],
-  formulas: [List<Expression>],
-  carries: Dependencies,
-  edit found: Findings,
-) {
-  all_series = facts.model.series
-  is_inferred_flow = group.all(member => {
-    facts.kinds[member] == :flow and all_series[member].declared_kind() is none
-  })
-
-  is_total = group.any(member => {
-    formulas[member].any(
-      formula => facts.is_total(formula, each => carries.are_grouped(each, member))
-    )
-  })
-
-  if not is_inferred_flow or not is_total { return }
-
-  total = group.first_where(member => all_series[member].opening is not none) else group[0]
-  name = all_series[total].name
-  phase = all_series[total].phases.first_where(each => {
-    each.formula is some(formula)
-      and facts.carried(formula).any(reference => carries.are_grouped(reference.target, total))
-  }) else panic("it's in the loop")
-
-  found.add(total, Finding {
-    code: :mixed_kinds,
-    at: phase.at,
-    message: "'{name}' is a running total, like a balance, but it's compared with a flow",
-    help: "compare it with a balance, such as a flow times a duration, "
-      + "or declare it, as in '{name}: flow = ...'",
-  })
-}
-
-// Whether a formula adds a series to the past of series `index`, even if it then takes a share. It
-// has to have a kind in all its parts.
-pub fn adds_to_itself(formula: Expression, index: Int, model: Model, kinds: [Kind?]) -> Bool {
-  Facts { model, kinds, overlapped: [], totaled: [] }.is_total(formula, each => each == index)
-}
-
-fn Facts.is_total(self, formula: Expression, is_own: fn(Int) -> Bool) -> Bool {
-  @added_to_own_past(formula, is_own).any(term => not term.references().is_empty())
 }
 
 fn Facts.check_overlaps(self, member: Int, phase: Phase, carries: Dependencies) {

@@ -1,4 +1,4 @@
-// Formulas, with only what the checks need: no figures exist yet, so numbers and signs are dropped.
+// Formulas, with only what the checks need: no figures exist yet, so numbers are dropped.
 import ./calendar { Frequency, Span }
 import ./tokens { Place }
 
@@ -26,7 +26,8 @@ pub spec fn Reach.adds_up(self) -> Bool {
 // `target` is the index of a series in the model.
 pub data Reference { target: Size, reach: Reach, place: Place }
 
-pub data Expression { form: Form, place: Place }
+// Only a term of a sum can be negative. A change isn't, since it has a term of each sign.
+pub data Expression { form: Form, place: Place, is_negative: Bool = false }
 
 pub type Form =
   | number

@@ -15,8 +15,6 @@ pub data Scope {
   unnamed: List<Expression> = [],
 }
 
-type Term { value: Expression, is_negative: Bool }
-
 pub fn parse_formula(edit input: Tokens, edit scope: Scope) -> Expression {
   start = input.position()
   parse_sum(edit input, edit scope) catch TooDeep(_) {
@@ -29,18 +27,18 @@ fn parse_sum(edit input: Tokens, edit scope: Scope) -> Expression {
   claim if fails Finding(finding) { finding.code.is_error }
 
   start = input.position()
-  var terms = List<Term>(), is_negative = input.eat("-"), adds_one = false
+  var terms = List<Expression>(), is_negative = input.eat("-"), adds_one = false
   loop {
     starts_with_one = is_at_one(input)
-    value = parse_product(edit input, edit scope)
-    if starts_with_one and value.form is :number and not is_negative { adds_one = true }
+    term = Expression { ..parse_product(edit input, edit scope), is_negative }
+    if starts_with_one and term.form is :number and not is_negative { adds_one = true }
 
-    terms.push(Term { value, is_negative })
+    terms.push(term)
     is_negative = input.eat("-")
     if not is_negative and not input.eat("+") { break }
   }
 
-  if terms is [only] and not only.is_negative { return only.value }
+  if terms is [only] and not only.is_negative { return only }
 
   parts = pair_changes(terms)
   form: Form = if adds_one { :one_plus(parts) } else { :sum(parts) }
@@ -55,14 +53,14 @@ fn is_at_one(input: Tokens) -> Bool {
 }
 
 // Joins each `x[a]` with a `- x[b]` from the same sum, since together they're the change in x.
-fn pair_changes(terms: [Term]) -> List<Expression> {
+fn pair_changes(terms: [Expression]) -> List<Expression> {
   var parts = List<Expression>(), unpaired = Map<(Size, Bool), List<(Size, Reference)>>()
   for term in terms {
-    if term.value.form is :reference(this) and this.reach is :shift(_) {
+    if term.form is :reference(this) and this.reach is :shift(_) {
       edit opposites = unpaired.get_or_insert((this.target, not term.is_negative), [])
       if opposites.find_last_where(((_, other)) => other.reach != this.reach) is some(found) {
         (index, other) = opposites.remove(found)
-        place = Place { start: parts[index].place.start, end: term.value.place.end }
+        place = Place { start: parts[index].place.start, end: term.place.end }
         parts[index] = Expression { form: :change(other, this), place }
         continue
       }
@@ -70,7 +68,7 @@ fn pair_changes(terms: [Term]) -> List<Expression> {
       unpaired.get_or_insert((this.target, term.is_negative), []).push((parts.size, this))
     }
 
-    parts.push(term.value)
+    parts.push(term)
   }
 
   parts
@@ -94,7 +92,7 @@ fn parse_signed(edit input: Tokens, edit scope: Scope) -> Expression {
 
   // The sum of one term keeps `x - -x[-1]` from being taken for a change.
   if input.eat("-") {
-    negated = parse_operand(edit input, edit scope)
+    negated = Expression { ..parse_operand(edit input, edit scope), is_negative: true }
     return Expression { form: :sum([negated]), place: input.place_since(start) }
   }
 

@@ -143,8 +143,15 @@ fn propose(model: Model, dependencies: Dependencies, edit found: Findings) -> Li
     prove every member in open { undisputed.get(member) == some(none) }
     propose_for(open, model, dependencies, handed, edit kinds)
 
+    has_phases = open.any(member => kinds[member] == :flow and model.series[member].phases.size > 1)
+    mistaken = if has_phases {
+      flows.find_mistaken_totals(group, model, kinds)
+    } else {
+      Set<Place>()
+    }
+
     agreed = open.filter(member => {
-      finding = formulas_disagree(member, model, handed, edit kinds) else return true
+      finding = formulas_disagree(member, model, handed, mistaken, edit kinds) else return true
       found.add(member, finding)
       false
     })
@@ -192,11 +199,13 @@ fn disagreement(series: Series, said: [Kind?]) -> Finding? {
 }
 
 // A phase that reads its own series is first asked what it gives without the series' kind, since
-// that may have come from another phase.
+// that may have come from another phase. `mistaken` has the running totals that were taken for
+// flows.
 fn formulas_disagree(
   index: Int,
   model: Model,
   handed: Dependencies,
+  mistaken: Set<Place>,
   edit kinds: List<Kind?>,
 ) -> Finding? {
   claim kinds == old kinds
@@ -213,11 +222,11 @@ fn formulas_disagree(
     // No running total becomes a flow by way of another phase.
     phase = series.phases[at]
     kind = phase_kind(phase, model, kinds)
-    if kind == :flow and flows.adds_to_itself(try phase.formula, index, model, kinds) {
-      :balance
-    } else {
-      kind
-    }
+    if kind != :flow { return kind }
+
+    formula = try phase.formula
+    is_total = mistaken.has(formula.place) or flows.adds_to_itself(formula, index, model, kinds)
+    if is_total { :balance } else { :flow }
   }))
 }
 

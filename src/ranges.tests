@@ -40,7 +40,7 @@ test "a series with an error has no range, and nor has one that reads it" {
 }
 
 test "a circle through other periods is found" {
-  expect messages("x = y[+1] + revenue\ny: flow = x[-1]\nopening x").first()
+  expect messages("x: flow = y[+1] + revenue\ny = x[-1]\nopening x").first()
     == "circular: 'x' depends on itself: x in 2027-01 -> y in 2027-02 -> x in 2027-01"
   expect errors("x: flow = revenue + x[-1] + x[+1]\nopening x\nclosing x") == "circular"
 }
