@@ -1004,3 +1004,42 @@ test "nor do a declared loss and a first month of signups" with scenarios {
 
   expect_report(model, printed, exit_code: 1)
 }
+
+test "a series' own change doesn't hide what's added to it" with scenarios {
+  model = """
+    timeline 2027
+    input cash: monthly balance
+    input revenue: monthly flow
+    opening total from 2026-01
+    opening other from 2026-11
+    opening sold from 2026-01
+    opening sound from 2026-01
+    total = total[-1] + cash - total[-12]
+    other = cash + (other[-1] - other[-2])
+    sold: flow = sold[-1] + ytd(revenue) - sold[-12]
+    sound: flow = sound[-1] + revenue - sound[-12]
+
+    """
+
+  printed = """
+    -:8:9: error[summed-balance]: 'total' builds on its own past, so it sums the balance 'cash' across time
+      help: only flows can move a running balance, and a balance times a rate is a flow
+    -:9:9: error[summed-balance]: 'other' builds on its own past, so it sums the balance 'cash' across time
+      help: only flows can move a running balance, and a balance times a rate is a flow
+    -:10:25: error[invalid-rollup]: 'sold' adds up totals that overlap, so it counts 'revenue' more than once
+      help: add up 'revenue' itself, or multiply the total by the share that falls in one period
+
+    SERIES   KIND     FREQUENCY  DEFINED
+    cash     balance  monthly    2027-01 to 2027-12
+    revenue  flow     monthly    2027-01 to 2027-12
+    total    balance  monthly    -
+    other    balance  monthly    -
+    sold     flow     monthly    -
+    sound    flow     monthly    2027-01 to 2027-12
+
+    3 errors, 0 warnings
+
+    """
+
+  expect_report(model, printed, exit_code: 1)
+}
