@@ -109,6 +109,9 @@ The rest:
   `churn + 2 / 2` and `churn - -1` are rates.
 - A series less itself in another period is a change, however far apart the two are. The change in
   a balance is a flow. `cash - debt[-1]` isn't a change, and is refused.
+- A series that has its own change in a sum builds on its own past, even if the change has a name, a
+  share or a limit. So another balance, or a flow that overlaps, can't be added to it. If the change
+  is a flow's, over several periods, the sum is a running total that has to be declared a flow.
 - A balance's change over several periods, like `cash - cash[-3]`, can't go into a `sum` or be added
   to a running total. Nor can a share of it, even `(cash - cash[-3]) / 3`, but it may be multiplied
   by a rate first.

@@ -126,7 +126,7 @@ sum. So `cash * (interest + 1)` is a balance.
 Balances can be added or subtracted only if they're taken at the same moment, so
 `(cash + cash[-1]) / 2` is refused in favor of `average(cash[-1..0])`. Adding a flow doesn't
 change the moment, so `(cash[-1] + revenue) + cash` is refused too. A balance that builds on its own
-past can't have another balance added to it. Changes over several periods overlap, so
+past can't have another balance added to it, even as `total[-1] + cash - total[-12]`. Changes over several periods overlap, so
 `sum(cash - cash[-3], quarter)` is refused as well.
 
 A running total, like `x = x[-1] + signups`, is a flow only if you declare it one. Declaring a share

@@ -2,6 +2,7 @@
 // adding two that are taken at different moments, or by piling one up in a running total.
 import ./dependencies { Dependencies, of_references }
 import ./findings { Finding, Findings }
+import ./flows
 import ./formula { Expression, Reference }
 import ./frequencies { Cadence }
 import ./guarantees { Inferred, frequencies_agree }
@@ -129,9 +130,16 @@ fn time_balances(
   references = sources.map(parts => parts.filter_map(part => reference_in(part)))
   feeds = of_references(references)
   same_period = of_references(references.map(own => own.filter(each => each.reach == :shift(0))))
+
+  // A balance also builds on its past if its own change comes back to it, as a flow.
+  echoes = of_references(List.filled_by(model.series.size, index => {
+    if not is_sound[index] { return [] }
+    model.series[index].formulas().flat_map(each => flows.passed_into(each, model, inferred))
+  }))
+
   for group in feeds.groups {
-    if feeds.builds_on_its_past(group[0]) {
-      check_running_total(facts, group, sources, feeds, edit found)
+    if inferred[group[0]] == :balance and echoes.builds_on_its_past(group[0]) {
+      check_running_total(facts, group, sources, feeds, echoes, edit found)
     }
 
     if group.any(member => found.is_faulty[member]) { continue }
@@ -186,6 +194,7 @@ fn check_running_total(
   group: [Int],
   sources: [List<Expression>],
   feeds: Dependencies,
+  echoes: Dependencies,
   edit found: Findings,
 ) {
   // Where another balance enters each member, within one period. A cap that entered in an earlier
@@ -201,7 +210,7 @@ fn check_running_total(
     series = facts.model.series[member]
     for phase in series.phases {
       formula = phase.formula else continue
-      outsider = facts.added_to_own_past(formula, member, feeds, entries) else continue
+      outsider = facts.added_to_own_past(formula, member, feeds, echoes, entries) else continue
       (name, other) = (series.name, facts.model.quote(outsider))
       found.add(member, Finding {
         code: :summed_balance,
@@ -236,22 +245,31 @@ fn first_outsider(
   none
 }
 
-// Finds another balance in a sum that has `member`'s own past in it.
+// Finds another balance in a sum that has `member`'s own past in it, or a change in that.
 fn Facts.added_to_own_past(
   self,
   expression: Expression,
   member: Int,
   feeds: Dependencies,
+  echoes: Dependencies,
   entries: Map<Int, Place>,
 ) -> Place? {
   parts = @balance_parts(expression)
-  if expression.is_sum() and parts.size > 1 {
+  if expression.is_sum() {
     sources = @sources(expression)
-    if not sources.any(source => is_from(source, member, feeds)) { return none }
-    return first_outsider(sources, member, feeds, entries)
+    has_past = parts.size > 1 and sources.any(source => is_from(source, member, feeds))
+    if has_past or expression.parts().any(term => @is_echo(term, member, echoes)) {
+      return first_outsider(sources, member, feeds, entries)
+    }
   }
 
-  parts.filter_map(part => @added_to_own_past(part, member, feeds, entries)).first()
+  parts.filter_map(part => @added_to_own_past(part, member, feeds, echoes, entries)).first()
+}
+
+// Whether a term is a flow that comes from a change in `member`.
+fn Facts.is_echo(self, term: Expression, member: Int, echoes: Dependencies) -> Bool {
+  @has_kind(term, :flow)
+    and flows.passed_into(term, @model, @kinds).any(each => echoes.are_grouped(each.target, member))
 }
 
 // The member of a running balance that's read from another period is the balance at each period's

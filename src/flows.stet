@@ -20,10 +20,10 @@ type Facts {
 
   // For each series, a balance whose change over several periods passes into it. Such changes
   // overlap, so a total of them adds up the balance itself.
-  overlapped: List<Int?>,
+  overlapped: List<Int?> = [],
 
   // For each series, the series of the first moving total that passes into it with no scaling.
-  totaled: List<Int?>,
+  totaled: List<Int?> = [],
 
   // The series that a year-to-date total passes into with no scaling.
   has_ytd: Set<Int> = Set(),
@@ -46,8 +46,15 @@ pub fn check(model: Model, dependencies: Dependencies, inferred: [Kind?], edit f
   })
 
   carries = of_references(formulas.map(own => own.flat_map(formula => facts.carried(formula))))
-  for group in carries.groups {
-    if not carries.builds_on_its_past(group[0]) { continue }
+
+  // The loops among flows, including those that pass through a change, as in `x[-1] - x[-12]`.
+  echoes = of_references(formulas.map(own => {
+    passed = own.flat_map(formula => facts.carried(formula, :all))
+    passed.filter(each => inferred[each.target] == :flow)
+  }))
+
+  for group in echoes.groups {
+    if not echoes.builds_on_its_past(group[0]) { continue }
 
     for total in facts.undeclared_totals(Map.of(group, member => (member, formulas[member]))) {
       facts.report_total(total, edit found)
@@ -62,7 +69,9 @@ pub fn check(model: Model, dependencies: Dependencies, inferred: [Kind?], edit f
 
       var mistakes = List<Finding>()
       for phase in model.series[member].phases {
-        facts.check_overlaps(member, phase, carries) catch finding { mistakes.push(finding) }
+        facts.check_overlaps(member, phase, carries, echoes) catch finding {
+          mistakes.push(finding)
+        }
       }
 
       for finding in mistakes {
@@ -165,14 +174,26 @@ fn Facts.trace_overlaps(
   })
 }
 
-fn Facts.check_overlaps(self, member: Int, phase: Phase, carries: Dependencies) {
+fn Facts.check_overlaps(
+  self,
+  member: Int,
+  phase: Phase,
+  carries: Dependencies,
+  echoes: Dependencies,
+) {
   formula = phase.formula else return
   series = @model.series[member]
   sums = phase.references.filter(
     each => each.reach is :window(:sum, _) | :year_to_date | :rollup(:sum, _)
   )
-  added = if carries.builds_on_its_past(member) {
-    @added_to_own_past(formula, each => carries.are_grouped(each, member))
+  has_echo = echoes.builds_on_its_past(member)
+  added = if has_echo or carries.builds_on_its_past(member) {
+    @added_to_own_past(
+      formula,
+      part => @carried(part).any(each => carries.are_grouped(each.target, member)),
+      part => has_echo
+        and @carried(part, :all).any(each => echoes.are_grouped(each.target, member)),
+    )
   } else {
     []
   }
@@ -277,29 +298,44 @@ fn are_adjacent(one: Reference, other: Reference) -> Bool {
 }
 
 // The terms that are added to, or subtracted from, a value that comes from a series' own past.
-// `is_own` says which series hold that.
+// `is_own` says which terms hold that, and `is_echo` which may hold just a change in it.
 fn Facts.added_to_own_past(
   self,
   expression: Expression,
-  is_own: fn(Int) -> Bool,
+  is_own: fn(Expression) -> Bool,
+  is_echo: fn(Expression) -> Bool,
 ) -> List<Expression> {
   parts = @carried_parts(expression)
-  var added = parts.flat_map(part => @added_to_own_past(part, is_own))
+  var added = parts.flat_map(part => @added_to_own_past(part, is_own, is_echo))
   if not expression.is_sum() { return added }
 
-  has_own = parts.map(part => @carried(part).any(each => is_own(each.target)))
-  own_count = has_own.count(each => each)
+  has_own = parts.map(part => is_own(part))
+  has_past = List.filled_by(parts.size, at => has_own[at] or is_echo(parts[at]))
+  (own_count, past_count) = (has_own.count(each => each), has_past.count(each => each))
   for at, part in parts {
-    if own_count > 1 or (own_count == 1 and not has_own[at]) { added.push(part) }
+    is_beside_past = past_count > if has_past[at] { 1 } else { 0 }
+    if own_count > 1 or (is_beside_past and not has_own[at]) { added.push(part) }
   }
 
   added
 }
 
+// Which changes to look inside: none, those over several periods, or all of them.
+type Changes = ignored | long | all
+
 // The references whose values pass into an expression, whole or as a share.
-fn Facts.carried(self, expression: Expression) -> List<Reference> {
-  if expression.form is :reference(reference) { return [reference] }
-  @carried_parts(expression).flat_map(part => @carried(part))
+fn Facts.carried(self, expression: Expression, changes: Changes = :ignored) -> List<Reference> {
+  match expression.form {
+    :reference(reference) => [reference]
+    :change(one, other)
+      if changes == :all or (changes == :long and not are_adjacent(one, other)) => [one, other]
+    else => @carried_parts(expression).flat_map(part => @carried(part, changes))
+  }
+}
+
+// The same, with those in every change. The expression has to have a kind in all its parts.
+pub fn passed_into(expression: Expression, model: Model, kinds: [Kind?]) -> List<Reference> {
+  Facts { model, kinds }.carried(expression, :all)
 }
 
 fn Facts.carried_parts(self, expression: Expression) -> List<Expression> {

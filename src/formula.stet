@@ -26,7 +26,7 @@ pub spec fn Reach.adds_up(self) -> Bool {
 // `target` is the index of a series in the model.
 pub data Reference { target: Size, reach: Reach, place: Place }
 
-// Only a term of a sum can be negative. A change isn't, since it has a term of each sign.
+// Only a term of a sum can be negative. A change is if its later value is the one subtracted.
 pub data Expression { form: Form, place: Place, is_negative: Bool = false }
 
 pub type Form =

@@ -56,12 +56,14 @@ fn is_at_one(input: Tokens) -> Bool {
 fn pair_changes(terms: [Expression]) -> List<Expression> {
   var parts = List<Expression>(), unpaired = Map<(Size, Bool), List<(Size, Reference)>>()
   for term in terms {
-    if term.form is :reference(this) and this.reach is :shift(_) {
+    if term.form is :reference(this) and this.reach is :shift(offset) {
       edit opposites = unpaired.get_or_insert((this.target, not term.is_negative), [])
       if opposites.find_last_where(((_, other)) => other.reach != this.reach) is some(found) {
         (index, other) = opposites.remove(found)
         place = Place { start: parts[index].place.start, end: term.place.end }
-        parts[index] = Expression { form: :change(other, this), place }
+        is_later = other.reach is :shift(earlier) and earlier < offset
+        is_negative = if is_later { term.is_negative } else { not term.is_negative }
+        parts[index] = Expression { form: :change(other, this), place, is_negative }
         continue
       }
 

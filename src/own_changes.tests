@@ -54,7 +54,7 @@ test "nor by way of a name, a share or a limit" {
     "{piled} + {change.replace("x", "y")}\ny = x * margin",
     "({piled} + {change}) * 0.9\ny = x",
     "y\ny = {piled} + {change}",
-    "y + {change}\ny = max({piled}, {piled})",
+    "y + {change}\ny: monthly = max({piled}, {piled})",
   )
   expect errors("{head} = {lines}\n{openings}")
     == errors("{head} = x[-1] + {piled}\ny = x\n{openings}")
@@ -81,6 +81,7 @@ test "a running total may be moved by its own change, and by that of what it's p
     "x = bank + (x[-1] - x[-12]) * churn\ny = x",
     "x: flow = min(x[-1] + (x[-1] - x[-2]) + revenue, sum(revenue[-11..0]))\ny = x",
     "x = x[-1] + y\ny = (ytd(revenue) + x[-1] - x[-2]) * 2%",
+    "x = x[-1] + (ytd(revenue) + x[-1] - x[-2]) * 2%\ny = x",
   )
   expect errors("{lines}\n{openings}") == ""
 }
@@ -91,12 +92,16 @@ test "a hand-written moving total is a running total, so it's a flow only if it'
     "= max({total}, revenue)\ny = x",
     "= ({total}) * 0.9\nx to 2027-03 = revenue\ny = x",
     "= y + revenue\ny: flow = x[-1] - x[-12]",
+    "= revenue - y\ny: flow = {each("x[-12] - x[-1]", "-x[-1] + x[-12]")}",
   )
   expect errors("x {lines}\n{openings}") == "mixed-kinds"
   expect errors("x: flow {lines}\n{openings}") == ""
 }
 
-test "a flow that follows its change over one period isn't" {
-  lines = "x = revenue + y\ny: flow = (x[-1] - x[-2]) * 10%\n{openings}"
+test "a flow that follows its change over one period isn't, nor one that pays a share of its rise" {
+  lines = each(
+    "x = revenue + y\ny: flow = (x[-1] - x[-2]) * 10%\n{openings}",
+    "x = revenue - y\ny: flow = (x[-1] - x[-13]) * 10%\n{openings}",
+  )
   expect errors(lines) == "" and summary(lines).kind == :flow
 }

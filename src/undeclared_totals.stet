@@ -1,5 +1,5 @@
 // A running total is a balance unless it's declared a flow. This finds the loops that were taken
-// for flows in some other way.
+// for flows in some other way. A flow's change over several periods counts as its past.
 part of flows
 
 type UndeclaredTotal {
@@ -15,7 +15,8 @@ fn Facts.undeclared_totals(self, formulas: Map<Int, List<Expression>>) -> List<U
   flows = formulas.keys().filter(member => @kinds[member] == :flow)
   if flows.all(member => @is_declared(member)) { return [] }
 
-  carried = Map.of(flows, member => (member, formulas[member].flat_map(each => @carried(each))))
+  carried =
+    Map.of(flows, member => (member, formulas[member].flat_map(each => @carried(each, :long))))
   rest = flows.filter(member => not (@is_declared(member) and reads_own_past(member, carried)))
   loops_among(rest, carried).filter_map(group => {
     members = Set.of(group)
@@ -87,7 +88,7 @@ fn Facts.only_takes_off(self, group: [Int], formulas: Map<Int, List<Expression>>
 fn Facts.carried_with_sign(self, expression: Expression, is_negative: Bool) -> List<Reference> {
   wanted = is_negative != expression.is_negative
   parts = @carried_parts(expression)
-  if parts.is_empty() and not wanted { return @carried(expression) }
+  if parts.is_empty() and not wanted { return @carried(expression, :long) }
   parts.flat_map(part => @carried_with_sign(part, is_negative: wanted))
 }
 
@@ -102,7 +103,7 @@ fn Facts.is_compared(self, expression: Expression, own: Set<Int>) -> Bool {
 }
 
 fn Facts.carries(self, expression: Expression, series: Set<Int>) -> Bool {
-  @carried(expression).any(each => series.has(each.target))
+  @carried(expression, :long).any(each => series.has(each.target))
 }
 
 fn Facts.report_total(self, total: UndeclaredTotal, edit found: Findings) {
@@ -137,7 +138,7 @@ fn Facts.report_total(self, total: UndeclaredTotal, edit found: Findings) {
 
 // The places of a group's formulas that add to such a total, unless a comparison made it a flow.
 pub fn find_mistaken_totals(group: [Int], model: Model, inferred: [Kind?]) -> Set<Place> {
-  facts = Facts { model, kinds: inferred, overlapped: [], totaled: [] }
+  facts = Facts { model, kinds: inferred }
   formulas =
     Map.of(group, member => (member, formulas_with_kinds(model.series[member], model, inferred)))
   totals = facts.undeclared_totals(formulas).filter(total => not total.is_compared)
@@ -152,9 +153,10 @@ pub fn find_mistaken_totals(group: [Int], model: Model, inferred: [Kind?]) -> Se
 // Whether a formula adds a series to the past of series `index`, even if it then takes a share. It
 // has to have a kind in all its parts.
 pub fn adds_to_itself(formula: Expression, index: Int, model: Model, kinds: [Kind?]) -> Bool {
-  Facts { model, kinds, overlapped: [], totaled: [] }.is_total(formula, Set.of([index]))
+  Facts { model, kinds }.is_total(formula, Set.of([index]))
 }
 
 fn Facts.is_total(self, formula: Expression, own: Set<Int>) -> Bool {
-  @added_to_own_past(formula, each => own.has(each)).any(term => not term.references().is_empty())
+  added = @added_to_own_past(formula, part => @carries(part, own), _ => false)
+  added.any(term => not term.references().is_empty())
 }
