@@ -3,7 +3,7 @@
 import ./balance_worlds { random_world }
 import ./checker
 import ./parser
-import ./sketches { Node, Sketch, World, converted_starts, starts_so_far, without_changes }
+import ./sketches { Node, Product, Sketch, World, converted_starts, starts_so_far, without_changes }
 
 // The months at whose ends a value's balances are taken. There's one set for each value that a
 // `min` or a `max` might choose, and none if it holds no balance that varies.
@@ -83,14 +83,29 @@ fn Reading.of_parts(self, node: Node, length: Int, start: Int) -> List<Moments> 
     :terms(terms) => without_changes(terms).map(term => @of_node(term, length, start))
     :extreme(_, choices) => choices.map(choice => @of_node(choice, length, start))
     :product(product) => match product.effect {
-      :scales => [@of_node(product.main, length, start)]
-      :makes_flow => []
-      :makes_balance => {
-        offset = if @offsets_in(node).keys() is [only] { only } else { 0 }
-        [[Set.of([start + (offset + 1) * length])]]
+      :scales => {
+        inherited = @of_node(product.main, length, start)
+        is_made = inherited.is_empty() and @is_share_of_constant(product)
+        [if is_made { @made(node, length, start) } else { inherited }]
       }
+      :makes_flow => []
+      :makes_balance => [@made(node, length, start)]
     }
   }
+}
+
+// The moment of a balance that's made from flows, or from a constant and a share that varies.
+fn Reading.made(self, node: Node, length: Int, start: Int) -> Moments {
+  offset = if @offsets_in(node).keys() is [only] { only } else { 0 }
+  [Set.of([start + (offset + 1) * length])]
+}
+
+fn Reading.is_share_of_constant(self, product: Product) -> Bool {
+  balances = carried(product.main).filter(((target, _)) => @is_balance[target])
+  product.others is [(_, share)]
+    and not @offsets_in(share).is_empty()
+    and not balances.is_empty()
+    and balances.all(((target, _)) => @world.series[target].length == 0)
 }
 
 // The periods that a node reads. What spans several counts as this one.

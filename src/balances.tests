@@ -58,6 +58,47 @@ test "a balance that's made from last month's flow and duration is last month's"
   expect errors(accepted + days) == ""
 }
 
+// A share of a constant balance, and the shift of the month that it's taken in.
+fn each_share() -> (Str, Str) {
+  each(
+    ("floor * margin", "0"),
+    ("floor * margin[-1]", "-1"),
+    ("margin[+1] * floor / 2", "+1"),
+    ("floor / margin[-1] * half", "-1"),
+    ("floor * (1 - churn[-1])", "-1"),
+    ("floor * (bank[-1] / debt[-1])", "-1"),
+    ("(floor * half - floor) * margin[-1]", "-1"),
+    ("(floor * margin[-1]) * margin", "-1"),
+    ("floor - floor * margin[-1]", "-1"),
+    ("floor * margin[-1] * margin[-2]", "0"),
+    ("floor * average(margin[-2..-1])", "0"),
+    ("(floor + revenue) * margin[-1]", "0"),
+  )
+}
+
+test "a share of a constant balance goes just where another balance of its month does" {
+  set_time_limit(120s)
+  (share, shift) = each_share()
+  other = each("bank", "bank[-1]", "bank[+1]", "floor", "floor * margin", "floor * margin[-1]")
+  formula = each(
+    "x = VALUE + {other}",
+    "x = {other} - max(VALUE, 0)",
+    "x = last(VALUE, quarter) + last({other} + floor * 0, quarter)",
+    "x = z + {other}\nz = max(z[-1], VALUE)\nopening z",
+    "x = z + {other}\nz to 2027 = VALUE\nz = debt[-1]",
+    "x = x[-1] + VALUE\nopening x",
+  )
+  lines = "{formula}\ny = {share}\nhalf = 50%"
+  expect errors(lines.replace("VALUE", each("({share})", "y")))
+    == errors(lines.replace("VALUE", "debt[{shift}]"))
+}
+
+test "a constant share of a constant balance fits any moment" {
+  share = each("floor * 80%", "floor * half / 2", "(floor + revenue) * half")
+  other = each("bank", "bank[-1]", "average(bank[-2..0])", "max(bank[-2..0])")
+  expect errors("x = {share} + {other} - y\ny = floor * half\nhalf = 50%") == ""
+}
+
 test "balances at one moment are added" {
   lines = each(
     "x = bank[-1] - debt[-1] - floor",
