@@ -139,6 +139,9 @@ The rest:
   `start = min(x[-1], cap)`, write `start * (1 - loss)` and not `start - start * loss`.
 - A balance that's made from flows, like `revenue[+1] * days`, is taken at the end of the period,
   unless everything in it is shifted alike, as in `revenue[-1] * days[-1]`.
+- So is a share of a constant balance, with or without a name: `limit * used[-1]` is last month's. A
+  constant balance, or a constant share of one, fits any moment. If a balance that varies is a factor
+  too, as in `limit * cash[-1] / debt`, the product has that balance's moment.
 - A balance that's at no fixed moment, such as `max(cash, quarter)` or `repeat(staff, month)`, can
   be added only to a constant one. Two averages can be added if they cover the same moments.
 - A finding about one phase is on its line. One about the whole series, such as that it's a constant

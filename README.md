@@ -217,7 +217,8 @@ and "Limits" above and REVIEWS.md list those that are known.
 - That a running total doesn't pile up another balance, as `x = x[-1] + cash[-1]` does.
 - That a trailing total, a `ytd` or a change over several periods isn't totaled again, that no help
   says to sum or spread one, and that a `ytd` isn't spread.
-- The moment of a balance that's made from flows or numbers, such as `revenue * days`.
+- The moment of a balance that's made from flows or numbers, such as `revenue * days`, or is a share
+  of a constant balance, such as `limit * used`.
 - That two averages cover the same moments between their ends.
 
 Checked on every run, since the proofs rely on it: no series is inferred twice, no two lines are for

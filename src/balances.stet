@@ -285,6 +285,10 @@ fn Facts.anchor(edit self, group: [Int], sources: [List<Expression>], feeds: Dep
         anchors.add(reference.target)
       }
     }
+
+    // Their sources are constants, which don't show their moments.
+    shares = @model.series[member].formulas().flat_map(formula => @varying_shares(formula))
+    timings += shares.filter_map(share => @timing_of(share))
   }
 
   for anchor in anchors {
@@ -394,9 +398,33 @@ fn Facts.timing_of(self, expression: Expression) -> Timing? {
     :product(_) => {
       parts = @balance_parts(expression)
       if parts.is_empty() { return :at(@moment_made(expression)) }
-      timing.of_choice(try @timings_of(parts))
+
+      own = timing.of_choice(try @timings_of(parts))
+      if own == :timeless and @is_varying_share(expression) {
+        :at(@moment_made(expression))
+      } else {
+        own
+      }
     }
   }
+}
+
+// Whether a balance is a constant one times a share that varies, like `limit * used`.
+fn Facts.is_varying_share(self, balance: Expression) -> Bool {
+  :product(factors) = balance.form else return false
+  factors.any(each => @varies(each.value) and (each.divides or not @has_kind(each.value, :balance)))
+    and not @sources(balance).any(source => @varies(source))
+}
+
+fn Facts.varies(self, expression: Expression) -> Bool {
+  expression.references().any(reference => @cadences[reference.target] != :constant)
+}
+
+// The largest such shares that pass into an expression.
+fn Facts.varying_shares(self, expression: Expression) -> List<Expression> {
+  parts = @balance_parts(expression)
+  if not parts.is_empty() and @is_varying_share(expression) { return [expression] }
+  parts.flat_map(part => @varying_shares(part))
 }
 
 fn Facts.timings_of(self, expressions: [Expression]) -> List<Timing>? {
@@ -413,8 +441,9 @@ fn Facts.timings_of(self, expressions: [Expression]) -> List<Timing>? {
   timings
 }
 
-// A balance that's made from flows is taken at the end of the period, unless everything in it is
-// shifted alike, as in `revenue[-1] * days[-1]`.
+// A balance that's made from flows, or is a varying share of a constant, is taken at the end of the
+// period, unless everything in it that can be shifted is shifted alike, as in
+// `revenue[-1] * days[-1]`.
 fn Facts.moment_made(self, balance: Expression) -> Int {
   shifts = balance.references().filter_map(reference => {
     frequency = try @cadences[reference.target].frequency()

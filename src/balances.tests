@@ -88,7 +88,8 @@ test "a share of a constant balance goes just where another balance of its month
     "x = z + {other}\nz to 2027 = VALUE\nz = debt[-1]",
     "x = x[-1] + VALUE\nopening x",
   )
-  lines = "{formula}\ny = {share}\nhalf = 50%"
+  lines = "{formula}\ny = {share}\nhalf = 50%\nopening margin from 2026\n"
+    + "opening churn\nopening bank\nopening debt"
   expect errors(lines.replace("VALUE", each("({share})", "y")))
     == errors(lines.replace("VALUE", "debt[{shift}]"))
 }
