@@ -23,6 +23,7 @@ type Facts {
 // Returns a flag for each series, which is set if it's a balance that builds on its own past.
 pub fn check(
   model: Model,
+  dependencies: Dependencies,
   inferred: [Kind?],
   cadences: [Cadence],
   edit found: Findings,
@@ -38,7 +39,7 @@ pub fn check(
     })
   }
 
-  facts = time_balances(model, inferred, cadences, edit found)
+  facts = time_balances(model, dependencies, inferred, cadences, edit found)
   var are_all_timed = true
   for index, series in model.series {
     invariant if are_all_timed {
@@ -105,6 +106,7 @@ fn Facts.is_settled(self, index: Int) -> Bool {
 // Works out the timing of each balance, and reports the running totals that pile one up.
 fn time_balances(
   model: Model,
+  dependencies: Dependencies,
   inferred: [Kind?],
   cadences: [Cadence],
   edit found: Findings,
@@ -133,7 +135,7 @@ fn time_balances(
 
   // A balance also builds on its past if its own change comes back to it, as a flow.
   echoes = of_references(List.filled_by(model.series.size, index => {
-    if not is_sound[index] { return [] }
+    if not is_sound[index] or not dependencies.builds_on_its_past(index) { return [] }
     model.series[index].formulas().flat_map(each => flows.passed_into(each, model, inferred))
   }))
 

@@ -91,7 +91,7 @@ fn examine(model: Model) -> Outcome {
   is_circular = circles.check_same_period(model, cadences, edit found)
   frequencies.check_undeclared(model, needs, cadences, edit found)
   inferred = kinds.infer(model, needs, cadences, edit found)
-  is_running = balances.check(model, inferred, cadences, edit found)
+  is_running = balances.check(model, needs, inferred, cadences, edit found)
   flows.check(model, needs, inferred, edit found)
   flows.mend_helps(model, needs, inferred, edit found)
   planned = schedules.plan(model, cadences, edit found)

@@ -48,8 +48,10 @@ pub fn check(model: Model, dependencies: Dependencies, inferred: [Kind?], edit f
   carries = of_references(formulas.map(own => own.flat_map(formula => facts.carried(formula))))
 
   // The loops among flows, including those that pass through a change, as in `x[-1] - x[-12]`.
-  echoes = of_references(formulas.map(own => {
-    passed = own.flat_map(formula => facts.carried(formula, :all))
+  echoes = of_references(List.filled_by(formulas.size, index => {
+    if not dependencies.builds_on_its_past(index) { return [] }
+
+    passed = formulas[index].flat_map(formula => facts.carried(formula, :all))
     passed.filter(each => inferred[each.target] == :flow)
   }))
 

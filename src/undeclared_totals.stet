@@ -17,7 +17,12 @@ fn Facts.undeclared_totals(self, formulas: Map<Int, List<Expression>>) -> List<U
 
   carried =
     Map.of(flows, member => (member, formulas[member].flat_map(each => @carried(each, :long))))
-  rest = flows.filter(member => not (@is_declared(member) and reads_own_past(member, carried)))
+  lagged = carried.values().flatten().filter(each => each.reach != :shift(0))
+  read_later = Set.of(lagged.map(each => Int(each.target)))
+  rest = flows.filter(member => {
+    not (@is_declared(member) and read_later.has(member) and reads_own_past(member, carried))
+  })
+
   loops_among(rest, carried).filter_map(group => {
     members = Set.of(group)
     open = group.filter(member => not @is_declared(member))

@@ -89,3 +89,27 @@ expect_line '^0 errors, 0 warnings$'
 "$PROGRAM" turning > out
 expect_line '^s10000 +balance +monthly +2027-01 to 2027-12$'
 expect_line '^0 errors, 0 warnings$'
+
+# A running total that loses a share of itself by way of 20,000 declared flows.
+{
+  printf 'timeline 2027\ninput f: monthly flow\nopening x\nx = max(x[-1] + f - s20000, f)\n'
+  printf 's0 = x[-1] * 0.03\n'
+  awk 'BEGIN { for (i = 20000; i > 0; i--) print "s" i ": flow = s" i - 1 " * 0.9" }'
+} > shares
+code=0
+"$PROGRAM" shares > out || code=$?
+[ "$code" = 1 ] || { echo "expected exit code 1, but got $code"; exit 1; }
+expect_line "'x' is a running total, like a balance, but it's compared with a flow$"
+expect_line '^1 error, 0 warnings$'
+
+# A balance whose own change comes back to it through 20,000 series, and is added to another.
+{
+  printf 'timeline 2027\ninput f: monthly flow\ninput cash: monthly balance\n'
+  printf 'opening total from 2026\ntotal = cash + s20000\ns0 = total[-1] - total[-12]\n'
+  awk 'BEGIN { for (i = 20000; i > 0; i--) print "s" i " = s" i - 1 " + f" }'
+} > change
+code=0
+"$PROGRAM" change > out || code=$?
+[ "$code" = 1 ] || { echo "expected exit code 1, but got $code"; exit 1; }
+expect_line "'total' builds on its own past, so it sums the balance 'cash' across time$"
+expect_line '^1 error, 0 warnings$'
