@@ -101,5 +101,16 @@ fn examine(model: Model) -> Outcome {
     panic("only a mistake hides a frequency or a kind")
   }
 
+  prove guarantees.ranges_are_defined(model, cadences, covered) by {
+    faithful_ranges_are_defined(model, cadences, covered)
+  }
+
   Outcome { found, needs, cadences, kinds: inferred, is_running, covered }
+}
+
+// This is a lemma so that its long search doesn't depend on the other checks in `examine`.
+proof fn faithful_ranges_are_defined(model: Model, cadences: [Cadence], covered: Coverage) {
+  require frequencies.known_ones_fit(model, cadences)
+  require schedules.are_faithful(covered.schedules, model, cadences)
+  claim guarantees.ranges_are_defined(model, cadences, covered)
 }
