@@ -2,7 +2,11 @@
 
 ## Open questions about the spec
 
-None.
+- **Is `profit = revenue - bonus` a running total, for `bonus: flow = profit[-1] * 10%`?** The bonus
+  is a declared share that's taken off, but nothing builds up, so it passes as a flow. If the share
+  is added, `profit` has to be declared too.
+- **Should `x = max(x[-1] + signups - x[-12], signups)` pass undeclared?** It adds only a flow to its
+  own change, which is allowed, but it's a running total, so rule 16 refuses it.
 
 ## Rules that must always hold
 
@@ -94,7 +98,8 @@ The rest:
 - A declaration has to agree with its formula, except that constant ratios may be declared any kind,
   and any ratio may be declared a rate or a duration.
 - The running totals in a loop are all taken to be balances, unless their formulas settle another
-  kind. So a running ratio that's made from another of them has to be declared, unless it adds a 1.
+  kind. So a running ratio that's made from another of them has to be declared, unless it alone
+  adds a 1. "Limits" in README.md has a running total that isn't recognized.
 - A declared flow is the total of its loop if its own past comes back to it through no other series'
   past, or if only declared flows add anything in that loop. So with `gross = mrr[-1] + new` and
   `mrr = gross * 0.97`, either may be declared. With `kept: flow = customers[-1] * 0.97` and
@@ -143,7 +148,8 @@ The rest:
   constant balance, or a constant share of one, fits any moment. If a balance that varies is a factor
   too, as in `limit * cash[-1] / debt`, the product has that balance's moment.
 - A balance that's at no fixed moment, such as `max(cash, quarter)` or `repeat(staff, month)`, can
-  be added only to a constant one. Two averages can be added if they cover the same moments.
+  be added only to a constant one. Two averages can be added if they cover the same moments, unless
+  they're averages of averages.
 - A finding about one phase is on its line. One about the whole series, such as that it's a constant
   or that nothing gives its kind, is on its first line.
 - A line that's refused as a duplicate still counts as a line above for those below it.

@@ -147,24 +147,48 @@ NOTES.md has the finer rules.
 
 These pass, though they may count something more than once:
 
-- A trailing total in any product or quotient, whatever the figure: `sum(ltm * 100%, year)`.
+- A trailing total in any product or quotient, whatever the figure: `sum(ltm * 100%, year)`. So
+  `tax = ytd(profit) * 25%` can be summed, or paid every month. A month's tax is `profit * 25%`.
+- `sold - sold[-1]`, for `sold = ytd(revenue)`. In January it takes off all of last year, so use
+  `revenue` itself.
+- A sum of a running total that's declared a flow, like `so_far: flow = so_far[-1] + revenue`. Write
+  `ytd(revenue)`, or leave it undeclared.
 - A trailing total that isn't written with `sum`: `sum(revenue + revenue[-1], year)`.
 - Flows that overlap, added by hand: `ltm + ltm[-1]`, or `gain + gain[-1]` for
   `gain = cash - cash[-12]`.
 - A high-water mark added to its balance: `peak + cash`, for `peak = max(peak[-1], cash)`.
 - Ratios or interest from two months' balances: `cash / debt + cash[-1] / debt`.
-- Last month's `revenue * days` added to this month's, if the shifts have names of their own.
+- A balance that parentheses make a ratio on the way: `(cash[-1] / debt) * debt + cash`. Leave them
+  out.
+- Last month's `revenue * days` or `limit * used` added to this month's, if the shifts have names of
+  their own, or only some factors are shifted, as in `revenue[-1] * days`. Name the product, and
+  shift that.
 - A balance that's multiplied and divided by a flow times a rate, as in
   `cash * signups * price / (signups * price)`. It's called a flow, and can be summed.
 - A rate with any other number, or with a 1 that's subtracted, is still a rate. So
   `cash * (1.02 - churn)` and `cash * (churn - 1)` are called flows, and can be summed. Write
   `1 + 2% - churn` and `-(1 - churn)`.
+- `repeat(1 - churn, month)` for a quarterly rate, which applies a quarter's churn every month. Make
+  the input a ratio, and write `monthly_churn: rate = repeat(churn, month) / 3`.
 
-A sound model can be refused, because a series' kind and totals are judged from all of its phases
-together, whichever periods are read. It builds on its own past if any phase does, and overlaps if
-any phase does. A balance whose phases are at different moments is at no fixed moment. So with
-`pace to 2027 = revenue` and `pace = sum(revenue[-11..0])`, even a sum of `pace` that stops in 2027
-is refused. Give such phases names of their own.
+These are refused, though they're sound:
+
+- A series' kind and totals are judged from all of its phases together, whichever periods are read.
+  It builds on its own past if any phase does, and overlaps if any phase does. A balance whose phases
+  are at different moments is at no fixed moment. So with `pace to 2027 = revenue` and
+  `pace = sum(revenue[-11..0])`, even a sum of `pace` that stops in 2027 is refused. Give such phases
+  names of their own.
+- Two averages of averages can't be added. Add first, as in `average(q_cash + q_debt, year)`.
+- `customers = kept + signups`, with `kept = customers[-1] * 0.97` or another plain share, is
+  `undeclared`, and the help suggests a flow. Write `customers: balance`.
+- Cash with an overdraft, where `cash` and `debt` both come from `cash[-1] - debt[-1] + net`. Write
+  `position = position[-1] + net`, and take both from that.
+- A catch-up, `tax = ytd(profit) * 25% - paid[-1]` with `paid = ytd(tax)`. At one rate, that's
+  `profit * 25%`.
+- A loop that starts from actuals gets `missing-opening` if `growth to 2027-06 = sales / sales[-1] - 1`
+  is in it. Start that line `from 2027-02`, and date the one that follows it.
+
+Where a help says to put a `from` before the `=`, it has to go before any `to` as well.
 
 Formulas that are nested very deeply, windows of thousands of periods, and a series with tens of
 thousands of phases can take seconds.
@@ -210,11 +234,12 @@ Those three rules stop following a balance once it's made into a change, a ratio
 balance times a rate is a flow, so they rely on an added 1 being recognized, which is only tested.
 
 These parts of "balances are never summed across time" are only tested. Some mistakes get through,
-and "Limits" above and REVIEWS.md list those that are known.
+and "Limits" above lists those that are known.
 
 - Running totals, which build on their own past: finding them, and not calling an undeclared one a
   flow. The proof takes each to be a new balance at the end of its period, whatever goes into it.
-- That a running total doesn't pile up another balance, as `x = x[-1] + cash[-1]` does.
+- That a running total doesn't pile up another balance, as `x = x[-1] + cash[-1]` and
+  `x = x[-1] + cash - x[-12]` do.
 - That a trailing total, a `ytd` or a change over several periods isn't totaled again, that no help
   says to sum or spread one, and that a `ytd` isn't spread.
 - The moment of a balance that's made from flows or numbers, such as `revenue * days`, or is a share
@@ -241,4 +266,5 @@ for helps. That cutting a line into phases never makes a refused model pass or l
 only tested, on 6,000 models, and so is that the order of lines changes nothing, on 4,000.
 
 So are models with `ytd`: 6,000 for the plain reading, 6,000 for summed balances, 1,500 for helps,
-6,000 for cutting a line and 4,000 for the order of lines.
+6,000 for cutting a line and 4,000 for the order of lines. That moving an added 1 within its sum
+changes nothing is only tested, on 6,000 models.

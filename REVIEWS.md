@@ -1,5 +1,7 @@
 # Reviews
 
+Each review describes the commit that it names. "Limits" in README.md has the findings that remain.
+
 ## 2027-01-07, of commit 7730526
 
 I ran about 150 hand-written models through the built program, on `ytd`, phases, loops, averages,
