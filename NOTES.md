@@ -5,8 +5,8 @@
 - **Is `profit = revenue - bonus` a running total, for `bonus: flow = profit[-1] * 10%`?** The bonus
   is a declared share that's taken off, but nothing builds up, so it passes as a flow. If the share
   is added, `profit` has to be declared too.
-- **Should `x = max(x[-1] + signups - x[-12], signups)` pass undeclared?** It adds only a flow to its
-  own change, which is allowed, but it's a running total, so rule 16 refuses it.
+- **Should `x = max(x[-1] + signups - x[-12], signups)` pass undeclared?** It adds only a flow to
+  its own change, which is allowed, but it's a running total, so rule 16 refuses it.
 
 ## Rules that must always hold
 
@@ -124,9 +124,9 @@ The rest:
   that read it. It's `summed-balance` if a balance's long change goes in. Otherwise it's
   `invalid-rollup`, and names the series of the first moving total. The spread of a `ytd` counts as
   that one error. It comes after a `sum` that overlaps, and before a running total.
-- Where a help would say to sum or spread a flow that overlaps in either way, it says to convert what
-  that's made from. A mistake in the kinds of its formula hides that it overlaps. A conversion in the
-  wrong direction is only told which functions go which way, whatever it converts.
+- Where a help would say to sum or spread a flow that overlaps in either way, it says to convert
+  what that's made from. A mistake in the kinds of its formula hides that it overlaps. A conversion
+  in the wrong direction is only told which functions go which way, whatever it converts.
 - A trailing total may be a running total's floor or cap, but isn't added to it, even if the two are
   then scaled together, as in `x = (x[-1] + ltm) * 0.9`.
 - A change or a moving total keeps its series' frequency, however many periods it covers.
@@ -145,8 +145,8 @@ The rest:
 - A balance that's made from flows, like `revenue[+1] * days`, is taken at the end of the period,
   unless everything in it is shifted alike, as in `revenue[-1] * days[-1]`.
 - So is a share of a constant balance, with or without a name: `limit * used[-1]` is last month's. A
-  constant balance, or a constant share of one, fits any moment. If a balance that varies is a factor
-  too, as in `limit * cash[-1] / debt`, the product has that balance's moment.
+  constant balance, or a constant share of one, fits any moment. If a balance that varies is a
+  factor too, as in `limit * cash[-1] / debt`, the product has that balance's moment.
 - A balance that's at no fixed moment, such as `max(cash, quarter)` or `repeat(staff, month)`, can
   be added only to a constant one. Two averages can be added if they cover the same moments, unless
   they're averages of averages.

@@ -126,8 +126,8 @@ sum. So `cash * (interest + 1)` is a balance.
 Balances can be added or subtracted only if they're taken at the same moment, so
 `(cash + cash[-1]) / 2` is refused in favor of `average(cash[-1..0])`. Adding a flow doesn't
 change the moment, so `(cash[-1] + revenue) + cash` is refused too. A balance that builds on its own
-past can't have another balance added to it, even as `total[-1] + cash - total[-12]`. Changes over several periods overlap, so
-`sum(cash - cash[-3], quarter)` is refused as well.
+past can't have another balance added to it, even as `total[-1] + cash - total[-12]`. Changes over
+several periods overlap, so `sum(cash - cash[-3], quarter)` is refused as well.
 
 A running total, like `x = x[-1] + signups`, is a flow only if you declare it one. Declaring a share
 of it, such as what's lost each month, isn't enough.
@@ -174,10 +174,10 @@ These pass, though they may count something more than once:
 These are refused, though they're sound:
 
 - A series' kind and totals are judged from all of its phases together, whichever periods are read.
-  It builds on its own past if any phase does, and overlaps if any phase does. A balance whose phases
-  are at different moments is at no fixed moment. So with `pace to 2027 = revenue` and
-  `pace = sum(revenue[-11..0])`, even a sum of `pace` that stops in 2027 is refused. Give such phases
-  names of their own.
+  It builds on its own past if any phase does, and overlaps if any phase does. A balance whose
+  phases are at different moments is at no fixed moment. So with `pace to 2027 = revenue` and
+  `pace = sum(revenue[-11..0])`, even a sum of `pace` that stops in 2027 is refused. Give such
+  phases names of their own.
 - Two averages of averages can't be added. Add first, as in `average(q_cash + q_debt, year)`.
 - `customers = kept + signups`, with `kept = customers[-1] * 0.97` or another plain share, is
   `undeclared`, and the help suggests a flow. Write `customers: balance`.
@@ -185,8 +185,9 @@ These are refused, though they're sound:
   `position = position[-1] + net`, and take both from that.
 - A catch-up, `tax = ytd(profit) * 25% - paid[-1]` with `paid = ytd(tax)`. At one rate, that's
   `profit * 25%`.
-- A loop that starts from actuals gets `missing-opening` if `growth to 2027-06 = sales / sales[-1] - 1`
-  is in it. Start that line `from 2027-02`, and date the one that follows it.
+- A loop that starts from actuals gets `missing-opening` if
+  `growth to 2027-06 = sales / sales[-1] - 1` is in it. Start that line `from 2027-02`, and date the
+  one that follows it.
 
 Where a help says to put a `from` before the `=`, it has to go before any `to` as well.
 
