@@ -43,7 +43,7 @@ test "a bad rollup of a flow is told to use sum just when a sum would pass" {
     == if errors(lines) == "" { sum_help } else { overlap_help }
 }
 
-test "nor is it told to use sum when the flow that overlaps has a mistake of its own" {
+test "a flow that overlaps isn't told to use sum, even if it has a mistake of its own" {
   overlapping = each("sum(revenue[-11..0])", "(bank - bank[-12])")
   lines = each(
     "y = {overlapping} + hires",
@@ -104,7 +104,7 @@ test "a balance is told how to convert, whatever flows are in it" {
     == ["convert it: sum(y, quarter) for a flow, or last(y, quarter) for a balance or a ratio"]
 }
 
-test "any other bad conversion keeps its help" {
+test "a summed balance keeps its help, even if a trailing total is in it" {
   expect rollup_help("x = sum(bank + sum(revenue[-11..0]), year)")
     == "balances are never summed across time: use last or average"
 }
@@ -172,7 +172,7 @@ test "each opening or closing line that a help gives is accepted, and fills its 
   expect counts.size == 6 and counts.all((_, count) => count >= 30)
 }
 
-test "so is each that's given in a model with phases, with or without ytd" {
+test "each opening or closing line that a help gives a model with phases is accepted" {
   set_time_limit(120s)
   has_ytd = each(false, true)
   var written = 0

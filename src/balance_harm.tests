@@ -270,7 +270,7 @@ test "no model that sums a balance across time passes, and every shape of formul
   expect counts["harmful"] >= 3000
 }
 
-test "nor does one with year-to-date totals" {
+test "no model with year-to-date totals passes if it sums a balance across time" {
   set_time_limit(120s)
   var counts = Map<Text, Int>()
   for seed in 0..6000 {
@@ -319,7 +319,7 @@ fn judge_phases(world: World) -> Bool {
   true
 }
 
-test "nor does one that would with any one phase of each series" {
+test "no model passes that would sum a balance across time with any one phase of each series" {
   set_time_limit(120s)
   var passed = 0
   for seed in 0..12_000 {
@@ -331,7 +331,7 @@ test "nor does one that would with any one phase of each series" {
 }
 
 // `stet test --for 5m` keeps drawing these.
-test "nor does one from any other seed" (seed: u32) {
+test "no model from any seed passes if it sums a balance across time" (seed: u32) {
   has_ytd = each(false, true)
   _ = judge(random_world(seed, has_ytd: has_ytd))
   _ = judge_phases(random_world(seed, has_phases: true, has_ytd))

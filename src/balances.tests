@@ -191,8 +191,8 @@ test "a ratio and a high-water mark don't count as another month's balance" {
   expect errors(lines) == ""
 }
 
-// So are these.
-test "nor do flows that overlap, a flow's name for last month, or a flow times a rate" {
+// README.md lists these as limits too.
+test "overlapping flows, named shifts of flows and a flow times a rate aren't summed balances" {
   lines = each(
     "y = bank - bank[-12]\nx = y + y[-1]",
     "y = sum(revenue[-11..0])\nx = y + y[-1]",

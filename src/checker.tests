@@ -278,7 +278,7 @@ test "ranges, circles, gaps, overlaps and mixed frequencies match the plain read
   expect passed.size == 22 and passed.all((_, count) => count >= 30)
 }
 
-test "they match it where series have phases, and so do holes" {
+test "models with phases, and their holes, match the plain reading" {
   set_time_limit(120s)
   var outcomes = Map<Text, Int>()
   for seed in 0..6000 {
@@ -288,7 +288,7 @@ test "they match it where series have phases, and so do holes" {
   expect outcomes.size == 8 and outcomes.all((_, count) => count >= 30)
 }
 
-test "they match it where there are year-to-date totals" {
+test "models with year-to-date totals match the plain reading" {
   set_time_limit(120s)
   var outcomes = Map<Text, Int>(), passed = Map<Text, Int>()
   for seed in 0..6000 {
@@ -305,6 +305,6 @@ test "they match it where there are year-to-date totals" {
 }
 
 // `stet test --for 5m` keeps drawing these.
-test "and so do those from any other seed" (seed: u32) {
+test "a model from any seed matches the plain reading" (seed: u32) {
   _ = compare(random_world(seed, has_phases: each(false, true), has_ytd: each(false, true)))
 }

@@ -65,7 +65,7 @@ test "a loop within one period is no running total" {
   expect errors(pair("monthly {kind} to 2027 = b + {added}", "from 2028 = a - {added}")) == ""
 }
 
-test "its balances are at the moment of those that pass into it" {
+test "the balances in a loop within one period are at the moment of those that pass into it" {
   lines = pair("monthly balance to 2027 = b + bank[+1]", "from 2028 = a")
   expect errors("{lines}\nx = b + debt[+1]") == ""
   expect errors("{lines}\nx = b + debt") == "summed-balance"

@@ -10,7 +10,7 @@ test "a change over several periods isn't summed" {
     == "summed-balance"
 }
 
-test "nor once it's converted or changed, and it's reported once" {
+test "a long change isn't summed once it's converted or changed, and is reported once" {
   lines = each(
     "x = sum(spread(staff - staff[-4], month), year)",
     "x = sum(y - y[-12], year)",
@@ -20,7 +20,7 @@ test "nor once it's converted or changed, and it's reported once" {
   expect errors("{lines}\ny = bank - bank[-2]\nopening bank from 2026") == "summed-balance"
 }
 
-test "it may be compared or spread, and what's made from it by a ratio or a rate may be summed" {
+test "a long change may be compared or spread, and what a ratio or a rate makes of it summed" {
   lines = each(
     "x = y - sum(revenue[-11..0]) - (debt - debt[-12])",
     "x = min(x[-1], y)\nopening x",

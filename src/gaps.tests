@@ -45,7 +45,7 @@ test "a reference beyond the timeline is a warning" {
   ]
 }
 
-test "either piece of advice silences the warning" {
+test "either more values or a shorter range silences a warning about the timeline" {
   expect messages("x = revenue[-12] + revenue[+1]\nopening revenue from 2026\nclosing revenue")
     == []
   expect messages("x from 2028-01 to 2028-11 = revenue[-12] + revenue[+1]") == []
@@ -67,7 +67,7 @@ test "a series with no value at all is an error, which names the cause" {
   expect messages(lines + "\nopening revenue") == []
 }
 
-test "so is one that lacks a closing value, or whose parts never overlap" {
+test "a series is never defined if it lacks a closing value, or its parts share no period" {
   expect advice("x = x[+1] + revenue").last()
     == "write 'closing x', or choose other periods with 'from' or 'to'"
   expect errors(each("x = revenue[+24]", "a to 2027 = revenue\nb from 2028 = revenue\nx = a + b"))
@@ -84,7 +84,7 @@ test "a series with phases isn't offered the shorter range" {
     == ["write 'opening revenue'", "write 'closing revenue'"]
 }
 
-test "it's warned once, of the periods that its furthest phase needs" {
+test "a series with phases is warned once, of the periods that its furthest phase needs" {
   expect messages("x = revenue[-3]\nx from 2027-02 to 2027-06 = revenue[-3]")
     == ["beyond-timeline: 'x' needs 'revenue' for 2026-10, beyond the start of the timeline"]
 }

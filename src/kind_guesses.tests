@@ -26,7 +26,7 @@ test "the rest of a loop follows from its balance" {
   expect ["net", "interest", "x"].map(name => summary(lines, name).kind) == [:flow, :flow, :balance]
 }
 
-test "what's added or compared can settle the kind" {
+test "what's added to a series' past, or compared with it, can settle its kind" {
   expect kind("x = x[-1] + margin") == :ratio
   expect kind("x = max(x[-1], revenue)") == :flow
   expect kind("x = max(x[-1], bank)") == :balance
@@ -40,7 +40,9 @@ test "one less a rate is a ratio, even if part of the rate comes from the loop" 
   expect summary(lines, "kept").kind == :ratio
 }
 
-test "a declaration outranks the guess" { expect kind("x: flow = x[-1] + revenue") == :flow }
+test "a running total that's declared a flow is one" {
+  expect kind("x: flow = x[-1] + revenue") == :flow
+}
 
 test "a series that only grows has to be declared" {
   expect messages("y = x * 2\nx = y[-1] * (1 + margin)\nopening y")
@@ -48,7 +50,7 @@ test "a series that only grows has to be declared" {
   expect kind("x: flow = x[-1] * (1 + margin)") == :flow
 }
 
-test "a guess is checked like a declaration" {
+test "a kind that's guessed is checked like one that's declared" {
   expect errors("x = x[-1] + revenue + margin\nopening x") == "mixed-kinds"
   expect errors("x = x[-1] + revenue\nopening x\ny = sum(x, year)") == "invalid-rollup"
   expect errors("x: flow = x[-1] + bank\nopening x") == "mixed-kinds"
@@ -60,7 +62,7 @@ test "a running total doesn't become a flow by being compared with one" {
     == ["mixed-kinds: 'cash' is a running total, like a balance, but it's compared with a flow"]
 }
 
-test "nor by way of other series, unless it's declared a flow" {
+test "a running total isn't compared with a flow by way of other series, unless it's declared one" {
   lines = each(
     "x = max(y, revenue)\ny = x[-1] + revenue",
     "x = min(1 + y * bank / debt - revenue, revenue)\ny = x[-1] * 0.97",
@@ -92,7 +94,7 @@ test "a running total is a balance, whatever its other phases give" {
   expect kind("x: flow to 2027-03 = {other}\nx = {total}") == :flow
 }
 
-test "so is one that's then scaled, or that's in a loop with a declared flow" {
+test "no phase makes a flow of a running total that's scaled, or in a loop with a declared flow" {
   total = each("(x[-1] + y) * 0.9", "1 + x[-1] - y")
   lines =
     "x to 2027-03 = revenue\nx = {total}\ny: flow = {each("revenue", "x[-1] * 2%")}\nopening x"

@@ -43,7 +43,7 @@ test "what can't be added to a series' past can't be added to its change, howeve
   expect expected.size == 1 and messages("{head} = {formula}\ny = x\n{openings}") == expected
 }
 
-test "nor by way of a name, a share or a limit" {
+test "a name, a share or a limit doesn't hide a series' own change from what's added to it" {
   (head, piled) = each_piled()
   change = "x[-1] - x[{each(-2, -12)}]"
   lines = each(
@@ -60,7 +60,7 @@ test "nor by way of a name, a share or a limit" {
     == errors("{head} = x[-1] + {piled}\ny = x\n{openings}")
 }
 
-test "the error is placed at the total that overlaps, even beside the series' past" {
+test "a total that overlaps is where the error is placed, even beside a series' own change" {
   formula = each("x[-1] + ytd(revenue) - x[-12]", "x[-1] + (x[-1] - x[-2]) + ytd(revenue)")
   lines = "timeline 2027\ninput revenue: monthly flow\nx: flow = {formula}\nopening x from 2026"
   expect analyze(lines).findings.map(each => each.at) == [lines.cut_text("ytd").0.size]
@@ -98,7 +98,7 @@ test "a hand-written moving total is a running total, so it's a flow only if it'
   expect errors("x: flow {lines}\n{openings}") == ""
 }
 
-test "a flow that follows its change over one period isn't, nor one that pays a share of its rise" {
+test "a flow that follows its last change, or pays a share of its rise, is no running total" {
   lines = each(
     "x = revenue + y\ny: flow = (x[-1] - x[-2]) * 10%\n{openings}",
     "x = revenue - y\ny: flow = (x[-1] - x[-13]) * 10%\n{openings}",

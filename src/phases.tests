@@ -12,7 +12,7 @@ test "an undated line covers what's left on both sides of a dated one" {
   expect range(lines) == "2027-02 to 2028-11"
 }
 
-test "and the quarter that a dated line has only part of" {
+test "an undated line covers the quarter that a dated line has only part of" {
   expect range("input x: quarterly flow to 2027-04\nx = x[-1]") == "2027-Q1 to 2028-Q4"
 }
 
@@ -22,7 +22,7 @@ test "opening and closing values go before the first phase and after the last" {
   expect errors("{lines}opening y from 2027-09") == "bad-periods"
 }
 
-test "each hole is reported" {
+test "each hole between phases is reported" {
   lines = "x from 2028-03 = 1\nx from 2027-06 to 2027 = 2\ninput x: monthly flow to 2027-04"
   expect messages(lines) == [
     "bad-periods: 'x' has no phase for 2027-05",
@@ -30,7 +30,7 @@ test "each hole is reported" {
   ]
 }
 
-test "so is each phase with no period" {
+test "each phase with no period is reported" {
   expect messages("x = 1\nx to 2028 = revenue")
     == ["bad-periods: 'x' has no period left for this line"]
   expect messages("x = hires\nx from 2027-05 to 2027-06 = 1")

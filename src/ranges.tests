@@ -7,7 +7,7 @@ test "a shift shortens the range, and what reads it inherits that" {
   expect range("x = floor * 2") == "always"
 }
 
-test "opening and closing values lengthen it again" {
+test "opening and closing values lengthen a range that a shift has shortened" {
   expect range("x = revenue[-12]\nopening revenue") == "2027-12 to 2028-12"
   expect range("x = revenue[-12]\nopening revenue from 2026") == "2027-01 to 2028-12"
   expect range("x = hires[+3]\nclosing hires to 2029-08") == "2027-Q1 to 2028-Q3"

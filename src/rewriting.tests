@@ -109,7 +109,9 @@ test "the order of lines changes neither whether a model passes nor its rows" {
 }
 
 // `stet test --for 5m` keeps drawing these.
-test "both hold for any other seed" (seed: u32) {
+test "neither cutting nor reordering lines gets a model from any seed past the checker" (
+  seed: u32,
+) {
   has_ytd = each(false, true)
   _ = check_cutting(seed, has_ytd)
   _ = check_order(seed, has_ytd)

@@ -80,7 +80,7 @@ test "a year-to-date total is refused in just the totals that a trailing one is"
     == errors(lines)
 }
 
-test "it can't be spread wherever it can't be summed, though a moving total can" {
+test "a year-to-date total can't be spread wherever it can't be summed, though a moving total can" {
   set_time_limit(120s)
   weighed = trailing(12).passed_on(each(0..7), "a").changed(each(0..5)).passed_on(each(0..7), "b")
   moving = "{weighed.lines}y = {weighed.formula}\ninput costs: quarterly flow".replace(
@@ -92,7 +92,7 @@ test "it can't be spread wherever it can't be summed, though a moving total can"
   expect errors("{so_far}\nx = spread(y, month)") == errors("{so_far}\nx = sum(y[0..0])")
 }
 
-test "a spread of it is reported once, and not again where that's added up" {
+test "a spread of a year-to-date total is reported once, and not again where that's added up" {
   lines = each(
     "x = sum(spread(ytd(hires), month), year)",
     "x = x[-1] + spread(ytd(hires), month)\nopening x",
@@ -103,7 +103,7 @@ test "a spread of it is reported once, and not again where that's added up" {
   ]
 }
 
-test "what it totals is named, even if that's a formula" {
+test "a sum of year-to-date totals names what they total, even if that's a formula" {
   expect messages("x = ytd(ytd(revenue * 2))") == [
     "invalid-rollup: 'ytd(ytd(revenue * 2))' adds up totals that overlap, "
       + "so it counts 'revenue * 2' more than once",
@@ -116,7 +116,7 @@ test "a trailing total that's scaled may go into any total" {
   expect errors("a = {total}\ny = {scaled}\n{each_total().0}\n{inputs}") == ""
 }
 
-test "but not with one beside it that isn't" {
+test "a trailing total that's scaled doesn't excuse one beside it that isn't" {
   lines = "a = sum(revenue[-11..0])\ny = a * 2% + sum(costs[-1..0])\n{each_total().0}\n{inputs}"
   expect errors(lines) == if lines.contains("x = y\n") { "" } else { "invalid-rollup" }
 }
@@ -142,7 +142,7 @@ test "the first trailing total is named, whatever the order of a loop's lines" (
     == "invalid-rollup: 'x' adds up totals that overlap, so it counts 'fees' more than once"
 }
 
-test "and however a running total is grouped" {
+test "the first trailing total is named, however a running total is grouped" {
   (first, second) = ("sum(costs[-2..0])", "sum(revenue[-2..0])")
   formula = each("{first} + x[-1] + {second}", "{first} + (x[-1] + {second})")
   expect messages("x from 2028 = {formula}\nopening x\n{inputs}")

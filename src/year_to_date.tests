@@ -9,7 +9,7 @@ test "only a flow has a year-to-date total" {
   expect errors("x = ytd({each("bank - bank[-1]", "bank * churn", "revenue * margin")})") == ""
 }
 
-test "a constant, or what isn't a flow, gets a moving total's errors and helps" {
+test "ytd of a constant, or of what isn't a flow, gets a moving total's errors and helps" {
   name = each("floor", "five", "bank", "margin")
   said = ["ytd({name})", "sum({name}[-2..0])"].map(total => {
     analyze("five = 5\nx = {total}").findings
@@ -20,47 +20,47 @@ test "a constant, or what isn't a flow, gets a moving total's errors and helps" 
   expect said[0] == said[1] and not said[0].is_empty()
 }
 
-test "a total has the frequency of what it totals, which can't be yearly" {
+test "ytd has the frequency of what it totals, which can't be yearly" {
   formula = each("ytd(revenue) - ytd(hires)", "ytd(revenue - hires)", "ytd(revenue) * tax")
   expect errors("x = {formula}") == "mixed-periods"
   expect messages("x = ytd(sum(hires, year))")
     == ["invalid-rollup: 'sum(hires, year)' is yearly, so 'ytd(sum(hires, year))' has no meaning"]
 }
 
-test "a yearly total is reported as such, and not as a phase that disagrees" {
+test "ytd of a yearly series is reported as such, and not as a phase that disagrees" {
   phases = each("x to 2027 = revenue\nx = ytd(y)", "x = ytd(y)\nx to 2027 = revenue")
   expect messages("input y: yearly flow\n{phases}")
     == ["invalid-rollup: 'y' is yearly, so 'ytd(y)' has no meaning"]
 }
 
-test "it takes one formula, and can't be shifted" {
+test "ytd takes one formula, and can't be shifted" {
   formula = each("ytd()", "ytd(revenue, year)", "ytd(revenue[-2..0])", "ytd(revenue)[-1]")
   expect analyze("x = {formula}") fails _
 }
 
-test "a missing month spoils the rest of its year, and nothing else" {
+test "a missing month spoils ytd for the rest of its year, and nothing else" {
   lines = "input z: monthly flow from 2028\ny = revenue\ny from 2027-05 to 2027-06 = z[+7]\n"
   expect range("{lines}x = ytd({each("y", "y * 2")})") == "2027-01 to 2027-04, 2028-01 to 2028-12"
 }
 
-test "a line that starts partway still counts from January" {
+test "ytd on a line that starts partway through a year still counts from January" {
   lines = "input y: monthly flow from 2027-02\nx from 2027-07 = ytd({each("y", "y - revenue")})"
   expect range(lines) == "2028-01 to 2028-12" and messages(lines) == []
   expect range("{lines}\nopening y") == "2027-07 to 2028-12"
 }
 
-test "an undated line may need the same months on both sides of a dated one" {
+test "ytd on an undated line may need the same months on both sides of a dated one" {
   lines = "x = ytd(revenue * 2)\nx from 2027-04 to 2027-05 = 0"
   expect range(lines) == "2027-01 to 2028-12" and messages(lines) == []
 }
 
-test "a formula is named in a warning, and its series in the help" {
+test "a formula inside ytd is named in a warning, and its series in the help" {
   lines = "timeline 2027-02 to 2028\ninput q: quarterly flow\nx = ytd(q * 2)"
   expect analyze(lines).findings.map(each => "{each.message}: {each.help}")
     == ["'q * 2' needs 'q' for 2027-Q1, beyond the start of the timeline: write 'opening q'"]
 }
 
-test "a total reads its own period" {
+test "ytd reads its own period, so it can make a circle" {
   expect messages("x: flow = revenue - ytd(x) * 1%")
     == ["circular: 'x' depends on itself in the same period: x -> x"]
   expect messages("x: flow = ytd(revenue - x) * 1%")
@@ -68,7 +68,7 @@ test "a total reads its own period" {
   expect messages("x: flow = ytd(revenue - x[-1]) * 1%\nopening x") == []
 }
 
-test "a loop that starts partway through a year needs opening values, whatever else is wrong" {
+test "a loop through ytd that starts after January needs opening values, whatever else is wrong" {
   total = each("ytd(x)", "ytd(x - revenue)", "ytd(ytd(x * 2) * 2)")
   (mistake, code) = each(("", ""), (" + hires", "mixed-periods "))
   phase = each("", "\nx from 2028 = 0")

@@ -30,7 +30,7 @@ test "a sum of trailing totals is refused, once" with scenarios {
   expect_report(model, printed, exit_code: 1)
 }
 
-test "so is a running total of them" with scenarios {
+test "a running total of trailing totals is refused" with scenarios {
   model = """
     timeline 2027
     input sales: quarterly flow

@@ -2,7 +2,8 @@
 import server/scenarios
 import ../main { expect_report }
 
-test "actuals give way to forecasts, and bonuses start in July" with scenarios {
+test "a model passes whose actuals give way to forecasts, and whose bonuses start in July"
+    with scenarios {
   model = """
     timeline 2027 to 2028
     input revenue: monthly flow to 2027-03
@@ -65,7 +66,7 @@ test "lines that share months are duplicates" with scenarios {
   expect_report(model, printed, exit_code: 1)
 }
 
-test "a hole between phases, and a line with no period left" with scenarios {
+test "a hole between phases is refused, and so is a line with no period left" with scenarios {
   model = """
     timeline 2027
     input net: monthly flow
@@ -99,7 +100,7 @@ test "a hole between phases, and a line with no period left" with scenarios {
   expect_report(model, printed, exit_code: 1)
 }
 
-test "phases that disagree" with scenarios {
+test "phases that disagree on a frequency or a kind are refused" with scenarios {
   model = """
     timeline 2027
     input raise: monthly flow

@@ -79,7 +79,8 @@ test "actuals for what's lost don't make a flow of a running total" with scenari
   expect_report(model, printed, exit_code: 1)
 }
 
-test "nor do a declared loss and a first month of signups" with scenarios {
+test "a declared loss and a first month of signups don't make a flow of a running total"
+    with scenarios {
   model = """
     timeline 2027
     input signups: monthly flow

@@ -32,7 +32,7 @@ test "year-to-date totals compare revenue with budget" with scenarios {
   expect_report(model, printed, exit_code: 0)
 }
 
-test "a year is never counted from partway" with scenarios {
+test "a year-to-date total never counts a year from partway" with scenarios {
   model = """
     timeline 2027-04 to 2028-12
     input revenue: monthly flow
@@ -60,7 +60,8 @@ test "a year is never counted from partway" with scenarios {
   expect_report(model, printed, exit_code: 0)
 }
 
-test "a total starts in the first whole year, and ends with what it totals" with scenarios {
+test "a year-to-date total starts in the first whole year, and ends with what it totals"
+    with scenarios {
   model = """
     timeline 2027 to 2029
     input grants: quarterly flow from 2027-Q2 to 2029-Q2
@@ -109,7 +110,7 @@ test "a series may be named ytd" with scenarios {
   expect_report(model, printed, exit_code: 0)
 }
 
-test "a total with no whole year so far has no value" with scenarios {
+test "a year-to-date total with no whole year so far has no value" with scenarios {
   model = """
     timeline 2027
     input revenue: monthly flow from 2027-04
