@@ -1,8 +1,7 @@
 // Looks for a balance that's summed across time in a model that passes. It follows each value back
 // through the calendar to the balances in it, and knows nothing of the checker's timings.
 import ./balance_worlds { random_world }
-import ./checker
-import ./parser
+import ./samples { analyze, passes }
 import ./sketches { Node, Product, Sketch, World, converted_starts, starts_so_far, without_changes }
 
 // The months at whose ends a value's balances are taken. There's one set for each value that a
@@ -241,19 +240,18 @@ fn Reading.is_harmful(self) -> Bool {
 
 // Names how a model turned out, or else what's in it if it passed.
 fn judge(world: World) -> List<Text> {
-  analysis = checker.analyze(parser.parse(world.text()))
-  errors = analysis.findings.filter(finding => finding.code.is_error)
-  if errors.any(error => error.code == :circular) { return [] }
+  analysis = analyze(world.text())
+  if analysis.findings.any(finding => finding.code == :circular) { return [] }
 
   is_balance = analysis.series.map(series => series.kind == :balance)
   reading = Reading { world, is_balance }
   if reading.is_harmful() {
-    wrongly_passed = if errors.is_empty() { world.text() } else { "" }
+    wrongly_passed = if passes(analysis) { world.text() } else { "" }
     expect wrongly_passed == ""
     return ["harmful"]
   }
 
-  if not errors.is_empty() { return [] }
+  if not passes(analysis) { return [] }
 
   shapes = world.series.flat_map(sketch => sketch.formula.map(formula => formula.shapes()) else [])
   if reading.builds_on_its_past(world.series.size - 1) { shapes + ["running"] } else { shapes }
@@ -302,8 +300,8 @@ fn with_one_line_each(world: World) -> List<World> {
 // Phases are judged together, so no choice among them may do harm. Returns whether the model
 // passed.
 fn judge_phases(world: World) -> Bool {
-  analysis = checker.analyze(parser.parse(world.text()))
-  if analysis.findings.any(finding => finding.code.is_error) { return false }
+  analysis = analyze(world.text())
+  if not passes(analysis) { return false }
 
   is_balance = analysis.series.map(series => series.kind == :balance)
   for chosen in with_one_line_each(world) {

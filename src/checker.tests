@@ -3,6 +3,7 @@
 // checker's.
 import ./parser
 import ./period_worlds { random_world }
+import ./samples { passes }
 import ./sketches {
   Node, Sketch, World, are_a_change, converted_starts, starts_so_far, without_changes,
 }
@@ -237,7 +238,7 @@ fn compare(world: World) -> Str {
     }
   }
 
-  expect analysis.findings.any(finding => finding.code.is_error) == has_empty
+  expect passes(analysis) == not has_empty
   if has_empty { return "never-defined" }
 
   is_beyond = lacks(world, (_, target, start) => {

@@ -1,12 +1,8 @@
 import random
-import ./samples { errors, messages, summary }
+import ./samples { errors, kind, messages, summary }
 import ./sketches { pick }
 
-// The kind of x, which has an opening value, in a model that has to be free of errors.
-fn kind(lines: Str) -> Kind? {
-  expect errors("{lines}\nopening x") == ""
-  summary("{lines}\nopening x").kind
-}
+fn kind_with_opening(lines: Str) -> Kind? { kind("{lines}\nopening x") }
 
 test "a running total of flows is a balance" {
   lines = each(
@@ -17,7 +13,7 @@ test "a running total of flows is a balance" {
     "grown = start * (1 + churn)\nstart = x[-1]\nx = grown - revenue",
     "x = x[-1] + gained\ngained = x[-1] * churn",
   )
-  expect kind(lines) == :balance
+  expect kind_with_opening(lines) == :balance
 }
 
 test "the rest of a loop follows from its balance" {
@@ -27,27 +23,27 @@ test "the rest of a loop follows from its balance" {
 }
 
 test "what's added to a series' past, or compared with it, can settle its kind" {
-  expect kind("x = x[-1] + margin") == :ratio
-  expect kind("x = max(x[-1], revenue)") == :flow
-  expect kind("x = max(x[-1], bank)") == :balance
+  expect kind_with_opening("x = x[-1] + margin") == :ratio
+  expect kind_with_opening("x = max(x[-1], revenue)") == :flow
+  expect kind_with_opening("x = max(x[-1], bank)") == :balance
 }
 
 test "one less a rate is a ratio, even if part of the rate comes from the loop" {
   kept = each("1 - churn - revenue / x[-1]", "1 - lost - churn", "1 + churn + lost", "1 - lost")
   total = each("x[-1] * kept + revenue", "x[-1] * ({kept}) + revenue")
   lines = "kept = {kept}\nlost = revenue / x[-1]\nx{each(": balance", "")} = {total}"
-  expect kind(lines) == :balance
+  expect kind_with_opening(lines) == :balance
   expect summary(lines, "kept").kind == :ratio
 }
 
 test "a running total that's declared a flow is one" {
-  expect kind("x: flow = x[-1] + revenue") == :flow
+  expect kind_with_opening("x: flow = x[-1] + revenue") == :flow
 }
 
 test "a series that only grows has to be declared" {
   expect messages("y = x * 2\nx = y[-1] * (1 + margin)\nopening y")
     == ["undeclared: nothing says whether 'y' is a balance, a flow or a ratio"]
-  expect kind("x: flow = x[-1] * (1 + margin)") == :flow
+  expect kind_with_opening("x: flow = x[-1] * (1 + margin)") == :flow
 }
 
 test "a kind that's guessed is checked like one that's declared" {
@@ -69,7 +65,7 @@ test "a running total isn't compared with a flow by way of other series, unless 
     "x = max(x[-1] - y, revenue)\ny = min(revenue, x[-1])",
   )
   expect errors("{lines}\nopening x") == "mixed-kinds"
-  expect kind("x: flow{lines.trim_prefix("x")}") == :flow
+  expect kind_with_opening("x: flow{lines.trim_prefix("x")}") == :flow
 
   // Declaring y will do only where y adds to the total, and isn't a share of it.
   expect errors("{lines.replace("\ny =", "\ny: flow =")}\nopening x")
@@ -77,12 +73,13 @@ test "a running total isn't compared with a flow by way of other series, unless 
 }
 
 test "a flow that grows up to a limit is no running total" {
-  expect kind("x = min({each("x[-1] * (1 + margin)", "x[-1] + 500")}, revenue)") == :flow
+  expect kind_with_opening("x = min({each("x[-1] * (1 + margin)", "x[-1] + 500")}, revenue)")
+    == :flow
 }
 
 test "a loop of ratios passes, whichever line comes first" {
   (total, step) = ("x = x[-1] + y", "y = x[-1] * margin + margin")
-  expect kind(each("{total}\n{step}", "{step}\n{total}")) == :ratio
+  expect kind_with_opening(each("{total}\n{step}", "{step}\n{total}")) == :ratio
 }
 
 test "a running total is a balance, whatever its other phases give" {
@@ -90,8 +87,8 @@ test "a running total is a balance, whatever its other phases give" {
   total = each("x[-1] + revenue", "x[-1] * 0.97 + revenue", "y + revenue\ny = x[-1]")
   expect messages("x to 2027-03 = {other}\nx = {total}\nopening x")
     == ["mixed-kinds: 'x' is a balance here, but a flow on line 11"]
-  expect kind("x to 2027-03 = {each("0", "bank + debt")}\nx = {total}") == :balance
-  expect kind("x: flow to 2027-03 = {other}\nx = {total}") == :flow
+  expect kind_with_opening("x to 2027-03 = {each("0", "bank + debt")}\nx = {total}") == :balance
+  expect kind_with_opening("x: flow to 2027-03 = {other}\nx = {total}") == :flow
 }
 
 test "no phase makes a flow of a running total that's scaled, or in a loop with a declared flow" {
@@ -99,7 +96,7 @@ test "no phase makes a flow of a running total that's scaled, or in a loop with 
   lines =
     "x to 2027-03 = revenue\nx = {total}\ny: flow = {each("revenue", "x[-1] * 2%")}\nopening x"
   expect messages(lines) == ["mixed-kinds: 'x' is a balance here, but a flow on line 11"]
-  expect kind("x to 2027-03 = margin\nx = (x[-1] + x[-2]) / 2") == :ratio
+  expect kind_with_opening("x to 2027-03 = margin\nx = (x[-1] + x[-2]) / 2") == :ratio
 }
 
 test "the phases of a series that hands a running total on don't make it a flow" {
@@ -116,7 +113,7 @@ test "a loop keeps no kind that it took from phases that disagree" {
 
 test "flows that are worked out from each other in turn are no running total" {
   lines = "x to 2027 = y + revenue\nx = revenue * 3\ny to 2027 = revenue * 2\ny = x - revenue"
-  expect kind(lines) == :flow
+  expect kind_with_opening(lines) == :flow
 }
 
 // A formula for one of x, y and z, which reads the others only in ways that make no circle.

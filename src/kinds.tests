@@ -1,10 +1,4 @@
-import ./samples { errors, messages, summary }
-
-// The kind of x, in a model that has to be free of errors.
-fn kind(lines: Str) -> Kind? {
-  expect errors(lines) == ""
-  summary(lines).kind
-}
+import ./samples { errors, kind, messages, summary }
 
 test "a formula's kind comes from what it reads" {
   expect kind("x = revenue * (1 - margin) - 500") == :flow

@@ -1,5 +1,7 @@
 // Throws formulas of every shape at the checker, most of them nonsense.
 import random
+import ./samples { analyze, passes }
+import ./sketches { pick }
 
 const names: List<Text> = ["a", "b", "c", "flow", "stock", "share", "speed", "fixed", "q_flow"]
 
@@ -14,22 +16,20 @@ const inputs = """
 
   """
 
-fn one_of(edit rng: random.Rng, choices: [Str]) -> Text { choices[rng.below(choices.size)] }
-
 fn random_formula(edit rng: random.Rng, depth: Int, has_ytd: Bool) -> Text {
   if has_ytd and rng.below(8) == 0 { return "ytd({random_formula(edit rng, depth, has_ytd)})" }
 
-  name = names[rng.below(names.size)]
+  name = pick(edit rng, names)
   if depth == 0 {
-    return one_of(edit rng, [name, name, name, "{name}[-1]", "{name}[-1]", "{name}[+1]", "1", "5%"])
+    return pick(edit rng, [name, name, name, "{name}[-1]", "{name}[-1]", "{name}[+1]", "1", "5%"])
   }
 
   left = random_formula(edit rng, depth - 1, has_ytd)
   right = random_formula(edit rng, rng.below(depth), has_ytd)
-  method = one_of(edit rng, ["sum", "average", "max"])
-  conversion = one_of(edit rng, [method, "last", "spread", "repeat"])
-  unit = one_of(edit rng, ["month", "quarter", "year"])
-  one_of(edit rng, [
+  method = pick(edit rng, ["sum", "average", "max"])
+  conversion = pick(edit rng, [method, "last", "spread", "repeat"])
+  unit = pick(edit rng, ["month", "quarter", "year"])
+  pick(edit rng, [
     "{left} + {right}",
     "{left} - {right}",
     "({left}) * {right}",
@@ -43,18 +43,18 @@ fn random_formula(edit rng: random.Rng, depth: Int, has_ytd: Bool) -> Text {
 fn random_model(seed: Int, has_phases: Bool, has_ytd: Bool) -> Text {
   var rng = random.new(seed), text = "{inputs}"
   for name in ["a", "b", "c"] {
-    head = one_of(edit rng, ["", "", "", "", ": monthly", ": balance", ": flow", " from 2028"])
+    head = pick(edit rng, ["", "", "", "", ": monthly", ": balance", ": flow", " from 2028"])
     text += "{name}{head} = {random_formula(edit rng, rng.below(3), has_ytd)}\n"
     if has_phases and rng.below(2) == 0 {
-      end = one_of(edit rng, ["2027", "2027", "2027-07"])
-      text += one_of(edit rng, [
+      end = pick(edit rng, ["2027", "2027", "2027-07"])
+      text += pick(edit rng, [
         "{name} to {end} = {random_formula(edit rng, rng.below(2), has_ytd)}\n",
-        "input {name}: {one_of(edit rng, ["flow", "balance", "monthly ratio"])} to {end}\n",
+        "input {name}: {pick(edit rng, ["flow", "balance", "monthly ratio"])} to {end}\n",
       ])
     }
 
     if rng.below(3) == 0 {
-      text += "{one_of(edit rng, ["opening", "opening", "closing"])} {name}\n"
+      text += "{pick(edit rng, ["opening", "opening", "closing"])} {name}\n"
     }
   }
 
@@ -66,8 +66,8 @@ test "a model either has an error, or has a kind and some periods for every seri
   (has_phases, has_ytd) = (each(false, true), each(false, true))
   var passed = 0
   for seed in 0..20_000 {
-    analysis = checker.analyze(parser.parse(random_model(seed, has_phases, has_ytd)))
-    if analysis.findings.any(finding => finding.code.is_error) { continue }
+    analysis = analyze(random_model(seed, has_phases, has_ytd))
+    if not passes(analysis) { continue }
 
     passed += 1
     for summary in analysis.series {

@@ -1,9 +1,8 @@
 // Rewrites a model's lines in ways that mustn't get it past the checker.
 import random
 import ./balance_worlds
-import ./checker { Analysis }
-import ./parser
 import ./period_worlds
+import ./samples { analyze, passes }
 import ./sketches { Line, World, pick }
 
 fn random_world(seed: Int, has_ytd: Bool) -> World {
@@ -14,8 +13,6 @@ fn random_world(seed: Int, has_ytd: Bool) -> World {
     balance_worlds.random_world(seed, has_phases, has_ytd)
   }
 }
-
-fn passes(analysis: Analysis) -> Bool { not analysis.findings.any(each => each.code.is_error) }
 
 // Cuts one line of a series in two, between two of its periods. An undated line may stay so.
 fn cut(take world: World, index: Int, edit rng: random.Rng) -> World {
@@ -51,12 +48,12 @@ fn cut(take world: World, index: Int, edit rng: random.Rng) -> World {
 // Returns whether the model passed, both before and after.
 fn check_cutting(seed: Int, has_ytd: Bool) -> (Bool, Bool) {
   var rng = random.new(seed), world = random_world(seed, has_ytd)
-  before = checker.analyze(parser.parse(world.text()))
+  before = analyze(world.text())
   for index in 0..world.series.size {
     for _ in 0..pick(edit rng, [0, 1, 1, 2]) { world = cut(world, index, edit rng) }
   }
 
-  after = checker.analyze(parser.parse(world.text()))
+  after = analyze(world.text())
   wrongly_passed = if passes(after) and not passes(before) { world.text() } else { "" }
   expect wrongly_passed == ""
 
@@ -85,11 +82,11 @@ test "cutting a line into phases never makes a refused model pass, or changes a 
 fn check_order(seed: Int, has_ytd: Bool) -> Bool {
   var rng = random.new(seed)
   var lines = random_world(seed, has_ytd).text().lines().map(line => "{line}")
-  expected = checker.analyze(parser.parse(lines.join("\n")))
+  expected = analyze(lines.join("\n"))
   for _ in 0..3 {
     rng.shuffle(edit lines[1..])
     text = lines.join("\n")
-    shuffled = checker.analyze(parser.parse(text))
+    shuffled = analyze(text)
     expect (text, passes(shuffled)) == (text, passes(expected))
     expect not passes(expected) or shuffled.series.all(summary => expected.series.has(summary))
   }

@@ -1,5 +1,6 @@
 // Helpers for tests, which add a few lines to a small model and look at what's found.
 import ./checker { Analysis, Summary }
+import ./model { Kind }
 import ./parser
 import ./report
 
@@ -21,8 +22,16 @@ pub fn analyze(lines: Str) -> Analysis {
   checker.analyze(parser.parse(source))
 }
 
+pub fn passes(analysis: Analysis) -> Bool { not analysis.findings.any(each => each.code.is_error) }
+
 pub fn summary(lines: Str, name: Str = "x") -> Summary {
   analyze(lines).series.first_where(series => series.name == name) else panic("it's not defined")
+}
+
+// The kind of x, in a model that has to be free of errors.
+pub fn kind(lines: Str) -> Kind? {
+  expect errors(lines) == ""
+  summary(lines).kind
 }
 
 pub fn range(lines: Str, name: Str = "x") -> Text { report.range_text(summary(lines, name)) }
