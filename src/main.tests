@@ -33,6 +33,52 @@ test "a sound model passes" with scenarios {
   })
 }
 
+test "a model is read from a file, whose path starts each finding" with scenarios {
+  model = """
+    # A board pack, read from a file.
+    timeline 2027
+    input revenue: monthly flow
+    input costs: monthly flow
+    input staff: quarterly balance
+    input salary: monthly rate  # per head
+    input floor: balance
+    opening cash = 250_000
+    closing costs
+    payroll = repeat(staff, month) * salary
+    cash = cash[-1] + revenue
+      - costs - payroll
+    runway = (cash - floor) / average(costs[+1..+3])
+    held = average(cash, quarter)
+    lowest = min(cash, year)
+
+    """
+
+  printed = """
+    plans/board.forecast:13:27: warning[beyond-timeline]: 'runway' needs 'costs' for 2028-02 to 2028-03, beyond the end of the timeline
+      help: write 'closing costs to 2028-03', or accept the shorter range with 'to 2027-10' before the '='
+
+    SERIES   KIND              FREQUENCY  DEFINED
+    revenue  flow              monthly    2027-01 to 2027-12
+    costs    flow              monthly    2027-01 to 2027-12
+    staff    balance           quarterly  2027-Q1 to 2027-Q4
+    salary   ratio (rate)      monthly    2027-01 to 2027-12
+    floor    balance           constant   always
+    payroll  flow              monthly    2027-01 to 2027-12
+    cash     balance           monthly    2027-01 to 2027-12
+    runway   ratio (duration)  monthly    2027-01 to 2027-10
+    held     balance           quarterly  2027-Q1 to 2027-Q4
+    lowest   balance           yearly     2027
+
+    0 errors, 1 warning
+
+    """
+
+  with_tool(() => {
+    write_file("plans/board.forecast", model)
+    expect run_command("plans/board.forecast") == CommandResult { stdout: printed }
+  })
+}
+
 test "the examples give the reports that are kept beside them" with scenarios {
   with_tool(() => {
     expect run_command("-", input: startup) == CommandResult { stdout: startup_report.utf8_lossy() }

@@ -44,3 +44,48 @@ test "last month's share of a constant balance is last month's balance" with sce
 
   expect_report(model, printed, exit_code: 1)
 }
+
+test "a running balance takes the moment of a limit that's a share of a constant" with scenarios {
+  model = """
+    timeline 2027
+    input cash: monthly balance
+    input net: monthly flow
+    input limit: balance
+    input used: monthly ratio
+    opening used
+    opening debt
+    opening peak
+    opening total from 2026-11
+    debt = min(debt[-1] - debt[-1] * 2% + net, limit * used)
+    worth = cash - debt
+    peak = max(peak[-1], limit * used[-1])
+    spare = cash - peak
+    rise = total[-1] - total[-2]
+    total = cash + rise * 50%
+
+    """
+
+  printed = """
+    -:13:16: error[summed-balance]: 'cash' and 'peak' are balances that aren't taken at one moment, so they can't be added or subtracted
+      help: write average(x[-1..0]) for an average, or x - x[-1] for a change
+    -:15:9: error[summed-balance]: 'total' builds on its own past, so it sums the balance 'cash' across time
+      help: only flows can move a running balance, and a balance times a rate is a flow
+
+    SERIES  KIND     FREQUENCY  DEFINED
+    cash    balance  monthly    2027-01 to 2027-12
+    net     flow     monthly    2027-01 to 2027-12
+    limit   balance  constant   always
+    used    ratio    monthly    2027-01 to 2027-12
+    debt    balance  monthly    2027-01 to 2027-12
+    worth   balance  monthly    2027-01 to 2027-12
+    peak    balance  monthly    2027-01 to 2027-12
+    spare   balance  monthly    -
+    rise    flow     monthly    -
+    total   balance  monthly    -
+
+    2 errors, 0 warnings
+
+    """
+
+  expect_report(model, printed, exit_code: 1)
+}

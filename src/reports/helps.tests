@@ -132,3 +132,45 @@ test "mixed frequencies aren't mended by converting a flow that overlaps" with s
 
   expect_report(model, printed, exit_code: 1)
 }
+
+test "a ytd changes no help for a wrong-way conversion, or for a balance that holds it"
+    with scenarios {
+  model = """
+    timeline 2027
+    input revenue: monthly flow
+    input cash: monthly balance
+    input debt: quarterly balance
+    sold = ytd(revenue)
+    twice = ytd(sold)
+    board = sum(twice, quarter)
+    backward = spread(sold, quarter)
+    funds = cash + sold
+    net = debt - funds
+
+    """
+
+  printed = """
+    -:6:9: error[invalid-rollup]: 'ytd(sold)' adds up totals that overlap, so it counts 'revenue' more than once
+      help: add up 'revenue' itself, or multiply the total by the share that falls in one period
+    -:8:12: error[invalid-rollup]: 'sold' is monthly, so 'spread(sold, quarter)' can't convert it
+      help: sum, average, last, min and max make longer periods, and spread and repeat make shorter ones
+    -:10:14: error[mixed-periods]: 'funds' is monthly, but 'debt' is quarterly
+      help: convert it: sum(funds, quarter) for a flow, or last(funds, quarter) for a balance or a ratio
+
+    SERIES    KIND     FREQUENCY  DEFINED
+    revenue   flow     monthly    2027-01 to 2027-12
+    cash      balance  monthly    2027-01 to 2027-12
+    debt      balance  quarterly  2027-Q1 to 2027-Q4
+    sold      flow     monthly    2027-01 to 2027-12
+    twice     flow     monthly    -
+    board     flow     quarterly  -
+    backward  flow     ?          -
+    funds     balance  monthly    2027-01 to 2027-12
+    net       balance  ?          -
+
+    3 errors, 0 warnings
+
+    """
+
+  expect_report(model, printed, exit_code: 1)
+}

@@ -147,3 +147,89 @@ test "a series' own change doesn't hide what's added to it" with scenarios {
 
   expect_report(model, printed, exit_code: 1)
 }
+
+test "a declared bonus leaves profit a flow, but doubtful running totals have to be declared"
+    with scenarios {
+  model = """
+    timeline 2027
+    input revenue: monthly flow
+    input signups: monthly flow
+    opening profit
+    opening recent from 2026-01
+    opening customers
+    bonus: flow = profit[-1] * 10%
+    profit = revenue - bonus
+    annual = sum(profit, year)
+    recent = max(recent[-1] + signups - recent[-12], signups)
+    kept: flow = customers[-1] * 0.97
+    customers = kept + signups
+
+    """
+
+  printed = """
+    -:10:1: error[mixed-kinds]: 'recent' is a running total, like a balance, but it's compared with a flow
+      help: compare it with a balance, such as a flow times a duration, or declare it, as in 'recent: flow = ...'
+    -:12:1: error[mixed-kinds]: 'customers' is a running total, like a balance, but it's 'kept' that's declared a flow
+      help: declare it and its shares as balances, or declare it a flow too, as in 'customers: flow = ...'
+
+    SERIES     KIND  FREQUENCY  DEFINED
+    revenue    flow  monthly    2027-01 to 2027-12
+    signups    flow  monthly    2027-01 to 2027-12
+    bonus      flow  monthly    2027-01 to 2027-12
+    profit     flow  monthly    2027-01 to 2027-12
+    annual     flow  yearly     2027
+    recent     flow  monthly    -
+    kept       flow  monthly    -
+    customers  flow  monthly    -
+
+    2 errors, 0 warnings
+
+    """
+
+  expect_report(model, printed, exit_code: 1)
+}
+
+test "a total that's kept by one less a rate is recognized, but not by a plain share"
+    with scenarios {
+  model = """
+    timeline 2027
+    input signups: monthly flow
+    input churn: monthly rate
+    input market: monthly flow
+    opening users
+    opening members
+    opening orders
+    grown = users[-1] * (1 - churn)
+    users = grown + signups
+    kept = members[-1] * 0.97
+    members = kept + signups
+    orders = min(orders[-1] + 500, market)
+    rent = 5_000
+    net = orders - rent
+
+    """
+
+  printed = """
+    -:11:1: error[undeclared]: nothing says whether 'members' is a balance, a flow or a ratio
+      help: declare it, as in 'members: flow = ...'
+    -:14:16: error[mixed-kinds]: 'orders' is a flow and 'rent' is a ratio, so they can't be added or subtracted
+      help: a named number is a ratio unless it's declared, as in 'rent: monthly flow = 5000'
+
+    SERIES   KIND          FREQUENCY  DEFINED
+    signups  flow          monthly    2027-01 to 2027-12
+    churn    ratio (rate)  monthly    2027-01 to 2027-12
+    market   flow          monthly    2027-01 to 2027-12
+    grown    balance       monthly    2027-01 to 2027-12
+    users    balance       monthly    2027-01 to 2027-12
+    kept     ?             monthly    -
+    members  ?             monthly    -
+    orders   flow          monthly    2027-01 to 2027-12
+    rent     ratio         constant   always
+    net      ?             monthly    -
+
+    2 errors, 0 warnings
+
+    """
+
+  expect_report(model, printed, exit_code: 1)
+}
