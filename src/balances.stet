@@ -1,6 +1,6 @@
 // Finds balances that a formula sums across time, which their kinds alone don't show: either by
 // adding two that are taken at different moments, or by piling one up in a running total.
-import ./dependencies { Dependencies, of_references }
+import ./dependencies { Dependencies }
 import ./findings { Finding, Findings }
 import ./flows
 import ./formula { Expression, Reference }
@@ -130,11 +130,11 @@ fn time_balances(
   })
 
   references = sources.map(parts => parts.filter_map(part => reference_in(part)))
-  feeds = of_references(references)
-  same_period = of_references(references.map(own => own.filter(each => each.reach == :shift(0))))
+  feeds = Dependencies(references)
+  same_period = Dependencies(references.map(own => own.filter(each => each.reach == :shift(0))))
 
   // A balance also builds on its past if its own change comes back to it, as a flow.
-  echoes = of_references(List.filled_by(model.series.size, index => {
+  echoes = Dependencies(List.filled_by(model.series.size, index => {
     if not is_sound[index] or not dependencies.builds_on_its_past(index) { return [] }
     model.series[index].formulas().flat_map(each => flows.passed_into(each, model, inferred))
   }))

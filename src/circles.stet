@@ -18,9 +18,9 @@ type Circle { lines: List<Line>, path: List<Int> }
 // Reports lines that read each other within a period that they all cover. Returns a flag for each
 // series, which is set if it's on such a circle.
 pub fn check_same_period(model: Model, cadences: [Cadence], edit found: Findings) -> List<Bool> {
-  same_period = Dependencies(Graph.of_lists(model.series.map(series => {
-    read_in_own_period(series.references())
-  })))
+  same_period = Dependencies(model.series.map(series => {
+    series.references().filter(each => reads_own_period(each.reach))
+  }))
 
   var is_circular = List.filled(model.series.size, false), seen = Set<Size>()
   for group in same_period.groups {
@@ -90,8 +90,9 @@ fn loops_among(lines: [Line], months: Span) -> List<Circle> {
     own.flat_map(line => line.targets.filter_map(target => nodes.get(target)))
   }))
 
-  loops = Dependencies(reads)
-  loops.groups.filter(group => loops.is_recursive(group[0])).map(group => {
+  components = reads.strongly_connected_components()
+  groups = components.to_lists().map(members => members.sorted())
+  groups.filter(group => reads.is_on_cycle(components, group[0])).map(group => {
     path = reads.shortest_path(group[0], node => node == group[0]) else panic("it's on a cycle")
     Circle {
       lines: group.flat_map(node => by_node[node]),

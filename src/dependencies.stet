@@ -7,41 +7,40 @@ pub type Dependencies {
   reads: Graph,
   readers: Graph,
   components: graph.Components,
-  lagged: Set<Int> = Set(),  // The labels of the groups in which a member reads another period.
+  lagged: Set<Int>,  // The labels of the groups in which a member reads another period.
 
   // Series that depend on each other form a group, and any other is a group by itself. Each group
   // is in the order it was written, and comes after the groups that it reads.
   pub readonly groups: List<List<Int>>,
 }
 
-pub fn Dependencies.new(take reads: Graph) -> Dependencies {
-  components = reads.strongly_connected_components()
-  groups = components.to_lists().map(members => members.sorted())
-  Dependencies { readers: reads.reversed(), reads, components, groups }
-}
-
 // Takes the references that count for each series.
-pub fn of_references(references: [List<Reference>]) -> Dependencies {
-  var needs = Dependencies(Graph.of_lists(references.map(own => own.map(each => Int(each.target)))))
+pub fn Dependencies.new(references: [List<Reference>]) -> Dependencies {
+  reads = Graph.of_lists(references.map(own => own.map(each => Int(each.target))))
+  components = reads.strongly_connected_components()
+  var lagged = Set<Int>()
   for reader, own in references {
-    if own.any(each => each.reach != :shift(0) and needs.are_grouped(reader, each.target)) {
-      needs.lagged.add(needs.components.labels[reader])
+    label = components.labels[reader]
+    if own.any(each => each.reach != :shift(0) and components.labels[each.target] == label) {
+      lagged.add(label)
     }
   }
 
-  needs
+  groups = components.to_lists().map(members => members.sorted())
+  Dependencies { readers: reads.reversed(), reads, components, lagged, groups }
 }
 
 pub fn of_model(model: Model) -> Dependencies {
-  of_references(model.series.map(series => series.references()))
+  Dependencies(model.series.map(series => series.references()))
 }
 
 // Whether a series is in a loop that passes through another period. Lines for different periods can
-// make a loop that doesn't, and isn't a circle either. This needs `of_references`.
+// make a loop that doesn't, and isn't a circle either.
 pub fn Dependencies.builds_on_its_past(self, series: Int) -> Bool {
   @lagged.has(@components.labels[series])
 }
 
+// Whether a series is in any loop, even one that stays within a period.
 pub fn Dependencies.is_recursive(self, series: Int) -> Bool {
   @reads.is_on_cycle(@components, series)
 }

@@ -3,8 +3,8 @@
 // year-to-date total counts as a moving total here.
 part undeclared_totals
 
-import graph { Graph }
-import ./dependencies { Dependencies, of_references }
+import graph
+import ./dependencies { Dependencies }
 import ./findings { Finding, Findings }
 import ./formula { Expression, Factor, Reach, Reference }
 import ./kind_rules
@@ -45,10 +45,10 @@ pub fn check(model: Model, dependencies: Dependencies, inferred: [Kind?], edit f
     if is_sound { series.formulas() } else { [] }
   })
 
-  carries = of_references(formulas.map(own => own.flat_map(formula => facts.carried(formula))))
+  carries = Dependencies(formulas.map(own => own.flat_map(formula => facts.carried(formula))))
 
   // The loops among flows, including those that pass through a change, as in `x[-1] - x[-12]`.
-  echoes = of_references(List.filled_by(formulas.size, index => {
+  echoes = Dependencies(List.filled_by(formulas.size, index => {
     if not dependencies.builds_on_its_past(index) { return [] }
 
     passed = formulas[index].flat_map(formula => facts.carried(formula, :all))
@@ -135,10 +135,9 @@ fn formulas_with_kinds(series: Series, model: Model, inferred: [Kind?]) -> List<
 
 // Which series would pass a moving total on to which.
 fn passes_totals(formulas: [List<Expression>]) -> Dependencies {
-  Dependencies(Graph.of_lists(formulas.map(own => {
-    references = own.flat_map(formula => unscaled(formula))
-    references.filter(each => not is_moving_total(each.reach)).map(each => Int(each.target))
-  })))
+  Dependencies(formulas.map(own => {
+    own.flat_map(formula => unscaled(formula)).filter(each => not is_moving_total(each.reach))
+  }))
 }
 
 // Works out what overlaps in a group, once that's known of the groups that it reads.

@@ -1,6 +1,6 @@
 // Proposes kinds for series that depend on each other, whose formulas can't be worked out in order.
 // A proposal is only a start: every formula is checked against it afterward.
-import ./dependencies { Dependencies, of_references }
+import ./dependencies { Dependencies }
 import ./formula { Expression, Reference }
 import ./kind_rules
 import ./kinds
@@ -9,7 +9,7 @@ import ./model { Kind, Model, Phase }
 // Which series take over another's value as it stands, or with growth, as `cash[-1] * (1 + r)`
 // does.
 pub fn handovers(model: Model) -> Dependencies {
-  of_references(model.series.map(series => {
+  Dependencies(model.series.map(series => {
     series.phases.flat_map(phase => phase.formula.map(formula => taken_over(formula)) else [])
   }))
 }

@@ -66,7 +66,7 @@ fn loops_among(series: [Int], carried: Map<Int, List<Reference>>) -> List<List<I
   var positions = Map<Int, Size>()
   for at, member in series { positions[member] = at }
 
-  among = of_references(series.map(member => {
+  among = Dependencies(series.map(member => {
     carried[member].filter_map(each => Reference { ..each, target: try positions.get(each.target) })
   }))
 
