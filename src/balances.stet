@@ -4,9 +4,10 @@ import ./dependencies { Dependencies }
 import ./findings { Finding, Findings }
 import ./flows
 import ./formula { Expression, Reference }
+import ./formula_kinds { kind_in, kind_of }
 import ./frequencies { Cadence }
 import ./guarantees { Inferred, frequencies_agree }
-import ./kinds { kind_in }
+import ./kinds
 import ./model { Kind, Model, Phase }
 import ./timing { Timing }
 import ./timing_proof { is_settled, sums_are_timed }
@@ -164,8 +165,7 @@ fn reference_in(expression: Expression) -> Reference? {
 fn Facts.has_kind(self, expression: Expression, kind: Kind) -> Bool {
   claim result == (kind_in(expression, @kinds) == kind)
 
-  (kinds.kind_of(expression, @model, @kinds) catch _ { panic("its kinds have been checked") })
-    == kind
+  (kind_of(expression, @model, @kinds) catch _ { panic("its kinds have been checked") }) == kind
 }
 
 // The balances whose values pass directly into an expression, if that's a balance too.

@@ -7,8 +7,8 @@ import graph
 import ./dependencies { Dependencies }
 import ./findings { Finding, Findings }
 import ./formula { Expression, Factor, Reach, Reference }
+import ./formula_kinds
 import ./kind_rules
-import ./kinds
 import ./model { Kind, Model, Phase, Series }
 import ./tokens { Place }
 
@@ -128,7 +128,7 @@ fn find_overlapping(model: Model, dependencies: Dependencies, inferred: [Kind?])
 fn formulas_with_kinds(series: Series, model: Model, inferred: [Kind?]) -> List<Expression> {
   series.phases.filter_map(phase => {
     if phase.references.any(reference => inferred[reference.target] is none) { return none }
-    _ = kinds.kind_of(try phase.formula, model, inferred) catch _ { return none }
+    _ = formula_kinds.kind_of(try phase.formula, model, inferred) catch _ { return none }
     phase.formula
   })
 }
@@ -365,5 +365,5 @@ fn Facts.shared_factors(self, factors: [Factor]) -> List<Expression> {
 }
 
 fn Facts.kind_of(self, expression: Expression) -> Kind? {
-  kinds.kind_of(expression, @model, @kinds) catch _ { panic("its kinds have been checked") }
+  formula_kinds.kind_of(expression, @model, @kinds) catch _ { panic("its kinds have been checked") }
 }

@@ -3,8 +3,8 @@
 import ./calendar { Frequency }
 import ./coverage { Coverage, is_in_year_so_far, needs }
 import ./formula { Expression, Reach, Reference }
+import ./formula_kinds { kind_in }
 import ./frequencies { Cadence, fits }
-import ./kinds { kind_in }
 import ./model { Kind, Model, Phase, Series }
 
 // A series has any frequency that it's declared with. Everything in its formula has the series'

@@ -2,8 +2,8 @@
 // A proposal is only a start: every formula is checked against it afterward.
 import ./dependencies { Dependencies }
 import ./formula { Expression, Reference }
+import ./formula_kinds { kind_of }
 import ./kind_rules
-import ./kinds
 import ./model { Kind, Model, Phase }
 
 // Which series take over another's value as it stands, or with growth, as `cash[-1] * (1 + r)`
@@ -117,7 +117,7 @@ pub fn own_kind(
 // The kind that an expression has to have, going by the kinds that are known so far.
 fn forced_kind(expression: Expression, model: Model, known: [Kind?]) -> Kind? {
   if expression.references().all(reference => known[reference.target] is not none) {
-    return kinds.kind_of(expression, model, known) catch _ { none }  // The check will report it.
+    return kind_of(expression, model, known) catch _ { none }  // The check will report it.
   }
 
   match expression.form {

@@ -2,9 +2,10 @@
 // model which passes its check sums no balances across time. None of this runs.
 import ./calendar { Frequency }
 import ./formula { Expression, Reach, Reference }
+import ./formula_kinds { kind_in }
 import ./frequencies { Cadence, fits }
 import ./guarantees { Inferred, is_origin, may_follow, moment_by, share_a_moment, sums_no_balances }
-import ./kinds { all_keep_balances, kind_in }
+import ./kinds { all_keep_balances }
 import ./model { Kind }
 import ./timing { Timing, lag_of, reads_as }
 
