@@ -7,7 +7,7 @@ import graph
 import ./dependencies { Dependencies }
 import ./findings { Finding, Findings }
 import ./formula { Expression, Factor, Reach, Reference }
-import ./formula_kinds
+import ./formula_kinds { Fraction }
 import ./kind_rules
 import ./model { Kind, Model, Phase, Series }
 import ./tokens { Place }
@@ -345,23 +345,14 @@ fn Facts.carried_parts(self, expression: Expression) -> List<Expression> {
 
 // The amounts that a product takes a share of, because the rest of it comes to a plain ratio.
 fn Facts.shared_factors(self, factors: [Factor]) -> List<Expression> {
-  var above = List<Kind>(), below = List<Kind>(), multiplied = List<Expression>()
-  for factor in factors {
-    kind = @kind_of(factor.value) else continue
-    if factor.divides {
-      below.push(kind)
-    } else {
-      above.push(kind)
-      multiplied.push(factor.value)
-    }
-  }
-
+  given = factors.map(factor => @kind_of(factor.value))
+  Fraction { above, below } = take Fraction(factors, given)
   whole = kind_rules.multiply(above, below) else panic("its kinds have been checked")
   if whole is not :balance | :flow or kind_rules.multiply(above, below + [whole]) != :ratio {
     return []
   }
 
-  multiplied.filter(factor => @kind_of(factor) == whole)
+  factors.filter(each => not each.divides and @kind_of(each.value) == whole).map(each => each.value)
 }
 
 fn Facts.kind_of(self, expression: Expression) -> Kind? {

@@ -126,6 +126,42 @@ fn combine(parts: [Part], model: Model, is_sum: Bool) -> Kind? {
 const named_number_help =
   "a named number is a ratio unless it's declared, " + "as in 'rent: monthly flow = 5000'"
 
+// The kinds above and below a product's line.
+pub data Fraction { above: List<Kind>, below: List<Kind> }
+
+// Takes the kind of each factor, and leaves out those that have none.
+pub fn Fraction.new(factors: [Factor], given: [Kind?]) -> Fraction {
+  require given.size == factors.size
+  claim every kinds: List<Kind?> {
+    if are_kinds_of(factors, given, kinds) { result.has_units_of(factors, kinds) }
+  }
+
+  var fraction = Fraction { above: [], below: [] }
+  for at, factor in factors {
+    invariant every kinds: List<Kind?> {
+      if are_kinds_of(factors, given, kinds) { fraction.has_units_of(factors[..at], kinds) }
+    }
+
+    kind = given[at] else continue
+    if factor.divides { fraction.below.push(kind) } else { fraction.above.push(kind) }
+  }
+
+  fraction
+}
+
+spec fn are_kinds_of(factors: [Factor], given: [Kind?], kinds: [Kind?]) -> Bool {
+  every at, factor in factors { given.get(at) == some(kind_in(factor.value, kinds)) }
+}
+
+spec fn Fraction.has_units_of(self, factors: [Factor], kinds: [Kind?]) -> Bool {
+  (@above.is_empty() and @below.is_empty())
+      == (every factor in factors { kind_in(factor.value, kinds) is none })
+    and @above.sum(kind => amounts(kind)) - @below.sum(kind => amounts(kind))
+      == factors.sum(factor => power(factor) * amounts(kind_in(factor.value, kinds)))
+    and @above.sum(kind => per_periods(kind)) - @below.sum(kind => per_periods(kind))
+      == factors.sum(factor => power(factor) * per_periods(kind_in(factor.value, kinds)))
+}
+
 fn kind_of_product(factors: [Factor], place: Place, model: Model, kinds: [Kind?]) -> Kind? {
   claim if succeeds {
     result == kind_in(Expression { form: :product(factors), place }, kinds)
@@ -133,19 +169,10 @@ fn kind_of_product(factors: [Factor], place: Place, model: Model, kinds: [Kind?]
 
   claim if fails Finding(finding) { finding.code.is_error }
 
-  var above = List<Kind>(), below = List<Kind>()
-  for at, factor in factors {
-    invariant (above.is_empty() and below.is_empty())
-      == every done in factors[..at] { kind_in(done.value, kinds) is none }
-    invariant above.sum(kind => amounts(kind)) - below.sum(kind => amounts(kind))
-      == factors[..at].sum(done => power(done) * amounts(kind_in(done.value, kinds)))
-    invariant above.sum(kind => per_periods(kind)) - below.sum(kind => per_periods(kind))
-      == factors[..at].sum(done => power(done) * per_periods(kind_in(done.value, kinds)))
-
-    kind = kind_of(factor.value, model, kinds) else continue
-    if factor.divides { below.push(kind) } else { above.push(kind) }
-  }
-
+  given = factors.map(factor => kind_of(factor.value, model, kinds))
+  fraction = Fraction(factors, given)
+  prove fraction.has_units_of(factors, kinds) by { prove are_kinds_of(factors, given, kinds) }
+  Fraction { above, below } = take fraction
   if above.is_empty() and below.is_empty() { return none }
   if kind_rules.multiply(above, below) is some(kind) { return kind }
 

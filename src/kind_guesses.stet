@@ -2,7 +2,7 @@
 // A proposal is only a start: every formula is checked against it afterward.
 import ./dependencies { Dependencies }
 import ./formula { Expression, Reference }
-import ./formula_kinds { kind_of }
+import ./formula_kinds { Fraction, kind_of }
 import ./kind_rules
 import ./model { Kind, Model, Phase }
 
@@ -131,14 +131,10 @@ fn forced_kind(expression: Expression, model: Model, known: [Kind?]) -> Kind? {
     }
     :extreme(choices) => forced_kinds(choices, model, known).first()
     :product(factors) => {
-      var above = List<Kind>(), below = List<Kind>()
-      for factor in factors {
-        if is_number(factor.value) { continue }
-        kind = try forced_kind(factor.value, model, known)
-        if factor.divides { below.push(kind) } else { above.push(kind) }
-      }
-
-      kind_rules.multiply(above, below)
+      forced = factors.map(factor => forced_kind(factor.value, model, known))
+      Fraction { above, below } = take Fraction(factors, forced)
+      are_all_forced = above.size + below.size == factors.count(each => not is_number(each.value))
+      if are_all_forced { kind_rules.multiply(above, below) } else { none }
     }
   }
 }
