@@ -1,10 +1,10 @@
 // Finds balances that a formula sums across time, which their kinds alone don't show: either by
 // adding two that are taken at different moments, or by piling one up in a running total.
+import ./carrying { Loops }
 import ./dependencies { Dependencies }
 import ./findings { Finding, Findings }
-import ./flows
 import ./formula { Expression, Reference }
-import ./formula_kinds { kind_in, kind_of }
+import ./formula_kinds { checked_kind, is_checkable, kind_in }
 import ./frequencies { Cadence }
 import ./guarantees { Inferred, frequencies_agree }
 import ./kinds
@@ -91,9 +91,7 @@ pub fn check(
 
 // Series with other mistakes are left out, so that each formula here has a kind in all its parts.
 fn Facts.is_sound(self, index: Int, found: Findings) -> Bool {
-  not found.is_faulty[index]
-    and @cadences[index] != :unknown
-    and @model.series[index].reads_only(target => @kinds[target] is not none)
+  is_checkable(index, @model, @kinds, found) and @cadences[index] != :unknown
 }
 
 fn Facts.is_settled(self, index: Int) -> Bool {
@@ -135,13 +133,10 @@ fn time_balances(
   same_period = Dependencies(references.map(own => own.filter(each => each.reach == :shift(0))))
 
   // A balance also builds on its past if its own change comes back to it, as a flow.
-  echoes = Dependencies(List.filled_by(model.series.size, index => {
-    if not is_sound[index] or not dependencies.builds_on_its_past(index) { return [] }
-    model.series[index].formulas().flat_map(each => flows.passed_into(each, model, inferred))
-  }))
+  echoes = carrying.echoes(model, inferred, dependencies, index => is_sound[index])
 
   for group in feeds.groups {
-    if inferred[group[0]] == :balance and echoes.builds_on_its_past(group[0]) {
+    if inferred[group[0]] == :balance and echoes.graph.builds_on_its_past(group[0]) {
       check_running_total(facts, group, sources, feeds, echoes, edit found)
     }
 
@@ -165,7 +160,7 @@ fn reference_in(expression: Expression) -> Reference? {
 fn Facts.has_kind(self, expression: Expression, kind: Kind) -> Bool {
   claim result == (kind_in(expression, @kinds) == kind)
 
-  (kind_of(expression, @model, @kinds) catch _ { panic("its kinds have been checked") }) == kind
+  checked_kind(expression, @model, @kinds) == kind
 }
 
 // The balances whose values pass directly into an expression, if that's a balance too.
@@ -196,7 +191,7 @@ fn check_running_total(
   group: [Int],
   sources: [List<Expression>],
   feeds: Dependencies,
-  echoes: Dependencies,
+  echoes: Loops,
   edit found: Findings,
 ) {
   // Where another balance enters each member, within one period. A cap that entered in an earlier
@@ -253,7 +248,7 @@ fn Facts.added_to_own_past(
   expression: Expression,
   member: Int,
   feeds: Dependencies,
-  echoes: Dependencies,
+  echoes: Loops,
   entries: Map<Int, Place>,
 ) -> Place? {
   parts = @balance_parts(expression)
@@ -269,9 +264,8 @@ fn Facts.added_to_own_past(
 }
 
 // Whether a term is a flow that comes from a change in `member`.
-fn Facts.is_echo(self, term: Expression, member: Int, echoes: Dependencies) -> Bool {
-  @has_kind(term, :flow)
-    and flows.passed_into(term, @model, @kinds).any(each => echoes.are_grouped(each.target, member))
+fn Facts.is_echo(self, term: Expression, member: Int, echoes: Loops) -> Bool {
+  @has_kind(term, :flow) and echoes.brings_back(term, member)
 }
 
 // The member of a running balance that's read from another period is the balance at each period's

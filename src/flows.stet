@@ -4,11 +4,11 @@
 part undeclared_totals
 
 import graph
+import ./carrying { Changes, Loops, Way, are_adjacent }
 import ./dependencies { Dependencies }
 import ./findings { Finding, Findings }
-import ./formula { Expression, Factor, Reach, Reference }
-import ./formula_kinds { Fraction }
-import ./kind_rules
+import ./formula { Expression, Reach, Reference }
+import ./formula_kinds { is_checkable }
 import ./model { Kind, Model, Phase, Series }
 import ./tokens { Place }
 
@@ -34,29 +34,26 @@ fn Facts.new(model: Model, kinds: [Kind?]) -> Facts {
   Facts { model, kinds, overlapped: unknown, totaled: unknown }
 }
 
+fn Facts.shares(self, changes: Changes) -> Way { :shares(changes, @model, @kinds) }
+
 pub fn check(model: Model, dependencies: Dependencies, inferred: [Kind?], edit found: Findings) {
   var facts = Facts(model, inferred)
 
-  // Series with other mistakes are left out, so that each formula here has a kind in all its parts.
   formulas = List.filled_by(model.series.size, index => {
-    series = model.series[index]
-    is_sound =
-      not found.is_faulty[index] and series.reads_only(target => inferred[target] is not none)
-    if is_sound { series.formulas() } else { [] }
+    if is_checkable(index, model, inferred, found) { model.series[index].formulas() } else { [] }
   })
 
-  carries = Dependencies(formulas.map(own => own.flat_map(formula => facts.carried(formula))))
+  feeds = carrying.feeds(model, inferred, index => {
+    dependencies.builds_on_its_past(index) and not formulas[index].is_empty()
+  })
 
-  // The loops among flows, including those that pass through a change, as in `x[-1] - x[-12]`.
-  echoes = Dependencies(List.filled_by(formulas.size, index => {
-    if not dependencies.builds_on_its_past(index) { return [] }
+  // Only flows count, since a change that comes back by way of a balance is that balance's own.
+  echoes = carrying.echoes(model, inferred, dependencies, index => {
+    inferred[index] == :flow and not formulas[index].is_empty()
+  })
 
-    passed = formulas[index].flat_map(formula => facts.carried(formula, :all))
-    passed.filter(each => inferred[each.target] == :flow)
-  }))
-
-  for group in echoes.groups {
-    if not echoes.builds_on_its_past(group[0]) { continue }
+  for group in echoes.graph.groups {
+    if not echoes.graph.builds_on_its_past(group[0]) { continue }
 
     for total in facts.undeclared_totals(Map.of(group, member => (member, formulas[member]))) {
       facts.report_total(total, edit found)
@@ -71,9 +68,7 @@ pub fn check(model: Model, dependencies: Dependencies, inferred: [Kind?], edit f
 
       var mistakes = List<Finding>()
       for phase in model.series[member].phases {
-        facts.check_overlaps(member, phase, carries, echoes) catch finding {
-          mistakes.push(finding)
-        }
+        facts.check_overlaps(member, phase, feeds, echoes) catch finding { mistakes.push(finding) }
       }
 
       for finding in mistakes {
@@ -136,7 +131,9 @@ fn formulas_with_kinds(series: Series, model: Model, inferred: [Kind?]) -> List<
 // Which series would pass a moving total on to which.
 fn passes_totals(formulas: [List<Expression>]) -> Dependencies {
   Dependencies(formulas.map(own => {
-    own.flat_map(formula => unscaled(formula)).filter(each => not is_moving_total(each.reach))
+    own
+      .flat_map(formula => Way.unscaled.references(formula))
+      .filter(each => not is_moving_total(each.reach))
   }))
 }
 
@@ -166,7 +163,7 @@ fn Facts.trace_overlaps(
   dependencies.propagate(group, member => {
     if @totaled[member] is none or @has_ytd.has(member) { return false }
 
-    references = formulas[member].flat_map(formula => unscaled(formula))
+    references = formulas[member].flat_map(formula => Way.unscaled.references(formula))
     if references.any(each => each.reach == :year_to_date or @has_ytd.has(each.target)) {
       @has_ytd.add(member)
     }
@@ -175,25 +172,18 @@ fn Facts.trace_overlaps(
   })
 }
 
-fn Facts.check_overlaps(
-  self,
-  member: Int,
-  phase: Phase,
-  carries: Dependencies,
-  echoes: Dependencies,
-) {
+fn Facts.check_overlaps(self, member: Int, phase: Phase, feeds: Loops, echoes: Loops) {
   formula = phase.formula else return
   series = @model.series[member]
   sums = phase.references.filter(
     each => each.reach is :window(:sum, _) | :year_to_date | :rollup(:sum, _)
   )
-  has_echo = echoes.builds_on_its_past(member)
-  added = if has_echo or carries.builds_on_its_past(member) {
-    @added_to_own_past(
+  has_echo = echoes.graph.builds_on_its_past(member)
+  added = if has_echo or feeds.graph.builds_on_its_past(member) {
+    feeds.way.terms_added_to_past(
       formula,
-      part => @carried(part).any(each => carries.are_grouped(each.target, member)),
-      part => has_echo
-        and @carried(part, :all).any(each => echoes.are_grouped(each.target, member)),
+      part => feeds.brings_back(part, member),
+      part => has_echo and echoes.brings_back(part, member),
     )
   } else {
     []
@@ -259,7 +249,7 @@ fn Facts.summed_totals(self, total: Str, at: Size, flow: Int) -> Finding {
 
 // The series of the first moving total that passes into an expression with no scaling.
 fn Facts.totaled_in(self, expression: Expression) -> Int? {
-  unscaled(expression)
+  Way.unscaled.references(expression)
     .filter_map(each => if is_moving_total(each.reach) {
       Int(each.target)
     } else {
@@ -272,16 +262,6 @@ fn is_moving_total(reach: Reach) -> Bool {
   reach == :year_to_date or (reach is :window(:sum, offsets) and offsets.first < offsets.last)
 }
 
-// The references that aren't in a product, a quotient or a change over one period.
-fn unscaled(expression: Expression) -> List<Reference> {
-  match expression.form {
-    :number | :product(_) => []
-    :reference(reference) => [reference]
-    :change(one, other) => if are_adjacent(one, other) { [] } else { [one] }
-    :sum(parts) | :one_plus(parts) | :extreme(parts) => parts.flat_map(part => unscaled(part))
-  }
-}
-
 // A balance whose change over several periods passes into an expression.
 fn Facts.overlapped_in(self, expression: Expression) -> Int? {
   match expression.form {
@@ -290,71 +270,6 @@ fn Facts.overlapped_in(self, expression: Expression) -> Int? {
       if are_adjacent(one, other) { return none }
       if @kinds[one.target] == :balance { one.target } else { @overlapped[one.target] }
     }
-    else => @carried_parts(expression).filter_map(part => @overlapped_in(part)).first()
+    else => @shares(:ignored).parts(expression).filter_map(part => @overlapped_in(part)).first()
   }
-}
-
-fn are_adjacent(one: Reference, other: Reference) -> Bool {
-  (one.reach, other.reach) is (:shift(a), :shift(b)) and (a - b).abs() == 1
-}
-
-// The terms that are added to, or subtracted from, a value that comes from a series' own past.
-// `is_own` says which terms hold that, and `is_echo` which may hold just a change in it.
-fn Facts.added_to_own_past(
-  self,
-  expression: Expression,
-  is_own: fn(Expression) -> Bool,
-  is_echo: fn(Expression) -> Bool,
-) -> List<Expression> {
-  parts = @carried_parts(expression)
-  var added = parts.flat_map(part => @added_to_own_past(part, is_own, is_echo))
-  if not expression.is_sum() { return added }
-
-  has_own = parts.map(part => is_own(part))
-  has_past = List.filled_by(parts.size, at => has_own[at] or is_echo(parts[at]))
-  (own_count, past_count) = (has_own.count(each => each), has_past.count(each => each))
-  for at, part in parts {
-    is_beside_past = past_count > if has_past[at] { 1 } else { 0 }
-    if own_count > 1 or (is_beside_past and not has_own[at]) { added.push(part) }
-  }
-
-  added
-}
-
-// Which changes to look inside: none, those over several periods, or all of them.
-type Changes = ignored | long | all
-
-// The references whose values pass into an expression, whole or as a share.
-fn Facts.carried(self, expression: Expression, changes: Changes = :ignored) -> List<Reference> {
-  match expression.form {
-    :reference(reference) => [reference]
-    :change(one, other)
-      if changes == :all or (changes == :long and not are_adjacent(one, other)) => [one, other]
-    else => @carried_parts(expression).flat_map(part => @carried(part, changes))
-  }
-}
-
-// The same, with those in every change. The expression has to have a kind in all its parts.
-pub fn passed_into(expression: Expression, model: Model, kinds: [Kind?]) -> List<Reference> {
-  Facts { model, kinds }.carried(expression, :all)
-}
-
-fn Facts.carried_parts(self, expression: Expression) -> List<Expression> {
-  if expression.form is :product(factors) { @shared_factors(factors) } else { expression.parts() }
-}
-
-// The amounts that a product takes a share of, because the rest of it comes to a plain ratio.
-fn Facts.shared_factors(self, factors: [Factor]) -> List<Expression> {
-  given = factors.map(factor => @kind_of(factor.value))
-  Fraction { above, below } = take Fraction(factors, given)
-  whole = kind_rules.multiply(above, below) else panic("its kinds have been checked")
-  if whole is not :balance | :flow or kind_rules.multiply(above, below + [whole]) != :ratio {
-    return []
-  }
-
-  factors.filter(each => not each.divides and @kind_of(each.value) == whole).map(each => each.value)
-}
-
-fn Facts.kind_of(self, expression: Expression) -> Kind? {
-  formula_kinds.kind_of(expression, @model, @kinds) catch _ { panic("its kinds have been checked") }
 }

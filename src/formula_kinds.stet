@@ -1,5 +1,5 @@
 // The kind that a formula gives, from the kinds of the series that it reads.
-import ./findings { Finding }
+import ./findings { Finding, Findings }
 import ./formula { Expression, Factor, Reference }
 import ./kind_rules { amounts, kind_with, per_periods }
 import ./model { Kind, Model, Phase }
@@ -72,6 +72,19 @@ pub fn kind_of(expression: Expression, model: Model, kinds: [Kind?]) -> Kind? {
     :extreme(choices) => combine(with_kinds(choices, model, kinds), model, is_sum: false)
     :product(factors) => kind_of_product(factors, expression.place, model, kinds)
   }
+}
+
+// The same, for an expression that's known to have a kind in all its parts.
+pub fn checked_kind(expression: Expression, model: Model, kinds: [Kind?]) -> Kind? {
+  claim result == kind_in(expression, kinds)
+
+  kind_of(expression, model, kinds) catch _ { panic("its kinds have been checked") }
+}
+
+// Whether a series has no mistake so far, and its formulas have a kind in all their parts. The
+// checks that come after kinds.stet look only at such series.
+pub fn is_checkable(index: Int, model: Model, kinds: [Kind?], found: Findings) -> Bool {
+  not found.is_faulty[index] and model.series[index].reads_only(target => kinds[target] is not none)
 }
 
 fn kind_read(reference: Reference, kinds: [Kind?]) -> Kind {

@@ -15,8 +15,10 @@ fn Facts.undeclared_totals(self, formulas: Map<Int, List<Expression>>) -> List<U
   flows = formulas.keys().filter(member => @kinds[member] == :flow)
   if flows.all(member => @is_declared(member)) { return [] }
 
-  carried =
-    Map.of(flows, member => (member, formulas[member].flat_map(each => @carried(each, :long))))
+  carried = Map.of(
+    flows,
+    member => (member, formulas[member].flat_map(each => @shares(:long).references(each))),
+  )
   lagged = carried.values().flatten().filter(each => each.reach != :shift(0))
   read_later = Set.of(lagged.map(each => Int(each.target)))
   rest = flows.filter(member => {
@@ -92,8 +94,8 @@ fn Facts.only_takes_off(self, group: [Int], formulas: Map<Int, List<Expression>>
 
 fn Facts.carried_with_sign(self, expression: Expression, is_negative: Bool) -> List<Reference> {
   wanted = is_negative != expression.is_negative
-  parts = @carried_parts(expression)
-  if parts.is_empty() and not wanted { return @carried(expression, :long) }
+  parts = @shares(:long).parts(expression)
+  if parts.is_empty() and not wanted { return @shares(:long).references(expression) }
   parts.flat_map(part => @carried_with_sign(part, is_negative: wanted))
 }
 
@@ -101,14 +103,14 @@ fn Facts.carried_with_sign(self, expression: Expression, is_negative: Bool) -> L
 fn Facts.is_compared(self, expression: Expression, own: Set<Int>) -> Bool {
   if not @carries(expression, own) { return false }
 
-  parts = @carried_parts(expression)
+  parts = @shares(:long).parts(expression)
   has_limit = expression.form is :extreme(_)
     and parts.any(part => not part.references().is_empty() and not @carries(part, own))
   has_limit or parts.any(part => @is_compared(part, own))
 }
 
 fn Facts.carries(self, expression: Expression, series: Set<Int>) -> Bool {
-  @carried(expression, :long).any(each => series.has(each.target))
+  @shares(:long).references(expression).any(each => series.has(each.target))
 }
 
 fn Facts.report_total(self, total: UndeclaredTotal, edit found: Findings) {
@@ -162,6 +164,6 @@ pub fn adds_to_itself(formula: Expression, index: Int, model: Model, kinds: [Kin
 }
 
 fn Facts.is_total(self, formula: Expression, own: Set<Int>) -> Bool {
-  added = @added_to_own_past(formula, part => @carries(part, own), _ => false)
+  added = @shares(:long).terms_added_to_past(formula, part => @carries(part, own), _ => false)
   added.any(term => not term.references().is_empty())
 }
