@@ -15,6 +15,11 @@ pub type Way =
   // `cash * churn`, which is a flow, doesn't. The formula has to have a kind in all its parts.
   | shares(Changes, model: read Model, kinds: [Kind?])
 
+  // A product carries the one factor that growth multiplies, as in `cash[-1] * (1 + interest)`, and
+  // a change carries nothing. This is for guessing kinds, when a share can't yet be told from a
+  // rate.
+  | by_shape
+
   // No product carries anything, and nor does a change over one period. This is for a trailing
   // total, which stops overlapping once it's in either.
   | unscaled
@@ -30,6 +35,7 @@ pub fn Way.parts(self, expression: Expression) -> List<Expression> {
   :product(factors) = expression.form else return expression.parts()
   match self {
     :shares(_, model, kinds) => shared_factors(factors, model, kinds)
+    :by_shape => grown_factors(factors)
     :unscaled => []
   }
 }
@@ -47,7 +53,7 @@ pub fn Way.references(self, expression: Expression) -> List<Reference> {
 
 fn Way.follows_change(self, one: Reference, other: Reference) -> Bool {
   match self {
-    :shares(:ignored, _, _) => false
+    :shares(:ignored, _, _) | :by_shape => false
     :shares(:long, _, _) | :unscaled => not are_adjacent(one, other)
     :shares(:all, _, _) => true
   }
@@ -75,6 +81,16 @@ fn multiplied(factors: [Factor], kind: Kind, model: Model, kinds: [Kind?]) -> Li
     if factor.divides or checked_kind(factor.value, model, kinds) != kind { return none }
     factor.value
   })
+}
+
+// The factor that's left once those with an added 1 are set aside, if there's just one.
+fn grown_factors(factors: [Factor]) -> List<Expression> {
+  others = factors.filter(factor => factor.value.form is not :one_plus(_))
+  if others.size > 1 { return [] }
+
+  // If each factor has a 1, any may be the amount, as in `(staff[-1] + 1) * (1 - churn)`.
+  main = if others.is_empty() { factors } else { others }
+  main.filter(factor => not factor.divides).map(factor => factor.value)
 }
 
 // The terms that are added to, or subtracted from, a series' own past, innermost first. `is_own`
@@ -137,6 +153,11 @@ pub fn echoes(
   Loops(:shares(:all, model, kinds), model, index => {
     dependencies.builds_on_its_past(index) and is_included(index)
   })
+}
+
+// The loops that a value goes round as it stands or with growth, which needs no kinds to tell.
+pub fn handovers(model: Model, dependencies: Dependencies) -> Loops {
+  Loops(:by_shape, model, index => dependencies.is_recursive(index))
 }
 
 // Whether an expression carries `series`, or another member of its loop.

@@ -1,18 +1,11 @@
 // Proposes kinds for series that depend on each other, whose formulas can't be worked out in order.
 // A proposal is only a start: every formula is checked against it afterward.
+import ./carrying { Loops }
 import ./dependencies { Dependencies }
-import ./formula { Expression, Reference }
+import ./formula { Expression }
 import ./formula_kinds { Fraction, kind_of }
 import ./kind_rules
 import ./model { Kind, Model, Phase }
-
-// Which series take over another's value as it stands, or with growth, as `cash[-1] * (1 + r)`
-// does.
-pub fn handovers(model: Model) -> Dependencies {
-  Dependencies(model.series.map(series => {
-    series.phases.flat_map(phase => phase.formula.map(formula => taken_over(formula)) else [])
-  }))
-}
 
 // Gives kinds to some members of a loop. No total is guessed to be a balance until the formulas
 // have settled all that they can, and then every total is, so the order of the lines doesn't
@@ -22,20 +15,20 @@ pub fn propose(
   model: Model,
   dependencies: Dependencies,
   members: [Int],
-  handed: Dependencies,
+  handovers: Loops,
   edit known: List<Kind?>,
 ) {
   claim known.size == (old known).size
   claim every index, kind in old known { kind is none or known[index] == kind }
 
-  leading = leading_formulas(model, members, handed)
+  leading = leading_formulas(model, members, handovers)
   settle(model, dependencies, members, leading, edit known)
   for may_add_one in [false, true] {
     for member in members {
       if known[member] is not none { continue }
 
       formulas = model.series[member].formulas()
-      if formulas.any(each => is_running_total(each, member, handed, may_add_one)) {
+      if formulas.any(each => looks_like_total(each, member, handovers, may_add_one)) {
         known[member] = :balance
       }
     }
@@ -48,17 +41,14 @@ pub fn propose(
 
 // For each member, the formulas that add to its own past, or else those that hand a running total
 // on, or else all of them. It's empty if no member has a choice.
-fn leading_formulas(
-  model: Model,
-  members: [Int],
-  handed: Dependencies,
-) -> Map<Int, List<Expression>> {
+fn leading_formulas(model: Model, members: [Int], handovers: Loops) -> Map<Int, List<Expression>> {
   var leading = Map<Int, List<Expression>>()
   if members.all(member => model.series[member].phases.size == 1) { return leading }
 
-  for stage in handed.groups_among(members) {
+  for stage in handovers.graph.groups_among(members) {
     totals = stage.map(member => {
-      model.series[member].formulas().filter(each => adds_to_own_past(each, member, handed))
+      model.series[member].formulas()
+        .filter(each => looks_like_total_over_time(each, member, handovers))
     })
 
     has_total = totals.any(formulas => not formulas.is_empty())
@@ -67,7 +57,7 @@ fn leading_formulas(
         totals[at]
       } else {
         model.series[member].formulas()
-          .filter(formula => { not has_total or hands_on(formula, member, handed) })
+          .filter(formula => not has_total or handovers.brings_back(formula, member))
       }
     }
   }
@@ -100,18 +90,12 @@ fn settle(
 }
 
 // The kind that a phase which reads series `index` gives it, while that isn't known.
-pub fn own_kind(
-  phase: Phase,
-  index: Int,
-  model: Model,
-  handed: Dependencies,
-  known: [Kind?],
-) -> Kind? {
+pub fn own_kind(phase: Phase, index: Int, model: Model, handovers: Loops, known: [Kind?]) -> Kind? {
   formula = try phase.formula
   if not reads(formula, index) { return none }
 
   forced_kind(formula, model, known)
-    else if is_running_total(formula, index, handed) { Kind.balance } else { none }
+    else if looks_like_total(formula, index, handovers) { Kind.balance } else { none }
 }
 
 // The kind that an expression has to have, going by the kinds that are known so far.
@@ -145,55 +129,31 @@ fn forced_kinds(expressions: [Expression], model: Model, known: [Kind?]) -> List
 
 fn is_number(expression: Expression) -> Bool { expression.references().is_empty() }
 
-// Whether the expression adds another series to an earlier value of series `index`.
-fn is_running_total(
+// Whether the expression seems to add another series to an earlier value of series `index`. With no
+// kinds to go by, a sum that reads that series at all counts, as in `x[-1] * margin + net`. The
+// checks can tell a share from a rate, so they ask `Way.terms_added_to_past` instead.
+fn looks_like_total(
   expression: Expression,
   index: Int,
-  handed: Dependencies,
+  handovers: Loops,
   may_add_one: Bool = true,
 ) -> Bool {
   if expression.form is :one_plus(_) and not may_add_one { return false }
 
-  parts = main_parts(expression)
+  parts = handovers.way.parts(expression)
   if expression.is_sum() and parts.count(term => not is_number(term)) > 1 {
-    if reads(expression, index) or hands_on(expression, index, handed) { return true }
+    if reads(expression, index) or handovers.brings_back(expression, index) { return true }
   }
 
-  parts.any(part => is_running_total(part, index, handed, may_add_one))
+  parts.any(part => looks_like_total(part, index, handovers, may_add_one))
 }
 
 // The same, unless series `index` is only handed around within one period, by different phases.
-fn adds_to_own_past(expression: Expression, index: Int, handed: Dependencies) -> Bool {
-  is_running_total(expression, index, handed)
-    and (handed.builds_on_its_past(index) or reads(expression, index))
+fn looks_like_total_over_time(expression: Expression, index: Int, handovers: Loops) -> Bool {
+  looks_like_total(expression, index, handovers)
+    and (handovers.graph.builds_on_its_past(index) or reads(expression, index))
 }
 
 fn reads(expression: Expression, index: Int) -> Bool {
   expression.references().any(reference => reference.target == index)
-}
-
-// Whether the expression takes over a value that comes from series `index`.
-fn hands_on(expression: Expression, index: Int, handed: Dependencies) -> Bool {
-  taken_over(expression).any(reference => handed.are_grouped(reference.target, index))
-}
-
-fn taken_over(expression: Expression) -> List<Reference> {
-  if expression.form is :reference(reference) { return [reference] }
-  main_parts(expression).flat_map(part => taken_over(part))
-}
-
-// The parts whose values pass into the whole, unchanged but for growth.
-fn main_parts(expression: Expression) -> List<Expression> {
-  match expression.form {
-    :number | :reference(_) | :change(_, _) => []
-    :sum(parts) | :one_plus(parts) | :extreme(parts) => parts
-    :product(factors) => {
-      others = factors.filter(factor => factor.value.form is not :one_plus(_))
-      if others.size > 1 { return [] }
-
-      // If each factor has a 1, any may be the amount, as in `(staff[-1] + 1) * (1 - churn)`.
-      main = if others.is_empty() { factors } else { others }
-      main.filter(factor => not factor.divides).map(factor => factor.value)
-    }
-  }
 }

@@ -1,5 +1,6 @@
 // Works out whether each series is a balance, a flow or a ratio, and refuses formulas that have no
 // meaning for those kinds.
+import ./carrying { Loops }
 import ./dependencies { Dependencies }
 import ./findings { Finding, Findings }
 import ./flows
@@ -95,7 +96,7 @@ fn propose(model: Model, dependencies: Dependencies, edit found: Findings) -> Li
     }
   }
 
-  handed = kind_guesses.handovers(model)
+  handovers = carrying.handovers(model, dependencies)
   spec undisputed = kinds
   spec had_error = found.has_error
   for group in dependencies.groups {
@@ -105,7 +106,7 @@ fn propose(model: Model, dependencies: Dependencies, edit found: Findings) -> Li
 
     open = group.filter(member => kinds[member] is none and not disputed.has(member))
     prove every member in open { undisputed.get(member) == some(none) }
-    propose_for(open, model, dependencies, handed, edit kinds)
+    propose_for(open, model, dependencies, handovers, edit kinds)
 
     has_phases = open.any(member => kinds[member] == :flow and model.series[member].phases.size > 1)
     mistaken = if has_phases {
@@ -115,7 +116,7 @@ fn propose(model: Model, dependencies: Dependencies, edit found: Findings) -> Li
     }
 
     agreed = open.filter(member => {
-      finding = formulas_disagree(member, model, handed, mistaken, edit kinds) else return true
+      finding = formulas_disagree(member, model, handovers, mistaken, edit kinds) else return true
       found.add(member, finding)
       false
     })
@@ -129,7 +130,7 @@ fn propose(model: Model, dependencies: Dependencies, edit found: Findings) -> Li
         kinds[member] = none
       }
 
-      propose_for(agreed, model, dependencies, handed, edit kinds)
+      propose_for(agreed, model, dependencies, handovers, edit kinds)
     }
   }
 
@@ -141,14 +142,14 @@ fn propose_for(
   members: [Int],
   model: Model,
   dependencies: Dependencies,
-  handed: Dependencies,
+  handovers: Loops,
   edit kinds: List<Kind?>,
 ) {
   claim kinds.size == (old kinds).size
   claim every index, kind in old kinds { kind is none or kinds[index] == kind }
 
   if members.first() is some(first) and dependencies.is_recursive(first) {
-    kind_guesses.propose(model, dependencies, members, handed, edit kinds)
+    kind_guesses.propose(model, dependencies, members, handovers, edit kinds)
   }
 
   for member in members {
@@ -168,7 +169,7 @@ fn disagreement(series: Series, said: [Kind?]) -> Finding? {
 fn formulas_disagree(
   index: Int,
   model: Model,
-  handed: Dependencies,
+  handovers: Loops,
   mistaken: Set<Place>,
   edit kinds: List<Kind?>,
 ) -> Finding? {
@@ -178,7 +179,7 @@ fn formulas_disagree(
   if series.phases.size == 1 { return none }
 
   proposed = kinds[index].take()
-  alone = series.phases.map(phase => kind_guesses.own_kind(phase, index, model, handed, kinds))
+  alone = series.phases.map(phase => kind_guesses.own_kind(phase, index, model, handovers, kinds))
   kinds[index] = proposed
   disagreement(series, List.filled_by(alone.size, at => {
     if alone[at] is not none { return alone[at] }
