@@ -1,16 +1,13 @@
 // Finds flows that can't be summed across time: a running total that was taken for a flow, and
 // those that overlap, as a moving total and a balance's change over several periods do. A
 // year-to-date total counts as a moving total here.
-part undeclared_totals
-
-import graph
-import ./carrying { Changes, Loops, Way, are_adjacent }
+import ./carrying { Loops, Way, are_adjacent }
 import ./dependencies { Dependencies }
 import ./findings { Finding, Findings }
-import ./formula { Expression, Reach, Reference }
-import ./formula_kinds { is_checkable }
-import ./model { Kind, Model, Phase, Series }
-import ./tokens { Place }
+import ./formula { Expression, Reach }
+import ./formula_kinds { formulas_with_kinds, is_checkable }
+import ./model { Kind, Model, Phase }
+import ./undeclared_totals
 
 const overlap_help = "its periods overlap: convert what it's made from first"
 
@@ -20,10 +17,10 @@ type Facts {
 
   // For each series, a balance whose change over several periods passes into it. Such changes
   // overlap, so a total of them adds up the balance itself.
-  overlapped: List<Int?> = [],
+  overlapped: List<Int?>,
 
   // For each series, the series of the first moving total that passes into it with no scaling.
-  totaled: List<Int?> = [],
+  totaled: List<Int?>,
 
   // The series that a year-to-date total passes into with no scaling.
   has_ytd: Set<Int> = Set(),
@@ -33,8 +30,6 @@ fn Facts.new(model: Model, kinds: [Kind?]) -> Facts {
   unknown: List<Int?> = model.series.map(_ => none)
   Facts { model, kinds, overlapped: unknown, totaled: unknown }
 }
-
-fn Facts.shares(self, changes: Changes) -> Way { :shares(changes, @model, @kinds) }
 
 pub fn check(model: Model, dependencies: Dependencies, inferred: [Kind?], edit found: Findings) {
   var facts = Facts(model, inferred)
@@ -52,13 +47,7 @@ pub fn check(model: Model, dependencies: Dependencies, inferred: [Kind?], edit f
     inferred[index] == :flow and not formulas[index].is_empty()
   })
 
-  for group in echoes.graph.groups {
-    if not echoes.graph.builds_on_its_past(group[0]) { continue }
-
-    for total in facts.undeclared_totals(Map.of(group, member => (member, formulas[member]))) {
-      facts.report_total(total, edit found)
-    }
-  }
+  undeclared_totals.check(model, inferred, formulas, echoes, edit found)
 
   passes = passes_totals(formulas)
   for group in dependencies.groups {
@@ -117,15 +106,6 @@ fn find_overlapping(model: Model, dependencies: Dependencies, inferred: [Kind?])
   }
 
   overlapping
-}
-
-// Those of a series' formulas that have a kind in all their parts.
-fn formulas_with_kinds(series: Series, model: Model, inferred: [Kind?]) -> List<Expression> {
-  series.phases.filter_map(phase => {
-    if phase.references.any(reference => inferred[reference.target] is none) { return none }
-    _ = formula_kinds.kind_of(try phase.formula, model, inferred) catch _ { return none }
-    phase.formula
-  })
 }
 
 // Which series would pass a moving total on to which.
@@ -270,6 +250,9 @@ fn Facts.overlapped_in(self, expression: Expression) -> Int? {
       if are_adjacent(one, other) { return none }
       if @kinds[one.target] == :balance { one.target } else { @overlapped[one.target] }
     }
-    else => @shares(:ignored).parts(expression).filter_map(part => @overlapped_in(part)).first()
+    else => Way.shares(:ignored, @model, @kinds)
+      .parts(expression)
+      .filter_map(part => @overlapped_in(part))
+      .first()
   }
 }

@@ -2,7 +2,7 @@
 import ./findings { Finding, Findings }
 import ./formula { Expression, Factor, Reference }
 import ./kind_rules { amounts, kind_with, per_periods }
-import ./model { Kind, Model, Phase }
+import ./model { Kind, Model, Phase, Series }
 import ./tokens { Place }
 
 // The kind of an expression, or none for a plain number. Whatever has a balance added to it or
@@ -85,6 +85,15 @@ pub fn checked_kind(expression: Expression, model: Model, kinds: [Kind?]) -> Kin
 // checks that come after kinds.stet look only at such series.
 pub fn is_checkable(index: Int, model: Model, kinds: [Kind?], found: Findings) -> Bool {
   not found.is_faulty[index] and model.series[index].reads_only(target => kinds[target] is not none)
+}
+
+// Those of a series' formulas that have a kind in all their parts, even if another has a mistake.
+pub fn formulas_with_kinds(series: Series, model: Model, kinds: [Kind?]) -> List<Expression> {
+  series.phases.filter_map(phase => {
+    if phase.references.any(reference => kinds[reference.target] is none) { return none }
+    _ = kind_of(try phase.formula, model, kinds) catch _ { return none }
+    phase.formula
+  })
 }
 
 fn kind_read(reference: Reference, kinds: [Kind?]) -> Kind {

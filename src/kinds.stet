@@ -3,7 +3,6 @@
 import ./carrying { Loops }
 import ./dependencies { Dependencies }
 import ./findings { Finding, Findings }
-import ./flows
 import ./formula { Reach, Reference }
 import ./formula_kinds { can_read_all, kind_in, kind_of, phase_kind }
 import ./frequencies { Cadence }
@@ -12,6 +11,7 @@ import ./kind_rules
 import ./model { Kind, Model, Phase, Series }
 import ./phases
 import ./tokens { Place }
+import ./undeclared_totals
 
 // Whether a phase sums and spreads only flows, converts a flow in no other way, and makes its
 // series a balance or a flow if its formula gives one.
@@ -110,7 +110,7 @@ fn propose(model: Model, dependencies: Dependencies, edit found: Findings) -> Li
 
     has_phases = open.any(member => kinds[member] == :flow and model.series[member].phases.size > 1)
     mistaken = if has_phases {
-      flows.find_mistaken_totals(group, model, kinds)
+      undeclared_totals.find_mistaken(group, model, kinds)
     } else {
       Set<Place>()
     }
@@ -190,7 +190,8 @@ fn formulas_disagree(
     if kind != :flow { return kind }
 
     formula = try phase.formula
-    is_total = mistaken.has(formula.place) or flows.adds_to_itself(formula, index, model, kinds)
+    is_total = mistaken.has(formula.place)
+      or undeclared_totals.adds_to_past(formula, Set.of([index]), model, kinds)
     if is_total { :balance } else { :flow }
   }))
 }
