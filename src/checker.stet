@@ -11,6 +11,7 @@ import ./gaps
 import ./guarantees
 import ./kinds
 import ./model { Kind, Model }
+import ./overlap_helps
 import ./ranges
 import ./schedules
 
@@ -93,7 +94,7 @@ fn examine(model: Model) -> Outcome {
   inferred = kinds.infer(model, needs, cadences, edit found)
   is_running = balances.check(model, needs, inferred, cadences, edit found)
   flows.check(model, needs, inferred, edit found)
-  flows.mend_helps(model, needs, inferred, edit found)
+  overlap_helps.mend(model, needs, inferred, edit found)
   planned = schedules.plan(model, cadences, edit found)
   covered = ranges.compute(model, needs, planned, is_circular, edit found)
   gaps.check(model, needs, cadences, covered, edit found)

@@ -1,213 +1,124 @@
-// Finds flows that can't be summed across time: a running total that was taken for a flow, and
-// those that overlap, as a moving total and a balance's change over several periods do. A
-// year-to-date total counts as a moving total here.
-import ./carrying { Loops, Way, are_adjacent }
+// Refuses the flows that can't be summed across time: a running total that was taken for a flow,
+// and a total of flows that overlap.
+import ./carrying { Loops }
 import ./dependencies { Dependencies }
 import ./findings { Finding, Findings }
-import ./formula { Expression, Reach }
-import ./formula_kinds { formulas_with_kinds, is_checkable }
+import ./formula { Expression }
+import ./formula_kinds { is_checkable }
 import ./model { Kind, Model, Phase }
+import ./overlaps { Overlaps, overlap_help }
 import ./undeclared_totals
 
-const overlap_help = "its periods overlap: convert what it's made from first"
-
-type Facts {
-  model: read Model,
-  kinds: [Kind?],
-
-  // For each series, a balance whose change over several periods passes into it. Such changes
-  // overlap, so a total of them adds up the balance itself.
-  overlapped: List<Int?>,
-
-  // For each series, the series of the first moving total that passes into it with no scaling.
-  totaled: List<Int?>,
-
-  // The series that a year-to-date total passes into with no scaling.
-  has_ytd: Set<Int> = Set(),
-}
-
-fn Facts.new(model: Model, kinds: [Kind?]) -> Facts {
-  unknown: List<Int?> = model.series.map(_ => none)
-  Facts { model, kinds, overlapped: unknown, totaled: unknown }
-}
-
-pub fn check(model: Model, dependencies: Dependencies, inferred: [Kind?], edit found: Findings) {
-  var facts = Facts(model, inferred)
-
+pub fn check(model: Model, dependencies: Dependencies, kinds: [Kind?], edit found: Findings) {
   formulas = List.filled_by(model.series.size, index => {
-    if is_checkable(index, model, inferred, found) { model.series[index].formulas() } else { [] }
+    if is_checkable(index, model, kinds, found) { model.series[index].formulas() } else { [] }
   })
 
-  feeds = carrying.feeds(model, inferred, index => {
+  // A running total of any kind counts here, since cash can pile up a trailing total too.
+  feeds = carrying.feeds(model, kinds, index => {
     dependencies.builds_on_its_past(index) and not formulas[index].is_empty()
   })
 
-  // Only flows count, since a change that comes back by way of a balance is that balance's own.
-  echoes = carrying.echoes(model, inferred, dependencies, index => {
-    inferred[index] == :flow and not formulas[index].is_empty()
+  // Only flows count here, since a change that comes back by way of a balance is that balance's
+  // own.
+  echoes = carrying.echoes(model, kinds, dependencies, index => {
+    kinds[index] == :flow and not formulas[index].is_empty()
   })
 
-  undeclared_totals.check(model, inferred, formulas, echoes, edit found)
-
-  passes = passes_totals(formulas)
-  for group in dependencies.groups {
-    facts.trace_overlaps(group, formulas, dependencies, passes)
-    for member in group {
-      if formulas[member].is_empty() { continue }
-
-      var mistakes = List<Finding>()
-      for phase in model.series[member].phases {
-        facts.check_overlaps(member, phase, feeds, echoes) catch finding { mistakes.push(finding) }
-      }
-
-      for finding in mistakes {
-        found.add(member, finding)
-
-        // It isn't reported again in the series that read it. A moving total hides no balance.
-        facts.totaled[member] = none
-        _ = facts.has_ytd.swap_remove(member)
-        if finding.code == :summed_balance { facts.overlapped[member] = none }
-      }
+  undeclared_totals.check(model, kinds, formulas, echoes, edit found)
+  _ = overlaps.trace(model, kinds, dependencies, formulas, (edit traced, series) => {
+    if not formulas[series].is_empty() {
+      check_series(model, series, feeds, echoes, edit traced, edit found)
     }
-  }
+  })
 }
 
-// Replaces each help that says to sum or spread a flow that overlaps.
-pub fn mend_helps(
+fn check_series(
   model: Model,
-  dependencies: Dependencies,
-  inferred: [Kind?],
+  series: Int,
+  feeds: Loops,
+  echoes: Loops,
+  edit traced: Overlaps,
   edit found: Findings,
 ) {
-  advised = found.all.map(finding => finding.to_add_up)
-  if advised.all(each => each is none) { return }
-
-  overlapping = find_overlapping(model, dependencies, inferred)
-  for index, each in advised {
-    (series, reach) = each else continue
-    may_be_flow = inferred[series] is none or inferred[series] == :flow
-    if may_be_flow and (is_moving_total(reach) or overlapping.has(series)) {
-      found.set_help(index, overlap_help)
-    }
-  }
-}
-
-// The series that overlap in either way. Unlike `check`, it looks past other mistakes, apart from
-// those that leave part of a formula with no kind.
-fn find_overlapping(model: Model, dependencies: Dependencies, inferred: [Kind?]) -> Set<Int> {
-  formulas = model.series.map(series => formulas_with_kinds(series, model, inferred))
-  var facts = Facts(model, inferred), overlapping = Set<Int>()
-  passes = passes_totals(formulas)
-  for group in dependencies.groups {
-    facts.trace_overlaps(group, formulas, dependencies, passes)
-    overlapping.extend(
-      group.filter(each => (facts.overlapped[each] else facts.totaled[each]) is not none)
-    )
-  }
-
-  overlapping
-}
-
-// Which series would pass a moving total on to which.
-fn passes_totals(formulas: [List<Expression>]) -> Dependencies {
-  Dependencies(formulas.map(own => {
-    own
-      .flat_map(formula => Way.unscaled.references(formula))
-      .filter(each => not is_moving_total(each.reach))
-  }))
-}
-
-// Works out what overlaps in a group, once that's known of the groups that it reads.
-fn Facts.trace_overlaps(
-  edit self,
-  group: [Int],
-  formulas: [List<Expression>],
-  dependencies: Dependencies,
-  passes: Dependencies,
-) {
-  dependencies.propagate(group, member => {
-    if @overlapped[member] is not none { return false }
-    @overlapped[member] = formulas[member].filter_map(each => @overlapped_in(each)).first()
-    @overlapped[member] is not none
+  mistakes = model.series[series].phases.filter_map(phase => {
+    piled = piled_terms(try phase.formula, series, feeds, echoes)
+    first_mistake(model, series, phase, piled, traced)
   })
 
-  // A formula waits for those that pass into it, or a later total could be taken for its first.
-  for stage in passes.groups_among(group) {
-    passes.propagate(stage, member => {
-      if @totaled[member] is not none { return false }
-      @totaled[member] = formulas[member].filter_map(each => @totaled_in(each)).first()
-      @totaled[member] is not none
-    })
+  for finding in mistakes {
+    found.add(series, finding)
+
+    // It isn't reported again in the series that read it. A trailing total hides no balance.
+    edit overlap = traced.by_series[series]
+    (overlap.totaled_series, overlap.has_ytd) = (none, false)
+    if finding.code == :summed_balance { overlap.changed_balance = none }
   }
-
-  dependencies.propagate(group, member => {
-    if @totaled[member] is none or @has_ytd.has(member) { return false }
-
-    references = formulas[member].flat_map(formula => Way.unscaled.references(formula))
-    if references.any(each => each.reach == :year_to_date or @has_ytd.has(each.target)) {
-      @has_ytd.add(member)
-    }
-
-    @has_ytd.has(member)
-  })
 }
 
-fn Facts.check_overlaps(self, member: Int, phase: Phase, feeds: Loops, echoes: Loops) {
-  formula = phase.formula else return
-  series = @model.series[member]
+// The terms that a formula adds to its series' own past, or to its own change, in every period.
+fn piled_terms(formula: Expression, series: Int, feeds: Loops, echoes: Loops) -> List<Expression> {
+  has_echo = echoes.graph.builds_on_its_past(series)
+  if not has_echo and not feeds.graph.builds_on_its_past(series) { return [] }
+
+  feeds.way.terms_added_to_past(
+    formula,
+    part => feeds.brings_back(part, series),
+    part => has_echo and echoes.brings_back(part, series),
+  )
+}
+
+// A phase gets only one error for what overlaps, and a summed balance comes first.
+fn first_mistake(
+  model: Model,
+  series: Int,
+  phase: Phase,
+  piled: [Expression],
+  traced: Overlaps,
+) -> Finding? {
+  name = model.series[series].name
   sums = phase.references.filter(
     each => each.reach is :window(:sum, _) | :year_to_date | :rollup(:sum, _)
   )
-  has_echo = echoes.graph.builds_on_its_past(member)
-  added = if has_echo or feeds.graph.builds_on_its_past(member) {
-    feeds.way.terms_added_to_past(
-      formula,
-      part => feeds.brings_back(part, member),
-      part => has_echo and echoes.brings_back(part, member),
-    )
-  } else {
-    []
-  }
 
-  // Only one mistake is reported, and a summed balance comes first.
   for sum in sums {
-    if @overlapped[sum.target] is some(balance) {
-      fail @summed_overlap(@model.quote(sum.place), sum.place.start, balance)
+    if traced.by_series[sum.target].changed_balance is some(balance) {
+      return summed_changes(model, model.quote(sum.place), sum.place.start, balance)
     }
   }
 
-  for term in added {
-    if @overlapped_in(term) is some(balance) {
-      fail @summed_overlap("'{series.name}'", term.place.start, balance)
+  for term in piled {
+    if traced.changed_balance_in(term) is some(balance) {
+      return summed_changes(model, "'{name}'", term.place.start, balance)
     }
   }
 
   for sum in sums {
-    if @totaled[sum.target] is some(flow) {
-      fail @summed_totals(@model.quote(sum.place), sum.place.start, flow)
+    if traced.by_series[sum.target].totaled_series is some(flow) {
+      return summed_totals(model, model.quote(sum.place), sum.place.start, flow)
     }
   }
 
   for spread in phase.references {
-    if spread.reach is :split(:spread, _) and @has_ytd.has(spread.target) {
-      fail Finding {
+    if spread.reach is :split(:spread, _) and traced.by_series[spread.target].has_ytd {
+      return Finding {
         code: :invalid_rollup,
         at: spread.place.start,
-        message: "{@model.quote(spread.place)} spreads a year-to-date total, so it has no meaning",
+        message: "{model.quote(spread.place)} spreads a year-to-date total, so it has no meaning",
         help: overlap_help,
       }
     }
   }
 
   // The terms come innermost first, but the total that's named is the first to be written.
-  if added.first_where(term => @totaled_in(term) is not none) is some(term) {
-    flows = added.sorted_by(each => each.place.start).filter_map(each => @totaled_in(each))
-    fail @summed_totals("'{series.name}'", term.place.start, flows[0])
-  }
+  term = try piled.first_where(each => traced.totaled_series_in(each) is not none)
+  written = piled.sorted_by(each => each.place.start)
+  flows = written.filter_map(each => traced.totaled_series_in(each))
+  summed_totals(model, "'{name}'", term.place.start, flows[0])
 }
 
-fn Facts.summed_overlap(self, total: Str, at: Size, balance: Int) -> Finding {
-  name = @model.series[balance].name
+fn summed_changes(model: Model, total: Str, at: Size, balance: Int) -> Finding {
+  name = model.series[balance].name
   Finding {
     code: :summed_balance,
     at,
@@ -216,43 +127,13 @@ fn Facts.summed_overlap(self, total: Str, at: Size, balance: Int) -> Finding {
   }
 }
 
-fn Facts.summed_totals(self, total: Str, at: Size, flow: Int) -> Finding {
-  name = @model.series[flow].name
+fn summed_totals(model: Model, total: Str, at: Size, flow: Int) -> Finding {
+  name = model.series[flow].name
   Finding {
     code: :invalid_rollup,
     at,
     message: "{total} adds up totals that overlap, so it counts '{name}' more than once",
     help: "add up '{name}' itself, or multiply the total by the share that falls in one period",
     to_add_up: (flow, :shift(0)),
-  }
-}
-
-// The series of the first moving total that passes into an expression with no scaling.
-fn Facts.totaled_in(self, expression: Expression) -> Int? {
-  Way.unscaled.references(expression)
-    .filter_map(each => if is_moving_total(each.reach) {
-      Int(each.target)
-    } else {
-      @totaled[each.target]
-    })
-    .first()
-}
-
-fn is_moving_total(reach: Reach) -> Bool {
-  reach == :year_to_date or (reach is :window(:sum, offsets) and offsets.first < offsets.last)
-}
-
-// A balance whose change over several periods passes into an expression.
-fn Facts.overlapped_in(self, expression: Expression) -> Int? {
-  match expression.form {
-    :reference(reference) => @overlapped[reference.target]
-    :change(one, other) => {
-      if are_adjacent(one, other) { return none }
-      if @kinds[one.target] == :balance { one.target } else { @overlapped[one.target] }
-    }
-    else => Way.shares(:ignored, @model, @kinds)
-      .parts(expression)
-      .filter_map(part => @overlapped_in(part))
-      .first()
   }
 }
