@@ -1,20 +1,48 @@
-// Proposes kinds for series that depend on each other, whose formulas can't be worked out in order.
-// A proposal is only a start: every formula is checked against it afterward.
+// Guesses the kinds of series that have no declaration. The formulas in a loop can't be worked out
+// in order, so a guess is only a start: every formula is checked against it afterward.
 import ./carrying { Loops }
 import ./dependencies { Dependencies }
 import ./formula { Expression }
-import ./formula_kinds { Fraction, kind_of }
+import ./formula_kinds { Fraction, kind_of, phase_kind }
 import ./kind_rules
-import ./model { Kind, Model, Phase }
+import ./model { Kind, Model, Series }
+
+// Gives kinds to some members of one group.
+pub fn guess(
+  members: [Int],
+  model: Model,
+  dependencies: Dependencies,
+  handovers: Loops,
+  edit known: List<Kind?>,
+) {
+  claim known.size == (old known).size
+  claim every index, kind in old known { kind is none or known[index] == kind }
+
+  if members.first() is some(first) and dependencies.is_recursive(first) {
+    guess_in_loop(members, model, dependencies, handovers, edit known)
+  }
+
+  for member in members {
+    if known[member] is none {
+      known[member] = series_kind(model.series[member], model, known)
+    }
+  }
+}
+
+// A phase of plain numbers takes the others' kind, if there are others.
+fn series_kind(series: Series, model: Model, known: [Kind?]) -> Kind? {
+  if series.phases.all(phase => phase.references.is_empty()) { return :ratio }
+  series.phases.filter_map(phase => phase_kind(phase, model, known)).first()
+}
 
 // Gives kinds to some members of a loop. No total is guessed to be a balance until the formulas
 // have settled all that they can, and then every total is, so the order of the lines doesn't
 // matter. A total with an added 1 waits for the others, which may show that it's a ratio. The
 // phases that are no part of a running total come last, so they can't make it something else.
-pub fn propose(
+fn guess_in_loop(
+  members: [Int],
   model: Model,
   dependencies: Dependencies,
-  members: [Int],
   handovers: Loops,
   edit known: List<Kind?>,
 ) {
@@ -78,10 +106,11 @@ fn settle(
   dependencies.propagate(members, member => {
     if known[member] is not none or not is_member.has(member) { return false }
 
+    clues = Clues { model, known }
     forced = if leading.get(member) is some(formulas) {
-      forced_kinds(formulas, model, known)
+      clues.forced_kinds(formulas)
     } else {
-      model.series[member].phases.filter_map(phase => forced_kind(try phase.formula, model, known))
+      model.series[member].phases.filter_map(phase => clues.forced_kind(try phase.formula))
     }
 
     known[member] = forced.first()
@@ -89,33 +118,45 @@ fn settle(
   })
 }
 
-// The kind that a phase which reads series `index` gives it, while that isn't known.
-pub fn own_kind(phase: Phase, index: Int, model: Model, handovers: Loops, known: [Kind?]) -> Kind? {
-  formula = try phase.formula
+// The kind that a formula which reads its own series gives it. What's known of that series is
+// ignored, since it may have come from another phase.
+pub fn own_kind(
+  formula: Expression,
+  index: Int,
+  model: Model,
+  handovers: Loops,
+  known: [Kind?],
+) -> Kind? {
   if not reads(formula, index) { return none }
 
-  forced_kind(formula, model, known)
+  clues = Clues { model, known, ignored: index }
+  clues.forced_kind(formula)
     else if looks_like_total(formula, index, handovers) { Kind.balance } else { none }
 }
 
-// The kind that an expression has to have, going by the kinds that are known so far.
-fn forced_kind(expression: Expression, model: Model, known: [Kind?]) -> Kind? {
-  if expression.references().all(reference => known[reference.target] is not none) {
-    return kind_of(expression, model, known) catch _ { none }  // The check will report it.
+// The kinds that are known so far, apart from that of the series `ignored`.
+type Clues { model: read Model, known: [Kind?], ignored: Int? = none }
+
+fn Clues.has_kind(self, series: Int) -> Bool { @known[series] is not none and @ignored != series }
+
+// The kind that an expression has to have.
+fn Clues.forced_kind(self, expression: Expression) -> Kind? {
+  if expression.references().all(reference => @has_kind(reference.target)) {
+    return kind_of(expression, @model, @known) catch _ { none }  // The check will report it.
   }
 
   match expression.form {
     :number | :reference(_) | :change(_, _) => none
 
     // A flow settles nothing, since it can be added to a flow or to a balance.
-    :sum(terms) => forced_kinds(terms, model, known).first_where(kind => kind != :flow)
+    :sum(terms) => @forced_kinds(terms).first_where(kind => kind != :flow)
     :one_plus(terms) => {
-      kind = try forced_kinds(terms, model, known).first_where(each => each != :flow)
+      kind = try @forced_kinds(terms).first_where(each => each != :flow)
       if kind == :rate { :ratio } else { kind }
     }
-    :extreme(choices) => forced_kinds(choices, model, known).first()
+    :extreme(choices) => @forced_kinds(choices).first()
     :product(factors) => {
-      forced = factors.map(factor => forced_kind(factor.value, model, known))
+      forced = factors.map(factor => @forced_kind(factor.value))
       Fraction { above, below } = take Fraction(factors, forced)
       are_all_forced = above.size + below.size == factors.count(each => not is_number(each.value))
       if are_all_forced { kind_rules.multiply(above, below) } else { none }
@@ -123,8 +164,8 @@ fn forced_kind(expression: Expression, model: Model, known: [Kind?]) -> Kind? {
   }
 }
 
-fn forced_kinds(expressions: [Expression], model: Model, known: [Kind?]) -> List<Kind> {
-  expressions.filter_map(each => forced_kind(each, model, known))
+fn Clues.forced_kinds(self, expressions: [Expression]) -> List<Kind> {
+  expressions.filter_map(each => @forced_kind(each))
 }
 
 fn is_number(expression: Expression) -> Bool { expression.references().is_empty() }

@@ -1,17 +1,13 @@
-// Works out whether each series is a balance, a flow or a ratio, and refuses formulas that have no
-// meaning for those kinds.
-import ./carrying { Loops }
+// Checks each formula against the kinds that kind_proposals.stet gives, and refuses those that have
+// no meaning for them.
 import ./dependencies { Dependencies }
 import ./findings { Finding, Findings }
 import ./formula { Reach, Reference }
-import ./formula_kinds { can_read_all, kind_in, kind_of, phase_kind }
+import ./formula_kinds { can_read_all, kind_in, kind_of }
 import ./frequencies { Cadence }
-import ./kind_guesses
+import ./kind_proposals
 import ./kind_rules
 import ./model { Kind, Model, Phase, Series }
-import ./phases
-import ./tokens { Place }
-import ./undeclared_totals
 
 // Whether a phase sums and spreads only flows, converts a flow in no other way, and makes its
 // series a balance or a flow if its formula gives one.
@@ -43,7 +39,7 @@ pub fn infer(
   claim result.size == model.series.size
   claim if not found.has_error and not result.has(none) { all_keep_balances(model, result) }
 
-  kinds = propose(model, dependencies, edit found)
+  kinds = kind_proposals.propose(model, dependencies, edit found)
 
   for index, series in model.series {
     invariant if not found.has_error and not kinds.has(none) {
@@ -65,141 +61,6 @@ pub fn infer(
   }
 
   kinds
-}
-
-// Gives each series that has no declaration the kind that its formulas suggest. One whose phases
-// disagree is reported, and gets none.
-fn propose(model: Model, dependencies: Dependencies, edit found: Findings) -> List<Kind?> {
-  claim result.size == model.series.size
-  claim if not found.has_error {
-    every index, series in model.series {
-      every phase in series.phases {
-        phase.declared_kind is none or result[index] == phase.declared_kind
-      }
-    }
-  }
-
-  var kinds = model.series.map(series => series.declared_kind()), disputed = Set<Int>()
-  spec declared = kinds
-  for index, series in model.series {
-    invariant found.has_error
-      or (kinds == declared and every done in 0..index {
-        every phase in model.series[done].phases {
-          phase.declared_kind is none or declared[done] == phase.declared_kind
-        }
-      })
-
-    if disagreement(series, series.phases.map(phase => phase.declared_kind)) is some(finding) {
-      found.add(index, finding)
-      disputed.add(index)
-      kinds[index] = none
-    }
-  }
-
-  handovers = carrying.handovers(model, dependencies)
-  spec undisputed = kinds
-  spec had_error = found.has_error
-  for group in dependencies.groups {
-    invariant found.has_error or not had_error
-    invariant kinds.size == undisputed.size
-      and every index, kind in undisputed { kind is none or kinds[index] == kind }
-
-    open = group.filter(member => kinds[member] is none and not disputed.has(member))
-    prove every member in open { undisputed.get(member) == some(none) }
-    propose_for(open, model, dependencies, handovers, edit kinds)
-
-    has_phases = open.any(member => kinds[member] == :flow and model.series[member].phases.size > 1)
-    mistaken = if has_phases {
-      undeclared_totals.find_mistaken(group, model, kinds)
-    } else {
-      Set<Place>()
-    }
-
-    agreed = open.filter(member => {
-      finding = formulas_disagree(member, model, handovers, mistaken, edit kinds) else return true
-      found.add(member, finding)
-      false
-    })
-
-    // The rest of a loop mustn't keep what it took from a series that has no kind after all.
-    if agreed.size < open.size {
-      for member in open {
-        invariant kinds.size == undisputed.size
-          and every index, kind in undisputed { kind is none or kinds[index] == kind }
-
-        kinds[member] = none
-      }
-
-      propose_for(agreed, model, dependencies, handovers, edit kinds)
-    }
-  }
-
-  kinds
-}
-
-// Gives kinds to some members of one group.
-fn propose_for(
-  members: [Int],
-  model: Model,
-  dependencies: Dependencies,
-  handovers: Loops,
-  edit kinds: List<Kind?>,
-) {
-  claim kinds.size == (old kinds).size
-  claim every index, kind in old kinds { kind is none or kinds[index] == kind }
-
-  if members.first() is some(first) and dependencies.is_recursive(first) {
-    kind_guesses.propose(model, dependencies, members, handovers, edit kinds)
-  }
-
-  for member in members {
-    if kinds[member] is none {
-      kinds[member] = series_kind(model.series[member], model, kinds)
-    }
-  }
-}
-
-fn disagreement(series: Series, said: [Kind?]) -> Finding? {
-  phases.disagreement(series, said, :mixed_kinds, kind => "a {kind.name}")
-}
-
-// A phase that reads its own series is first asked what it gives without the series' kind, since
-// that may have come from another phase. `mistaken` has the running totals that were taken for
-// flows.
-fn formulas_disagree(
-  index: Int,
-  model: Model,
-  handovers: Loops,
-  mistaken: Set<Place>,
-  edit kinds: List<Kind?>,
-) -> Finding? {
-  claim kinds == old kinds
-
-  series = model.series[index]
-  if series.phases.size == 1 { return none }
-
-  proposed = kinds[index].take()
-  alone = series.phases.map(phase => kind_guesses.own_kind(phase, index, model, handovers, kinds))
-  kinds[index] = proposed
-  disagreement(series, List.filled_by(alone.size, at => {
-    if alone[at] is not none { return alone[at] }
-
-    // No running total becomes a flow by way of another phase.
-    phase = series.phases[at]
-    kind = phase_kind(phase, model, kinds)
-    if kind != :flow { return kind }
-
-    formula = try phase.formula
-    is_total = mistaken.has(formula.place)
-      or undeclared_totals.adds_to_past(formula, Set.of([index]), model, kinds)
-    if is_total { :balance } else { :flow }
-  }))
-}
-
-// A phase of plain numbers takes the others' kind, if there are others.
-fn series_kind(series: Series, model: Model, kinds: [Kind?]) -> Kind? {
-  if series.phases.all(phase => phase.references.is_empty()) { return :ratio }
-  series.phases.filter_map(phase => phase_kind(phase, model, kinds)).first()
 }
 
 // Returns a member to ask about, if a group's kinds are unknown though no mistake hides them.
