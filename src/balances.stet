@@ -3,15 +3,15 @@
 import ./carrying { Loops }
 import ./dependencies { Dependencies }
 import ./findings { Finding, Findings }
-import ./formula { Expression, Reference }
+import ./formula { Expression }
 import ./formula_kinds { checked_kind, is_checkable, kind_in }
 import ./frequencies { Cadence }
 import ./guarantees { Inferred, frequencies_agree }
 import ./kinds
 import ./model { Kind, Model, Phase }
+import ./piled_balances
 import ./timing { Timing }
 import ./timing_proof { is_settled, sums_are_timed }
-import ./tokens { Place }
 
 type Facts {
   model: read Model,
@@ -40,7 +40,17 @@ pub fn check(
     })
   }
 
-  facts = time_balances(model, dependencies, inferred, cadences, edit found)
+  can_check = List.filled_by(model.series.size, index => {
+    is_checkable(index, model, inferred, found) and cadences[index] != :unknown
+  })
+
+  feeds = carrying.feeds(model, inferred, index => can_check[index] and inferred[index] == :balance)
+
+  // Every kind counts here, since a balance's own change comes back to it as a flow.
+  echoes = carrying.echoes(model, inferred, dependencies, index => can_check[index])
+  piled_balances.check(model, inferred, feeds, echoes, edit found)
+
+  facts = time_balances(model, inferred, cadences, feeds, can_check, found)
   var are_all_timed = true
   for index, series in model.series {
     invariant if are_all_timed {
@@ -53,7 +63,7 @@ pub fn check(
       }
     }
 
-    if not facts.is_sound(index, found) {
+    if not can_check[index] or found.is_faulty[index] {
       are_all_timed = false
       continue
     }
@@ -89,72 +99,50 @@ pub fn check(
   facts.is_running
 }
 
-// Series with other mistakes are left out, so that each formula here has a kind in all its parts.
-fn Facts.is_sound(self, index: Int, found: Findings) -> Bool {
-  is_checkable(index, @model, @kinds, found) and @cadences[index] != :unknown
-}
-
 fn Facts.is_settled(self, index: Int) -> Bool {
   if @kinds[index] != :balance { return true }
 
   own = @timings[index] else return false
   if @is_running[index] { return own is :at(0) | :various }
-  own == @series_timing(index, is_sound: true)
+  own == @series_timing(index)
 }
 
-// Works out the timing of each balance, and reports the running totals that pile one up.
+// Works out the timing of each balance, unless a mistake in its loop hides it.
 fn time_balances(
   model: Model,
-  dependencies: Dependencies,
-  inferred: [Kind?],
+  kinds: [Kind?],
   cadences: [Cadence],
-  edit found: Findings,
+  feeds: Loops,
+  can_check: [Bool],
+  found: Findings,
 ) -> Facts {
-  claim identical(result.model, model) and result.kinds == inferred and result.cadences == cadences
+  from model, kinds, cadences
+
+  claim identical(result.model, model) and result.kinds == kinds and result.cadences == cadences
 
   var facts = Facts {
     model,
-    kinds: inferred,
+    kinds,
     cadences,
     timings: model.series.map(_ => none),
     is_running: model.series.map(_ => false),
   }
 
-  is_sound = List.filled_by(model.series.size, index => facts.is_sound(index, found))
-  sources = List.filled_by(model.series.size, index => {
-    if not is_sound[index] { return [] }
-    model.series[index].phases.flat_map(
-      phase => phase.formula.map(each => facts.sources(each)) else []
-    )
-  })
-
-  references = sources.map(parts => parts.filter_map(part => reference_in(part)))
-  feeds = Dependencies(references)
-  same_period = Dependencies(references.map(own => own.filter(each => each.reach == :shift(0))))
-
-  // A balance also builds on its past if its own change comes back to it, as a flow.
-  echoes = carrying.echoes(model, inferred, dependencies, index => is_sound[index])
-
-  for group in feeds.groups {
-    if inferred[group[0]] == :balance and echoes.graph.builds_on_its_past(group[0]) {
-      check_running_total(facts, group, sources, feeds, echoes, edit found)
-    }
-
+  same_period = feeds.within_one_period()
+  for group in feeds.graph.groups {
     if group.any(member => found.is_faulty[member]) { continue }
 
-    if feeds.is_recursive(group[0]) {
-      facts.anchor(group, sources, feeds)
+    first = group[0]
+    if feeds.graph.is_recursive(first) {
+      facts.anchor(group, feeds)
       for stage in same_period.groups_among(group) { facts.time_together(stage, same_period) }
-    } else {
-      facts.timings[group[0]] = facts.series_timing(group[0], is_sound[group[0]])
+    } else if can_check[first] or cadences[first] == :constant {
+      // A constant is timeless, whatever mistake there is in what it reads.
+      facts.timings[first] = facts.series_timing(first)
     }
   }
 
   facts
-}
-
-fn reference_in(expression: Expression) -> Reference? {
-  if expression.form is :reference(reference) { reference } else { none }
 }
 
 fn Facts.has_kind(self, expression: Expression, kind: Kind) -> Bool {
@@ -163,128 +151,23 @@ fn Facts.has_kind(self, expression: Expression, kind: Kind) -> Bool {
   checked_kind(expression, @model, @kinds) == kind
 }
 
-// The balances whose values pass directly into an expression, if that's a balance too.
 fn Facts.balance_parts(self, expression: Expression) -> List<Expression> {
-  if not @has_kind(expression, :balance) { return [] }
-
-  parts = if expression.form is :product(factors) {
-    factors.filter(factor => not factor.divides).map(factor => factor.value)
-  } else {
-    expression.parts()
-  }
-
-  parts.filter(part => @has_kind(part, :balance))
-}
-
-// The smallest balances inside a balance: references, and those made like `revenue * duration`.
-fn Facts.sources(self, expression: Expression) -> List<Expression> {
-  if not @has_kind(expression, :balance) { return [] }
-
-  parts = @balance_parts(expression)
-  if parts.is_empty() { [expression] } else { parts.flat_map(part => @sources(part)) }
-}
-
-// A group of balances that feed each other is one running balance. It may be scaled, capped or
-// moved by flows, but any other balance that's added to it would be added again in every period.
-fn check_running_total(
-  facts: Facts,
-  group: [Int],
-  sources: [List<Expression>],
-  feeds: Dependencies,
-  echoes: Loops,
-  edit found: Findings,
-) {
-  // Where another balance enters each member, within one period. A cap that entered in an earlier
-  // period has become the running balance itself.
-  var entries = Map<Int, Place>()
-  feeds.propagate(group, member => {
-    if entries.has(member) { return false }
-    entries[member] = first_outsider(sources[member], member, feeds, entries) else return false
-    true
-  })
-
-  for member in group {
-    series = facts.model.series[member]
-    for phase in series.phases {
-      formula = phase.formula else continue
-      outsider = facts.added_to_own_past(formula, member, feeds, echoes, entries) else continue
-      (name, other) = (series.name, facts.model.quote(outsider))
-      found.add(member, Finding {
-        code: :summed_balance,
-        at: formula.place.start,
-        message: "'{name}' builds on its own past, so it sums the balance {other} across time",
-        help: "only flows can move a running balance, and a balance times a rate is a flow",
-      })
-    }
-  }
-}
-
-fn is_from(source: Expression, member: Int, feeds: Dependencies) -> Bool {
-  reference_in(source) is some(reference) and feeds.are_grouped(reference.target, member)
-}
-
-// The first balance from outside `member`'s group that's among these sources, or enters one.
-fn first_outsider(
-  sources: [Expression],
-  member: Int,
-  feeds: Dependencies,
-  entries: Map<Int, Place>,
-) -> Place? {
-  for source in sources {
-    if not is_from(source, member, feeds) { return source.place }
-    if reference_in(source) is some(reference)
-        and reference.reach == :shift(0)
-        and entries.get(reference.target) is some(place) {
-      return place
-    }
-  }
-
-  none
-}
-
-// Finds another balance in a sum that has `member`'s own past in it, or a change in that.
-fn Facts.added_to_own_past(
-  self,
-  expression: Expression,
-  member: Int,
-  feeds: Dependencies,
-  echoes: Loops,
-  entries: Map<Int, Place>,
-) -> Place? {
-  parts = @balance_parts(expression)
-  if expression.is_sum() {
-    sources = @sources(expression)
-    has_past = parts.size > 1 and sources.any(source => is_from(source, member, feeds))
-    if has_past or expression.parts().any(term => @is_echo(term, member, echoes)) {
-      return first_outsider(sources, member, feeds, entries)
-    }
-  }
-
-  parts.filter_map(part => @added_to_own_past(part, member, feeds, echoes, entries)).first()
-}
-
-// Whether a term is a flow that comes from a change in `member`.
-fn Facts.is_echo(self, term: Expression, member: Int, echoes: Loops) -> Bool {
-  @has_kind(term, :flow) and echoes.brings_back(term, member)
+  carrying.balance_parts(expression, @model, @kinds)
 }
 
 // The member of a running balance that's read from another period is the balance at each period's
 // end. It has no fixed moment if there are several of those, or if a balance from another moment
 // passes into it, as in `x = max(x[-1], cash[-1])`.
-fn Facts.anchor(edit self, group: [Int], sources: [List<Expression>], feeds: Dependencies) {
+fn Facts.anchor(edit self, group: [Int], feeds: Loops) {
   var anchors = Set<Int>(), timings: List<Timing> = [:at(0)]
   for member in group {
-    for source in sources[member] {
-      if not is_from(source, member, feeds) {
-        if @timing_of(source) is some(outside) { timings.push(outside) }
-      } else if reference_in(source) is some(reference) and reference.reach != :shift(0) {
-        anchors.add(reference.target)
+    for origin in @model.series[member].formulas().flat_map(formula => @origins(formula)) {
+      if origin.form is :reference(own) and feeds.graph.are_grouped(own.target, member) {
+        if own.reach != :shift(0) { anchors.add(own.target) }
+      } else if @timing_of(origin) is some(outside) {
+        timings.push(outside)
       }
     }
-
-    // Their sources are constants, which don't show their moments.
-    shares = @model.series[member].formulas().flat_map(formula => @varying_shares(formula))
-    timings += shares.filter_map(share => @timing_of(share))
   }
 
   for anchor in anchors {
@@ -293,13 +176,25 @@ fn Facts.anchor(edit self, group: [Int], sources: [List<Expression>], feeds: Dep
   }
 }
 
+// The balances inside a balance that each have a moment of their own. They're its sources, except
+// that a varying share of a constant, like `limit * used[-1]`, stays whole. Its moment comes from
+// the share, and `limit` alone has none.
+fn Facts.origins(self, expression: Expression) -> List<Expression> {
+  parts = @balance_parts(expression)
+  if not parts.is_empty() and not @is_varying_share(expression) {
+    return parts.flat_map(part => @origins(part))
+  }
+
+  if @has_kind(expression, :balance) { [expression] } else { [] }
+}
+
 // Times the members of a loop that read each other in the same period, as lines for different
 // periods may. Each starts with no moment, and takes on those that reach it. A sum that has no
 // timing is left for `check_sums` to report.
 fn Facts.time_together(edit self, members: [Int], same_period: Dependencies) {
   untimed = members.filter(member => not @is_running[member])
   if not same_period.is_recursive(members[0]) {
-    for member in untimed { @timings[member] = @series_timing(member, is_sound: true) }
+    for member in untimed { @timings[member] = @series_timing(member) }
     return
   }
 
@@ -309,7 +204,7 @@ fn Facts.time_together(edit self, members: [Int], same_period: Dependencies) {
   same_period.propagate(untimed, member => {
     if @is_running[member] { return false }
 
-    own = @phases_timing(member, is_sound: true)
+    own = @phases_timing(member)
     if own is none { is_hidden = true }
     if own is none or own == @timings[member] { return false }
     @timings[member] = own
@@ -323,17 +218,17 @@ fn Facts.time_together(edit self, members: [Int], same_period: Dependencies) {
   }
 }
 
-fn Facts.series_timing(self, index: Int, is_sound: Bool) -> Timing? {
+fn Facts.series_timing(self, index: Int) -> Timing? {
   if @kinds[index] != :balance { return none }
 
   if @cadences[index] == :constant { return :timeless }
 
   // A number that's declared a balance is taken at the end of its period.
-  own = try @phases_timing(index, is_sound)
+  own = try @phases_timing(index)
   if own == :timeless { :at(0) } else { own }
 }
 
-fn Facts.phases_timing(self, index: Int, is_sound: Bool) -> Timing? {
+fn Facts.phases_timing(self, index: Int) -> Timing? {
   claim if result is some(own) {
     every phase in @model.series[index].phases { @is_phase_at(phase, own) }
   }
@@ -343,16 +238,16 @@ fn Facts.phases_timing(self, index: Int, is_sound: Bool) -> Timing? {
     invariant timings.size == at
       and every done, own in timings { @is_phase_at(@model.series[index].phases[done], own) }
 
-    timings.push(try @phase_timing(phase, is_sound))
+    timings.push(try @phase_timing(phase))
   }
 
   timing.of_choice(timings)
 }
 
 // An input is taken at the end of its period.
-fn Facts.phase_timing(self, phase: Phase, is_sound: Bool) -> Timing? {
+fn Facts.phase_timing(self, phase: Phase) -> Timing? {
   formula = phase.formula else return :at(0)
-  if is_sound { @timing_of(formula) } else { none }
+  @timing_of(formula)
 }
 
 // Whether this timing is true of a phase, and so is any wider one.
@@ -409,18 +304,11 @@ fn Facts.timing_of(self, expression: Expression) -> Timing? {
 fn Facts.is_varying_share(self, balance: Expression) -> Bool {
   :product(factors) = balance.form else return false
   factors.any(each => @varies(each.value) and (each.divides or not @has_kind(each.value, :balance)))
-    and not @sources(balance).any(source => @varies(source))
+    and not carrying.balance_sources(balance, @model, @kinds).any(source => @varies(source))
 }
 
 fn Facts.varies(self, expression: Expression) -> Bool {
   expression.references().any(reference => @cadences[reference.target] != :constant)
-}
-
-// The largest such shares that pass into an expression.
-fn Facts.varying_shares(self, expression: Expression) -> List<Expression> {
-  parts = @balance_parts(expression)
-  if not parts.is_empty() and @is_varying_share(expression) { return [expression] }
-  parts.flat_map(part => @varying_shares(part))
 }
 
 fn Facts.timings_of(self, expressions: [Expression]) -> List<Timing>? {

@@ -83,6 +83,25 @@ fn multiplied(factors: [Factor], kind: Kind, model: Model, kinds: [Kind?]) -> Li
   })
 }
 
+// The balances among the parts that `:shares` gives, if the whole is a balance too. A flow that's
+// added to a balance is carried as well, but has no moment and can't pile one up.
+pub fn balance_parts(expression: Expression, model: Model, kinds: [Kind?]) -> List<Expression> {
+  if checked_kind(expression, model, kinds) != :balance { return [] }
+  if expression.form is :product(factors) { return multiplied(factors, :balance, model, kinds) }
+  expression.parts().filter(part => checked_kind(part, model, kinds) == :balance)
+}
+
+// The smallest balances inside a balance. Unlike `Way.references`, this includes those that no
+// series holds, because they're made on the spot, like `revenue * days`.
+pub fn balance_sources(expression: Expression, model: Model, kinds: [Kind?]) -> List<Expression> {
+  parts = balance_parts(expression, model, kinds)
+  if not parts.is_empty() {
+    return parts.flat_map(part => balance_sources(part, model, kinds))
+  }
+
+  if checked_kind(expression, model, kinds) == :balance { [expression] } else { [] }
+}
+
 // The factor that's left once those with an added 1 are set aside, if there's just one.
 fn grown_factors(factors: [Factor]) -> List<Expression> {
   others = factors.filter(factor => factor.value.form is not :one_plus(_))
@@ -119,7 +138,11 @@ pub fn Way.terms_added_to_past(
 
 // Which series carry which, in one way. The groups of `graph` are the loops that a value goes
 // round.
-pub type Loops { pub readonly way: Way, pub readonly graph: Dependencies }
+pub type Loops {
+  pub readonly way: Way,
+  pub readonly graph: Dependencies,
+  references: List<List<Reference>>,
+}
 
 // A series that isn't included carries nothing, so it's in no loop.
 fn Loops.new(take way: Way, model: Model, is_included: fn(Int) -> Bool) -> Loops {
@@ -134,7 +157,7 @@ fn Loops.new(take way: Way, model: Model, is_included: fn(Int) -> Bool) -> Loops
     carried
   })
 
-  Loops { way, graph: Dependencies(references) }
+  Loops { way, graph: Dependencies(references), references }
 }
 
 // The loops that a value itself goes round, whole or as a share, as in `x = x[-1] * 0.9 + net`.
@@ -163,4 +186,9 @@ pub fn handovers(model: Model, dependencies: Dependencies) -> Loops {
 // Whether an expression carries `series`, or another member of its loop.
 pub fn Loops.brings_back(self, expression: Expression, series: Int) -> Bool {
   @way.references(expression).any(each => @graph.are_grouped(each.target, series))
+}
+
+// Which series carry which with no shift.
+pub fn Loops.within_one_period(self) -> Dependencies {
+  Dependencies(@references.map(own => own.filter(each => each.reach == :shift(0))))
 }
