@@ -1,5 +1,5 @@
-// Proves that the timings which balances.stet works out are true of the calendar, and so that a
-// model which passes its check sums no balances across time. None of this runs.
+// Proves that the timings which balance_timings.stet works out are true of the calendar, and so
+// that a model which passes balances.stet sums no balances across time. None of this runs.
 import ./calendar { Frequency }
 import ./formula { Expression, Reach, Reference }
 import ./formula_kinds { kind_in }
