@@ -1,13 +1,12 @@
 // Explains the periods that have no value: missing opening values, references beyond the timeline,
 // and series that are left with nothing.
-import ./calendar { Frequency, Span }
+import ./calendar { Span }
 import ./coverage { Cell, Coverage, Link, Schedule }
 import ./dependencies { Dependencies }
 import ./findings { Finding, Findings }
-import ./formula { Reach, Reference }
 import ./frequencies { Cadence }
+import ./hidden_openings
 import ./model { Model }
-import ./phases
 
 type Edge = start | end
 
@@ -22,7 +21,8 @@ pub fn check(
   edit found: Findings,
 ) {
   for group in dependencies.groups {
-    check_openings(model, dependencies, group, cadences, covered, edit found)
+    check_openings(model, dependencies, group, covered, edit found)
+    hidden_openings.check(model, dependencies, group, cadences, covered, edit found)
     for member in group {
       check_timeline(model, dependencies, member, covered, edit found)
     }
@@ -71,7 +71,6 @@ fn check_openings(
   model: Model,
   dependencies: Dependencies,
   group: [Int],
-  cadences: [Cadence],
   covered: Coverage,
   edit found: Findings,
 ) {
@@ -85,87 +84,10 @@ fn check_openings(
       help: filling_advice(model, gap.link.target, gap.periods, covered),
     })
   }
-
-  // Another mistake may hide the periods, but a missing `opening` line is still plain to see.
-  has_phases = group.any(member => model.series[member].phases.size > 1)
-  var reported = Set<Int>()
-  for member in group.filter(each => covered.schedules[each] is none) {
-    shifted = if has_phases {
-      []
-    } else {
-      model.series[member].references().filter(each => periods_back(each.reach) > 0)
-    }
-
-    for reference in shifted + reaching_before_start(model, member, cadences[member]) {
-      target = model.series[reference.target]
-      is_missing = target.opening is none and dependencies.are_grouped(member, reference.target)
-      if not is_missing or reported.has(reference.target) { continue }
-
-      reported.add(reference.target)
-      found.add(member, Finding {
-        code: :missing_opening,
-        at: reference.place.start,
-        message: "'{target.name}' builds on its own past, but has no opening value",
-        help: "write 'opening {target.name}'",
-      })
-    }
-  }
 }
 
 fn is_recursive(gap: Gap, dependencies: Dependencies) -> Bool {
   dependencies.are_grouped(gap.reader, gap.link.target)
-}
-
-// A phase may look back only as far as another, and a `ytd` only as far as January. A series whose
-// frequency is known is left out, since a mistake in its phases hides the rest, and so is one whose
-// periods depend on its reader's.
-fn reaching_before_start(model: Model, index: Int, cadence: Cadence) -> List<Reference> {
-  series = model.series[index]
-  if cadence != :unknown or not series.is_named { return [] }
-
-  frequency = cadence.likely_frequency(series)
-  phases.lay_out(series, frequency).flat_map(run => {
-    start = run.periods.first
-    looking_back(model, series.phases[run.phase].references, frequency, start, period: start)
-  })
-}
-
-// The references that, in `period`, reach back before both `start` and the series that they read.
-// A formula inside a `ytd` can't have an `opening` line, so its own references stand for it.
-fn looking_back(
-  model: Model,
-  references: [Reference],
-  frequency: Frequency,
-  start: Int,
-  period: Int,
-) -> List<Reference> {
-  references.filter(each => not each.reach.converts()).flat_map(each => {
-    target = model.series[each.target]
-    first = if each.reach == :year_to_date {
-      frequency.start_of_year(period)
-    } else {
-      period - periods_back(each.reach)
-    }
-
-    if not target.is_named {
-      return looking_back(model, target.references(), frequency, start, period: first)
-    }
-
-    if first < start and frequency.months_of(first).first < target.months.first {
-      [each]
-    } else {
-      []
-    }
-  })
-}
-
-// How far back a reference reads in every period.
-fn periods_back(reach: Reach) -> Int {
-  match reach {
-    :shift(offset) => -offset
-    :window(_, offsets) => -offsets.first
-    :year_to_date | :rollup(_, _) | :split(_, _) => 0
-  }
 }
 
 fn check_timeline(
