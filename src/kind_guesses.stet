@@ -156,10 +156,14 @@ fn Clues.forced_kind(self, expression: Expression) -> Kind? {
     }
     :extreme(choices) => @forced_kinds(choices).first()
     :product(factors) => {
-      forced = factors.map(factor => @forced_kind(factor.value))
+      // Every factor but a plain number has to be forced.
+      var forced = List<Kind?>()
+      for factor in factors {
+        forced.push(if is_number(factor.value) { none } else { try @forced_kind(factor.value) })
+      }
+
       Fraction { above, below } = take Fraction(factors, forced)
-      are_all_forced = above.size + below.size == factors.count(each => not is_number(each.value))
-      if are_all_forced { kind_rules.multiply(above, below) } else { none }
+      kind_rules.multiply(above, below)
     }
   }
 }
