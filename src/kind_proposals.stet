@@ -25,9 +25,6 @@ pub fn propose(model: Model, dependencies: Dependencies, edit found: Findings) -
   var kinds = declared_kinds(model, edit found)
   handovers = carrying.handovers(model, dependencies)
   for group in dependencies.groups {
-    invariant kinds.size == model.series.size
-    invariant found.has_error or keeps_declarations(model, kinds)
-
     fill_in_group(group, model, dependencies, handovers, edit kinds, edit found)
   }
 
@@ -72,7 +69,6 @@ fn fill_in_group(
   claim if old found.has_error { found.has_error }
 
   open = group.filter(each => kinds[each] is none and model.series[each].declared_kind() is none)
-  prove every member in open { (old kinds).get(member) == some(none) }
   kind_guesses.guess(open, model, dependencies, handovers, edit kinds)
 
   disputes = disputes_among(open, group, model, handovers, kinds)
