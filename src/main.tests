@@ -2,6 +2,8 @@
 // reports/ run it too, to check whole reports on each topic.
 import server/scenarios { CommandResult, run_command, start_command, write_file }
 
+const readme: [u8] = embed "../README.md"
+const plan: [u8] = embed "../examples/plan.forecast"
 const startup: [u8] = embed "../examples/startup.forecast"
 const startup_report: [u8] = embed "../examples/startup.report"
 const mistakes: [u8] = embed "../examples/mistakes.forecast"
@@ -84,6 +86,20 @@ test "the examples give the reports that are kept beside them" with scenarios {
     expect run_command("-", input: startup) == CommandResult { stdout: startup_report.utf8_lossy() }
     expect run_command("-", input: mistakes)
       == CommandResult { exit_code: 1, stdout: mistakes_report.utf8_lossy() }
+  })
+}
+
+fn as_code_block(text: Str) -> Text {
+  text.lines().map(line => if line.is_empty() { "\n" } else { "    {line}\n" }).join("")
+}
+
+test "README.md shows its example's model and report as they are" with scenarios {
+  with_tool(() => {
+    write_file("examples/plan.forecast", plan)
+    printed = run_command("examples/plan.forecast").stdout
+    expect printed.ends_with("1 error, 1 warning\n")
+    expect readme.contains(as_code_block(plan.utf8_lossy()))
+    expect readme.contains(as_code_block(printed))
   })
 }
 
